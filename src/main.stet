@@ -5,24 +5,18 @@ import cores
 import keys
 import settings
 import system
-import server/auth
 import server/config
 import server/http
 import server/saved_state
+import ./access
+import ./reports
 import ./state { database, vendor_role }
 import ./vendor
 
 fn add_routes(edit router: http.Router<Text>) {
   vendor.add_routes(edit router)
+  reports.add_routes(edit router)
   router.health("/healthz", () => true)
-}
-
-fn sign_in(request: http.SignInRequest, vendor_token: keys.Key) -> auth.SignIn<Text> {
-  proof = auth.verify_key("vendor", request.bearer(), vendor_token) catch e {
-    return auth.key_unavailable(e)
-  }
-
-  auth.by_proof(proof, vendor_role)
 }
 
 fn read_vendor_token() -> keys.Key {
@@ -42,7 +36,7 @@ fn main() {
   http_config = http.Config {
     max_body: 65_536,
     staff_role: vendor_role,
-    logged_params: ["agreement"],
+    logged_params: ["agreement", "factory", "id"],
   }
 
   // Check the settings first, since opening the data may upgrade it, and that can't be undone.
@@ -53,7 +47,7 @@ fn main() {
         host,
         port,
         http_config,
-        request => sign_in(request, vendor_token),
+        request => access.sign_in(request, vendor_token),
         http.coded_errors,
         add_routes,
         store: database.upkeep(),

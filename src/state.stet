@@ -1,23 +1,53 @@
 // The stored data, and the rules that every change to it has to pass.
+import error
 import server/saved_state { Tx }
 import server/store
-import ./terms { Terms }
+import ./terms { Allowance, Terms }
 
 pub const vendor_role = 1
 
-pub type State { pub agreements: store.Table<Text, Terms> = store.Table() }
+pub data Factory { allowance: Allowance }
+
+pub type Holder = factory(Text) | auditor
+
+// `hash` is the SHA-256 of the key's token, which isn't stored.
+pub data AccessKey { agreement: Text, holder: Holder, hash: Text }
+pub data KeyIndexes { hash: store.Index<Text>, agreement: store.Index<Text> }
+
+pub KeyIndexes is store.Indexes<Text, AccessKey> {
+  fn add_keys(edit self, _id: Text, key: AccessKey) {
+    @hash.add_unique(key.hash)
+    @agreement.add(key.agreement)
+  }
+}
+
+pub type State {
+  pub agreements: store.Table<Text, Terms> = store.Table(),
+  pub factories: store.Table<(Text, Text), Factory> = store.Table(),  // by agreement and name
+  pub keys: store.Table<Text, AccessKey, store.InMemory, KeyIndexes> = store.Table(),
+}
+
 pub State is store.Tables
 
 pub const database = saved_state.Database<State>.new()
 
 pub State is saved_state.Stored {
+  // A key may be revoked while a request that used it is still running.
+  fn check_caller(self, user: saved_state.AppUser, _now: Moment) {
+    if user.key_hash is not none and not @keys.has(user.id) {
+      fail error.new(401, code: "key_revoked")
+    }
+  }
+
   fn rules(before: State, after: State, edit tx: Tx) {
     // A new table won't compile until it's listed here.
-    State { agreements } = after
+    State { agreements, factories, keys } = after
 
-    only_vendor =
-      tx.role == vendor_role or agreements.all_changes(before.agreements, (_, _, _) => false)
-    tx.guard_rule("only the vendor changes the terms", only_vendor)
+    only_vendor = tx.role == vendor_role
+      or (agreements.all_changes(before.agreements, (_, _, _) => false)
+        and factories.all_changes(before.factories, (_, _, _) => false)
+        and keys.all_changes(before.keys, (_, _, _) => false))
+    tx.guard_rule("only the vendor changes terms, allowances and keys", only_vendor)
 
     prices_are_kept = agreements.all_changes(before.agreements, (_, old_terms, new_terms) => {
       earlier = old_terms else return true

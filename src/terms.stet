@@ -9,6 +9,9 @@ pub type Prices = List<Price>
   where 1 <= it.size <= 64 and it.is_sorted(),
     "must list 1 to 64 prices, and none may be lower than the one before"
 
+// The points that a factory may use in all. JavaScript reads a number of this size exactly.
+pub type Allowance = Int where 0 <= it <= 1_000_000_000_000_000
+
 pub type Hundredths = Decimal(2)
 pub type Percent = Hundredths where 0 <= it <= 100
 

@@ -1,0 +1,46 @@
+// Who may do what. Handlers ask these functions, and don't test the caller themselves.
+//
+// The vendor may see everything. Anyone else has a key, which belongs to one agreement. To them,
+// other agreements get 404, as if they didn't exist.
+import codec
+import error
+import keys
+import server/auth
+import server/http { SignedIn }
+import ./state { database, Holder, State, vendor_role }
+
+// The id of a caller who isn't the vendor is their key's.
+pub fn sign_in(request: http.SignInRequest, vendor_token: keys.Key) -> auth.SignIn<Text> {
+  vendor = auth.verify_key("vendor", request.bearer(), vendor_token) catch e {
+    return auth.key_unavailable(e)
+  }
+
+  if vendor is not none { return auth.by_proof(vendor, vendor_role) }
+  auth.by_hash(request.bearer(), hash => {
+    (id, _) = database.state().keys.find(it => it.hash, codec.hex(hash)) else return :unknown
+    :found(id, 0)
+  })
+}
+
+fn holder_in(state: State, caller_id: Str, agreement: Str) -> Holder {
+  key = error.found(state.keys.get(caller_id))
+  if key.agreement != agreement { fail error.not_found() }
+  key.holder
+}
+
+spec fn holds_key(state: State, caller_id: Str, agreement: Str, holder: Holder) -> Bool {
+  state.keys.row(caller_id) is some(key) and key.agreement == agreement and key.holder == holder
+}
+
+// A factory may see its own allowance and counts, and not those of its competitors.
+pub fn permit_factory_view(state: State, caller: SignedIn<Text>, agreement: Str, factory: Str) {
+  claim succeeds
+    == (caller.role == vendor_role
+      or holds_key(state, caller.id, agreement, :auditor)
+      or holds_key(state, caller.id, agreement, :factory(factory)))
+
+  if caller.role == vendor_role { return }
+  if holder_in(state, caller.id, agreement) is :factory(own) and own != factory {
+    fail error.forbidden("this key is another factory's", code: "not_allowed")
+  }
+}
