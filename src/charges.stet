@@ -1,0 +1,72 @@
+// What each programming of a chip costs, and whether it was new production or rework.
+import ./history { History, Record }
+import ./terms { Prices }
+
+// A chip's first programming is a `new_unit`, or a `replacement_chip` if it was fitted to that unit
+// in place of another. Only those two take a license.
+pub type Work = new_unit | replacement_chip | reprogramming | upgrade
+
+pub fn Work.takes_license(self) -> Bool { self is :new_unit | :replacement_chip }
+
+// The record's factory pays the points.
+pub data Charge { record: Record, work: Work, points: Int }
+
+spec fn programs(record: Record, chip: Str) -> Bool {
+  record.chip == chip and record.event is :programmed(_)
+}
+
+spec fn list_price(record: Record, prices: [Int]) -> Int {
+  if record.event is :programmed(level) { prices.get(level - 1) else 0 } else { 0 }
+}
+
+// Returns a charge for each time that the chip was programmed, in order.
+pub fn for_chip(chip: Str, history: History, prices: Prices) -> List<Charge> {
+  claim result.map(charge => charge.record)
+    == history.records.filter(record => programs(record, chip))
+
+  // Only the first programming takes a license.
+  claim every i, charge in result { charge.work.takes_license() == (i == 0) }
+
+  // Each pays what its level costs beyond all that was paid before, if anything.
+  claim every i, charge in result {
+    charge.points == max(list_price(charge.record, prices) - result[..i].sum(it => it.points), 0)
+  }
+
+  // So however often it's programmed, a chip costs just what its dearest level does.
+  claim every charge in result {
+    list_price(charge.record, prices) <= result.sum(it => it.points)
+  }
+
+  claim result.is_empty() or any charge in result {
+    list_price(charge.record, prices) == result.sum(it => it.points)
+  }
+
+  var charges = List<Charge>(), paid = 0, top_level = 0
+  for record in history.records {
+    if record.chip != chip { continue }
+    :programmed(level) = record.event else continue
+    work = if charges.is_empty() {
+      first_work(record, history)
+    } else if level > top_level {
+      :upgrade
+    } else {
+      :reprogramming
+    }
+
+    points = max(prices[level - 1] - paid, 0)
+    charges.push(Charge { record, work, points })
+    paid += points
+    top_level = max(top_level, level)
+  }
+
+  charges
+}
+
+// A chip may be programmed before it's fitted or after, so the times don't matter.
+fn first_work(first: Record, history: History) -> Work {
+  was_fitted = history.records.any(record => {
+    record.event is :replaced(_) and record.chip == first.chip and record.serial == first.serial
+  })
+
+  if was_fitted { :replacement_chip } else { :new_unit }
+}

@@ -1,0 +1,43 @@
+// What the stations log, and the one order in which it's read.
+
+pub type Level = Int where 1 <= it <= 64
+
+// `replaced` holds the chip that came out of the unit. The record's own chip is the one that went in.
+pub type Event = replaced(Text) | programmed(Level) | failed | scrapped | passed
+
+// A record has no id. Two that are the same in every field are one record, sent twice.
+pub data Record { at: Moment, event: Event, factory: Text, station: Text, serial: Text, chip: Text }
+
+pub fn Record.removed_chip(self) -> Text? {
+  if @event is :replaced(chip) { chip } else { none }
+}
+
+// Records are read in the order of their times. Every other field breaks ties, so that the order
+// never depends on which was uploaded first. At one instant, a pass comes last.
+fn Record.position(self) -> (Moment, Int, Str, Int, Str, Str, Str, Str) {
+  (rank, level, removed) = match @event {
+    :replaced(chip) => (0, 0, chip[..])
+    :programmed(level) => (1, Int(level), "")
+    :failed => (2, 0, "")
+    :scrapped => (3, 0, "")
+    :passed => (4, 0, "")
+  }
+
+  (@at, rank, @factory, level, @station, @serial, @chip, removed)
+}
+
+// Everything that's counted or flagged is worked out from a History.
+pub type History { pub readonly records: List<Record> }
+
+pub fn History.of(records: [Record]) -> History {
+  claim every record in records { result.records.has(record) }
+  claim every record in result.records { records.has(record) }
+  claim every i in 1..result.records.size { result.records[i - 1].at <= result.records[i].at }
+
+  History { records: records.sorted_by(record => record.position()) }
+}
+
+pub proof fn order_is_ignored(one: [Record], another: [Record]) {
+  require is_permutation(one, another)
+  claim identical(History.of(one), History.of(another))
+}
