@@ -1,0 +1,44 @@
+// What a factory has done and been charged for, with one chip or with all of them.
+import ./charges
+import ./history { History }
+import ./terms { Prices }
+
+pub data Counts {
+  new_units: Size = 0,
+  replacement_chips: Size = 0,
+  reprogrammings: Size = 0,
+  upgrades: Size = 0,
+  charged_points: Size = 0,
+}
+
+pub fn Counts.plus(self, other: Counts) -> Counts { @combined(other, (own, more) => own + more) }
+
+// `part` has to have been added earlier.
+pub fn Counts.minus(self, part: Counts) -> Counts { @combined(part, (own, less) => own - less) }
+
+fn Counts.combined(self, other: Counts, combine: fn(Size, Size) -> Int) -> Counts {
+  Counts {
+    new_units: combine(@new_units, other.new_units),
+    replacement_chips: combine(@replacement_chips, other.replacement_chips),
+    reprogrammings: combine(@reprogrammings, other.reprogrammings),
+    upgrades: combine(@upgrades, other.upgrades),
+    charged_points: combine(@charged_points, other.charged_points),
+  }
+}
+
+// Returns what this chip adds to the counts of each factory that has programmed it.
+pub fn by_factory(chip: Str, history: History, prices: Prices) -> Map<Text, Counts> {
+  var shares = Map<Text, Counts>()
+  for charge in charges.for_chip(chip, history, prices) {
+    edit share = shares.get_or_insert(charge.record.factory, Counts {})
+    share.charged_points += charge.points
+    match charge.work {
+      :new_unit => share.new_units += 1
+      :replacement_chip => share.replacement_chips += 1
+      :reprogramming => share.reprogrammings += 1
+      :upgrade => share.upgrades += 1
+    }
+  }
+
+  shares
+}

@@ -1,0 +1,84 @@
+// Every record that has been accepted, and the counts that follow from them.
+//
+// The records are the only facts. Whenever one is added, each chip that it bears on is counted
+// again from its whole history, so a late log has the same effect as a punctual one.
+import server/store
+import ./counts { Counts }
+import ./history { History, Record }
+import ./terms { Prices }
+
+// An agreement, a chip, and how many of that chip's records arrived before this one.
+pub type RecordKey = (Text, Text, Int)
+
+// What one chip adds to one factory's account. `account` is that account's key.
+pub data Share { account: (Text, Text), counts: Counts }
+
+pub data Account { counts: Counts = Counts {}, records: Size = 0 }
+
+pub type Ledger {
+  pub readonly records: store.Table<RecordKey, Record> = store.Table(),
+  // By agreement, chip and factory.
+  pub readonly shares: store.Table<(Text, Text, Text), Share> = store.Table(),
+  // By agreement and factory.
+  pub readonly accounts: store.Table<(Text, Text), Account> = store.Table(),
+}
+
+pub Ledger is store.Tables
+
+// A factory has no row until its first upload.
+pub fn Ledger.account(self, agreement: Str, factory: Str) -> Account {
+  @accounts.get((agreement, factory)) else Account {}
+}
+
+fn Ledger.records_of_chip(self, agreement: Str, chip: Str) -> List<Record> {
+  @records.all().under((agreement, chip)).values()
+}
+
+pub fn Ledger.chip_history(self, agreement: Str, chip: Str) -> History {
+  History.of(@records_of_chip(agreement, chip))
+}
+
+// Adds the records that aren't there yet, and returns how many that was. Each of their levels has
+// to have a price.
+pub fn Ledger.add(edit self, agreement: Str, prices: Prices, records: [Record]) -> Size {
+  added = @keep_new(agreement, records)
+  for chip in Set.of(added.map(record => record.chip)) { @recount(agreement, chip, prices) }
+  added.size
+}
+
+// Returns those of the records that were new.
+fn Ledger.keep_new(edit self, agreement: Str, records: [Record]) -> List<Record> {
+  var added = List<Record>()
+  for chip, arrivals in records.group_by(record => record.chip) {
+    var known = Set.of(@records_of_chip(agreement, chip))
+    for record in arrivals {
+      if known.has(record) { continue }
+      @records.insert((agreement, chip, known.size), record)
+      @edit_account(agreement, record.factory, account => account.records += 1)
+      known.add(record)
+      added.push(record)
+    }
+  }
+
+  added
+}
+
+fn Ledger.recount(edit self, agreement: Str, chip: Str, prices: Prices) {
+  // A factory that has programmed a chip always has a share in it, so none is ever left over.
+  for factory, now in counts.by_factory(chip, @chip_history(agreement, chip), prices) {
+    was = @shares.get((agreement, chip, factory))?.counts else Counts {}
+    if now == was { continue }
+    @shares.put((agreement, chip, factory), Share { account: (agreement, factory), counts: now })
+    @edit_account(
+      agreement,
+      factory,
+      account => account.counts = account.counts.minus(was).plus(now),
+    )
+  }
+}
+
+fn Ledger.edit_account(edit self, agreement: Str, factory: Str, change: fn(edit Account)) {
+  var account = @account(agreement, factory)
+  change(edit account)
+  @accounts.put((agreement, factory), account)
+}

@@ -1,0 +1,31 @@
+import ./samples { logged, sample_prices }
+
+test "a record that's sent again is counted once" {
+  var ledger = Ledger {}
+  (first, second) = (logged(1, "S", "A", :programmed(1)), logged(2, "S", "A", :programmed(1)))
+  expect ledger.add("acme", sample_prices, [first, first]) == 1
+  expect ledger.add("acme", sample_prices, [first, second]) == 1
+  expect ledger.account("acme", "east") == Account {
+    counts: Counts { new_units: 1, reprogrammings: 1, charged_points: 10 },
+    records: 2,
+  }
+}
+
+test "a late log moves the license to the factory that programmed the chip first" {
+  var ledger = Ledger {}
+  _ = ledger.add("acme", sample_prices, [logged(9, "S", "A", :programmed(2))])
+  expect ledger.account("acme", "east").counts == Counts { new_units: 1, charged_points: 15 }
+
+  _ = ledger.add("acme", sample_prices, [logged(1, "S", "A", :programmed(1), "west")])
+  expect ledger.account("acme", "west").counts == Counts { new_units: 1, charged_points: 10 }
+  expect ledger.account("acme", "east").counts == Counts { upgrades: 1, charged_points: 5 }
+}
+
+test "each agreement counts its own chips, even if one's name begins with another's" {
+  var ledger = Ledger {}
+  records = [logged(1, "S", "A", :programmed(1)), logged(1, "T", "AB", :programmed(1))]
+  for agreement in ["acme-two", "acme"] {
+    expect ledger.add(agreement, sample_prices, records) == 2
+    expect ledger.account(agreement, "east").counts == Counts { new_units: 2, charged_points: 20 }
+  }
+}
