@@ -44,3 +44,14 @@ pub fn permit_factory_view(state: State, caller: SignedIn<Text>, agreement: Str,
     fail error.forbidden("this key is another factory's", code: "not_allowed")
   }
 }
+
+// Returns the factory in whose name the caller logs. Not even the vendor can log for a factory.
+pub fn logging_factory(state: State, caller_id: Str, agreement: Str) -> Text {
+  claim if succeeds { holds_key(state, caller_id, agreement, :factory(result)) }
+
+  if state.keys.has(caller_id) and holder_in(state, caller_id, agreement) is :factory(factory) {
+    return factory
+  }
+
+  fail error.forbidden("only a factory's key can upload logs", code: "not_allowed")
+}

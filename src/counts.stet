@@ -1,9 +1,10 @@
 // What a factory has done and been charged for, with one chip or with all of them.
+import json { Json }
 import ./charges
 import ./history { History }
 import ./terms { Prices }
 
-pub data Counts {
+pub data Counts is Json {
   new_units: Size = 0,
   replacement_chips: Size = 0,
   reprogrammings: Size = 0,

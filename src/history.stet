@@ -2,7 +2,8 @@
 
 pub type Level = Int where 1 <= it <= 64
 
-// `replaced` holds the chip that came out of the unit. The record's own chip is the one that went in.
+// `replaced` holds the chip that came out of the unit. The record's own chip is the one that went
+// in.
 pub type Event = replaced(Text) | programmed(Level) | failed | scrapped | passed
 
 // A record has no id. Two that are the same in every field are one record, sent twice.

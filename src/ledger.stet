@@ -25,6 +25,8 @@ pub type Ledger {
 
 pub Ledger is store.Tables
 
+pub fn Ledger.new() -> Ledger { Ledger {} }
+
 // A factory has no row until its first upload.
 pub fn Ledger.account(self, agreement: Str, factory: Str) -> Account {
   @accounts.get((agreement, factory)) else Account {}

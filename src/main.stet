@@ -11,10 +11,12 @@ import server/saved_state
 import ./access
 import ./reports
 import ./state { database, vendor_role }
+import ./uploads
 import ./vendor
 
 fn add_routes(edit router: http.Router<Text>) {
   vendor.add_routes(edit router)
+  uploads.add_routes(edit router)
   reports.add_routes(edit router)
   router.health("/healthz", () => true)
 }

@@ -1,7 +1,8 @@
 // These tests run the real server on a simulated network, disk and clock.
+import tasks
 import server/access_test { Customer }
 import server/request_search
-import server/scenarios { TestClient, anonymous, as_user, kill, start }
+import server/scenarios { Reply, TestClient, anonymous, as_user, kill, start }
 
 with scenarios
 
@@ -38,6 +39,26 @@ fn agree(name: Str) -> Parties {
 fn with_new_key(name: Str, keys_path: Str) -> TestClient {
   as_user(name).with_login(the_vendor().post(keys_path, ""))
 }
+
+// A record from the day before a scene starts. `more` has any further fields.
+fn entry(minute: Int, serial: Str, chip: Str, event: Str, more: Str = "") -> Text {
+  at = "2027-02-28T08:{minute.zero_pad(2)}:00Z"
+  "\{\"at\":\"{at}\",\"station\":\"one\",\"serial\":\"{serial}\",\"chip\":\"{chip}\",\"event\":\"{event}\"{more}}"
+}
+
+fn programmed(minute: Int, serial: Str, chip: Str, level: Int) -> Text {
+  entry(minute, serial, chip, "programmed", ",\"level\":{level}")
+}
+
+fn replaced(minute: Int, serial: Str, old_chip: Str, new_chip: Str) -> Text {
+  entry(minute, serial, new_chip, "chip_replaced", ",\"old_chip\":\"{old_chip}\"")
+}
+
+fn Parties.upload(self, client: TestClient, entries: [Text]) -> Reply {
+  client.post("{@path}/logs", "\{\"records\":[{entries.join(",")}]}")
+}
+
+fn Parties.report(self, factory: Str) -> Reply { @auditor.get("{@path}/factories/{factory}") }
 
 test "only the vendor makes an agreement, and it survives a crash" {
   with_server(() => {
@@ -121,10 +142,99 @@ test "a factory or a key needs something to belong to" {
   })
 }
 
+test "an upload is counted once, however its chips and times are spelled" {
+  with_server(() => {
+    acme = agree("acme")
+    log = [programmed(1, "S1", "AB01", 1), entry(2, "S1", "AB01", "test_passed")]
+    expect acme.upload(acme.east, log).body == `{"added":2,"repeated":0}`
+
+    respelled = programmed(1, "s1", "ab01", 1).replace("08:01:00Z", "16:01:00+08:00")
+    again = acme.upload(acme.east, [respelled, programmed(3, "S1", "ab01", 2)])
+    expect again.body == `{"added":1,"repeated":1}`
+
+    report = acme.report("east")
+    expect report.int_at("records") == 3 and report.int_at("counts.new_units") == 1
+    expect report.int_at("counts.upgrades") == 1 and report.int_at("counts.charged_points") == 15
+  })
+}
+
+test "one bad record is named, and nothing of its upload is kept" {
+  with_server(() => {
+    acme = agree("acme")
+    for (bad, field) in [
+      (programmed(1, "S", "A", 4), "level"),
+      (programmed(1, "S", "A", 0), "level"),
+      (entry(1, "S", "A", "programmed"), "level"),
+      (entry(1, "S", "A", "scrapped", `,"level":1`), "level"),
+      (entry(1, "S", "A", "scrapped", `,"old_chip":"B"`), "old_chip"),
+      (entry(1, "S", "A", "chip_replaced"), "old_chip"),
+      (replaced(1, "S", "a", "A"), "old_chip"),
+      (entry(1, "S", "A", "shipped"), "event"),
+      (entry(1, "", "A", "scrapped"), "serial"),
+      (entry(1, "S", "A ", "scrapped"), "chip"),
+      (entry(11, "S", "A", "scrapped").replace("02-28T08", "03-01T09"), "at"),
+    ] {
+      reply = acme.upload(acme.east, [programmed(0, "T", "C", 1), bad])
+      expect reply.status() == 400 and reply.text_at("field") == "records[1].{field}"
+    }
+
+    expect acme.report("east").int_at("records") == 0
+    slightly_fast = entry(9, "S", "A", "scrapped").replace("02-28T08", "03-01T09")
+    expect acme.upload(acme.east, [slightly_fast]).status() == 200
+  })
+}
+
+test "only a factory of the agreement may upload" {
+  with_server(() => {
+    (acme, other) = (agree("acme"), agree("other"))
+    log = [programmed(1, "S", "A", 1)]
+    expect acme.upload(anonymous(), log).status() == 401
+    expect acme.upload(acme.auditor, log).status() == 403
+    expect acme.upload(the_vendor(), log).status() == 403
+    expect acme.upload(other.east, log).status() == 404
+  })
+}
+
+// Both factories upload at once, and east sends its log twice.
+fn Parties.upload_together(self) -> List<Reply> {
+  tasks.map_index(3, i => match i {
+    0 => @upload(@west, [programmed(2, "S", "A", 3)])
+    else => @upload(@east, [programmed(1, "S", "A", 1), programmed(1, "T", "B", 1)])
+  })
+}
+
+fn Parties.charged(self, factory: Str) -> Int { @report(factory).int_at("counts.charged_points") }
+
+test "uploads at the same time charge a chip once" {
+  with_server(() => {
+    acme = agree("acme")
+    replies = simulate(only: [], () => acme.upload_together())
+    expect replies.sum(reply => reply.int_at("added")) == 3
+    expect acme.charged("east") == 20 and acme.charged("west") == 15
+  })
+}
+
+test "whatever fails, an upload is kept whole if it was acknowledged, and can be sent again" {
+  with_server(() => {
+    acme = agree("acme")
+    replies = simulate(() => acme.upload_together())
+    kept_of_east = acme.report("east").int_at("records")
+    expect kept_of_east is 0 | 2
+    if replies[0].end is :status(200) { expect acme.report("west").int_at("records") == 1 }
+    if replies[1..].any(reply => reply.end is :status(200)) { expect kept_of_east == 2 }
+
+    expect acme.upload_together().all(reply => reply.status() == 200)
+    expect acme.charged("east") == 20 and acme.charged("west") == 15
+  })
+}
+
 // The next two tests find each route by themselves, starting from this.
 fn set_up_customer(name: Str) -> Customer {
   parties = agree(name)
-  expect parties.auditor.get("{parties.path}/factories/east").status() == 200
+  serial = "{name}-1"
+  log = [programmed(1, serial, "{name}-a", 1), replaced(2, serial, "{name}-a", "{name}-b")]
+  expect parties.upload(parties.east, log).status() == 200
+  expect parties.report("east").status() == 200
   spare = the_vendor().post("{parties.path}/auditor-keys", "")
   revoke = the_vendor().new_request("DELETE", "{parties.path}/keys/{spare.text_at("id")}", "")
   Customer {

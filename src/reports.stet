@@ -1,16 +1,17 @@
-// The routes that say what each factory may use.
+// The routes that say what each factory has used.
 import error
 import json { Json }
 import server/http { Request, SignedIn }
 import server/verbs { Verbs }
 import ./access
+import ./counts { Counts }
 import ./state { database }
 
 pub fn add_routes(edit router: http.Router<Text>) {
   router.read("GET /agreements/:agreement/factories/:factory", show_factory)
 }
 
-data FactoryReport is Json { factory: Text, allowance: Int }
+data FactoryReport is Json { factory: Text, allowance: Int, records: Int, counts: Counts }
 
 fn show_factory(
   caller: SignedIn<Text>,
@@ -20,9 +21,8 @@ fn show_factory(
 ) -> FactoryReport {
   database.read(request, state => {
     access.permit_factory_view(state, caller, agreement, factory)
-    FactoryReport {
-      factory,
-      allowance: error.found(state.factories.get((agreement, factory))).allowance,
-    }
+    allowance = error.found(state.factories.get((agreement, factory))).allowance
+    account = state.ledger.account(agreement, factory)
+    FactoryReport { factory, allowance, records: account.records, counts: account.counts }
   })
 }

@@ -2,6 +2,7 @@
 import error
 import server/saved_state { Tx }
 import server/store
+import ./ledger { Ledger }
 import ./terms { Allowance, Terms }
 
 pub const vendor_role = 1
@@ -25,9 +26,17 @@ pub type State {
   pub agreements: store.Table<Text, Terms> = store.Table(),
   pub factories: store.Table<(Text, Text), Factory> = store.Table(),  // by agreement and name
   pub keys: store.Table<Text, AccessKey, store.InMemory, KeyIndexes> = store.Table(),
+  pub ledger: Ledger = Ledger(),
 }
 
 pub State is store.Tables
+
+pub fn State.require_agreement(self, agreement: Str) {
+  if not @agreements.has(agreement) { fail error.not_found() }
+}
+
+// Fails with 404 if there's no such agreement.
+pub fn State.terms(self, agreement: Str) -> Terms { error.found(@agreements.get(agreement)) }
 
 pub const database = saved_state.Database<State>.new()
 
@@ -41,7 +50,7 @@ pub State is saved_state.Stored {
 
   fn rules(before: State, after: State, edit tx: Tx) {
     // A new table won't compile until it's listed here.
-    State { agreements, factories, keys } = after
+    State { agreements, factories, keys, ledger } = after
 
     only_vendor = tx.role == vendor_role
       or (agreements.all_changes(before.agreements, (_, _, _) => false)
@@ -59,5 +68,27 @@ pub State is saved_state.Stored {
       prices_are_kept,
       message: "A level's price can't change, though higher levels can be added.",
     )
+
+    records_are_kept = ledger.records.all_old_rows(before.ledger.records, _ => false)
+    tx.guard_rule("a record is never changed or removed", records_are_kept)
+
+    in_own_name = ledger.records.all_changes(before.ledger.records, ((agreement, _, _), _, new) => {
+      record = new else return true
+      before.keys.get(tx.user_id) is some(key)
+        and key.agreement == agreement
+        and key.holder == :factory(record.factory)
+    })
+
+    tx.guard_rule("a factory logs only in its own name", in_own_name)
+
+    charges_add_up = ledger.shares.totals_match(
+      before.ledger.shares,
+      key: share => share.account,
+      amount: share => share.counts.charged_points,
+      totals: ledger.accounts,
+      totals_before: before.ledger.accounts,
+      total: account => account.counts.charged_points,
+    )
+    tx.guard_rule("a factory is charged the sum of what its chips cost", charges_add_up)
   }
 }

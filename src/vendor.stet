@@ -6,7 +6,7 @@ import server/auth
 import server/http { Request, Response, Staff }
 import server/verbs { Verbs }
 import ./names { Name }
-import ./state { AccessKey, database, Factory, Holder, State }
+import ./state { AccessKey, database, Factory, Holder }
 import ./terms { Allowance, Terms }
 
 pub fn add_routes(edit router: http.Router<Text>) {
@@ -17,10 +17,6 @@ pub fn add_routes(edit router: http.Router<Text>) {
   router.write("POST /agreements/:agreement/auditor-keys", add_auditor_key)
   router.read("GET /agreements/:agreement/keys", list_keys)
   router.write("DELETE /agreements/:agreement/keys/:id", revoke_key)
-}
-
-fn require_agreement(state: State, agreement: Str) {
-  if not state.agreements.has(agreement) { fail error.not_found() }
 }
 
 // `State.rules` refuses a change to a level's price.
@@ -42,7 +38,7 @@ fn put_factory(
   limits: FactoryLimits,
 ) -> Response {
   database.write(request, vendor, (state, _) => {
-    require_agreement(state, agreement)
+    state.require_agreement(agreement)
     status: u16 = if state.factories.has((agreement, factory)) { 200 } else { 201 }
     state.factories.put((agreement, factory), Factory { allowance: limits.allowance })
     http.json_of(status, limits)
@@ -76,7 +72,7 @@ fn add_key(vendor: Staff<Text>, request: Request, agreement: Str, holder: Holder
   token = auth.new_token()
   hash = codec.hex(token.hash)
   response = database.write(request, vendor, (state, tx) => {
-    require_agreement(state, agreement)
+    state.require_agreement(agreement)
     if holder is :factory(factory) and not state.factories.has((agreement, factory)) {
       fail error.not_found()
     }
@@ -91,7 +87,7 @@ fn add_key(vendor: Staff<Text>, request: Request, agreement: Str, holder: Holder
 
 fn list_keys(_: Staff<Text>, request: Request, agreement: Str) -> KeyList {
   database.read(request, state => {
-    require_agreement(state, agreement)
+    state.require_agreement(agreement)
     rows = state.keys.all_with_key(it => it.agreement, agreement)
     KeyList { keys: rows.map(row => key_view(row.key(), row.value().holder)) }
   })
