@@ -1,6 +1,7 @@
 // What a factory has done and been charged for, with one chip or with all of them.
 import json { Json }
 import ./charges
+import ./failures
 import ./history { History }
 import ./terms { Prices }
 
@@ -10,6 +11,8 @@ pub data Counts is Json {
   reprogrammings: Size = 0,
   upgrades: Size = 0,
   charged_points: Size = 0,
+  failed_chips: Size = 0,
+  failed_points: Size = 0,  // the part of `charged_points` that went on chips that failed
 }
 
 pub fn Counts.plus(self, other: Counts) -> Counts { @combined(other, (own, more) => own + more) }
@@ -24,11 +27,15 @@ fn Counts.combined(self, other: Counts, combine: fn(Size, Size) -> Int) -> Count
     reprogrammings: combine(@reprogrammings, other.reprogrammings),
     upgrades: combine(@upgrades, other.upgrades),
     charged_points: combine(@charged_points, other.charged_points),
+    failed_chips: combine(@failed_chips, other.failed_chips),
+    failed_points: combine(@failed_points, other.failed_points),
   }
 }
 
-// Returns what this chip adds to the counts of each factory that has programmed it.
+// Returns what this chip adds to the counts of each factory that has programmed it. If it
+// failed, each of them may be credited with what it paid.
 pub fn by_factory(chip: Str, history: History, prices: Prices) -> Map<Text, Counts> {
+  has_failed = failures.fate(chip, history) is :written_off
   var shares = Map<Text, Counts>()
   for charge in charges.for_chip(chip, history, prices) {
     edit share = shares.get_or_insert(charge.record.factory, Counts {})
@@ -38,6 +45,11 @@ pub fn by_factory(chip: Str, history: History, prices: Prices) -> Map<Text, Coun
       :replacement_chip => share.replacement_chips += 1
       :reprogramming => share.reprogrammings += 1
       :upgrade => share.upgrades += 1
+    }
+
+    if has_failed {
+      share.failed_points += charge.points
+      if charge.work.takes_license() { share.failed_chips += 1 }
     }
   }
 

@@ -10,13 +10,34 @@ import ./terms { Prices }
 // An agreement, a chip, and how many of that chip's records arrived before this one.
 pub type RecordKey = (Text, Text, Int)
 
+// Each key begins with the agreement.
+pub data RecordIndexes {
+  removed_chip: store.Index<(Text, Text)>,
+  scrapped_serial: store.Index<(Text, Text)>,
+  // By serial number and time. The factory and the station break ties, or else arrival would.
+  pass: store.Index<(Text, Text, Moment, Text, Text)>,
+}
+
+pub RecordIndexes is store.Indexes<RecordKey, Record> {
+  fn add_keys(edit self, key: RecordKey, record: Record) {
+    (agreement, _, _) = key
+    match record.event {
+      :replaced(chip) => @removed_chip.add((agreement, chip))
+      :scrapped => @scrapped_serial.add((agreement, record.serial))
+      :passed => @pass.add((agreement, record.serial, record.at, record.factory, record.station))
+      :programmed(_) | :failed => {}
+    }
+  }
+}
+
 // What one chip adds to one factory's account. `account` is that account's key.
 pub data Share { account: (Text, Text), counts: Counts }
 
 pub data Account { counts: Counts = Counts {}, records: Size = 0 }
 
 pub type Ledger {
-  pub readonly records: store.Table<RecordKey, Record> = store.Table(),
+  pub readonly records: store.Table<RecordKey, Record, store.InMemory, RecordIndexes> =
+    store.Table(),
   // By agreement, chip and factory.
   pub readonly shares: store.Table<(Text, Text, Text), Share> = store.Table(),
   // By agreement and factory.
@@ -36,15 +57,46 @@ fn Ledger.records_of_chip(self, agreement: Str, chip: Str) -> List<Record> {
   @records.all().under((agreement, chip)).values()
 }
 
+// Has every record that names the chip, and the next pass of each unit that was scrapped with it.
+// `chips_affected_by` has to match this.
 pub fn Ledger.chip_history(self, agreement: Str, chip: Str) -> History {
-  History.of(@records_of_chip(agreement, chip))
+  own = @records_of_chip(agreement, chip)
+  removals = @records.all_with_key(it => it.removed_chip, (agreement, chip)).values()
+  var passes_with_other_chips = List<Record>()
+  for scrap in own.filter(record => record.event is :scrapped) {
+    if @next_pass(agreement, scrap) is some(pass) and pass.chip != chip {
+      passes_with_other_chips.push(pass)
+    }
+  }
+
+  History.of(own + removals + Set.of(passes_with_other_chips).keys())
+}
+
+fn Ledger.next_pass(self, agreement: Str, scrap: Record) -> Record? {
+  passes = @records.all_by(it => it.pass).under((agreement, scrap.serial))
+  passes.from((agreement, scrap.serial, scrap.at)).limit(1).values().first()
+}
+
+// Returns the chips whose histories may include one of these records.
+fn Ledger.chips_affected_by(self, agreement: Str, records: [Record]) -> Set<Text> {
+  var chips = Set.of(records.map(record => record.chip))
+  chips.extend(records.filter_map(record => record.removed_chip()))
+  for serial in Set.of(records.filter(record => record.event is :passed).map(pass => pass.serial)) {
+    for (_, chip, _) in @records
+        .all_with_key(it => it.scrapped_serial, (agreement, serial))
+        .keys() {
+      chips.add(chip)
+    }
+  }
+
+  chips
 }
 
 // Adds the records that aren't there yet, and returns how many that was. Each of their levels has
 // to have a price.
 pub fn Ledger.add(edit self, agreement: Str, prices: Prices, records: [Record]) -> Size {
   added = @keep_new(agreement, records)
-  for chip in Set.of(added.map(record => record.chip)) { @recount(agreement, chip, prices) }
+  for chip in @chips_affected_by(agreement, added) { @recount(agreement, chip, prices) }
   added.size
 }
 

@@ -29,3 +29,28 @@ test "each agreement counts its own chips, even if one's name begins with anothe
     expect ledger.account(agreement, "east").counts == Counts { new_units: 2, charged_points: 20 }
   }
 }
+
+test "each factory's part of a failed chip is a failure of its own, until the unit passes" {
+  var ledger = Ledger {}
+  _ = ledger.add("acme", sample_prices, [
+    logged(1, "S", "A", :programmed(1)),
+    logged(2, "S", "A", :programmed(2), "west"),
+  ])
+  _ = ledger.add("acme", sample_prices, [logged(3, "S", "A", :scrapped, "west")])
+  expect ledger.account("acme", "east").counts is Counts { failed_chips: 1, failed_points: 10, .. }
+  expect ledger.account("acme", "west").counts is Counts { failed_chips: 0, failed_points: 5, .. }
+
+  _ = ledger.add("acme", sample_prices, [logged(4, "S", each("A", "B"), :passed)])
+  expect ledger.account("acme", "east").counts == Counts { new_units: 1, charged_points: 10 }
+  expect ledger.account("acme", "west").counts == Counts { upgrades: 1, charged_points: 5 }
+}
+
+test "a replaced chip is a failure, whichever log comes first" {
+  var ledger = Ledger {}
+  records = [logged(1, "S", "A", :programmed(1)), logged(2, "S", "B", :replaced("A"))]
+  for record in each(records.sorted_by(it => it.at), records.reversed()) {
+    _ = ledger.add("acme", sample_prices, [record])
+  }
+
+  expect ledger.account("acme", "east").counts.failed_points == 10
+}

@@ -90,5 +90,15 @@ pub State is saved_state.Stored {
       total: account => account.counts.charged_points,
     )
     tx.guard_rule("a factory is charged the sum of what its chips cost", charges_add_up)
+
+    failures_add_up = ledger.shares.totals_match(
+      before.ledger.shares,
+      key: share => share.account,
+      amount: share => share.counts.failed_points,
+      totals: ledger.accounts,
+      totals_before: before.ledger.accounts,
+      total: account => account.counts.failed_points,
+    )
+    tx.guard_rule("a factory's failures are the sum of its failed chips", failures_add_up)
   }
 }
