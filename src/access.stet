@@ -45,6 +45,15 @@ pub fn permit_factory_view(state: State, caller: SignedIn<Text>, agreement: Str,
   }
 }
 
+// Auditors see all that the agreement's factories have logged.
+pub fn permit_audit(state: State, caller: SignedIn<Text>, agreement: Str) {
+  claim succeeds == (caller.role == vendor_role or holds_key(state, caller.id, agreement, :auditor))
+
+  if caller.role != vendor_role and holder_in(state, caller.id, agreement) is not :auditor {
+    fail error.forbidden("only an auditor may see this", code: "not_allowed")
+  }
+}
+
 // Returns the factory in whose name the caller logs. Not even the vendor can log for a factory.
 pub fn logging_factory(state: State, caller_id: Str, agreement: Str) -> Text {
   claim if succeeds { holds_key(state, caller_id, agreement, :factory(result)) }

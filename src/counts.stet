@@ -1,6 +1,6 @@
 // What a factory has done and been charged for, with one chip or with all of them.
 import json { Json }
-import ./charges
+import ./charges { Charge }
 import ./failures
 import ./history { History }
 import ./terms { Prices }
@@ -35,9 +35,28 @@ fn Counts.combined(self, other: Counts, combine: fn(Size, Size) -> Int) -> Count
 // Returns what this chip adds to the counts of each factory that has programmed it. If it
 // failed, each of them may be credited with what it paid.
 pub fn by_factory(chip: Str, history: History, prices: Prices) -> Map<Text, Counts> {
+  claim every factory: Text {
+    (result.get(factory)?.charged_points else 0)
+      == owed_by(factory, charges.for_chip(chip, history, prices))
+  }
+
+  claim every _, share in result {
+    share.failed_points
+      == if failures.fate(chip, history) is :written_off { share.charged_points } else { 0 }
+  }
+
   has_failed = failures.fate(chip, history) is :written_off
+  bill = charges.for_chip(chip, history, prices)
   var shares = Map<Text, Counts>()
-  for charge in charges.for_chip(chip, history, prices) {
+  for done, charge in bill {
+    invariant every factory: Text {
+      (shares.get(factory)?.charged_points else 0) == owed_by(factory, bill[..done])
+    }
+
+    invariant every _, share in shares {
+      share.failed_points == if has_failed { share.charged_points } else { 0 }
+    }
+
     edit share = shares.get_or_insert(charge.record.factory, Counts {})
     share.charged_points += charge.points
     match charge.work {
@@ -54,4 +73,8 @@ pub fn by_factory(chip: Str, history: History, prices: Prices) -> Map<Text, Coun
   }
 
   shares
+}
+
+spec fn owed_by(factory: Str, bill: [Charge]) -> Int {
+  bill.sum(charge => if charge.record.factory == factory { charge.points } else { 0 })
 }

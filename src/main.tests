@@ -195,6 +195,39 @@ test "only a factory of the agreement may upload" {
   })
 }
 
+test "a factory learns how many more it may build, as units fail and come back" {
+  with_server(() => {
+    acme = agree("acme")
+    _ = acme.upload(acme.east, List.filled_by(30, i => programmed(1, "S{i}", "C{i}", 1)))
+    expect acme.report("east").json_at("may_build")
+      == `[{"level":1,"price":10,"units":70},{"level":2,"price":15,"units":46},{"level":3,"price":25,"units":28}]`
+
+    // Four are scrapped, but 10% covers only three.
+    _ = acme.upload(acme.east, List.filled_by(4, i => entry(2, "S{i}", "C{i}", "scrapped")))
+    expect acme.report("east").int_at("credited_points") == 30
+    expect acme.report("east").int_at("may_build.0.units") == 73
+
+    _ = acme.upload(acme.west, List.filled_by(2, i => entry(3, "S{i}", "C{i}", "test_passed")))
+    expect acme.report("east").int_at("credited_points") == 20
+    expect acme.report("east").int_at("may_build.0.units") == 72
+    expect acme.report("west").int_at("may_build.0.units") == 100
+  })
+}
+
+test "units beyond the allowance are still counted, and the auditor sees every factory" {
+  with_server(() => {
+    acme = agree("acme")
+    _ = acme.upload(acme.east, List.filled_by(41, i => programmed(1, "S{i}", "C{i}", 3)))
+    _ = acme.upload(acme.west, [programmed(1, "T", "D", 1)])
+    report = acme.auditor.get(acme.path)
+    expect report.int_at("counts.new_units") == 42
+    expect report.int_at("factories.0.remaining_points") == -25
+    expect report.int_at("factories.0.may_build.0.units") == 0
+    expect report.int_at("factories.1.remaining_points") == 990
+    expect acme.east.get(acme.path).status() == 403
+  })
+}
+
 // Both factories upload at once, and east sends its log twice.
 fn Parties.upload_together(self) -> List<Reply> {
   tasks.map_index(3, i => match i {
@@ -234,7 +267,10 @@ fn set_up_customer(name: Str) -> Customer {
   serial = "{name}-1"
   log = [programmed(1, serial, "{name}-a", 1), replaced(2, serial, "{name}-a", "{name}-b")]
   expect parties.upload(parties.east, log).status() == 200
-  expect parties.report("east").status() == 200
+  for page in ["", "/factories/east"] {
+    expect parties.auditor.get("{parties.path}{page}").status() == 200
+  }
+
   spare = the_vendor().post("{parties.path}/auditor-keys", "")
   revoke = the_vendor().new_request("DELETE", "{parties.path}/keys/{spare.text_at("id")}", "")
   Customer {
