@@ -1,8 +1,9 @@
-// Every record that has been accepted, and the counts that follow from them.
+// Every record that has been accepted, and the counts and flags that follow from them.
 //
-// The records are the only facts. Whenever one is added, each chip that it bears on is counted
-// again from its whole history, so a late log has the same effect as a punctual one.
+// The records are the only facts. Whenever one is added, each chip and unit that it bears on is
+// judged again from its whole history, so a late log has the same effect as a punctual one.
 import server/store
+import ./contradictions
 import ./counts { Counts }
 import ./history { History, Record }
 import ./terms { Prices }
@@ -12,6 +13,7 @@ pub type RecordKey = (Text, Text, Int)
 
 // Each key begins with the agreement.
 pub data RecordIndexes {
+  serial: store.Index<(Text, Text)>,
   removed_chip: store.Index<(Text, Text)>,
   scrapped_serial: store.Index<(Text, Text)>,
   // By serial number and time. The factory and the station break ties, or else arrival would.
@@ -21,6 +23,7 @@ pub data RecordIndexes {
 pub RecordIndexes is store.Indexes<RecordKey, Record> {
   fn add_keys(edit self, key: RecordKey, record: Record) {
     (agreement, _, _) = key
+    @serial.add((agreement, record.serial))
     match record.event {
       :replaced(chip) => @removed_chip.add((agreement, chip))
       :scrapped => @scrapped_serial.add((agreement, record.serial))
@@ -35,6 +38,9 @@ pub data Share { account: (Text, Text), counts: Counts }
 
 pub data Account { counts: Counts = Counts {}, records: Size = 0 }
 
+// What has a contradictory history. A unit is known by its serial number.
+pub type Subject = chip | unit
+
 pub type Ledger {
   pub readonly records: store.Table<RecordKey, Record, store.InMemory, RecordIndexes> =
     store.Table(),
@@ -42,6 +48,8 @@ pub type Ledger {
   pub readonly shares: store.Table<(Text, Text, Text), Share> = store.Table(),
   // By agreement and factory.
   pub readonly accounts: store.Table<(Text, Text), Account> = store.Table(),
+  // By agreement, the subject's name, and the chip or the serial number.
+  pub readonly flags: store.Table<(Text, Text, Text), Subject> = store.Table(),
 }
 
 pub Ledger is store.Tables
@@ -55,6 +63,10 @@ pub fn Ledger.account(self, agreement: Str, factory: Str) -> Account {
 
 fn Ledger.records_of_chip(self, agreement: Str, chip: Str) -> List<Record> {
   @records.all().under((agreement, chip)).values()
+}
+
+pub fn Ledger.unit_history(self, agreement: Str, serial: Str) -> History {
+  History.of(@records.all_with_key(it => it.serial, (agreement, serial)).values())
 }
 
 // Has every record that names the chip, and the next pass of each unit that was scrapped with it.
@@ -96,7 +108,17 @@ fn Ledger.chips_affected_by(self, agreement: Str, records: [Record]) -> Set<Text
 // to have a price.
 pub fn Ledger.add(edit self, agreement: Str, prices: Prices, records: [Record]) -> Size {
   added = @keep_new(agreement, records)
-  for chip in @chips_affected_by(agreement, added) { @recount(agreement, chip, prices) }
+  for chip in @chips_affected_by(agreement, added) {
+    history = @chip_history(agreement, chip)
+    @recount(agreement, chip, history, prices)
+    @set_flag(agreement, :chip, chip, not contradictions.in_chip(chip, history).is_empty())
+  }
+
+  for serial in Set.of(added.map(record => record.serial)) {
+    found = contradictions.in_unit(@unit_history(agreement, serial))
+    @set_flag(agreement, :unit, serial, found is not none)
+  }
+
   added.size
 }
 
@@ -117,9 +139,9 @@ fn Ledger.keep_new(edit self, agreement: Str, records: [Record]) -> List<Record>
   added
 }
 
-fn Ledger.recount(edit self, agreement: Str, chip: Str, prices: Prices) {
+fn Ledger.recount(edit self, agreement: Str, chip: Str, history: History, prices: Prices) {
   // A factory that has programmed a chip always has a share in it, so none is ever left over.
-  for factory, now in counts.by_factory(chip, @chip_history(agreement, chip), prices) {
+  for factory, now in counts.by_factory(chip, history, prices) {
     was = @shares.get((agreement, chip, factory))?.counts else Counts {}
     if now == was { continue }
     @shares.put((agreement, chip, factory), Share { account: (agreement, factory), counts: now })
@@ -129,6 +151,12 @@ fn Ledger.recount(edit self, agreement: Str, chip: Str, prices: Prices) {
       account => account.counts = account.counts.minus(was).plus(now),
     )
   }
+}
+
+fn Ledger.set_flag(edit self, agreement: Str, subject: Subject, id: Str, is_flagged: Bool) {
+  key: (Text, Text, Text) = (agreement, subject.name, id)
+  if is_flagged == @flags.has(key) { return }
+  if is_flagged { @flags.insert(key, subject) } else { @flags.remove(key) }
 }
 
 fn Ledger.edit_account(edit self, agreement: Str, factory: Str, change: fn(edit Account)) {

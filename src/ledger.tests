@@ -54,3 +54,18 @@ test "a replaced chip is a failure, whichever log comes first" {
 
   expect ledger.account("acme", "east").counts.failed_points == 10
 }
+
+test "flags come and go as logs arrive" {
+  var ledger = Ledger {}
+  _ = ledger.add("acme", sample_prices, [
+    logged(1, "S", "A", :programmed(1)),
+    logged(4, "S", "B", :passed),
+  ])
+  expect ledger.flags.all().keys() == [("acme", "chip", "B"), ("acme", "unit", "S")]
+
+  _ = ledger.add("acme", sample_prices, [
+    logged(2, "S", "B", :replaced("A")),
+    logged(3, "S", "B", :programmed(1)),
+  ])
+  expect ledger.flags.size() == 0
+}

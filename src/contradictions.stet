@@ -1,0 +1,96 @@
+// Finds records that can't all be true of honest production. A log that arrives late may explain
+// one, and it then goes away.
+import ./failures
+import ./history { History, Record }
+
+pub type Kind =
+  | serial_on_two_chips
+  | chip_with_two_serials
+  | passed_after_write_off
+  | programmed_after_write_off
+  | passed_without_programming
+
+pub data Contradiction { kind: Kind, evidence: List<Record> }
+
+spec fn was_removed(chip: Str, records: [Record]) -> Bool {
+  any record in records { record.event is :replaced(removed) and removed == chip }
+}
+
+// `unit` has the records of one serial number. Several chips are explained only if replacements
+// lead from each to the next, and each pass was by the chip that was fitted at the time. A chip may
+// be programmed before it's fitted, and fail a test after it's taken out.
+pub fn in_unit(unit: History) -> Contradiction? {
+  // Two chips go unflagged only if a replacement took one of them out.
+  claim if result is none {
+    every one in unit.records {
+      every other in unit.records {
+        one.chip == other.chip
+          or was_removed(one.chip, unit.records)
+          or was_removed(other.chip, unit.records)
+      }
+    }
+  }
+
+  // A unit that has only ever had one chip is never flagged.
+  claim if result is not none {
+    any record in unit.records {
+      record.event is :replaced(_) or record.chip != unit.records[0].chip
+    }
+  }
+
+  // `fitted` is the chip that the unit has so far, and `witness` is the record that says so.
+  var witness =
+    unit.records.first_where(record => record.event is :replaced(_)) else try unit.records.first()
+  var fitted = witness.removed_chip() else witness.chip
+  for record in unit.records {
+    match record.event {
+      :replaced(removed) => {
+        if removed != fitted { return two_chips(witness, record) }
+        witness = record
+        fitted = record.chip
+      }
+      :passed => if record.chip != fitted { return two_chips(witness, record) }
+      :programmed(_) | :failed | :scrapped => {}
+    }
+  }
+
+  removed_chips = Set.of(unit.records.filter_map(record => record.removed_chip()))
+  stray = try unit.records.first_where(
+    record => record.chip != fitted and not removed_chips.has(record.chip)
+  )
+  two_chips(witness, stray)
+}
+
+fn two_chips(one: Record, other: Record) -> Contradiction {
+  Contradiction { kind: :serial_on_two_chips, evidence: History.of([one, other]).records }
+}
+
+// Returns one contradiction of each kind that the chip has.
+pub fn in_chip(chip: Str, history: History) -> List<Contradiction> {
+  own = history.records.filter(record => record.chip == chip or record.removed_chip() == chip)
+  programmings = own.filter(record => record.chip == chip and record.event is :programmed(_))
+  var found = List<Contradiction>()
+
+  // Reprogramming is free, so one identifier on many units would be a way to build them for
+  // nothing.
+  if own.first() is some(first)
+      and own.first_where(record => record.serial != first.serial) is some(other) {
+    found.push(Contradiction { kind: :chip_with_two_serials, evidence: [first, other] })
+  }
+
+  if failures.fate(chip, history) is :revived(write_off, pass) {
+    found.push(Contradiction { kind: :passed_after_write_off, evidence: [write_off, pass] })
+  }
+
+  write_offs = failures.write_offs(chip, history)
+  if write_offs.first() is some(write_off)
+      and programmings.first_where(record => record.at > write_off.at) is some(later) {
+    found.push(Contradiction { kind: :programmed_after_write_off, evidence: [write_off, later] })
+  }
+
+  if programmings.is_empty() and own.first_where(record => record.event is :passed) is some(pass) {
+    found.push(Contradiction { kind: :passed_without_programming, evidence: [pass] })
+  }
+
+  found
+}
