@@ -9,6 +9,7 @@ import server/config
 import server/http
 import server/saved_state
 import ./access
+import ./audits
 import ./reports
 import ./state { database, vendor_role }
 import ./uploads
@@ -18,6 +19,7 @@ fn add_routes(edit router: http.Router<Text>) {
   vendor.add_routes(edit router)
   uploads.add_routes(edit router)
   reports.add_routes(edit router)
+  audits.add_routes(edit router)
   router.health("/healthz", () => true)
 }
 

@@ -228,6 +228,74 @@ test "units beyond the allowance are still counted, and the auditor sees every f
   })
 }
 
+test "an auditor sees a unit's life, with what each step cost" {
+  with_server(() => {
+    acme = agree("acme")
+    _ = acme.upload(acme.west, [
+      replaced(3, "27/S", "A", "B"),
+      programmed(4, "27/S", "B", 1),
+      programmed(5, "27/S", "B", 2),
+      entry(6, "27/S", "B", "test_passed"),
+    ])
+    _ = acme.upload(acme.east, [
+      programmed(1, "27/S", "A", 1),
+      entry(2, "27/S", "A", "test_failed"),
+    ])
+
+    unit = acme.auditor.get("{acme.path}/units/27%2Fs")
+    expect unit.text_at("chip") == "B" and unit.text_at("status") == "passed"
+    expect unit.int_at("contradictions.size") == 0 and unit.int_at("history.size") == 6
+    expect unit.json_at("history.0")
+      == `{"at":"2027-02-28T08:01:00.000Z","event":"programmed","factory":"east","station":"one","serial":"27/S","chip":"A","level":1,"work":"new_unit","points":10}`
+    expect unit.text_at("history.2.old_chip") == "A"
+    expect unit.text_at("history.3.work") == "replacement_chip"
+    expect unit.text_at("history.4.work") == "upgrade" and unit.int_at("history.4.points") == 5
+
+    chip = acme.auditor.get("{acme.path}/chips/a")
+    expect chip.text_at("fate") == "written_off" and chip.int_at("history.size") == 3
+    expect acme.auditor.get("{acme.path}/chips/B").int_at("charged_points") == 15
+    for page in ["units/A", "chips/C"] {
+      expect acme.auditor.get("{acme.path}/{page}").status() == 404
+    }
+
+    for page in ["units/27%2FS", "chips/A", "contradictions"] {
+      expect acme.east.get("{acme.path}/{page}").status() == 403
+    }
+  })
+}
+
+test "an auditor gets the contradictory histories, a page at a time" {
+  with_server(() => {
+    acme = agree("acme")
+    _ = acme.upload(acme.east, [programmed(1, "S", "A", 1), entry(2, "S", "A", "scrapped")])
+    _ = acme.upload(acme.west, [programmed(3, "S", "B", 1), entry(4, "S", "B", "test_passed")])
+    _ = acme.upload(acme.west, [programmed(3, "T", "C", 1), entry(4, "T", "C", "test_passed")])
+
+    first = acme.auditor.get("{acme.path}/contradictions?limit=1")
+    expect first.text_at("histories.0.type") == "chip"
+      and first.text_at("histories.0.fate") == "revived"
+    expect first.text_at("histories.0.contradictions.0.kind") == "passed_after_write_off"
+    expect first.text_at("histories.0.contradictions.0.evidence.1.factory") == "west"
+
+    rest = acme.auditor.get("{acme.path}/contradictions?from={first.text_at("next")}")
+    expect rest.int_at("histories.size") == 1 and not rest.contains(`"next"`)
+    expect rest.text_at("histories.0.contradictions.0.kind") == "serial_on_two_chips"
+    expect rest.int_at("histories.0.history.size") == 4
+  })
+}
+
+test "a long history comes in pages" {
+  with_server(() => {
+    acme = agree("acme")
+    _ = acme.upload(acme.east, List.filled_by(201, i => programmed(1, "S{i.zero_pad(3)}", "A", 1)))
+    path = "{acme.path}/chips/A"
+    expect acme.auditor.get(path).int_at("history_size") == 201
+    expect acme.auditor.get(path).int_at("history.size") == 200
+    expect acme.auditor.get("{path}?skip=200").text_at("history.0.serial") == "S200"
+    expect acme.auditor.get("{path}?skip=202").int_at("history.size") == 0
+  })
+}
+
 // Both factories upload at once, and east sends its log twice.
 fn Parties.upload_together(self) -> List<Reply> {
   tasks.map_index(3, i => match i {
@@ -267,7 +335,8 @@ fn set_up_customer(name: Str) -> Customer {
   serial = "{name}-1"
   log = [programmed(1, serial, "{name}-a", 1), replaced(2, serial, "{name}-a", "{name}-b")]
   expect parties.upload(parties.east, log).status() == 200
-  for page in ["", "/factories/east"] {
+  expect parties.upload(parties.west, [programmed(3, serial, "{name}-c", 1)]).status() == 200
+  for page in ["", "/factories/east", "/units/{serial}", "/chips/{name}-a", "/contradictions"] {
     expect parties.auditor.get("{parties.path}{page}").status() == 200
   }
 
@@ -281,6 +350,10 @@ fn set_up_customer(name: Str) -> Customer {
       "/agreements/:agreement/factories/:factory/keys",
       "/agreements/:agreement/auditor-keys",
       "/agreements/:agreement/keys/*",
+    ],
+    refused: [
+      (parties.east, "GET /agreements/* except /agreements/:agreement/factories/:factory"),
+      (parties.auditor, "POST PUT DELETE /agreements/*"),
     ],
     leavers: [(as_user("{name}-spare").with_login(spare), revoke)],
   }

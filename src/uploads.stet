@@ -22,7 +22,16 @@ pub fn add_routes(edit router: http.Router<Text>) {
   })
 }
 
-type EventName = programmed | test_passed | test_failed | chip_replaced | scrapped
+pub type EventName = programmed | test_passed | test_failed | chip_replaced | scrapped
+
+pub table event_name(event: Event) -> EventName {
+  :programmed(_) => :programmed
+  :passed        => :test_passed
+  :failed        => :test_failed
+  :replaced(_)   => :chip_replaced
+  :scrapped      => :scrapped
+}
+
 type Station = Text where 1 <= it.size <= 64
 
 data LogEntry {

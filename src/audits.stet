@@ -1,0 +1,189 @@
+// The routes that show auditors the lives of units and chips, and those that are contradictory.
+import error
+import json { Json }
+import server/http { Request, SignedIn, WithSlashes }
+import server/verbs { Verbs }
+import ./access
+import ./charges { Charge, Work }
+import ./contradictions { Contradiction, Kind }
+import ./failures
+import ./history { History, Record }
+import ./names { usual_spelling }
+import ./state { database, State }
+import ./units { Status }
+import ./uploads { EventName }
+
+pub fn add_routes(edit router: http.Router<Text>) {
+  router.read("GET /agreements/:agreement/units/:serial*", show_unit)
+  router.read("GET /agreements/:agreement/chips/:chip*", show_chip)
+  router.read("GET /agreements/:agreement/contradictions", list_contradictions)
+}
+
+// A station's reference unit may be tested thousands of times, so a history comes in pages.
+const history_page_size = 200
+
+// `work` and `points` are for a programming in a history, and aren't repeated in evidence.
+data RecordView {
+  at: Moment,
+  event: EventName,
+  factory: Text,
+  station: Text,
+  serial: Text,
+  chip: Text,
+  level: Int?,
+  old_chip: Text?,
+  work: Work?,
+  points: Int?,
+}
+
+data ContradictionView { kind: Kind, evidence: List<RecordView> }
+
+data UnitView is Json {
+  serial: Text,
+  chip: Text,
+  status: Status,
+  contradictions: List<ContradictionView>,
+  history_size: Int,
+  history: List<RecordView>,
+}
+
+type FateName = in_use | written_off | revived
+
+data ChipView is Json {
+  chip: Text,
+  fate: FateName,
+  charged_points: Int,
+  contradictions: List<ContradictionView>,
+  history_size: Int,
+  history: List<RecordView>,
+}
+
+fn record_view(record: Record, charge: Charge?) -> RecordView {
+  RecordView {
+    at: record.at,
+    event: uploads.event_name(record.event),
+    factory: record.factory,
+    station: record.station,
+    serial: record.serial,
+    chip: record.chip,
+    level: if record.event is :programmed(level) { Int(level) } else { none },
+    old_chip: record.removed_chip(),
+    work: charge?.work,
+    points: charge?.points,
+  }
+}
+
+fn contradiction_view(found: Contradiction) -> ContradictionView {
+  ContradictionView {
+    kind: found.kind,
+    evidence: found.evidence.map(record => record_view(record, none)),
+  }
+}
+
+fn page_of(history: History, skip: Size) -> [Record] {
+  history.records[min(skip, history.records.size)..].first_items(history_page_size)
+}
+
+fn history_view(page: [Record], bill: [Charge]) -> List<RecordView> {
+  by_record = Map.of(bill, charge => (charge.record, charge))
+  page.map(record => record_view(record, by_record.get(record)))
+}
+
+fn unit_view(state: State, agreement: Str, serial: Str, skip: Size) -> UnitView {
+  history = state.ledger.unit_history(agreement, serial)
+  chip = error.found(units.current_chip(history))
+  page = page_of(history, skip)
+
+  // What a programming cost depends on all that was done to its chip, in any unit.
+  prices = state.terms(agreement).prices
+  bill = Set.of(page.map(record => record.chip)).keys().flat_map(each_chip => {
+    charges.for_chip(each_chip, state.ledger.chip_history(agreement, each_chip), prices)
+  })
+
+  UnitView {
+    serial,
+    chip,
+    status: units.status(history),
+    contradictions: if contradictions.in_unit(history) is some(found) {
+      [contradiction_view(found)]
+    } else {
+      []
+    },
+    history_size: history.records.size,
+    history: history_view(page, bill),
+  }
+}
+
+fn chip_view(state: State, agreement: Str, chip: Str, skip: Size) -> ChipView {
+  history = state.ledger.chip_history(agreement, chip)
+  if history.records.is_empty() { fail error.not_found() }
+  bill = charges.for_chip(chip, history, state.terms(agreement).prices)
+  ChipView {
+    chip,
+    fate: match failures.fate(chip, history) {
+      :in_use => :in_use
+      :written_off => :written_off
+      :revived(_, _) => :revived
+    },
+    charged_points: bill.sum(charge => charge.points),
+    contradictions: contradictions.in_chip(chip, history).map(contradiction_view),
+    history_size: history.records.size,
+    history: history_view(page_of(history, skip), bill),
+  }
+}
+
+data HistoryPage is http.Query { skip: Size = 0 }
+
+fn show_unit(
+  caller: SignedIn<Text>,
+  request: Request,
+  agreement: Str,
+  serial: WithSlashes,
+  page: HistoryPage,
+) -> UnitView {
+  database.read(request, state => {
+    access.permit_audit(state, caller, agreement)
+    unit_view(state, agreement, usual_spelling(serial.text), page.skip)
+  })
+}
+
+fn show_chip(
+  caller: SignedIn<Text>,
+  request: Request,
+  agreement: Str,
+  chip: WithSlashes,
+  page: HistoryPage,
+) -> ChipView {
+  database.read(request, state => {
+    access.permit_audit(state, caller, agreement)
+    chip_view(state, agreement, usual_spelling(chip.text), page.skip)
+  })
+}
+
+type PageSize = Int where 1 <= it <= 200
+data ListPage is http.Query { from: Text = "", limit: PageSize = 50 }
+
+type Life = unit(UnitView) | chip(ChipView)
+Life is Json { tag = :member("type") }
+
+data Lives { histories: List<Life>, next: Text? }
+Lives is Json
+
+fn list_contradictions(
+  caller: SignedIn<Text>,
+  request: Request,
+  agreement: Str,
+  wanted: ListPage,
+) -> Lives {
+  database.read(request, state => {
+    access.permit_audit(state, caller, agreement)
+    state.require_agreement(agreement)
+    flags = state.ledger.flags.all().under(agreement)
+    page = flags.page<Life>(wanted.from, wanted.limit, ((_, _, id), subject) => match subject {
+      :unit => :unit(unit_view(state, agreement, id, 0))
+      :chip => :chip(chip_view(state, agreement, id, 0))
+    })
+
+    Lives { histories: page.items, next: page.next }
+  })
+}
