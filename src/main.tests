@@ -296,6 +296,35 @@ test "a long history comes in pages" {
   })
 }
 
+test "the same logs in the opposite order give the same replies, even after a crash" {
+  with_server(() => {
+    log = [
+      programmed(1, "S", "A", 1),
+      programmed(2, "S", "A", 3),
+      entry(3, "S", "A", "scrapped"),
+      replaced(4, "S", "A", "B"),
+      programmed(4, "T", "B", 2),
+      entry(5, "S", "B", "test_passed"),
+    ]
+    (forward, backward) = (agree("forward"), agree("backward"))
+    for i in 0..log.size {
+      _ = forward.upload([forward.east, forward.west][i % 2], [log[i]])
+    }
+
+    for i in reverse 0..log.size {
+      _ = backward.upload([backward.east, backward.west][i % 2], [log[i]])
+      kill()
+      start([])
+    }
+
+    expect the_vendor().get(forward.path).int_at("counts.charged_points") == 40
+    for page in ["", "/contradictions", "/units/S"] {
+      expect the_vendor().get("{forward.path}{page}").body
+        == the_vendor().get("{backward.path}{page}").body
+    }
+  })
+}
+
 // Both factories upload at once, and east sends its log twice.
 fn Parties.upload_together(self) -> List<Reply> {
   tasks.map_index(3, i => match i {
