@@ -98,6 +98,7 @@ fn unit_view(state: State, agreement: Str, serial: Str, skip: Size) -> UnitView 
   prices = state.terms(agreement).prices
   bill = Set.of(page.map(record => record.chip)).keys().flat_map(each_chip => {
     charges.for_chip(each_chip, state.ledger.chip_history(agreement, each_chip), prices)
+      .filter(charge => charge.record.serial == serial)
   })
 
   UnitView {

@@ -65,6 +65,15 @@ fn Ledger.records_of_chip(self, agreement: Str, chip: Str) -> List<Record> {
   @records.all().under((agreement, chip)).values()
 }
 
+pub fn Ledger.count_naming_serial(self, agreement: Str, serial: Str) -> Int {
+  @records.count_by(it => it.serial, (agreement, serial))
+}
+
+pub fn Ledger.count_naming_chip(self, agreement: Str, chip: Str) -> Int {
+  @records.count_under((agreement, chip))
+    + @records.count_by(it => it.removed_chip, (agreement, chip))
+}
+
 pub fn Ledger.unit_history(self, agreement: Str, serial: Str) -> History {
   History.of(@records.all_with_key(it => it.serial, (agreement, serial)).values())
 }

@@ -10,6 +10,7 @@ import server/http
 import server/saved_state
 import ./access
 import ./audits
+import ./quotas
 import ./reports
 import ./state { database, vendor_role }
 import ./uploads
@@ -37,6 +38,7 @@ fn main() {
   host = settings.host("HOST") else "127.0.0.1"
   port = settings.port("PORT") else 8080
   vendor_token = read_vendor_token()
+  limits = quotas.from_settings()
   http_config = http.Config {
     max_body: 65_536,
     staff_role: vendor_role,
@@ -45,7 +47,7 @@ fn main() {
 
   // Check the settings first, since opening the data may upgrade it, and that can't be undone.
   http_config.validate(host)
-  with saved_state.Store = database.open() {
+  with saved_state.Store = database.open(), settings.Given = settings.give(limits) {
     cores.each(config.core_count(port), _ => {
       http.serve(
         host,

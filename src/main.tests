@@ -325,6 +325,19 @@ test "the same logs in the opposite order give the same replies, even after a cr
   })
 }
 
+test "a factory that has stored its quota can add no more, and others still can" {
+  with_server(() => {
+    acme = agree("acme")
+    log = List.filled_by(3, i => programmed(1, "S{i}", "C{i}", 1))
+    kill()
+    start(["MAX_FACTORY_RECORDS=2"])
+    expect acme.upload(acme.east, log).text_at("error") == "too_many_records"
+    expect acme.upload(acme.east, log[..2]).int_at("added") == 2
+    expect acme.upload(acme.east, log[..2]).int_at("repeated") == 2
+    expect acme.upload(acme.west, log[2..]).int_at("added") == 1
+  })
+}
+
 // Both factories upload at once, and east sends its log twice.
 fn Parties.upload_together(self) -> List<Reply> {
   tasks.map_index(3, i => match i {

@@ -1,11 +1,13 @@
 // The route by which stations upload their logs.
 import error
 import json { Json }
+import settings
 import server/http { Request, Response, SignedIn }
 import server/verbs { Verbs }
 import ./access
 import ./history { Event, Level, Record }
 import ./names { Marking, usual_spelling }
+import ./quotas { Quotas }
 import ./state { database }
 import ./terms { Prices }
 
@@ -64,6 +66,10 @@ fn upload(caller: SignedIn<Text>, request: Request, agreement: Str, sent: Upload
     }
 
     added = state.ledger.add(agreement, prices, records)
+    if added > 0 {
+      settings.Given<Quotas>.get().enforce(state.ledger, agreement, factory, records)
+    }
+
     http.json_of(200, Receipt { added, repeated: records.size - added })
   })
 }
