@@ -5,8 +5,9 @@ import ./history { Record }
 import ./ledger { Ledger }
 
 // A history is always read whole. Without this limit, a factory could make one too large for any
-// request's memory, and so keep the auditor from listing contradictions.
-const max_history = 20_000
+// request's memory, and so keep the auditor from listing contradictions. It also limits how many
+// scraps one pass can disprove, which all have to be counted again in one change.
+const max_history = 10_000
 
 // `factory_records` keeps one factory from filling the server's memory.
 pub data Quotas { factory_records: Int, history_records: Int }
