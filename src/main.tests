@@ -69,6 +69,7 @@ test "only the vendor makes an agreement, and it survives a crash" {
     kill()
     start([])
     expect the_vendor().put("/agreements/acme", usual_terms).status() == 200
+    expect the_vendor().get("/agreements").body == `{"agreements":["acme"]}`
   })
 }
 
@@ -388,6 +389,7 @@ fn set_up_customer(name: Str) -> Customer {
     people: [parties.auditor, parties.east, parties.west],
     staff: [the_vendor()],
     staff_only: [
+      "GET /agreements",
       "PUT /agreements/*",
       "/agreements/:agreement/factories/:factory/keys",
       "/agreements/:agreement/auditor-keys",

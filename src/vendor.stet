@@ -10,6 +10,8 @@ import ./state { AccessKey, database, Factory, Holder }
 import ./terms { Allowance, Terms }
 
 pub fn add_routes(edit router: http.Router<Text>) {
+  router.read("GET /agreements", list_agreements)
+
   // allow(mass-assignment): the vendor is meant to set all of the terms.
   router.write("PUT /agreements/:agreement", put_agreement)
   router.write("PUT /agreements/:agreement/factories/:factory", put_factory)
@@ -17,6 +19,12 @@ pub fn add_routes(edit router: http.Router<Text>) {
   router.write("POST /agreements/:agreement/auditor-keys", add_auditor_key)
   router.read("GET /agreements/:agreement/keys", list_keys)
   router.write("DELETE /agreements/:agreement/keys/:id", revoke_key)
+}
+
+data AgreementList is Json { agreements: List<Text> }
+
+fn list_agreements(_: Staff<Text>, request: Request) -> AgreementList {
+  database.read(request, state => AgreementList { agreements: state.agreements.all().keys() })
 }
 
 // `State.rules` refuses a change to a level's price.
