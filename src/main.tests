@@ -215,6 +215,30 @@ test "a factory learns how many more it may build, as units fail and come back" 
   })
 }
 
+test "times are kept to the microsecond, through a restart and before 1970" {
+  with_server(() => {
+    acme = agree("acme")
+    second = each("2027-02-28T08:05:00", "1969-12-31T23:59:59")
+    [earlier_pass, scrap, later_pass] = [
+      ("test_passed", 1),
+      ("scrapped", 2),
+      ("test_passed", 3),
+    ].map(((event, micros)) => {
+      entry(5, "S", "A", event).replace("2027-02-28T08:05:00", "{second}.00000{micros}")
+    }) else panic("there are three")
+
+    log = [programmed(1, "S", "A", 1), earlier_pass.replace(`"A"`, `"B"`), scrap]
+    expect acme.upload(acme.east, log).int_at("added") == 3
+
+    kill()
+    start([])
+    expect acme.upload(acme.east, log).int_at("added") == 0
+    expect acme.report("east").int_at("counts.failed_chips") == 1
+    expect acme.upload(acme.east, [later_pass.replace(`"A"`, `"B"`)]).int_at("added") == 1
+    expect acme.report("east").int_at("counts.failed_chips") == 0
+  })
+}
+
 test "units beyond the allowance are still counted, and the auditor sees every factory" {
   with_server(() => {
     acme = agree("acme")
