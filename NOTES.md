@@ -17,6 +17,13 @@ SPEC.md is a brief, so these were decided without the owner.
   days would otherwise both be told that they may build the same units.
 - **Is a chip the same chip under another agreement?** Here it isn't. Each agreement counts its own
   chips and serial numbers, so a chip that's programmed under two is charged under both.
+- **Can the stations' clocks be trusted?** Here they decide what's "later". A record that's dated
+  over ten minutes ahead of the server is refused, but a clock that's behind can't be told from a late
+  upload. So a pass that's dated before its unit's scrap leaves the credit in place.
+- **Is a chip that passed a test charged, if no log says that it was programmed?** Here it's only
+  flagged, since its level isn't known and the log may yet arrive.
+- **Can a mistaken record be withdrawn, or a contradiction marked as settled?** Not here. The vendor
+  can make up for a mistake by changing the allowance.
 
 ## Rules that must always hold
 1. Reprogramming a chip never uses a second license, and raising its feature level costs only the
@@ -29,3 +36,28 @@ SPEC.md is a brief, so these were decided without the owner.
    no record that was accepted is ever lost or changed.
 7. A factory logs only in its own name and sees only its own counts. Nobody but the vendor sees
    another customer's data, or changes the terms.
+
+## Other rules
+- The factory that programmed a chip first, by the logs' times, pays for its license, and one that
+  upgrades it pays the difference. A tie goes to the factory whose name sorts first. So a late log can
+  move a charge from one factory to another.
+- Lowering a chip's level refunds nothing, and raising it again to a level that it has had is free.
+- A failed chip is credited to those who paid for it, whoever scrapped it. Credit is rounded down to a
+  whole point. Failures beyond the percentage are credited later, as the factory builds more.
+- A scrap credit is lost if the chip passes under any serial number, or the serial number passes with
+  any chip. A replaced chip's credit is lost only if that chip passes.
+- `may_build` doesn't count on credit that further building would free, and can't know of logs that
+  haven't arrived. Its levels are alternatives, and don't add up.
+- Logs are accepted from a factory that's over its allowance. Its `remaining_points` are then negative.
+- A contradiction is listed for as long as the records have it, so a late log can clear one. Apart from
+  a lost credit, it changes no count.
+- A level's price never changes, and no level may cost less than the one below. Higher levels can be
+  added, up to 64. A new percentage applies to all that has been built.
+- Records that are the same in every field, and from the same factory, are one record. Times are
+  compared to the microsecond, in any time zone.
+- Chip identifiers and serial numbers are up to 64 ASCII characters with no spaces, and must have a
+  letter or a digit. Their case is ignored, and they're shown in capitals. Punctuation counts.
+- Agreements and factories are named with up to 64 lower-case letters, digits and hyphens, and can't
+  be removed. To shut a factory out, revoke its keys.
+- A chip or a serial number may be in at most 10,000 records. An upload that would pass that, or the
+  factory's quota, gets 409 and none of it is kept. Rule 4 is about the uploads that were accepted.
