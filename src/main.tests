@@ -134,6 +134,23 @@ test "a key works until it's revoked" {
   })
 }
 
+test "an upload that races with its key's revocation is either counted or gets 401" {
+  with_server(() => {
+    acme = agree("acme")
+    issued = the_vendor().post("{acme.path}/factories/east/keys", "")
+    station = as_user("station").with_login(issued)
+    (revoked, uploaded) = simulate(
+      only: [],
+      () => tasks.all(
+        () => the_vendor().delete("{acme.path}/keys/{issued.text_at("id")}"),
+        () => acme.upload(station, [programmed(1, "S", "A", 1)]),
+      ),
+    )
+    expect revoked.status() == 204
+    expect (uploaded.status(), acme.report("east").int_at("records")) is (200, 1) | (401, 0)
+  })
+}
+
 test "a factory or a key needs something to belong to" {
   with_server(() => {
     acme = agree("acme")
