@@ -13,6 +13,9 @@ SPEC.md is a brief, so these were decided without the owner.
   Otherwise one more line in a log would undo the loss.
 - **What if a pass and a scrap have the same time?** Nobody can tell which came first, so the credit
   is lost and the auditor is shown both.
+- **What if one unit has two replacements with the same time?** Here they're read in the order of their
+  factories, their stations and then the chips that went in. If that order isn't a chain, the auditor
+  is shown the unit, even though the other order might explain it.
 - **Do factories share an allowance?** Here each has its own. Two factories that are offline for
   days would otherwise both be told that they may build the same units.
 - **Is a chip the same chip under another agreement?** Here it isn't. Each agreement counts its own
@@ -51,6 +54,8 @@ SPEC.md is a brief, so these were decided without the owner.
 - Logs are accepted from a factory that's over its allowance. Its `remaining_points` are then negative.
 - A contradiction is listed for as long as the records have it, so a late log can clear one. Apart from
   a lost credit, it changes no count.
+- A replacement that's logged twice, with different times or stations, gets its unit flagged, since the
+  old chip was no longer there.
 - A level's price never changes, and no level may cost less than the one below. Higher levels can be
   added, up to 64. A new percentage applies to all that has been built.
 - Records that are the same in every field, and from the same factory, are one record. Times are

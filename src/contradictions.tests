@@ -38,6 +38,15 @@ test "replacements that fork, merge or leave a chip out explain nothing" {
   expect is_flagged([a_to_b, logged(each(1, 3), "S", "C", :programmed(1))])
 }
 
+test "a replacement that's logged twice is shown, since the old chip was no longer there" {
+  expect is_flagged([logged(1, "S", "B", :replaced("A")), logged(2, "S", "B", :replaced("A"))])
+}
+
+test "replacements at one instant are read in the order of the chips that went in" {
+  expect not is_flagged([logged(1, "S", "B", :replaced("A")), logged(1, "S", "C", :replaced("B"))])
+  expect is_flagged([logged(1, "S", "B", :replaced("C")), logged(1, "S", "A", :replaced("B"))])
+}
+
 test "a replacement doesn't cover a pass by the chip that wasn't fitted" {
   a_to_b = logged(2, "S", "B", :replaced("A"))
   expect is_flagged([a_to_b, logged(1, "S", "B", :passed)])
@@ -52,6 +61,12 @@ test "each kind of contradiction in a chip's history is found" {
   expect kinds_of_a([made, scrap, logged(3, "S", "A", :programmed(1))])
     == [:programmed_after_write_off]
   expect kinds_of_a([logged(3, "S", "A", :passed)]) == [:passed_without_programming]
+}
+
+test "scrapping a chip again doesn't hide that it was programmed after the first time" {
+  (scrap, made) = (logged(1, "S", "A", :scrapped), logged(2, "S", "A", :programmed(1)))
+  expect in_chip("A", History.of([scrap, made, logged(3, "S", "A", :scrapped)]))
+    == [Contradiction { kind: :programmed_after_write_off, evidence: [scrap, made] }]
 }
 
 test "an ordinary failure isn't a contradiction" {
