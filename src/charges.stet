@@ -11,7 +11,7 @@ pub fn Work.takes_license(self) -> Bool { self is :new_unit | :replacement_chip 
 // The record's factory pays the points.
 pub data Charge { record: Record, work: Work, points: Int }
 
-spec fn programs(record: Record, chip: Str) -> Bool {
+pub spec fn programs(record: Record, chip: Str) -> Bool {
   record.chip == chip and record.event is :programmed(_)
 }
 

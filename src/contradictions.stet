@@ -1,6 +1,7 @@
 // Finds records that can't all be true of honest production. A log that arrives late may explain
 // one, and it then goes away.
-import ./failures
+import ./charges { programs }
+import ./failures { disproves, writes_off }
 import ./history { History, Record }
 
 pub type Kind =
@@ -65,8 +66,54 @@ fn two_chips(one: Record, other: Record) -> Contradiction {
   Contradiction { kind: :serial_on_two_chips, evidence: History.of([one, other]).records }
 }
 
+spec fn names(record: Record, chip: Str) -> Bool {
+  record.chip == chip or (record.event is :replaced(removed) and removed == chip)
+}
+
+// Whether these two of the records show that the chip has this kind of contradiction. The last kind
+// needs only one record, which is then both.
+spec fn shows(kind: Kind, one: Record, other: Record, chip: Str, records: [Record]) -> Bool {
+  match kind {
+    :serial_on_two_chips => false
+    :chip_with_two_serials => names(one, chip) and names(other, chip) and one.serial != other.serial
+    :passed_after_write_off => writes_off(one, chip) and disproves(other, one, chip)
+    :programmed_after_write_off =>
+      writes_off(one, chip) and programs(other, chip) and other.at > one.at
+    :passed_without_programming => one == other
+      and one.chip == chip
+      and one.event is :passed
+      and every record in records { not programs(record, chip) }
+  }
+}
+
+spec fn is_listed_if_shown(
+  kind: Kind,
+  chip: Str,
+  records: [Record],
+  list: [Contradiction],
+) -> Bool {
+  (any found in list { found.kind == kind }) or every one in records {
+    every other in records { not shows(kind, one, other, chip, records) }
+  }
+}
+
 // Returns one contradiction of each kind that the chip has.
 pub fn in_chip(chip: Str, history: History) -> List<Contradiction> {
+  // No contradiction is missed.
+  claim is_listed_if_shown(:chip_with_two_serials, chip, history.records, result)
+  claim is_listed_if_shown(:passed_after_write_off, chip, history.records, result)
+  claim is_listed_if_shown(:programmed_after_write_off, chip, history.records, result)
+  claim is_listed_if_shown(:passed_without_programming, chip, history.records, result)
+
+  // None is made up. Each has records of the history as its evidence, and they show it.
+  claim every found in result {
+    found.evidence.first() is some(one)
+      and found.evidence.last() is some(other)
+      and history.records.has(one)
+      and history.records.has(other)
+      and shows(found.kind, one, other, chip, history.records)
+  }
+
   own = history.records.filter(record => record.chip == chip or record.removed_chip() == chip)
   programmings = own.filter(record => record.chip == chip and record.event is :programmed(_))
   var found = List<Contradiction>()

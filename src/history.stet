@@ -29,6 +29,13 @@ fn Record.position(self) -> (Moment, Int, Str, Int, Str, Str, Str, Str) {
 
 // Everything that's counted or flagged is worked out from a History.
 pub type History { pub readonly records: List<Record> }
+  claim every j in 0..@records.size {
+    every i in 0..j { may_precede(@records[i], @records[j]) }
+  }
+
+pub spec fn may_precede(one: Record, other: Record) -> Bool {
+  one.at < other.at or (one.at == other.at and (one.event is not :passed or other.event is :passed))
+}
 
 pub fn History.of(records: [Record]) -> History {
   claim every record in records { result.records.has(record) }
