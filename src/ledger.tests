@@ -1,5 +1,19 @@
 import ./samples { logged, sample_prices }
 
+// Only this module can edit a ledger's tables. state.tests uses these to do what `add` never does.
+pub fn forge_record(edit ledger: Ledger, key: RecordKey, record: Record?) {
+  if record is some(forged) { ledger.records.put(key, forged) } else { ledger.records.remove(key) }
+}
+
+pub fn forge_share(edit ledger: Ledger, key: (Text, Text, Text), counts: Counts?) {
+  forged = counts else return ledger.shares.remove(key)
+  ledger.shares.put(key, Share { account: (key.0, key.2), counts: forged })
+}
+
+pub fn forge_account(edit ledger: Ledger, key: (Text, Text), counts: Counts) {
+  ledger.accounts.put(key, Account { counts })
+}
+
 test "a record that's sent again is counted once" {
   var ledger = Ledger {}
   (first, second) = (logged(1, "S", "A", :programmed(1)), logged(2, "S", "A", :programmed(1)))

@@ -1,20 +1,28 @@
 // These tests break each rule in `State.rules` on purpose. The routes never do, so nothing else
-// would notice if a rule were weakened or removed.
+// would notice if a rule were weakened or removed. Each names the rule that refuses its edit, so
+// that another can't stand in for it.
+import ./counts { Counts }
+import ./ledger { forge_account, forge_record, forge_share }
 import ./samples { logged, sample_prices }
 
-// Returns whether the rules let the holder of a key make this edit. Each key's id is its factory's
-// name, and east has logged one record.
-fn is_allowed(key_id: Str, make_edit: fn(edit State)) -> Bool {
+const agreed = Terms { prices: sample_prices, failure_credit_percent: 10 }
+
+// Returns the rule that stops this caller from making this edit. Each key's id is its holder's
+// name. East has programmed the chip A, for 10 points.
+fn broken_rule(caller: Str, make_edit: fn(edit State)) -> Text? {
   var before = State {}
+  before.agreements.put("acme", agreed)
+  before.keys.put("auditor", AccessKey { agreement: "acme", holder: :auditor, hash: "auditor" })
   for name in ["east", "west"] {
     before.keys.put(name, AccessKey { agreement: "acme", holder: :factory(name), hash: name })
   }
 
   add_record(edit before, "acme", 1)
-  var after = copy before, tx = saved_state.fake_tx(key_id, Moment.epoch())
+  role = if caller == "vendor" { vendor_role } else { 0 }
+  var after = copy before, tx = saved_state.fake_tx(caller, Moment.epoch(), role)
   make_edit(edit after)
   saved_state.run_rules(before, after, edit tx)
-  tx.broken_rule is none
+  tx.broken_rule.map(refusal => "{refusal.text()}")
 }
 
 fn add_record(edit state: State, agreement: Str, minute: u8) {
@@ -22,21 +30,71 @@ fn add_record(edit state: State, agreement: Str, minute: u8) {
 }
 
 test "a factory logs only in its own name" {
-  expect is_allowed("east", state => add_record(edit state, "acme", 2))
-  expect not is_allowed("west", state => add_record(edit state, "acme", 2))
-  expect not is_allowed("east", state => add_record(edit state, "other", 2))
+  rule = "a factory logs only in its own name"
+  expect broken_rule("east", state => add_record(edit state, "acme", 2)) is none
+  expect broken_rule("east", state => add_record(edit state, "other", 2)) == rule
+  for caller in ["west", "auditor", "vendor", ""] {
+    expect broken_rule(caller, state => add_record(edit state, "acme", 2)) == rule
+  }
 }
 
-test "a record is never removed" {
-  expect not is_allowed("east", state => state.ledger = Ledger())
+test "a record is never changed or removed, even by the vendor" {
+  (caller, rule) = (each("east", "vendor"), "a record is never changed or removed")
+  expect broken_rule(caller, state => state.ledger = Ledger()) == rule
+  for record in [none, some(logged(2, "S", "A", :programmed(1)))] {
+    expect broken_rule(caller, state => forge_record(edit state.ledger, ("acme", "A", 0), record))
+      == rule
+  }
 }
 
-test "a factory can't change terms, allowances or keys" {
-  terms = Terms { prices: [1], failure_credit_percent: 100 }
-  expect not is_allowed("east", state => state.agreements.put("acme", terms))
-  expect not is_allowed("east", state => state.factories.put(("acme", "east"), Factory {
+test "only the vendor changes terms, allowances and keys" {
+  caller = each("east", "auditor", "", "vendor")
+  rule: Text? = if caller == "vendor" {
+    none
+  } else {
+    "only the vendor changes terms, allowances and keys"
+  }
+
+  terms = Terms { ..agreed, failure_credit_percent: 100 }
+  expect broken_rule(caller, state => state.agreements.put(each("acme", "other"), terms)) == rule
+  expect broken_rule(caller, state => state.factories.put(("acme", "east"), Factory {
     allowance: 9,
-  }))
+  })) == rule
 
-  expect not is_allowed("east", state => state.keys.remove("west"))
+  expect broken_rule(caller, state => state.keys.remove("west")) == rule
+}
+
+test "a level keeps its price, even if its agreement is removed" {
+  rule = "A level's price can't change, though higher levels can be added."
+  expect broken_rule("vendor", state => state.agreements.remove("acme")) == rule
+  cheaper = Terms { ..agreed, prices: [9, 15, 25] }
+  expect broken_rule("vendor", state => state.agreements.put("acme", cheaper)) == rule
+}
+
+// Returns the rule that's broken if east's share in the chip A and a factory's total are set to
+// these.
+fn rule_broken_by(share: Counts?, factory: Str, total: Counts) -> Text? {
+  broken_rule("east", state => {
+    forge_share(edit state.ledger, ("acme", "A", "east"), share)
+    forge_account(edit state.ledger, ("acme", factory), total)
+  })
+}
+
+test "a factory is charged the sum of what its chips cost" {
+  rule = "a factory is charged the sum of what its chips cost"
+  (paid, more) = (Counts { charged_points: 10 }, Counts { charged_points: 15 })
+  expect rule_broken_by(more, "east", more) is none
+  expect rule_broken_by(more, "east", paid) == rule
+  expect rule_broken_by(paid, "east", more) == rule
+  expect rule_broken_by(none, "east", paid) == rule
+  expect rule_broken_by(more, "west", Counts { charged_points: 5 }) == rule
+}
+
+test "a factory's failures are the sum of its failed chips" {
+  rule = "a factory's failures are the sum of its failed chips"
+  (paid, failed) = (Counts { charged_points: 10 }, Counts { charged_points: 10, failed_points: 10 })
+  expect rule_broken_by(failed, "east", failed) is none
+  expect rule_broken_by(failed, "east", paid) == rule
+  expect rule_broken_by(paid, "east", failed) == rule
+  expect rule_broken_by(failed, "west", Counts { failed_points: 10 }) == rule
 }
