@@ -151,9 +151,12 @@ fn Ledger.keep_new(edit self, agreement: Str, records: [Record]) -> List<Record>
 fn Ledger.recount(edit self, agreement: Str, chip: Str, history: History, prices: Prices) {
   // A factory that has programmed a chip always has a share in it, so none is ever left over.
   for factory, now in counts.by_factory(chip, history, prices) {
-    was = @shares.get((agreement, chip, factory))?.counts else Counts {}
+    share = @shares.get((agreement, chip, factory))
+      else Share { account: (agreement, factory), counts: Counts {} }
+    if share.account != (agreement, factory) { panic("a share is in another factory's account") }
+    was = share.counts
     if now == was { continue }
-    @shares.put((agreement, chip, factory), Share { account: (agreement, factory), counts: now })
+    @shares.put((agreement, chip, factory), Share { ..share, counts: now })
     @edit_account(
       agreement,
       factory,

@@ -14,6 +14,10 @@ pub fn forge_account(edit ledger: Ledger, key: (Text, Text), counts: Counts) {
   ledger.accounts.put(key, Account { counts })
 }
 
+pub fn forge_flag(edit ledger: Ledger, agreement: Str) {
+  ledger.set_flag(agreement, :unit, "S", true)
+}
+
 test "a record that's sent again is counted once" {
   var ledger = Ledger {}
   (first, second) = (logged(1, "S", "A", :programmed(1)), logged(2, "S", "A", :programmed(1)))

@@ -56,6 +56,8 @@ pub State is saved_state.Stored {
       or (agreements.all_changes(before.agreements, (_, _, _) => false)
         and factories.all_changes(before.factories, (_, _, _) => false)
         and keys.all_changes(before.keys, (_, _, _) => false))
+
+    // This isn't proved, since a `Staff` route would also admit a higher role, if there were one.
     tx.guard_rule("only the vendor changes terms, allowances and keys", only_vendor)
 
     prices_are_kept = agreements.all_changes(before.agreements, (_, old_terms, new_terms) => {
@@ -70,7 +72,8 @@ pub State is saved_state.Stored {
     )
 
     records_are_kept = ledger.records.all_old_rows(before.ledger.records, _ => false)
-    tx.guard_rule("a record is never changed or removed", records_are_kept)
+    kept_records_are_kept = tx.keeps_rule("a record is never changed or removed", records_are_kept)
+    proved require kept_records_are_kept
 
     in_own_name = ledger.records.all_changes(before.ledger.records, ((agreement, _, _), _, new) => {
       record = new else return true
@@ -79,7 +82,16 @@ pub State is saved_state.Stored {
         and key.holder == :factory(record.factory)
     })
 
-    tx.guard_rule("a factory logs only in its own name", in_own_name)
+    kept_in_own_name = tx.keeps_rule("a factory logs only in its own name", in_own_name)
+    proved require kept_in_own_name
+
+    own = before.keys.get(tx.user_id)?.agreement
+    in_own_agreement = ledger.shares.all_changes(before.ledger.shares, (key, _, _) => key.0 == own)
+      and ledger.accounts.all_changes(before.ledger.accounts, (key, _, _) => key.0 == own)
+      and ledger.flags.all_changes(before.ledger.flags, (key, _, _) => key.0 == own)
+    kept_in_own_agreement =
+      tx.keeps_rule("nobody changes another agreement's counts or flags", in_own_agreement)
+    proved require kept_in_own_agreement
 
     charges_add_up = ledger.shares.totals_match(
       before.ledger.shares,
@@ -89,7 +101,9 @@ pub State is saved_state.Stored {
       totals_before: before.ledger.accounts,
       total: account => account.counts.charged_points,
     )
-    tx.guard_rule("a factory is charged the sum of what its chips cost", charges_add_up)
+    kept_charges_add_up =
+      tx.keeps_rule("a factory is charged the sum of what its chips cost", charges_add_up)
+    proved require kept_charges_add_up
 
     failures_add_up = ledger.shares.totals_match(
       before.ledger.shares,
@@ -99,6 +113,8 @@ pub State is saved_state.Stored {
       totals_before: before.ledger.accounts,
       total: account => account.counts.failed_points,
     )
-    tx.guard_rule("a factory's failures are the sum of its failed chips", failures_add_up)
+    kept_failures_add_up =
+      tx.keeps_rule("a factory's failures are the sum of its failed chips", failures_add_up)
+    proved require kept_failures_add_up
   }
 }

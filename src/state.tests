@@ -2,7 +2,7 @@
 // would notice if a rule were weakened or removed. Each names the rule that refuses its edit, so
 // that another can't stand in for it.
 import ./counts { Counts }
-import ./ledger { forge_account, forge_record, forge_share }
+import ./ledger { forge_account, forge_flag, forge_record, forge_share }
 import ./samples { logged, sample_prices }
 
 const agreed = Terms { prices: sample_prices, failure_credit_percent: 10 }
@@ -69,6 +69,20 @@ test "a level keeps its price, even if its agreement is removed" {
   expect broken_rule("vendor", state => state.agreements.remove("acme")) == rule
   cheaper = Terms { ..agreed, prices: [9, 15, 25] }
   expect broken_rule("vendor", state => state.agreements.put("acme", cheaper)) == rule
+}
+
+test "nobody changes another agreement's counts or flags" {
+  (caller, agreement) = (each("east", ""), each("acme", "other"))
+  is_own = caller == "east" and agreement == "acme"
+  rule: Text? = if is_own { none } else { "nobody changes another agreement's counts or flags" }
+  counts = Counts { reprogrammings: 1 }
+  expect broken_rule(caller, state => forge_flag(edit state.ledger, agreement)) == rule
+  expect broken_rule(caller, state => forge_account(edit state.ledger, (agreement, "west"), counts))
+    == rule
+  expect broken_rule(
+    caller,
+    state => forge_share(edit state.ledger, (agreement, "B", "west"), counts),
+  ) == rule
 }
 
 // Returns the rule that's broken if east's share in the chip A and a factory's total are set to
