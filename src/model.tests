@@ -7,10 +7,15 @@ import ./counts { Counts }
 import ./history { Event, History, Record }
 import ./ledger { Ledger }
 import ./samples { logged, sample_prices }
+import ./terms { Price, Prices }
 
 const chips: List<Text> = ["A", "B", "C"]
 const serials: List<Text> = ["S", "T"]
 const factories: List<Text> = ["east", "west"]
+const stations: List<Text> = ["one", "two"]
+
+// All that one agreement's factories have logged, with no record twice.
+data Customer { agreement: Text, prices: Prices, log: List<Record> }
 
 fn draw_record(edit rng: random.Rng) -> Record {
   at = rng.below(3)
@@ -22,20 +27,53 @@ fn draw_record(edit rng: random.Rng) -> Record {
     else => :passed
   }
 
-  logged(u8(rng.below(6)), serials[rng.below(2)], chips[at], event, factories[rng.below(2)])
+  record =
+    logged(u8(rng.below(6)), serials[rng.below(2)], chips[at], event, factories[rng.below(2)])
+  Record { ..record, station: stations[rng.below(2)] }
 }
 
-// Uploads the log in a random order, in batches of random sizes, and some records twice.
-fn upload_somehow(log: [Record], edit rng: random.Rng) -> Ledger {
-  var waiting = log.filter(_ => rng.below(4) == 0), ledger = Ledger()
-  waiting.extend(log)
-  rng.shuffle(edit waiting)
-  while not waiting.is_empty() {
-    _ = ledger.add(
-      "acme",
-      sample_prices,
-      waiting.split_off(max(waiting.size - 1 - rng.below(3), 0)),
-    )
+// Two levels often have the same price.
+fn draw_prices(edit rng: random.Rng) -> Prices {
+  var prices = List<Price>()
+  for _ in 0..3 {
+    prices.push((prices.last() else 1) + rng.below(3) * rng.below(20))
+  }
+
+  prices
+}
+
+// The agreements use the same chips, serial numbers and factories, and one's name begins the
+// other's.
+fn draw_customers(edit rng: random.Rng) -> List<Customer> {
+  var customers = List<Customer>()
+  for agreement in ["acme", "acme-two"] {
+    var log = List<Record>()
+    for _ in 0..rng.below(14) { log.push_unique(draw_record(edit rng)) }
+    customers.push(Customer { agreement, prices: draw_prices(edit rng), log })
+  }
+
+  customers
+}
+
+// Uploads the logs in a random order, in batches of random sizes, and some records twice. A level
+// gets its price only when a batch first needs it.
+fn upload_somehow(customers: [Customer], edit rng: random.Rng) -> Ledger {
+  var batches = List<(Size, List<Record>)>()
+  for index, customer in customers {
+    var waiting = customer.log.filter(_ => rng.below(4) == 0)
+    waiting.extend(customer.log)
+    rng.shuffle(edit waiting)
+    while not waiting.is_empty() {
+      batches.push((index, waiting.split_off(max(waiting.size - 1 - rng.below(3), 0))))
+    }
+  }
+
+  rng.shuffle(edit batches)
+  var ledger = Ledger(), levels = List.filled(customers.size, 1)
+  for (index, batch) in batches {
+    levels[index] = max(levels[index], batch.map(level_of).max() else 0)
+    Customer { agreement, prices, .. } = customers[index]
+    _ = ledger.add(agreement, copy prices[..levels[index]], batch)
   }
 
   ledger
@@ -97,18 +135,19 @@ fn is_on_two_chips(serial: Str, log: [Record]) -> Bool {
 }
 
 // Each step up in level is bought once for each chip, by whoever first needed it.
-fn expected_counts(factory: Str, log: [Record]) -> Counts {
+fn expected_counts(factory: Str, log: [Record], prices: Prices) -> Counts {
   var expected = Counts {}
   for chip in chips {
     programmings = log.filter(record => record.chip == chip and level_of(record) > 0)
     is_failure = has_failed(chip, log)
     for record in programmings.filter(it => it.factory == factory) {
       earlier = programmings.filter(it => {
-        (it.at, it.factory[..], level_of(it), it.serial[..])
-          < (record.at, record.factory[..], level_of(record), record.serial[..])
+        (it.at, it.factory[..], level_of(it), it.station[..], it.serial[..])
+          < (record.at, record.factory[..], level_of(record), record.station[..], record.serial[..])
       })
 
-      for (level, step_price) in [(1, 10), (2, 5), (3, 10)] {
+      for level in 1..=prices.size {
+        step_price = prices[level - 1] - (prices.get(level - 2) else 0)
         if level_of(record) >= level and earlier.all(it => level_of(it) < level) {
           expected.charged_points += step_price
           if is_failure { expected.failed_points += step_price }
@@ -135,51 +174,51 @@ fn expected_counts(factory: Str, log: [Record]) -> Counts {
   expected
 }
 
-fn draw_log(edit rng: random.Rng) -> List<Record> {
-  var log = List<Record>()
-  for _ in 0..rng.below(14) { log.push_unique(draw_record(edit rng)) }
-  log
-}
-
 test "however the logs arrive, the counts are the model's" {
   var rng = random.new(1)
   for _ in 0..3_000 {
-    log = draw_log(edit rng)
-    ledger = upload_somehow(log, edit rng)
-    for factory in factories {
-      account = ledger.account("acme", factory)
-      expect account.counts == expected_counts(factory, log)
-      expect account.records == log.count(record => record.factory == factory)
+    customers = draw_customers(edit rng)
+    ledger = upload_somehow(customers, edit rng)
+    for Customer { agreement, prices, log } in customers {
+      for factory in factories {
+        account = ledger.account(agreement, factory)
+        expect account.counts == expected_counts(factory, log, prices)
+        expect account.records == log.count(record => record.factory == factory)
+      }
     }
   }
 }
 
-fn expect_flags_of(log: [Record], ledger: Ledger) {
+fn expect_flags(ledger: Ledger, agreement: Str, log: [Record]) {
   for chip in chips {
     kinds = expected_kinds(chip, log)
-    found = contradictions.in_chip(chip, ledger.chip_history("acme", chip))
+    found = contradictions.in_chip(chip, ledger.chip_history(agreement, chip))
     expect found.map(it => it.kind) == kinds
-    expect ledger.flags.has(("acme", "chip", chip)) == not kinds.is_empty()
+    expect ledger.flags.has((agreement, "chip", chip)) == not kinds.is_empty()
   }
 
   for serial in serials {
-    expect ledger.flags.has(("acme", "unit", serial)) == is_on_two_chips(serial, log)
+    expect ledger.flags.has((agreement, "unit", serial)) == is_on_two_chips(serial, log)
   }
 }
 
 test "however the logs arrive, the flags are the model's, and the histories are the same" {
   var rng = random.new(2)
   for _ in 0..3_000 {
-    log = draw_log(edit rng)
-    (ledger, twin) = (upload_somehow(log, edit rng), upload_somehow(log, edit rng))
-    expect_flags_of(log, ledger)
-    for chip in chips {
-      expect ledger.chip_history("acme", chip).records == twin.chip_history("acme", chip).records
-    }
+    customers = draw_customers(edit rng)
+    ledger = upload_somehow(customers, edit rng)
+    for customer in customers {
+      (agreement, alone) = (customer.agreement, upload_somehow([customer], edit rng))
+      expect_flags(ledger, agreement, customer.log)
+      for chip in chips {
+        expect ledger.chip_history(agreement, chip).records
+          == alone.chip_history(agreement, chip).records
+      }
 
-    for serial in serials {
-      unit = History.of(log.filter(record => record.serial == serial))
-      expect ledger.unit_history("acme", serial).records == unit.records
+      for serial in serials {
+        unit = History.of(customer.log.filter(record => record.serial == serial))
+        expect ledger.unit_history(agreement, serial).records == unit.records
+      }
     }
   }
 }
@@ -210,15 +249,20 @@ fn draw_honest_life(edit rng: random.Rng) -> List<Record> {
 test "an honest life isn't flagged, and with a record more or less its flags are the model's" {
   var rng = random.new(3)
   for _ in 0..1_000 {
-    var log = draw_honest_life(edit rng)
-    expect upload_somehow(log, edit rng).flags.size() == 0
-
-    if rng.below(3) == 0 {
-      _ = log.remove(rng.below(log.size))
-    } else {
-      log.push_unique(draw_record(edit rng))
+    var acme = Customer {
+      agreement: "acme",
+      prices: sample_prices,
+      log: draw_honest_life(edit rng),
     }
 
-    expect_flags_of(log, upload_somehow(log, edit rng))
+    expect upload_somehow([acme], edit rng).flags.size() == 0
+
+    if rng.below(3) == 0 {
+      _ = acme.log.remove(rng.below(acme.log.size))
+    } else {
+      acme.log.push_unique(draw_record(edit rng))
+    }
+
+    expect_flags(upload_somehow([acme], edit rng), "acme", acme.log)
   }
 }
