@@ -8,22 +8,22 @@ with scenarios
 
 const vendor_token: Str = "the-token-of-the-vendor"
 
-fn with_server(scene: fn()) {
+pub fn with_server(scene: fn()) {
   scenarios.run(main, settings: ["VENDOR_TOKEN={vendor_token}"], scene)
 }
 
-fn the_vendor() -> TestClient {
+pub fn the_vendor() -> TestClient {
   as_user("vendor").with_header("authorization", "Bearer {vendor_token}")
 }
 
 const usual_terms: Str = `{"prices":[10,15,25],"failure_credit_percent":10}`
 
 // The people of one agreement, which has two factories with 1,000 points each.
-data Parties { path: Text, east: TestClient, west: TestClient, auditor: TestClient }
+pub data Parties { path: Text, east: TestClient, west: TestClient, auditor: TestClient }
 
-fn agree(name: Str) -> Parties {
+pub fn agree(name: Str, terms: Str = usual_terms) -> Parties {
   path = "/agreements/{name}"
-  expect the_vendor().put(path, usual_terms).status() == 201
+  expect the_vendor().put(path, terms).status() == 201
   for factory in ["east", "west"] {
     expect the_vendor().put("{path}/factories/{factory}", `{"allowance":1000}`).status() == 201
   }
@@ -54,7 +54,7 @@ fn replaced(minute: Int, serial: Str, old_chip: Str, new_chip: Str) -> Text {
   entry(minute, serial, new_chip, "chip_replaced", ",\"old_chip\":\"{old_chip}\"")
 }
 
-fn Parties.upload(self, client: TestClient, entries: [Text]) -> Reply {
+pub fn Parties.upload(self, client: TestClient, entries: [Text]) -> Reply {
   client.post("{@path}/logs", "\{\"records\":[{entries.join(",")}]}")
 }
 

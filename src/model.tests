@@ -9,15 +9,15 @@ import ./ledger { Ledger }
 import ./samples { logged, sample_prices }
 import ./terms { Price, Prices }
 
-const chips: List<Text> = ["A", "B", "C"]
-const serials: List<Text> = ["S", "T"]
-const factories: List<Text> = ["east", "west"]
+pub const chips: List<Text> = ["A", "B", "C"]
+pub const serials: List<Text> = ["S", "T"]
+pub const factories: List<Text> = ["east", "west"]
 const stations: List<Text> = ["one", "two"]
 
 // All that one agreement's factories have logged, with no record twice.
 data Customer { agreement: Text, prices: Prices, log: List<Record> }
 
-fn draw_record(edit rng: random.Rng) -> Record {
+pub fn draw_record(edit rng: random.Rng) -> Record {
   at = rng.below(3)
   event: Event = match rng.below(8) {
     0 | 1 | 2 => :programmed(rng.below(3) + 1)
@@ -33,7 +33,7 @@ fn draw_record(edit rng: random.Rng) -> Record {
 }
 
 // Two levels often have the same price.
-fn draw_prices(edit rng: random.Rng) -> Prices {
+pub fn draw_prices(edit rng: random.Rng) -> Prices {
   var prices = List<Price>()
   for _ in 0..3 {
     prices.push((prices.last() else 1) + rng.below(3) * rng.below(20))
@@ -79,7 +79,7 @@ fn upload_somehow(customers: [Customer], edit rng: random.Rng) -> Ledger {
   ledger
 }
 
-fn level_of(record: Record) -> Int {
+pub fn level_of(record: Record) -> Int {
   if record.event is :programmed(level) { level } else { 0 }
 }
 
@@ -102,7 +102,7 @@ fn has_failed(chip: Str, log: [Record]) -> Bool {
   not losses_of(chip, log).is_empty() and not came_back(chip, log)
 }
 
-fn expected_kinds(chip: Str, log: [Record]) -> List<Kind> {
+pub fn expected_kinds(chip: Str, log: [Record]) -> List<Kind> {
   named = log.filter(it => it.chip == chip or old_chip_of(it) == chip)
   programmings = named.filter(it => level_of(it) > 0)
   var kinds = List<Kind>()
@@ -120,7 +120,7 @@ fn expected_kinds(chip: Str, log: [Record]) -> List<Kind> {
 }
 
 // Lists the chips that the replacements say the unit has had, and holds each record against that.
-fn is_on_two_chips(serial: Str, log: [Record]) -> Bool {
+pub fn is_on_two_chips(serial: Str, log: [Record]) -> Bool {
   unit = log.filter(it => it.serial == serial)
   repairs = unit
     .filter(it => it.event is :replaced(_))
@@ -135,7 +135,7 @@ fn is_on_two_chips(serial: Str, log: [Record]) -> Bool {
 }
 
 // Each step up in level is bought once for each chip, by whoever first needed it.
-fn expected_counts(factory: Str, log: [Record], prices: Prices) -> Counts {
+pub fn expected_counts(factory: Str, log: [Record], prices: Prices) -> Counts {
   var expected = Counts {}
   for chip in chips {
     programmings = log.filter(record => record.chip == chip and level_of(record) > 0)

@@ -1,0 +1,187 @@
+// Compares what the real server tells factories and auditors with the model in model.tests, as logs
+// arrive, terms change and the power fails.
+import json
+import random
+import server/scenarios { TestClient, power_loss, start }
+import ./history { Record }
+import ./main { Parties, agree, the_vendor, with_server }
+import ./model { chips, factories, level_of, serials }
+import ./terms { Prices }
+
+with scenarios
+
+// What the server should know of one agreement. Only the first `levels` of the prices are agreed so
+// far, and the allowances are in the order of `factories`.
+data Customer {
+  parties: Parties,
+  prices: Prices,
+  levels: Size = 2,
+  percent_hundredths: Int = 5_000,
+  allowances: List<Int> = [1000, 1000],
+  log: List<Record> = [],
+}
+
+fn terms_json(prices: [Int], hundredths: Int) -> Text {
+  percent = "{hundredths / 100}.{(hundredths % 100).zero_pad(2)}"
+  "\{\"prices\":{json.encode(prices)},\"failure_credit_percent\":{percent}}"
+}
+
+fn new_customer(name: Str, edit rng: random.Rng) -> Customer {
+  prices = model.draw_prices(edit rng)
+  Customer { parties: agree(name, terms_json(prices[..2], 5_000)), prices }
+}
+
+// Some stations write their identifiers in lower case.
+fn entry_json(record: Record, is_lower: Bool) -> Text {
+  entry = json.object()
+    .put("at", record.at)
+    .put("station", record.station)
+    .put("serial", spelled(record.serial, is_lower))
+    .put("chip", spelled(record.chip, is_lower))
+  match record.event {
+    :programmed(level) => entry.put("event", "programmed").put("level", Int(level)).finish()
+    :replaced(old_chip) =>
+      entry.put("event", "chip_replaced").put("old_chip", spelled(old_chip, is_lower)).finish()
+    :failed => entry.put("event", "test_failed").finish()
+    :passed => entry.put("event", "test_passed").finish()
+    :scrapped => entry.put("event", "scrapped").finish()
+  }
+}
+
+fn spelled(marking: Str, is_lower: Bool) -> Text {
+  if is_lower { marking.lower_ascii() } else { marking }
+}
+
+fn Customer.client(self, factory: Str) -> TestClient {
+  if factory == "east" { @parties.east } else { @parties.west }
+}
+
+// The batch may repeat earlier records, or have a level that isn't agreed yet.
+fn Customer.upload(edit self, edit rng: random.Rng) {
+  factory = factories[rng.below(2)]
+  var batch = @log.filter(record => record.factory == factory and rng.below(4) == 0)
+  for _ in 0..=rng.below(2) {
+    batch.push(Record { ..model.draw_record(edit rng), factory })
+  }
+
+  is_lower = rng.below(2) == 0
+  reply = @parties.upload(@client(factory), batch.map(record => entry_json(record, is_lower)))
+  if batch.any(record => level_of(record) > @levels) {
+    expect reply.status() == 400
+    return
+  }
+
+  known = @log.size
+  for record in batch { @log.push_unique(record) }
+  expect reply.int_at("added") == @log.size - known
+  expect reply.int_at("repeated") == batch.size - (@log.size - known)
+}
+
+fn Customer.change_terms(edit self, edit rng: random.Rng) {
+  if rng.below(2) == 0 { @levels = @prices.size }
+  @percent_hundredths = [0, 250, 3_333, 5_000, 10_000][rng.below(5)]
+  terms = terms_json(@prices[..@levels], @percent_hundredths)
+  expect the_vendor().put(@parties.path, terms).status() == 200
+}
+
+// It's small, so that factories often run out.
+fn Customer.change_allowance(edit self, edit rng: random.Rng) {
+  index = rng.below(2)
+  @allowances[index] = rng.below(60)
+  body = json.object().put("allowance", @allowances[index]).finish()
+  expect the_vendor().put("{@parties.path}/factories/{factories[index]}", body).status() == 200
+}
+
+// Credit and room are counted out a point and a unit at a time, with no division to get wrong.
+fn Customer.expected_report(self, index: Size) -> Text {
+  (factory, allowance) = (factories[index], @allowances[index])
+  counts = model.expected_counts(factory, @log, @prices)
+  var credit = 0, may_build = List<Text>()
+  while credit < counts.failed_points
+      and (credit + 1) * 10_000 <= counts.charged_points * @percent_hundredths {
+    credit += 1
+  }
+
+  remaining = allowance - counts.charged_points + credit
+  for level in 1..=@levels {
+    var price = @prices[level - 1], units = 0
+    while (units + 1) * price <= remaining { units += 1 }
+    may_build.push(
+      json.object().put("level", level).put("price", price).put("units", units).finish()
+    )
+  }
+
+  json.object()
+    .put("factory", factory)
+    .put("allowance", allowance)
+    .put("records", @log.count(record => record.factory == factory))
+    .put("counts", counts)
+    .put("credited_points", credit)
+    .put("remaining_points", remaining)
+    .raw("may_build", "[{may_build.join(",")}]")
+    .finish()
+}
+
+fn Customer.expected_contradictions(self) -> List<Text> {
+  var expected =
+    chips.flat_map(chip => model.expected_kinds(chip, @log).map(kind => "{chip} {kind}"))
+  for serial in serials {
+    if model.is_on_two_chips(serial, @log) { expected.push("{serial} serial_on_two_chips") }
+  }
+
+  expected
+}
+
+fn Customer.listed_contradictions(self) -> List<Text> {
+  reply = @parties.auditor.get("{@parties.path}/contradictions")
+  var listed = List<Text>()
+  for life in json.parse(reply.body).at("histories").items() {
+    id = life.at(if life.at("type").text() == "unit" { "serial" } else { "chip" }).text()
+    kinds = life.at("contradictions").items().map(found => "{id} {found.at("kind").text()}")
+    expect not kinds.is_empty()
+    listed.extend(kinds)
+  }
+
+  listed
+}
+
+fn Customer.expect_replies(self) {
+  overview = @parties.auditor.get(@parties.path)
+  for index, factory in factories {
+    expected = @expected_report(index)
+    expect @client(factory).get("{@parties.path}/factories/{factory}").body == expected
+    expect overview.json_at("factories.{index}") == expected
+  }
+
+  for total in json.parse(overview.body).at("counts").entries() {
+    expect total.value.int()
+      == overview.int_at("factories.0.counts.{total.name}")
+        + overview.int_at("factories.1.counts.{total.name}")
+  }
+
+  expect @listed_contradictions() == @expected_contradictions()
+}
+
+test "whatever happens between uploads, factories and auditors are told what the model says" (
+  seed: u64,
+) {
+  set_time_limit(120s)
+  with_server(() => {
+    var rng = random.new(seed)
+    var customers = [new_customer("acme", edit rng), new_customer("acme-two", edit rng)]
+    for _ in 0..24 {
+      edit customer = customers[rng.below(2)]
+      match rng.below(8) {
+        0 => customer.change_terms(edit rng)
+        1 => customer.change_allowance(edit rng)
+        2 => {
+          power_loss()
+          start([])
+        }
+        else => customer.upload(edit rng)
+      }
+
+      for each_customer in customers { each_customer.expect_replies() }
+    }
+  })
+}
