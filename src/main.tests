@@ -6,7 +6,7 @@ import server/scenarios { Reply, TestClient, anonymous, as_user, kill, start }
 
 with scenarios
 
-const vendor_token: Str = "the-token-of-the-vendor"
+pub const vendor_token: Str = "the-token-of-the-vendor"
 
 pub fn with_server(scene: fn()) {
   scenarios.run(main, settings: ["VENDOR_TOKEN={vendor_token}"], scene)
@@ -41,16 +41,16 @@ fn with_new_key(name: Str, keys_path: Str) -> TestClient {
 }
 
 // A record from the day before a scene starts. `more` has any further fields.
-fn entry(minute: Int, serial: Str, chip: Str, event: Str, more: Str = "") -> Text {
+pub fn entry(minute: Int, serial: Str, chip: Str, event: Str, more: Str = "") -> Text {
   at = "2027-02-28T08:{minute.zero_pad(2)}:00Z"
   "\{\"at\":\"{at}\",\"station\":\"one\",\"serial\":\"{serial}\",\"chip\":\"{chip}\",\"event\":\"{event}\"{more}}"
 }
 
-fn programmed(minute: Int, serial: Str, chip: Str, level: Int) -> Text {
+pub fn programmed(minute: Int, serial: Str, chip: Str, level: Int) -> Text {
   entry(minute, serial, chip, "programmed", ",\"level\":{level}")
 }
 
-fn replaced(minute: Int, serial: Str, old_chip: Str, new_chip: Str) -> Text {
+pub fn replaced(minute: Int, serial: Str, old_chip: Str, new_chip: Str) -> Text {
   entry(minute, serial, new_chip, "chip_replaced", ",\"old_chip\":\"{old_chip}\"")
 }
 

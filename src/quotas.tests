@@ -19,3 +19,13 @@ test "a history may reach its limit, and not pass it" {
   expect refused_field(logged(3, "T", "A", :failed)) == "records[0].chip"
   expect refused_field(logged(3, "T", "C", :replaced("A"))) == "records[0].old_chip"
 }
+
+test "another agreement's records count toward no limit" {
+  (own, other) = each(("acme", "acme-two"), ("acme-two", "acme"))
+  var ledger = Ledger()
+  log = [logged(1, "S", "B", :replaced("A"))]
+  _ = ledger.add(other, sample_prices, [log[0], logged(2, "S", "A", :replaced("B"))])
+  _ = ledger.add(own, sample_prices, log)
+  quotas = Quotas { factory_records: 1, history_records: 1 }
+  expect quotas.enforce(ledger, own, "east", log) succeeds
+}

@@ -1,0 +1,82 @@
+// Each test plays its scene twice, with a secret and without it. The outsiders then call every
+// route, and have to get the same bytes in both, whether they're answered or refused.
+import server/scenarios { Reply }
+import server/two_worlds
+import ./main { Parties, agree, entry, programmed, replaced, the_vendor, vendor_token, with_server }
+
+with scenarios
+
+// It has charges, a credit that's kept, one that's lost, and flags on a chip and a unit.
+fn eventful_log() -> List<Text> {
+  [
+    programmed(1, "S", "A", 3),
+    replaced(2, "S", "A", "B"),
+    entry(3, "S", "B", "scrapped"),
+    entry(4, "S", "C", "test_passed"),
+  ]
+}
+
+// A station may well number its idempotency keys as another customer's does.
+fn upload_first_log(parties: Parties, log: [Text]) -> Reply {
+  parties.upload(parties.east.with_header("idempotency-key", "log-1"), log)
+}
+
+// East has the same name, chips and serial number as in `eventful_log`. It sends records that would
+// be repeats, rework or contradictions there, and then some that are refused.
+fn work_as_usual(own: Parties) {
+  _ = upload_first_log(own, [programmed(1, "S", "A", 3), entry(2, "S", "A", "scrapped")])
+  _ = own.upload(own.east, [programmed(5, "T", "B", 1), programmed(5, "T", "C", 2)])
+  _ = own.upload(own.east, [programmed(6, "U", "D", 4)])
+  _ = own.upload(own.east, [programmed(6, "U", "D", 1), programmed(6, "V", "E", 1)])
+}
+
+// `work_as_usual` fills east's quota, so a record that was counted from elsewhere would show.
+fn with_small_quota(scene: fn()) {
+  scenarios.run(
+    main.main,
+    settings: ["VENDOR_TOKEN={vendor_token}", "MAX_FACTORY_RECORDS=4"],
+    scene,
+  )
+}
+
+// The other customers' rows are stored on both sides of acme's.
+test "a customer can't tell that others exist, or what they have stored" {
+  set_time_limit(10m)
+  two_worlds.run(with_small_quota, worlds => {
+    acme = agree("acme")
+    outsiders = [acme.east, acme.auditor]
+    cursor = worlds
+      .secretly(owner: the_vendor(), outsiders, () => {
+        for name in ["ac", "acme-two"] {
+          other = agree(name, `{"prices":[7,8,9,99],"failure_credit_percent":100}`)
+          expect upload_first_log(other, eventful_log()).int_at("added") == 4
+        }
+
+        the_vendor().get("/agreements/ac/contradictions?limit=1")
+      })
+      .text_at("next")
+
+    work_as_usual(acme)
+    for path in [acme.path, "/agreements/acme-two"] {
+      _ = acme.east.post("{path}/logs", `{"records":[]}`)
+      pages = ["", "/factories/east", "/units/S", "/chips/B", "/contradictions?from={cursor}"]
+      worlds.also_get(pages.map(page => "{path}{page}"))
+    }
+  })
+}
+
+// If both handle one chip or unit, each one's counts do depend on the other's logs.
+test "a factory can't tell another's allowance, or what it has done with other chips" {
+  set_time_limit(5m)
+  two_worlds.run(with_server, worlds => {
+    acme = agree("acme")
+    _ = worlds.secretly(owner: acme.auditor, outsiders: [acme.west], () => {
+      expect the_vendor().put("{acme.path}/factories/east", `{"allowance":5}`).status() == 200
+      expect the_vendor().put("{acme.path}/factories/north", `{"allowance":5}`).status() == 201
+      upload_first_log(acme, eventful_log())
+    })
+
+    _ = acme.upload(acme.west, [programmed(1, "T", "D", 1), entry(2, "T", "D", "scrapped")])
+    worlds.also_get(["east", "north", "west"].map(name => "{acme.path}/factories/{name}"))
+  })
+}
