@@ -6,8 +6,9 @@ import server/verbs { Verbs }
 import ./access
 import ./balance
 import ./counts { Counts }
+import ./ledger { Account }
 import ./state { database, Factory, State }
-import ./terms { Terms }
+import ./terms { Allowance, Terms }
 
 pub fn add_routes(edit router: http.Router<Text>) {
   router.read("GET /agreements/:agreement", show_agreement)
@@ -29,21 +30,53 @@ data FactoryReport is Json {
 data AgreementReport is Json { terms: Terms, counts: Counts, factories: List<FactoryReport> }
 
 fn factory_report(state: State, agreement: Str, name: Str, factory: Factory) -> FactoryReport {
-  Terms { prices, failure_credit_percent: percent } = state.terms(agreement)
-  account = state.ledger.account(agreement, name)
+  claim if succeeds {
+    state.agreements.row(agreement) is some(terms)
+      and result.factory == name
+      and result.allowance == factory.allowance
+      and result.counts == (state.ledger.accounts.row((agreement, name))?.counts else Counts {})
+      and is_true_to(result, terms)
+  }
+
+  report_from(
+    name,
+    factory.allowance,
+    state.terms(agreement),
+    state.ledger.account(agreement, name),
+  )
+}
+
+// The figures follow from the report's own counts and allowance. A Percent's `units` are
+// hundredths.
+spec fn is_true_to(report: FactoryReport, terms: Terms) -> Bool {
+  FactoryReport { allowance, counts, credited_points, remaining_points, may_build, .. } = report
+  cap = counts.charged_points * terms.failure_credit_percent.units / 10_000
+  credited_points == min(counts.failed_points, cap)
+    and remaining_points == allowance - counts.charged_points + credited_points
+    and may_build.size == terms.prices.size
+    and every index, room in may_build {
+      room.level == index + 1
+        and room.price == terms.prices[index]
+        and room.units >= 0
+        and room.units * room.price <= max(remaining_points, 0) < (room.units + 1) * room.price
+    }
+}
+
+fn report_from(name: Str, allowance: Allowance, terms: Terms, account: Account) -> FactoryReport {
+  Terms { prices, failure_credit_percent: percent } = terms
   var may_build = List<Headroom>()
   for index, price in prices {
-    units = balance.may_build(factory.allowance, account.counts, percent, price)
+    units = balance.may_build(allowance, account.counts, percent, price)
     may_build.push(Headroom { level: index + 1, price, units })
   }
 
   FactoryReport {
     factory: name,
-    allowance: factory.allowance,
+    allowance,
     records: account.records,
     counts: account.counts,
     credited_points: balance.credit(account.counts, percent),
-    remaining_points: balance.remaining(factory.allowance, account.counts, percent),
+    remaining_points: balance.remaining(allowance, account.counts, percent),
     may_build,
   }
 }
