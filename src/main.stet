@@ -10,6 +10,7 @@ import server/http
 import server/saved_state
 import ./access
 import ./audits
+import ./privacy
 import ./quotas
 import ./reports
 import ./state { database, vendor_role }

@@ -15,9 +15,9 @@ pub fn add_routes(edit router: http.Router<Text>) {
   router.read("GET /agreements/:agreement/factories/:factory", show_factory)
 }
 
-data Headroom { level: Int, price: Int, units: Int }
+pub data Headroom { level: Int, price: Int, units: Int }
 
-data FactoryReport is Json {
+pub data FactoryReport is Json {
   factory: Text,
   allowance: Int,
   records: Int,
@@ -81,21 +81,24 @@ fn report_from(name: Str, allowance: Allowance, terms: Terms, account: Account) 
   }
 }
 
+// privacy.stet proves what this depends on, so keep all of the route's work in here.
+pub fn factory_reply(
+  state: State,
+  caller: SignedIn<Text>,
+  agreement: Str,
+  factory: Str,
+) -> FactoryReport {
+  access.permit_factory_view(state, caller, agreement, factory)
+  factory_report(state, agreement, factory, error.found(state.factories.get((agreement, factory))))
+}
+
 fn show_factory(
   caller: SignedIn<Text>,
   request: Request,
   agreement: Str,
   factory: Str,
 ) -> FactoryReport {
-  database.read(request, state => {
-    access.permit_factory_view(state, caller, agreement, factory)
-    factory_report(
-      state,
-      agreement,
-      factory,
-      error.found(state.factories.get((agreement, factory))),
-    )
-  })
+  database.read(request, state => factory_reply(state, caller, agreement, factory))
 }
 
 fn show_agreement(caller: SignedIn<Text>, request: Request, agreement: Str) -> AgreementReport {
