@@ -61,7 +61,13 @@ pub fn Ledger.account(self, agreement: Str, factory: Str) -> Account {
   @accounts.get((agreement, factory)) else Account {}
 }
 
+spec fn Ledger.holds(self, agreement: Str, record: Record) -> Bool {
+  any key: RecordKey { key.0 == agreement and @records.row(key) == record }
+}
+
 fn Ledger.records_of_chip(self, agreement: Str, chip: Str) -> List<Record> {
+  claim every record in result { @holds(agreement, record) }
+
   @records.all().under((agreement, chip)).values()
 }
 
@@ -75,16 +81,34 @@ pub fn Ledger.count_naming_chip(self, agreement: Str, chip: Str) -> Int {
 }
 
 pub fn Ledger.unit_history(self, agreement: Str, serial: Str) -> History {
+  claim every record in result.records { record.serial == serial and @holds(agreement, record) }
+  claim every record: Record {
+    if record.serial == serial and @holds(agreement, record) { result.records.has(record) }
+  }
+
   History.of(@records.all_with_key(it => it.serial, (agreement, serial)).values())
 }
 
 // Has every record that names the chip, and the next pass of each unit that was scrapped with it.
 // `chips_affected_by` has to match this.
 pub fn Ledger.chip_history(self, agreement: Str, chip: Str) -> History {
+  claim every record in result.records { @holds(agreement, record) }
+  claim every key: RecordKey {
+    if key.0 == agreement
+        and @records.row(key) is some(record)
+        and (key.1 == chip or record.event == :replaced(chip)) {
+      result.records.has(record)
+    }
+  }
+
   own = @records_of_chip(agreement, chip)
   removals = @records.all_with_key(it => it.removed_chip, (agreement, chip)).values()
   var passes_with_other_chips = List<Record>()
+  prove every record in own { @holds(agreement, record) }
+  prove every record in removals { @holds(agreement, record) }
   for scrap in own.filter(record => record.event is :scrapped) {
+    invariant every pass in passes_with_other_chips { @holds(agreement, pass) }
+
     if @next_pass(agreement, scrap) is some(pass) and pass.chip != chip {
       passes_with_other_chips.push(pass)
     }
@@ -93,7 +117,10 @@ pub fn Ledger.chip_history(self, agreement: Str, chip: Str) -> History {
   History.of(own + removals + Set.of(passes_with_other_chips).keys())
 }
 
+// That it finds the right pass is only tested.
 fn Ledger.next_pass(self, agreement: Str, scrap: Record) -> Record? {
+  claim if result is some(pass) { @holds(agreement, pass) }
+
   passes = @records.all_by(it => it.pass).under((agreement, scrap.serial))
   passes.from((agreement, scrap.serial, scrap.at)).limit(1).values().first()
 }
