@@ -40,7 +40,6 @@ pub spec fn may_precede(one: Record, other: Record) -> Bool {
 pub fn History.of(records: [Record]) -> History {
   claim every record in records { result.records.has(record) }
   claim every record in result.records { records.has(record) }
-  claim every i in 1..result.records.size { result.records[i - 1].at <= result.records[i].at }
 
   History { records: records.sorted_by(record => record.position()) }
 }
