@@ -86,7 +86,11 @@ pub fn Ledger.unit_history(self, agreement: Str, serial: Str) -> History {
     if record.serial == serial and @holds(agreement, record) { result.records.has(record) }
   }
 
-  History.of(@records.all_with_key(it => it.serial, (agreement, serial)).values())
+  found = @records.all_with_key(it => it.serial, (agreement, serial)).values()
+
+  // A search finds the first claim far more surely if it's shown this before the sort.
+  prove every record in found { record.serial == serial and @holds(agreement, record) }
+  History.of(found)
 }
 
 // Has every record that names the chip, and the next pass of each unit that was scrapped with it.
