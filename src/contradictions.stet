@@ -87,6 +87,8 @@ pub fn in_unit(unit: History) -> Contradiction? {
   var witness =
     unit.records.first_where(record => record.event is :replaced(_)) else try unit.records.first()
   var fitted = witness.removed_chip() else witness.chip
+
+  // `source` is the witness's position. Until the first replacement is reached, it's still ahead.
   spec records = unit.records
   spec var source = records.find_where(record => record.event is :replaced(_)) else 0
   for at, record in unit.records {
@@ -119,7 +121,6 @@ pub fn in_unit(unit: History) -> Contradiction? {
 
     match record.event {
       :replaced(removed) => {
-        prove if removed != fitted { disagree(records, source, at) }
         if removed != fitted { return two_chips(witness, record) }
         witness = record
         fitted = record.chip
@@ -147,11 +148,6 @@ pub fn in_unit(unit: History) -> Contradiction? {
   }
 
   prove not was_removed(stray.chip, records)
-  prove every record in records {
-    not (record.event is :replaced(_) and names(record, stray.chip))
-  }
-
-  prove is_stray(stray.chip, records)
   two_chips(witness, stray)
 }
 

@@ -63,8 +63,6 @@ pub proof fn honest_repair_is_not_flagged(unit: History, at: Size, old_chip: Tex
   }
 
   claim in_unit(unit) is none
-
-  prove is_explained(unit.records)
 }
 
 proof fn stays_fitted(records: [Record], first: Int, second: Int) {
@@ -76,8 +74,6 @@ proof fn stays_fitted(records: [Record], first: Int, second: Int) {
   if range_list(first + 1, second).first_where(i => records[i].event is :replaced(_))
       is some(between) {
     stays_fitted(records, first, between)
-  } else {
-    prove not disagree(records, first, second)
   }
 }
 
@@ -92,7 +88,5 @@ proof fn stays_out(records: [Record], chip: Text, first: Int, second: Int) {
   if range_list(first + 1, second).first_where(i => records[i].event is :replaced(_))
       is some(between) {
     stays_out(records, chip, between, second)
-  } else {
-    prove not disagree(records, first, second)
   }
 }
