@@ -38,7 +38,8 @@ SPEC.md is a brief, so these were decided without the owner.
 6. A serial number on two chips is shown to the auditor, unless a chip replacement explains it, and
    no record that was accepted is ever lost or changed.
 7. A factory logs only in its own name and sees only its own counts. Nobody but the vendor sees
-   another customer's data, or changes the terms.
+   another customer's data, or changes the terms. No upload changes another agreement's counts or
+   flags.
 
 ## Other rules
 - The factory that programmed a chip first, by the logs' times, pays for its license, and one that
@@ -64,5 +65,6 @@ SPEC.md is a brief, so these were decided without the owner.
   letter or a digit. Their case is ignored, and they're shown in capitals. Punctuation counts.
 - Agreements and factories are named with up to 64 lower-case letters, digits and hyphens, and can't
   be removed. To shut a factory out, revoke its keys.
+- Two factories that handle the same chip or unit can tell so from their own counts.
 - A chip or a serial number may be in at most 10,000 records. An upload that would pass that, or the
   factory's quota, gets 409 and none of it is kept. Rule 4 is about the uploads that were accepted.

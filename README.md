@@ -94,24 +94,54 @@ An error is JSON, with an `error` code, a `message` and often the `field` at fau
 - A chip is a failure just when it was scrapped or replaced, and neither it nor the scrapped unit
   passed a test then or later. A factory's failed points for it are what it paid for it, or else none.
 - The same records in any order make the same history, from which counts and flags are worked out.
-- Two chips with one serial number go unflagged only if a replacement took one of them out, and a
-  unit that has had only one chip is never flagged for that.
+- A unit is flagged just when it has had several chips and one of them is in no replacement, or its
+  passes and replacements disagree about which chip was fitted. So replacements that merge or fork are
+  flagged, and so is a pass by a chip that was taken out and not put back. A unit with one chip isn't,
+  and nor is a single repair whose old chip passed only before it, and whose new one only from then on.
+- Each of the other four kinds of contradiction is reported just when a chip's records have it, with
+  records that show it.
 
-**Proved,** given a factory's counts:
-- Its credit is all that its failures cost or all that the percentage allows, whichever is less.
+**Proved** of finding those records: a unit's history has just its agreement's records of that serial
+number. A chip's has every record that's stored under it or took it out, and none of another
+agreement's. Finding a scrapped unit's later pass with a different chip is only tested.
+
+**Proved,** given a factory's stored counts:
+- Its report shows those counts. The credit in it is all that its failures cost or all that the
+  percentage allows, whichever is less, and `may_build` is as many units as its remaining points cover.
 - If it builds no more new units than it's told it may, at any one level, it stays within its
   allowance, unless other logs add to its charges or take its credit away.
 
-**Proved** of the access checks: they admit just the vendor, the agreement's auditors and, for its own
-report, the factory. That each route makes its check is only tested.
+**Proved** of access:
+- The checks for reading admit just the vendor, the agreement's auditors and, for its own report, the
+  factory. The one for uploading admits only the agreement's factories.
+- Whichever report a factory asks for, its answer or refusal depends on nothing stored but its own key,
+  terms, allowance and counts. The auditors' check always refuses it, in words that depend on no more.
+- Those proofs don't cover sign-in, or that each route makes its check. Nor do they cover the reply to
+  an upload, or what auditors are sent. All of those are only tested.
 
-**Checked on every change,** which isn't saved otherwise: a record is never changed or removed, a
-factory logs only in its own name, a factory's charged and failed points move by just what its chips'
-do, a level keeps its price, and only the vendor changes terms, allowances and keys.
+**Proved of every route,** and also checked on every change:
+- A record is never changed or removed, and a factory logs only in its own name.
+- Nobody changes another agreement's counts or flags.
+- A factory's charged and failed points move by just what its shares of its chips do.
 
-**Only tested:** finding a chip's or a unit's records, ignoring repeats, and keeping the totals and
-flags up to date as logs arrive. Those are compared with a plain model, in random orders and batches.
-So are the counts of new units, replacements, reprogrammings and upgrades. Examples test the other
-contradictions, that honest repairs aren't flagged, sign-in, the quotas and the JSON. Simulations
-test crashes, full disks and uploads at the same time, and a script runs the built server on its
-largest inputs.
+The first rests on a check at each insert that the record's place is free, and the last on a check
+that each share is in its own factory's account. The proofs about stored rows take the store's word
+for how its tables work.
+
+**Only checked on every change,** which isn't saved otherwise: a level keeps its price, and only the
+vendor changes terms, allowances and keys. A test breaks each of these rules and those above, to see
+that it's refused.
+
+**Only tested:**
+- That repeats are ignored, and the stored counts and flags are kept up to date as logs arrive. So
+  it's tested, and not proved, that uploads in any order give identical counts. The ledger is compared
+  with a model that has its own rules for counts and flags, in random orders and batches, with several
+  agreements, stations and prices. The server's reports and lists of contradictions are compared with
+  it too, through restarts and changes of terms and allowances.
+- The counts of new units, replacements, reprogrammings and upgrades, against the same model.
+- That a customer gets the same replies and refusals whatever other customers have stored, and a
+  factory whatever another has done with other chips and units. Each is one scene, played with the
+  secret and without it. Neither covers how long a reply takes, or a server that's out of memory or
+  disk, which all customers share.
+- Sign-in, the quotas, a unit's status and the JSON, by examples. Simulations test crashes, full disks
+  and uploads at the same time, and a script runs the built server on its largest inputs.
