@@ -50,3 +50,14 @@ test "a chip that's moved from another unit was new production when it was first
   expect bill("B", records) == ["east new_unit 10"]
   expect bill("A", records).is_empty()
 }
+
+test "a unit's first chip is still new production if it's taken out and put back" {
+  records = [
+    logged(1, "S", "A", :programmed(1)),
+    logged(2, "S", "B", :replaced("A")),
+    logged(3, "S", "B", :programmed(1)),
+    logged(4, "S", "A", :replaced("B")),
+  ]
+  expect bill("A", records) == ["east new_unit 10"]
+  expect bill("B", records) == ["east replacement_chip 10"]
+}
