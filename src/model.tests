@@ -266,3 +266,29 @@ test "an honest life isn't flagged, and with a record more or less its flags are
     expect_flags(upload_somehow([acme], edit rng), "acme", acme.log)
   }
 }
+
+// This knows what was built, and doesn't ask the model, which could share a mistake with the code.
+test "however a unit is repaired, it's one new unit, and each other chip is a replacement" {
+  var rng = random.new(4)
+  for _ in 0..1_000 {
+    var fitted = rng.below(3)
+    var used = Set.of([fitted])
+    var log: List<Record> = [logged(0, "S", chips[fitted], :programmed(1))]
+    for repair in 1..=rng.below(6) {
+      (minute, removed) = (u8(2 * repair), chips[fitted])
+      fitted = (fitted + 1 + rng.below(2)) % 3
+      log.push(logged(minute, "S", chips[fitted], :replaced(removed)))
+
+      // A spare is programmed before it's fitted or after. One that has been used needn't be.
+      if not used.has(fitted) or rng.below(2) == 0 {
+        log.push(logged(minute - 1 + u8(rng.below(3)), "S", chips[fitted], :programmed(1)))
+      }
+
+      used.add(fitted)
+    }
+
+    acme = Customer { agreement: "acme", prices: sample_prices, log }
+    counts = upload_somehow([acme], edit rng).account("acme", "east").counts
+    expect (counts.new_units, counts.replacement_chips) == (1, used.size - 1)
+  }
+}
