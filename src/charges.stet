@@ -62,11 +62,13 @@ pub fn for_chip(chip: Str, history: History, prices: Prices) -> List<Charge> {
   charges
 }
 
-// A chip may be programmed before it's fitted or after, so the times don't matter.
+// A chip may be programmed before it's fitted or after, so that time doesn't matter. One that came
+// out of the unit before any replacement put it in was the unit's first chip.
 fn first_work(first: Record, history: History) -> Work {
-  was_fitted = history.records.any(record => {
-    record.event is :replaced(_) and record.chip == first.chip and record.serial == first.serial
-  })
-
-  if was_fitted { :replacement_chip } else { :new_unit }
+  repairs =
+    history.records.filter(record => record.event is :replaced(_) and record.serial == first.serial)
+  fitting = repairs.first_where(repair => repair.chip == first.chip) else return :new_unit
+  was_put_back =
+    repairs.any(repair => repair.removed_chip() == first.chip and repair.at < fitting.at)
+  if was_put_back { :new_unit } else { :replacement_chip }
 }

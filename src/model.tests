@@ -134,6 +134,13 @@ pub fn is_on_two_chips(serial: Str, log: [Record]) -> Bool {
   })
 }
 
+// The first that the unit's replacements say of the chip is that it went in.
+fn came_as_spare(chip: Str, unit: [Record]) -> Bool {
+  mentions =
+    unit.filter(it => old_chip_of(it) == chip or (it.chip == chip and old_chip_of(it) != ""))
+  mentions.min_by(it => (it.at, it.chip != chip))?.chip == chip
+}
+
 // Each step up in level is bought once for each chip, by whoever first needed it.
 pub fn expected_counts(factory: Str, log: [Record], prices: Prices) -> Counts {
   var expected = Counts {}
@@ -156,9 +163,7 @@ pub fn expected_counts(factory: Str, log: [Record], prices: Prices) -> Counts {
 
       if earlier.is_empty() {
         if is_failure { expected.failed_chips += 1 }
-        if log.any(
-          it => it.event is :replaced(_) and it.chip == chip and it.serial == record.serial
-        ) {
+        if came_as_spare(chip, log.filter(it => it.serial == record.serial)) {
           expected.replacement_chips += 1
         } else {
           expected.new_units += 1
