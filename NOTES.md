@@ -46,7 +46,8 @@ SPEC.md is a brief, so these were decided without the owner.
   upgrades it pays the difference. A tie goes to the factory whose name sorts first. So a late log can
   move a charge from one factory to another.
 - A chip counts as a replacement if it took another's place in the unit that it was first programmed
-  for. But a unit's first chip is still a new unit if it's taken out and put back.
+  for. But a unit's first chip is still a new unit if it's taken out and put back. Stored counts that
+  say otherwise are corrected when the server starts.
 - Lowering a chip's level refunds nothing, and raising it again to a level that it has had is free.
 - A failed chip is credited to those who paid for it, whoever scrapped it. Credit is rounded down to a
   whole point. Failures beyond the percentage are credited later, as the factory builds more.

@@ -179,7 +179,19 @@ fn Ledger.keep_new(edit self, agreement: Str, records: [Record]) -> List<Record>
   added
 }
 
-fn Ledger.recount(edit self, agreement: Str, chip: Str, history: History, prices: Prices) {
+// Returns the agreement and the identifier of each chip that has been both fitted and taken out.
+pub fn Ledger.moved_chips(self) -> Set<(Text, Text)> {
+  fitted = @records.all_by(it => it.removed_chip).keys().map(key => (key.0, key.1))
+  Set.of(fitted.filter(key => @records.count_by(it => it.removed_chip, key) > 0))
+}
+
+// Whether the chip's stored shares are what its records come to.
+pub fn Ledger.is_counted_right(self, agreement: Str, chip: Str, prices: Prices) -> Bool {
+  counts.by_factory(chip, @chip_history(agreement, chip), prices)
+    .all((factory, now) => @shares.get((agreement, chip, factory))?.counts == now)
+}
+
+pub fn Ledger.recount(edit self, agreement: Str, chip: Str, history: History, prices: Prices) {
   // A factory that has programmed a chip always has a share in it, so none is ever left over.
   for factory, now in counts.by_factory(chip, history, prices) {
     share = @shares.get((agreement, chip, factory))

@@ -49,6 +49,7 @@ fn main() {
   // Check the settings first, since opening the data may upgrade it, and that can't be undone.
   http_config.validate(host)
   with saved_state.Store = database.open(), settings.Given = settings.give(limits) {
+    state.correct_old_counts()
     cores.each(config.core_count(port), _ => {
       http.serve(
         host,

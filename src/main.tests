@@ -3,6 +3,8 @@ import tasks
 import server/access_test { Customer }
 import server/request_search
 import server/scenarios { Reply, TestClient, anonymous, as_user, kill, start }
+import ./counts { Counts }
+import ./state { store_old_counts }
 
 with scenarios
 
@@ -363,6 +365,30 @@ test "the same logs in the opposite order give the same replies, even after a cr
     for page in ["", "/contradictions", "/units/S"] {
       expect the_vendor().get("{forward.path}{page}").body
         == the_vendor().get("{backward.path}{page}").body
+    }
+  })
+}
+
+// With OLD_COUNTS, it first stores what earlier releases made of the log in the next test.
+fn main_after_old_release() -> u8 {
+  if Env.get("OLD_COUNTS") == "yes" {
+    share = Counts { replacement_chips: 1, charged_points: 10, failed_chips: 1, failed_points: 10 }
+    store_old_counts(share) catch e { panic("the old counts weren't stored: {e}") }
+  }
+
+  main()
+}
+
+test "counts that an earlier release stored are corrected at the start" {
+  scenarios.run(main_after_old_release, settings: ["VENDOR_TOKEN={vendor_token}"], () => {
+    acme = agree("acme")
+    log = [programmed(1, "S", "A", 1), replaced(2, "S", "A", "B"), replaced(3, "S", "B", "A")]
+    _ = acme.upload(acme.east, log)
+    right = acme.report("east").json_at("counts")
+    for setting in ["OLD_COUNTS=yes", "OLD_COUNTS=no"] {
+      kill()
+      start([setting])
+      expect acme.report("east").json_at("counts") == right
     }
   })
 }

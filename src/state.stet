@@ -1,5 +1,6 @@
 // The stored data, and the rules that every change to it has to pass.
 import error
+import server/rules
 import server/saved_state { Tx }
 import server/store
 import ./ledger { Ledger }
@@ -27,6 +28,8 @@ pub type State {
   pub factories: store.Table<(Text, Text), Factory> = store.Table(),  // by agreement and name
   pub keys: store.Table<Text, AccessKey, store.InMemory, KeyIndexes> = store.Table(),
   pub ledger: Ledger = Ledger(),
+  // How many chips `correct_old_counts` has corrected. The rules know its changes by this.
+  corrections: Int = 0,
 }
 
 pub State is store.Tables
@@ -40,6 +43,20 @@ pub fn State.terms(self, agreement: Str) -> Terms { error.found(@agreements.get(
 
 pub const database = saved_state.Database<State>.new()
 
+// Earlier releases counted a unit's first chip as a replacement if it was put back. This runs at
+// each start, and saves nothing once the counts are right.
+pub fn correct_old_counts() {
+  for (agreement, chip) in database.state().ledger.moved_chips() {
+    database.change(rules.no_caller(), (state, tx) => {
+      prices = state.terms(agreement).prices
+      if state.ledger.is_counted_right(agreement, chip, prices) { return }
+      tx.allow_when_full()
+      state.ledger.recount(agreement, chip, state.ledger.chip_history(agreement, chip), prices)
+      state.corrections += 1
+    })
+  }
+}
+
 pub State is saved_state.Stored {
   // A key may be revoked while a request that used it is still running.
   fn check_caller(self, user: saved_state.AppUser, _now: Moment) {
@@ -50,7 +67,7 @@ pub State is saved_state.Stored {
 
   fn rules(before: State, after: State, edit tx: Tx) {
     // A new table won't compile until it's listed here.
-    State { agreements, factories, keys, ledger } = after
+    State { agreements, factories, keys, ledger, corrections } = after
 
     only_vendor = tx.role == vendor_role
       or (agreements.all_changes(before.agreements, (_, _, _) => false)
@@ -86,8 +103,10 @@ pub State is saved_state.Stored {
     proved require kept_in_own_name
 
     own = before.keys.get(tx.user_id)?.agreement
-    in_own_agreement = ledger.shares.all_changes(before.ledger.shares, (key, _, _) => key.0 == own)
+    is_correction = tx.user_id == "" and corrections != before.corrections
+    counts_are_own = ledger.shares.all_changes(before.ledger.shares, (key, _, _) => key.0 == own)
       and ledger.accounts.all_changes(before.ledger.accounts, (key, _, _) => key.0 == own)
+    in_own_agreement = (counts_are_own or is_correction)
       and ledger.flags.all_changes(before.ledger.flags, (key, _, _) => key.0 == own)
     kept_in_own_agreement =
       tx.keeps_rule("nobody changes another agreement's counts or flags", in_own_agreement)

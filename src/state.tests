@@ -85,6 +85,33 @@ test "nobody changes another agreement's counts or flags" {
   ) == rule
 }
 
+test "a correction may change any agreement's counts, but no caller may make one" {
+  caller = each("", "east", "vendor")
+  rule: Text? = if caller == "" {
+    none
+  } else {
+    "nobody changes another agreement's counts or flags"
+  }
+
+  expect broken_rule(caller, state => {
+    forge_account(edit state.ledger, ("other", "west"), Counts { reprogrammings: 1 })
+    state.corrections += 1
+  }) == rule
+}
+
+// Makes this east's share in acme's chip A, and its whole account, while no server is running.
+pub fn store_old_counts(share: Counts) {
+  with saved_state.Store = database.open() {
+    database.change(rules.no_caller(), (state, _) => {
+      forge_share(edit state.ledger, ("acme", "A", "east"), share)
+      forge_account(edit state.ledger, ("acme", "east"), share)
+      state.corrections += 1
+    })
+
+    database.close()
+  }
+}
+
 // Returns the rule that's broken if east's share in the chip A and a factory's total are set to
 // these.
 fn rule_broken_by(share: Counts?, factory: Str, total: Counts) -> Text? {
