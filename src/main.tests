@@ -406,6 +406,22 @@ test "a factory that has stored its quota can add no more, and others still can"
   })
 }
 
+test "a factory that fills a scrapped unit's history can't keep another's pass out" {
+  with_server(() => {
+    acme = agree("acme")
+    var log: List<Text> = [programmed(1, "S", "A", 1), entry(2, "S", "A", "scrapped")]
+    for i in 0..9_998 {
+      log.push(entry(3, "S", "A", "test_failed").replace("one", "{i}"))
+    }
+
+    for batch in log.chunks(2_000) { expect acme.upload(acme.east, batch).status() == 200 }
+    expect acme.upload(acme.east, [entry(4, "S", "A", "test_failed")]).status() == 409
+
+    expect acme.upload(acme.west, [entry(5, "S", "A", "test_passed")]).status() == 200
+    expect acme.report("east").int_at("counts.failed_chips") == 0
+  })
+}
+
 // Both factories upload at once, and east sends its log twice.
 fn Parties.upload_together(self) -> List<Reply> {
   tasks.map_index(3, i => match i {
