@@ -1,3 +1,5 @@
+import random
+import ./model
 import ./samples { logged, sample_prices }
 
 // Returns the field that's refused if histories may have two records, and S and A already have.
@@ -28,4 +30,39 @@ test "another agreement's records count toward no limit" {
   _ = ledger.add(own, sample_prices, log)
   quotas = Quotas { factory_records: 1, history_records: 1 }
   expect quotas.enforce(ledger, own, "east", log) succeeds
+}
+
+// Whether one factory's whole log is within the quotas.
+fn fits(own: [Record], quotas: Quotas) -> Bool {
+  own.size <= quotas.factory_records
+    and model.serials.all(serial => own.count(it => it.serial == serial) <= quotas.history_records)
+    and model.chips.all(chip => {
+      own.count(it => it.chip == chip or it.event == :replaced(chip)) <= quotas.history_records
+    })
+}
+
+test "an upload is accepted just when the factory's own log fits, whatever others have logged" {
+  var rng = random.new(1)
+  for _ in 0..300 {
+    quotas = Quotas { factory_records: 1 + rng.below(8), history_records: 1 + rng.below(4) }
+    var ledger = Ledger(), accepted = List<Record>()
+    for _ in 0..10 {
+      factory = model.factories[rng.below(2)]
+      var upload = List<Record>(), log = copy accepted, after = copy ledger
+      for _ in 0..=rng.below(3) {
+        upload.push(Record { ..model.draw_record(edit rng), factory })
+      }
+
+      for record in upload { log.push_unique(record) }
+      _ = after.add("acme", sample_prices, upload)
+
+      if fits(log.filter(it => it.factory == factory), quotas) {
+        expect quotas.enforce(after, "acme", factory, upload) succeeds
+        ledger = after
+        accepted = log
+      } else {
+        expect quotas.enforce(after, "acme", factory, upload) fails error.Error { status: 409, .. }
+      }
+    }
+  }
 }
