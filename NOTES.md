@@ -69,5 +69,6 @@ SPEC.md is a brief, so these were decided without the owner.
 - Agreements and factories are named with up to 64 lower-case letters, digits and hyphens, and can't
   be removed. To shut a factory out, revoke its keys.
 - Two factories that handle the same chip or unit can tell so from their own counts.
-- A chip or a serial number may be in at most 10,000 records. An upload that would pass that, or the
-  factory's quota, gets 409 and none of it is kept. Rule 4 is about the uploads that were accepted.
+- A chip or a serial number may be in at most 10,000 of each factory's records. An upload that would
+  pass that, or the factory's quota, gets 409 and none of it is kept. What other factories have logged
+  counts toward neither. Rule 4 is about the uploads that were accepted.

@@ -199,7 +199,7 @@ pub fn in_chip(chip: Str, history: History) -> List<Contradiction> {
       and shows(found.kind, one, other, chip, history.records)
   }
 
-  own = history.records.filter(record => record.chip == chip or record.removed_chip() == chip)
+  own = history.records.filter(record => record.names_chip(chip))
   programmings = own.filter(record => record.chip == chip and record.event is :programmed(_))
   var found = List<Contradiction>()
 

@@ -13,6 +13,14 @@ pub fn Record.removed_chip(self) -> Text? {
   if @event is :replaced(chip) { chip } else { none }
 }
 
+pub fn Record.names_chip(self, chip: Str) -> Bool { @chip == chip or @removed_chip() == chip }
+
+pub fn chips_named_in(records: [Record]) -> Set<Text> {
+  var chips = Set.of(records.map(record => record.chip))
+  chips.extend(records.filter_map(record => record.removed_chip()))
+  chips
+}
+
 // Records are read in the order of their times. Every other field breaks ties, so that the order
 // never depends on which was uploaded first. At one instant, a pass comes last.
 fn Record.position(self) -> (Moment, Int, Str, Int, Str, Str, Str, Str) {

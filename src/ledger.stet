@@ -131,8 +131,7 @@ fn Ledger.next_pass(self, agreement: Str, scrap: Record) -> Record? {
 
 // Returns the chips whose histories may include one of these records.
 fn Ledger.chips_affected_by(self, agreement: Str, records: [Record]) -> Set<Text> {
-  var chips = Set.of(records.map(record => record.chip))
-  chips.extend(records.filter_map(record => record.removed_chip()))
+  var chips = history.chips_named_in(records)
   for serial in Set.of(records.filter(record => record.event is :passed).map(pass => pass.serial)) {
     for (_, chip, _) in @records
         .all_with_key(it => it.scrapped_serial, (agreement, serial))

@@ -7,6 +7,8 @@ import ./ledger { Ledger }
 // A history is always read whole. Without this limit, a factory could make one too large for any
 // request's memory, and so keep the auditor from listing contradictions. It also limits how many
 // scraps one pass can disprove, which all have to be counted again in one change.
+//
+// It's for each factory's own records, so that none can fill a history and keep another's out.
 const max_history = 10_000
 
 // `factory_records` keeps one factory from filling the server's memory.
@@ -26,16 +28,32 @@ pub fn Quotas.enforce(self, ledger: Ledger, agreement: Str, factory: Str, upload
     )
   }
 
+  serials = Set.of(upload.map(record => record.serial)).keys()
+  chips = history.chips_named_in(upload).keys()
+  long_serials = Set.of(serials.filter(it => @overuses_serial(ledger, agreement, factory, it)))
+  long_chips = Set.of(chips.filter(it => @overuses_chip(ledger, agreement, factory, it)))
   for index, record in upload {
-    field = @overused_field(ledger, agreement, record) else continue
+    field = field_among(record, long_serials, long_chips) else continue
     refusal = error.conflict("is in too many records", code: "history_too_long")
     fail error.with_field(refusal, "records[{index}].{field}")
   }
 }
 
-fn Quotas.overused_field(self, ledger: Ledger, agreement: Str, record: Record) -> Text? {
-  if ledger.count_naming_serial(agreement, record.serial) > @history_records { return "serial" }
-  if ledger.count_naming_chip(agreement, record.chip) > @history_records { return "chip" }
-  old_chip = try record.removed_chip()
-  if ledger.count_naming_chip(agreement, old_chip) > @history_records { "old_chip" } else { none }
+// The first test here and in `overuses_chip` only saves reading a history that's short.
+fn Quotas.overuses_serial(self, ledger: Ledger, agreement: Str, factory: Str, serial: Str) -> Bool {
+  if ledger.count_naming_serial(agreement, serial) <= @history_records { return false }
+  records = ledger.unit_history(agreement, serial).records
+  records.count(record => record.factory == factory) > @history_records
+}
+
+fn Quotas.overuses_chip(self, ledger: Ledger, agreement: Str, factory: Str, chip: Str) -> Bool {
+  if ledger.count_naming_chip(agreement, chip) <= @history_records { return false }
+  records = ledger.chip_history(agreement, chip).records
+  records.count(record => record.factory == factory and record.names_chip(chip)) > @history_records
+}
+
+fn field_among(record: Record, serials: Set<Text>, chips: Set<Text>) -> Text? {
+  if serials.has(record.serial) { return "serial" }
+  if chips.has(record.chip) { return "chip" }
+  if chips.has(try record.removed_chip()) { "old_chip" } else { none }
 }
