@@ -1,0 +1,90 @@
+// What the scripts use to drive the built server. Its path is in PROGRAM, and its address in URL.
+import exec
+import json { Json }
+import settings
+import web
+
+pub const largest_upload = 2_000
+pub const longest_history = 10_000
+const vendor_token: Str = "the-token-of-the-vendor"
+
+pub data Entry {
+  at: Moment,
+  event: Text,
+  station: Text,
+  serial: Text,
+  chip: Text,
+  level: Int? = none,
+}
+
+data Upload is Json { records: List<Entry> }
+data Receipt is Json { added: Int }
+data Issued is Json { token: Text }
+pub data Counts { new_units: Int, reprogrammings: Int, failed_chips: Int }
+data Report is Json { counts: Counts }
+pub data Life is Json { history_size: Int }
+pub data Lives is Json { histories: List<Life> }
+
+// Starts the server, and waits until it says that it's ready.
+pub fn start() -> exec.Child {
+  program = settings.program("PROGRAM") else panic("PROGRAM isn't set")
+  options = exec.Start {
+    output: :pipe,
+    error: :inherit,
+    env: [exec.Variable { name: "VENDOR_TOKEN", value: vendor_token }],
+    overrides: exec.any_environment(),
+  }
+
+  :started(server) = exec.start(program, options) else panic("the server didn't start")
+  if Exec.stream(server, :output)?.next() is none { panic("the server didn't start") }
+  server
+}
+
+pub fn longest(text: Str) -> Text { text.pad_start(64, '0') }
+
+pub fn entry(second: Int, event: Str, serial: Str, chip: Str) -> Entry {
+  Entry {
+    at: Moment.from_seconds(1_700_000_000 + second),
+    event,
+    station: longest("station"),
+    serial: longest(serial),
+    chip: longest(chip),
+    level: if event == "programmed" { 1 } else { none },
+  }
+}
+
+pub fn upload(factory: web.Client, log: [Entry]) {
+  for records in log.chunks(largest_upload) {
+    receipt = factory.post_json<Receipt>("/agreements/acme/logs", json.encode(Upload { records }))
+    if receipt.added != records.size { panic("some records weren't added") }
+  }
+}
+
+pub fn expect_refusal(factory: web.Client, records: [Entry], status: u16) {
+  body = json.encode(Upload { records })
+  call = web.Request { method: "POST", body: :bytes("application/json", body) }
+  if not (factory.send("/agreements/acme/logs", call) is :response(reply)
+      and reply.status == status) {
+    panic("an upload wasn't refused with {status}")
+  }
+}
+
+fn put(vendor: web.Client, path: Url, body: Str) {
+  _ = vendor.request(path, web.Request { method: "PUT", body: :bytes("application/json", body) })
+}
+
+pub fn expect_counts(vendor: web.Client, expected: Counts) {
+  counts = vendor.get_json<Report>("/agreements/acme").counts
+  if counts != expected { panic("the counts are {counts}, and not {expected}") }
+}
+
+// Sets up the agreement acme, and returns clients for the vendor and its one factory.
+pub fn agree() -> (web.Client, web.Client) {
+  url = settings.url("URL") else panic("URL isn't set")
+  vendor = web.Client { site: web.site(url), auth: web.bearer_from_secret(copy vendor_token, url) }
+  put(vendor, "/agreements/acme", `{"prices":[10],"failure_credit_percent":2}`)
+  put(vendor, "/agreements/acme/factories/east", `{"allowance":1000000}`)
+  issued = vendor.post_json<Issued>("/agreements/acme/factories/east/keys", json.object().finish())
+  factory = web.Client { site: web.site(url), auth: web.bearer_from_secret(copy issued.token, url) }
+  (vendor, factory)
+}
