@@ -16,6 +16,10 @@ pub fn Record.removed_chip(self) -> Text? {
 pub fn Record.names_chip(self, chip: Str) -> Bool { @chip == chip or @removed_chip() == chip }
 
 pub fn chips_named_in(records: [Record]) -> Set<Text> {
+  claim every chip: Text {
+    result.has(chip) == any record in records { record.names_chip(chip) }
+  }
+
   var chips = Set.of(records.map(record => record.chip))
   chips.extend(records.filter_map(record => record.removed_chip()))
   chips

@@ -146,6 +146,15 @@ fn Ledger.chips_affected_by(self, agreement: Str, records: [Record]) -> Set<Text
 // Adds the records that aren't there yet, and returns how many that was. Each of their levels has
 // to have a price.
 pub fn Ledger.add(edit self, agreement: Str, prices: Prices, records: [Record]) -> Size {
+  // It reads only the histories that the records name, so the quotas limit the work of each record.
+  claim before Ledger.records_of_chip(_, _, chip) {
+    any record in records { record.names_chip(chip) }
+  }
+
+  claim before Ledger.unit_history(_, _, serial) {
+    any record in records { record.serial == serial }
+  }
+
   added = @keep_new(agreement, records)
   for chip in @chips_affected_by(agreement, added) {
     history = @chip_history(agreement, chip)
@@ -163,6 +172,8 @@ pub fn Ledger.add(edit self, agreement: Str, prices: Prices, records: [Record]) 
 
 // Returns those of the records that were new.
 fn Ledger.keep_new(edit self, agreement: Str, records: [Record]) -> List<Record> {
+  claim every record in result { records.has(record) }
+
   var added = List<Record>()
   for chip, arrivals in records.group_by(record => record.chip) {
     var known = Set.of(@records_of_chip(agreement, chip))
