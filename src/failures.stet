@@ -61,7 +61,7 @@ pub fn fate(chip: Str, history: History) -> Fate {
   :written_off
 }
 
-fn last_by_serial(records: [Record]) -> Map<Text, Record> {
+pub fn last_by_serial(records: [Record]) -> Map<Text, Record> {
   claim every serial, last in result { last.serial == serial and records.has(last) }
   claim every record in records {
     result.get(record.serial) is some(last) and last.at >= record.at

@@ -1,11 +1,14 @@
 // Every record that has been accepted, and the counts and flags that follow from them.
 //
-// The records are the only facts. Whenever one is added, each chip and unit that it bears on is
-// judged again from its whole history, so a late log has the same effect as a punctual one.
+// The records are the only facts. Whenever one is added, each chip and unit that it names is judged
+// again from its whole history, so a late log has the same effect as a punctual one. A pass also
+// revives the chips that were scrapped in its unit. There may be thousands, so their histories
+// aren't read.
 import server/store
 import ./contradictions
 import ./counts { Counts }
-import ./history { History, Record }
+import ./failures
+import ./history { History, Record, chips_named_in }
 import ./terms { Prices }
 
 // An agreement, a chip, and how many of that chip's records arrived before this one.
@@ -94,7 +97,7 @@ pub fn Ledger.unit_history(self, agreement: Str, serial: Str) -> History {
 }
 
 // Has every record that names the chip, and the next pass of each unit that was scrapped with it.
-// `chips_affected_by` has to match this.
+// So a pass bears on chips that it doesn't name, and `chips_revived_by` has to match this.
 pub fn Ledger.chip_history(self, agreement: Str, chip: Str) -> History {
   claim every record in result.records { @holds(agreement, record) }
   claim every key: RecordKey {
@@ -129,18 +132,59 @@ fn Ledger.next_pass(self, agreement: Str, scrap: Record) -> Record? {
   passes.from((agreement, scrap.serial, scrap.at)).limit(1).values().first()
 }
 
-// Returns the chips whose histories may include one of these records.
-fn Ledger.chips_affected_by(self, agreement: Str, records: [Record]) -> Set<Text> {
-  var chips = history.chips_named_in(records)
-  for serial in Set.of(records.filter(record => record.event is :passed).map(pass => pass.serial)) {
-    for (_, chip, _) in @records
-        .all_with_key(it => it.scrapped_serial, (agreement, serial))
-        .keys() {
-      chips.add(chip)
+// Returns the chips that were scrapped in a unit which one of these records shows to pass.
+fn Ledger.chips_revived_by(self, agreement: Str, records: [Record]) -> Set<Text> {
+  claim every chip in result {
+    any scrap: Record {
+      @holds(agreement, scrap)
+        and failures.writes_off(scrap, chip)
+        and any pass in records { failures.disproves(pass, scrap, chip) }
     }
   }
 
+  claim every scrap: Record {
+    every pass in records {
+      if @holds(agreement, scrap)
+          and scrap.event is :scrapped
+          and pass.serial == scrap.serial
+          and failures.disproves(pass, scrap, scrap.chip) {
+        result.has(scrap.chip)
+      }
+    }
+  }
+
+  last_passes = failures.last_by_serial(records.filter(record => record.event is :passed))
+  var chips = Set<Text>()
+  for serial, pass in last_passes {
+    invariant every scrap: Record {
+      if @holds(agreement, scrap)
+          and scrap.event is :scrapped
+          and not _rest.has(scrap.serial)
+          and last_passes.get(scrap.serial) is some(last)
+          and scrap.at <= last.at {
+        chips.has(scrap.chip)
+      }
+    }
+
+    disproved = @scraps_of(agreement, serial).filter(scrap => scrap.at <= pass.at)
+    chips.extend(disproved.map(scrap => scrap.chip))
+  }
+
   chips
+}
+
+fn Ledger.scraps_of(self, agreement: Str, serial: Str) -> List<Record> {
+  claim every scrap in result {
+    scrap.event is :scrapped and scrap.serial == serial and @holds(agreement, scrap)
+  }
+
+  claim every scrap: Record {
+    if scrap.event is :scrapped and scrap.serial == serial and @holds(agreement, scrap) {
+      result.has(scrap)
+    }
+  }
+
+  @records.all_with_key(it => it.scrapped_serial, (agreement, serial)).values()
 }
 
 // Adds the records that aren't there yet, and returns how many that was. Each of their levels has
@@ -156,11 +200,13 @@ pub fn Ledger.add(edit self, agreement: Str, prices: Prices, records: [Record]) 
   }
 
   added = @keep_new(agreement, records)
-  for chip in @chips_affected_by(agreement, added) {
+  for chip in chips_named_in(added) {
     history = @chip_history(agreement, chip)
     @recount(agreement, chip, history, prices)
     @set_flag(agreement, :chip, chip, not contradictions.in_chip(chip, history).is_empty())
   }
+
+  for chip in @chips_revived_by(agreement, added) { @revive(agreement, chip) }
 
   for serial in Set.of(added.map(record => record.serial)) {
     found = contradictions.in_unit(@unit_history(agreement, serial))
@@ -204,18 +250,30 @@ pub fn Ledger.is_counted_right(self, agreement: Str, chip: Str, prices: Prices) 
 pub fn Ledger.recount(edit self, agreement: Str, chip: Str, history: History, prices: Prices) {
   // A factory that has programmed a chip always has a share in it, so none is ever left over.
   for factory, now in counts.by_factory(chip, history, prices) {
-    share = @shares.get((agreement, chip, factory))
-      else Share { account: (agreement, factory), counts: Counts {} }
-    if share.account != (agreement, factory) { panic("a share is in another factory's account") }
-    was = share.counts
-    if now == was { continue }
-    @shares.put((agreement, chip, factory), Share { ..share, counts: now })
-    @edit_account(
-      agreement,
-      factory,
-      account => account.counts = account.counts.minus(was).plus(now),
-    )
+    @set_share(agreement, chip, factory, now)
   }
+}
+
+// Whatever else its history has, a revived chip is flagged, costs what it did, and isn't a failure.
+fn Ledger.revive(edit self, agreement: Str, chip: Str) {
+  @set_flag(agreement, :chip, chip, true)
+  for ((_, _, factory), share) in @shares.all().under((agreement, chip)).to_list() {
+    @set_share(agreement, chip, factory, Counts {
+      ..share.counts,
+      failed_chips: 0,
+      failed_points: 0,
+    })
+  }
+}
+
+fn Ledger.set_share(edit self, agreement: Str, chip: Str, factory: Str, now: Counts) {
+  share = @shares.get((agreement, chip, factory))
+    else Share { account: (agreement, factory), counts: Counts {} }
+  if share.account != (agreement, factory) { panic("a share is in another factory's account") }
+  was = share.counts
+  if now == was { return }
+  @shares.put((agreement, chip, factory), Share { ..share, counts: now })
+  @edit_account(agreement, factory, account => account.counts = account.counts.minus(was).plus(now))
 }
 
 fn Ledger.set_flag(edit self, agreement: Str, subject: Subject, id: Str, is_flagged: Bool) {

@@ -18,7 +18,8 @@ fn main() {
     failed_chips: 0,
   })
 
-  // The most work that one record can make: a pass that disproves all of a serial number's scraps.
+  // The most rows that one record can change: a pass that disproves all of a serial number's
+  // scraps.
   scrapped = longest_history - 1
   upload(factory, List.filled_by(scrapped, i => entry(0, "programmed", "T{i}", "C{i}")))
   upload(factory, List.filled_by(scrapped, i => entry(1, "scrapped", "SHARED", "C{i}")))
