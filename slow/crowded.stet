@@ -1,7 +1,7 @@
 // Runs the built server on units that have had many chips, each with the longest history allowed.
 // That's two million records. README.md says how to run it.
 import exec
-import ../test/driver { Counts, entry, expect_counts, longest_history, upload }
+import ../test/driver { Counts, Lives, entry, expect_counts, longest_history, upload }
 
 const chips = 200
 const shared_units = 60
@@ -21,6 +21,16 @@ fn main() {
   expect_counts(vendor, Counts { new_units: chips, reprogrammings: 0, failed_chips: chips })
   upload(factory, [entry(longest_history, "test_passed", "SHARED0", "ANOTHER")])
   expect_counts(vendor, Counts { new_units: chips, reprogrammings: 0, failed_chips: 0 })
+
+  // Each of those chips and shared units is contradictory, and so is the chip that passed.
+  var listed = 0, from = ""
+  loop {
+    page = vendor.get_json<Lives>("/agreements/acme/contradictions?from={from}")
+    listed += page.histories.size
+    from = page.next else break
+  }
+
+  if listed != chips + shared_units + 1 { panic("{listed} histories were listed") }
 
   if exec.stop(server, :term, 10s) is not :exited(0) { panic("the server didn't stop cleanly") }
 }

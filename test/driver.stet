@@ -23,7 +23,7 @@ data Issued is Json { token: Text }
 pub data Counts { new_units: Int, reprogrammings: Int, failed_chips: Int }
 data Report is Json { counts: Counts }
 pub data Life is Json { history_size: Int }
-pub data Lives is Json { histories: List<Life> }
+pub data Lives is Json { histories: List<Life>, next: Text? }
 
 // Starts the server, and waits until it says that it's ready.
 pub fn start() -> exec.Child {
