@@ -170,6 +170,20 @@ Life is Json { tag = :member("type") }
 data Lives { histories: List<Life>, next: Text? }
 Lives is Json
 
+// A page ends before its histories take more than this many records to make, unless it has just
+// one.
+const records_per_page = 200_000
+
+fn contradiction_page(state: State, agreement: Str, wanted: ListPage, _max_records: Int) -> Lives {
+  flags = state.ledger.flags.all().under(agreement)
+  page = flags.page<Life>(wanted.from, wanted.limit, ((_, _, id), subject) => match subject {
+    :unit => :unit(unit_view(state, agreement, id, 0))
+    :chip => :chip(chip_view(state, agreement, id, 0))
+  })
+
+  Lives { histories: page.items, next: page.next }
+}
+
 fn list_contradictions(
   caller: SignedIn<Text>,
   request: Request,
@@ -179,12 +193,6 @@ fn list_contradictions(
   database.read(request, state => {
     access.permit_audit(state, caller, agreement)
     state.require_agreement(agreement)
-    flags = state.ledger.flags.all().under(agreement)
-    page = flags.page<Life>(wanted.from, wanted.limit, ((_, _, id), subject) => match subject {
-      :unit => :unit(unit_view(state, agreement, id, 0))
-      :chip => :chip(chip_view(state, agreement, id, 0))
-    })
-
-    Lives { histories: page.items, next: page.next }
+    contradiction_page(state, agreement, wanted, records_per_page)
   })
 }

@@ -2,10 +2,19 @@
 // would notice if a rule were weakened or removed. Each names the rule that refuses its edit, so
 // that another can't stand in for it.
 import ./counts { Counts }
+import ./history { Record }
 import ./ledger { forge_account, forge_flag, forge_record, forge_share }
 import ./samples { logged, sample_prices }
 
 const agreed = Terms { prices: sample_prices, failure_credit_percent: 10 }
+
+// Has just the agreement acme, and this log.
+pub fn state_with(log: [Record]) -> State {
+  var state = State {}
+  state.agreements.put("acme", agreed)
+  _ = state.ledger.add("acme", sample_prices, log)
+  state
+}
 
 // Returns the rule that stops this caller from making this edit. Each key's id is its holder's
 // name. East has programmed the chip A, for 10 points.
