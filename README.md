@@ -62,7 +62,7 @@ auditor may. A key works for one agreement, and its token is shown only once.
 | `GET …/factories/:factory` | that factory, auditor | Counts, credit, remaining points and `may_build` |
 | `GET …` | auditor | The terms, the total counts and every factory's report |
 | `GET …/units/:serial`, `GET …/chips/:chip` | auditor | A history, 200 records at a time. Pass `?skip=200` for more |
-| `GET …/contradictions` | auditor | The contradictory histories, up to `?limit=` (50, at most 200). Pass `next` as `?from=` for more |
+| `GET …/contradictions` | auditor | The contradictory histories, up to `?limit=` (50, at most 200). A page of long ones has fewer. While there's a `next`, pass it as `?from=` for more |
 | `GET /healthz` | anyone | Says whether the server is ready |
 
 A record has `at`, `station`, `serial`, `chip` and one of these as its `event`:

@@ -8,6 +8,7 @@ import ./charges { Charge, Work }
 import ./contradictions { Contradiction, Kind }
 import ./failures
 import ./history { History, Record }
+import ./ledger { Ledger, Subject }
 import ./names { usual_spelling }
 import ./state { database, State }
 import ./units { Status }
@@ -84,6 +85,8 @@ fn page_of(history: History, skip: Size) -> [Record] {
   history.records[min(skip, history.records.size)..].first_items(history_page_size)
 }
 
+fn chips_in(page: [Record]) -> List<Text> { Set.of(page.map(record => record.chip)).keys() }
+
 fn history_view(page: [Record], bill: [Charge]) -> List<RecordView> {
   by_record = Map.of(bill, charge => (charge.record, charge))
   page.map(record => record_view(record, by_record.get(record)))
@@ -96,7 +99,7 @@ fn unit_view(state: State, agreement: Str, serial: Str, skip: Size) -> UnitView 
 
   // What a programming cost depends on all that was done to its chip, in any unit.
   prices = state.terms(agreement).prices
-  bill = Set.of(page.map(record => record.chip)).keys().flat_map(each_chip => {
+  bill = chips_in(page).flat_map(each_chip => {
     charges.for_chip(each_chip, state.ledger.chip_history(agreement, each_chip), prices)
       .filter(charge => charge.record.serial == serial)
   })
@@ -170,13 +173,40 @@ Life is Json { tag = :member("type") }
 data Lives { histories: List<Life>, next: Text? }
 Lives is Json
 
-// A page ends before its histories take more than this many records to make, unless it has just
-// one.
+// One unit's history can take a second to make, so a page is limited by the records that it reads.
 const records_per_page = 200_000
 
-fn contradiction_page(state: State, agreement: Str, wanted: ListPage, _max_records: Int) -> Lives {
+// About how many records `chip_view` or `unit_view` reads for a history's first page.
+fn records_needed(ledger: Ledger, agreement: Str, subject: Subject, id: Str) -> Int {
+  match subject {
+    :chip => ledger.count_naming_chip(agreement, id)
+    :unit => {
+      unit = ledger.unit_history(agreement, id)
+      unit.records.size
+        + chips_in(page_of(unit, 0)).sum(chip => ledger.count_naming_chip(agreement, chip))
+    }
+  }
+}
+
+// How many of the wanted histories can be made from this many records.
+fn histories_within(ledger: Ledger, agreement: Str, wanted: ListPage, max_records: Int) -> Int {
+  flags = ledger.flags.all().under(agreement)
+  page =
+    flags.page<(Subject, Text)>(wanted.from, wanted.limit, ((_, _, id), subject) => (subject, id))
+  var needed = 0
+  for count, (subject, id) in page.items {
+    needed += records_needed(ledger, agreement, subject, id)
+    if needed > max_records { return count }
+  }
+
+  page.items.size
+}
+
+// A page always has room for one history, however long.
+fn contradiction_page(state: State, agreement: Str, wanted: ListPage, max_records: Int) -> Lives {
+  limit = max(histories_within(state.ledger, agreement, wanted, max_records), 1)
   flags = state.ledger.flags.all().under(agreement)
-  page = flags.page<Life>(wanted.from, wanted.limit, ((_, _, id), subject) => match subject {
+  page = flags.page<Life>(wanted.from, limit, ((_, _, id), subject) => match subject {
     :unit => :unit(unit_view(state, agreement, id, 0))
     :chip => :chip(chip_view(state, agreement, id, 0))
   })
