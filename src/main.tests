@@ -192,6 +192,7 @@ test "one bad record is named, and nothing of its upload is kept" {
       (entry(1, "S", "A", "shipped"), "event"),
       (entry(1, "", "A", "scrapped"), "serial"),
       (entry(1, "S", "A ", "scrapped"), "chip"),
+      (entry(1, "./S", "A", "scrapped"), "serial"),  // No address could ask for its history.
       (entry(11, "S", "A", "scrapped").replace("02-28T08", "03-01T09"), "at"),
     ] {
       reply = acme.upload(acme.east, [programmed(0, "T", "C", 1), bad])
