@@ -1,4 +1,6 @@
 // These tests run the real server on a simulated network, disk and clock.
+import json
+import random
 import tasks
 import server/access_test { Customer }
 import server/request_search
@@ -305,6 +307,34 @@ test "an auditor sees a unit's life, with what each step cost" {
 
     for page in ["units/27%2FS", "chips/A", "contradictions"] {
       expect acme.east.get("{acme.path}/{page}").status() == 403
+    }
+  })
+}
+
+// It has a letter among punctuation, which is mostly of the kinds that mean something in a path.
+fn draw_marking(edit rng: random.Rng) -> Text {
+  var parts: List<Text> = ["A"]
+  for _ in 0..rng.below(5) {
+    likely = [".", ".", "..", "/", `\`, ";", "%2E"][rng.below(7)]
+    parts.push(if rng.below(4) == 0 { "{Char(u8(33 + rng.below(94)))}" } else { likely })
+  }
+
+  rng.shuffle(edit parts)
+  parts.join("")
+}
+
+test "a chip or a serial number is accepted just when an auditor can then look it up" {
+  with_server(() => {
+    var acme = agree("acme"), rng = random.new(1)
+    for _ in 0..400 {
+      marking = draw_marking(edit rng)
+      record = programmed(1, "?", "?", 1).replace(`"?"`, json.quote(marking))
+      uploaded = acme.upload(acme.east, [record]).status()
+      for (route, field) in [("units", "serial"), ("chips", "chip")] {
+        found = acme.auditor.get("{acme.path}/{route}/{marking.percent_encode()}")
+        expect (uploaded, found.status()) is (200, 200) | (400, 400)
+        if uploaded == 200 { expect found.text_at(field) == marking.upper_ascii() }
+      }
     }
   })
 }
