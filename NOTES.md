@@ -15,16 +15,32 @@ SPEC.md is a brief, so these were decided without the owner.
   is lost and the auditor is shown both.
 - **What if one unit has two replacements with the same time?** Here they're read in the order of their
   factories, their stations and then the chips that went in. If that order isn't a chain, the auditor
-  is shown the unit, even though the other order might explain it.
+  is shown the unit, even though the other order might explain it, and the unit's `chip` and `status`
+  may be those of the chip in the middle. No count depends on it. The alternative is to look for an
+  order that's a chain.
+- **Is a chip that was taken out and put back still a failure?** Here it is, until it passes a test.
+  The alternative is to take its credit away as soon as it's fitted again.
+- **What if a unit's first chip was replaced before it was ever programmed?** Here the one that went in
+  is a replacement, and is charged, but the unit isn't among the `new_units`.
+- **What if a scrap names a chip that had already been taken out?** Here only the chip that it names is
+  written off, so the fitted one earns no credit, and nothing is flagged. The alternative is to flag it.
 - **Do factories share an allowance?** Here each has its own. Two factories that are offline for
   days would otherwise both be told that they may build the same units.
 - **Is a chip the same chip under another agreement?** Here it isn't. Each agreement counts its own
   chips and serial numbers, so a chip that's programmed under two is charged under both.
 - **Can the stations' clocks be trusted?** Here they decide what's "later". A record that's dated
   over ten minutes ahead of the server is refused, but a clock that's behind can't be told from a late
-  upload. So a pass that's dated before its unit's scrap leaves the credit in place.
+  upload. So a pass that's dated before its unit's scrap leaves the credit in place, and nothing is
+  flagged, even if it's dated years before the chip was programmed. The alternative is to flag that.
 - **Is a chip that passed a test charged, if no log says that it was programmed?** Here it's only
   flagged, since its level isn't known and the log may yet arrive.
+- **What about a reference unit that's tested every day for years?** Once a factory has 10,000 records
+  of it, each upload with another is refused whole, until the station leaves them out. The alternative
+  is to skip just those records, but then a pass that costs a credit could go unnoticed.
+- **May many factories scrap units under one placeholder serial number?** Here they may, and a pass with
+  that number takes away all of their credits. From about 100,000 such scraps, which takes ten factories
+  at their limit, that pass is too much work and gets 422. A limit that they shared would prevent that,
+  but would let one factory keep another's scraps out.
 - **Can a mistaken record be withdrawn, or a contradiction marked as settled?** Not here. The vendor
   can make up for a mistake by changing the allowance.
 
@@ -71,6 +87,8 @@ SPEC.md is a brief, so these were decided without the owner.
 - Agreements and factories are named with up to 64 lower-case letters, digits and hyphens, and can't
   be removed. To shut a factory out, revoke its keys.
 - Two factories that handle the same chip or unit can tell so from their own counts.
+- An upload that names hundreds of long histories may need over a second of work. It then gets 422,
+  and has to be sent in smaller parts.
 - A chip or a serial number may be in at most 10,000 of each factory's records. An upload that would
   pass that, or the factory's quota, gets 409 and none of it is kept. What other factories have logged
   counts toward neither. Rule 4 is about the uploads that were accepted.

@@ -20,7 +20,8 @@ to, and `DATA` (data) is the folder for its data. `MAX_FACTORY_RECORDS` (10,000,
 records a factory may store. It speaks plain HTTP, so put it behind a proxy that has TLS.
 
 All records are also held in memory. A million units with two records each took 500 MB, and 8 seconds
-to start.
+to start. With the longest identifiers a record takes about 550 bytes, so one factory's quota can take
+5.5 GB. All customers share that memory, so lower the quota to suit the machine.
 
 ## An example
 
@@ -103,13 +104,19 @@ An error is JSON, with an `error` code, a `message` and often the `field` at fau
 
 **Proved** of finding those records: a unit's history has just its agreement's records of that serial
 number. A chip's has every record that's stored under it or took it out, and none of another
-agreement's. Finding a scrapped unit's later pass with a different chip is only tested.
+agreement's. That it has a scrapped unit's later pass with a different chip is only tested.
+
+**Proved** of an upload: adding its records reads only the histories of the chips and units that they
+name. Given its new records, every chip that was scrapped in a unit which they show to pass then or
+later is found, and none whose write-off they don't disprove. Taking those chips' credit away is only
+tested.
 
 **Proved,** given a factory's stored counts:
 - Its report shows those counts. The credit in it is all that its failures cost or all that the
   percentage allows, whichever is less, and `may_build` is as many units as its remaining points cover.
 - If it builds no more new units than it's told it may, at any one level, it stays within its
-  allowance, unless other logs add to its charges or take its credit away.
+  allowance, unless other logs add to its charges or take its credit away, or the vendor lowers the
+  allowance or the percentage.
 
 **Proved** of access:
 - The checks for reading admit just the vendor, the agreement's auditors and, for its own report, the
@@ -121,7 +128,8 @@ agreement's. Finding a scrapped unit's later pass with a different chip is only 
 
 **Proved of every route,** and also checked on every change:
 - A record is never changed or removed, and a factory logs only in its own name.
-- Nobody changes another agreement's counts or flags.
+- No caller changes another agreement's counts or flags. Only the server's own correction of old counts,
+  at its start, is let through.
 - A factory's charged and failed points move by just what its shares of its chips do.
 
 The first rests on a check at each insert that the record's place is free, and the last on a check
@@ -138,10 +146,19 @@ that it's refused.
   with a model that has its own rules for counts and flags, in random orders and batches, with several
   agreements, stations and prices. The server's reports and lists of contradictions are compared with
   it too, through restarts and changes of terms and allowances.
-- The counts of new units, replacements, reprogrammings and upgrades, against the same model.
+- The counts of new units, replacements, reprogrammings and upgrades, against the same model, and that a
+  unit is one new unit however often its chips are swapped. So is the correction of old counts.
+- That an upload is within the quotas just when that factory's own log is, that each chip and serial
+  number that's accepted can be looked up, and that pages list each contradiction once and limit their work.
 - That a customer gets the same replies and refusals whatever other customers have stored, and a
   factory whatever another has done with other chips and units. Each is one scene, played with the
   secret and without it. Neither covers how long a reply takes, or a server that's out of memory or
   disk, which all customers share.
-- Sign-in, the quotas, a unit's status and the JSON, by examples. Simulations test crashes, full disks
+- Sign-in, a unit's status and the JSON, by examples. Simulations test crashes, full disks
   and uploads at the same time, and a script runs the built server on its largest inputs.
+
+A second script stores two million records in the longest histories allowed. It takes about five
+minutes, so the gate doesn't run it:
+
+    stet build
+    PROGRAM=$PWD/tmp/main DATA=$(mktemp -d) PORT=8099 URL=http://127.0.0.1:8099 stet run slow/crowded.stet
