@@ -82,7 +82,8 @@ SPEC.md is a brief, so these were decided without the owner.
   compared to the microsecond, in any time zone.
 - Chip identifiers and serial numbers are up to 64 ASCII characters with no spaces, and must have a
   letter or a digit. Their case is ignored, and they're shown in capitals. Punctuation counts. Split at
-  `/`, `\` and `;`, they can't have `.` or `..` as a part, since no address could ask for their histories.
+  `/`, `\` and `;`, they can't have `.` or `..` as a part, since no address could ask for their
+  histories.
 - A station's name is any text of 1 to 64 bytes, and its case counts.
 - Agreements and factories are named with up to 64 lower-case letters, digits and hyphens, and can't
   be removed. To shut a factory out, revoke its keys.

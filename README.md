@@ -149,7 +149,8 @@ that it's refused.
 - The counts of new units, replacements, reprogrammings and upgrades, against the same model, and that a
   unit is one new unit however often its chips are swapped. So is the correction of old counts.
 - That an upload is within the quotas just when that factory's own log is, that each chip and serial
-  number that's accepted can be looked up, and that pages list each contradiction once and limit their work.
+  number that's accepted can be looked up, and that pages list each contradiction once and limit
+  their work.
 - That a customer gets the same replies and refusals whatever other customers have stored, and a
   factory whatever another has done with other chips and units. Each is one scene, played with the
   secret and without it. Neither covers how long a reply takes, or a server that's out of memory or
