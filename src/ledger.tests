@@ -14,6 +14,10 @@ pub fn forge_account(edit ledger: Ledger, key: (Text, Text), counts: Counts) {
   ledger.accounts.put(key, Account { counts })
 }
 
+pub fn forge_recount(edit ledger: Ledger, agreement: Str, chip: Str, prices: Prices) {
+  ledger.recount(agreement, chip, ledger.chip_history(agreement, chip), prices)
+}
+
 pub fn forge_flag(edit ledger: Ledger, agreement: Str) {
   ledger.set_flag(agreement, :unit, "S", true)
 }

@@ -3,7 +3,7 @@
 // that another can't stand in for it.
 import ./counts { Counts }
 import ./history { Record }
-import ./ledger { forge_account, forge_flag, forge_record, forge_share }
+import ./ledger { forge_account, forge_flag, forge_recount, forge_record, forge_share }
 import ./samples { logged, sample_prices }
 
 const agreed = Terms { prices: sample_prices, failure_credit_percent: 10 }
@@ -27,6 +27,10 @@ fn broken_rule(caller: Str, make_edit: fn(edit State)) -> Text? {
   }
 
   add_record(edit before, "acme", 1)
+  rule_that_stops(caller, before, make_edit)
+}
+
+fn rule_that_stops(caller: Str, before: State, make_edit: fn(edit State)) -> Text? {
   role = if caller == "vendor" { vendor_role } else { 0 }
   var after = copy before, tx = saved_state.fake_tx(caller, Moment.epoch(), role)
   make_edit(edit after)
@@ -106,6 +110,38 @@ test "a correction may change any agreement's counts, but no caller may make one
     forge_account(edit state.ledger, ("other", "west"), Counts { reprogrammings: 1 })
     state.corrections += 1
   }) == rule
+}
+
+// Under bolt, east has put a unit's first chip back. It's charged 80 points, and 40 of them failed.
+fn state_with_bolt() -> State {
+  var state = state_with([])
+  state.agreements.put("bolt", Terms { ..agreed, prices: [40, 60] })
+  _ = state.ledger.add(
+    "bolt",
+    [40, 60],
+    [
+      logged(0, "S", "A", :programmed(1)),
+      logged(30, "S", "B", :programmed(1)),
+      logged(60, "S", "B", :replaced("A")),
+      logged(61, "S", "A", :replaced("B")),
+      logged(70, "S", "A", :passed),
+    ],
+  )
+  state
+}
+
+test "a correction can't count one agreement's chips at another's prices" {
+  broken = rule_that_stops("", state_with_bolt(), state => {
+    for chip in ["A", "B"] {
+      forge_recount(edit state.ledger, "bolt", chip, sample_prices)
+    }
+
+    expect state.ledger.account("bolt", "east").counts
+      is Counts { charged_points: 20, failed_points: 10, .. }
+    state.corrections += 1
+  })
+
+  expect broken == "a correction changes nobody's points"
 }
 
 // Makes this east's share in acme's chip A, and its whole account, while no server is running.
