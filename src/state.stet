@@ -3,6 +3,7 @@ import error
 import server/rules
 import server/saved_state { Tx }
 import server/store
+import ./counts { Counts }
 import ./ledger { Ledger }
 import ./terms { Allowance, Terms }
 
@@ -28,8 +29,10 @@ pub type State {
   pub factories: store.Table<(Text, Text), Factory> = store.Table(),  // by agreement and name
   pub keys: store.Table<Text, AccessKey, store.InMemory, KeyIndexes> = store.Table(),
   pub ledger: Ledger = Ledger(),
-  // How many chips `correct_old_counts` has corrected. The rules know its changes by this.
+  // How many corrections have been made, and the agreement that the last was for. The rules know a
+  // correction by these.
   corrections: Int = 0,
+  corrected_agreement: Text = "",
 }
 
 pub State is store.Tables
@@ -52,9 +55,19 @@ pub fn correct_old_counts() {
       if state.ledger.is_counted_right(agreement, chip, prices) { return }
       tx.allow_when_full()
       state.ledger.recount(agreement, chip, state.ledger.chip_history(agreement, chip), prices)
-      state.corrections += 1
+      state.mark_correction(agreement)
     })
   }
+}
+
+fn State.mark_correction(edit self, agreement: Str) {
+  @corrections += 1
+  @corrected_agreement = agreement
+}
+
+// What a share or an account is charged, and how much of that failed. One with no row has none.
+fn points_in(counts: Counts?) -> (Size, Size) {
+  (counts?.charged_points else 0, counts?.failed_points else 0)
 }
 
 pub State is saved_state.Stored {
@@ -67,7 +80,7 @@ pub State is saved_state.Stored {
 
   fn rules(before: State, after: State, edit tx: Tx) {
     // A new table won't compile until it's listed here.
-    State { agreements, factories, keys, ledger, corrections } = after
+    State { agreements, factories, keys, ledger, corrections, corrected_agreement } = after
 
     only_vendor = tx.role == vendor_role
       or (agreements.all_changes(before.agreements, (_, _, _) => false)
@@ -102,15 +115,32 @@ pub State is saved_state.Stored {
     kept_in_own_name = tx.keeps_rule("a factory logs only in its own name", in_own_name)
     proved require kept_in_own_name
 
-    own = before.keys.get(tx.user_id)?.agreement
+    // A change's own agreement is that of its caller's key, or the one that a correction is for.
     is_correction = tx.user_id == "" and corrections != before.corrections
-    counts_are_own = ledger.shares.all_changes(before.ledger.shares, (key, _, _) => key.0 == own)
+    own: Text? = if is_correction {
+      corrected_agreement
+    } else {
+      before.keys.get(tx.user_id)?.agreement
+    }
+
+    in_own_agreement = ledger.shares.all_changes(before.ledger.shares, (key, _, _) => key.0 == own)
       and ledger.accounts.all_changes(before.ledger.accounts, (key, _, _) => key.0 == own)
-    in_own_agreement = (counts_are_own or is_correction)
       and ledger.flags.all_changes(before.ledger.flags, (key, _, _) => key.0 == own)
     kept_in_own_agreement =
       tx.keeps_rule("nobody changes another agreement's counts or flags", in_own_agreement)
     proved require kept_in_own_agreement
+
+    points_are_kept = not is_correction
+      or (ledger.shares.all_changes(
+        before.ledger.shares,
+        (_, was, now) => points_in(was?.counts) == points_in(now?.counts),
+      )
+        and ledger.accounts.all_changes(
+          before.ledger.accounts,
+          (_, was, now) => points_in(was?.counts) == points_in(now?.counts),
+        ))
+    kept_points_are_kept = tx.keeps_rule("a correction changes nobody's points", points_are_kept)
+    proved require kept_points_are_kept
 
     charges_add_up = ledger.shares.totals_match(
       before.ledger.shares,

@@ -98,18 +98,38 @@ test "nobody changes another agreement's counts or flags" {
   ) == rule
 }
 
-test "a correction may change any agreement's counts, but no caller may make one" {
-  caller = each("", "east", "vendor")
-  rule: Text? = if caller == "" {
-    none
-  } else {
-    "nobody changes another agreement's counts or flags"
-  }
-
+test "a correction may change only the agreement that it's for, and no caller may make one" {
+  (caller, is_for, changed) =
+    (each("", "east", "vendor"), each("acme", "other"), each("acme", "other"))
+  is_own = if caller == "east" { changed == "acme" } else { caller == "" and changed == is_for }
+  rule: Text? = if is_own { none } else { "nobody changes another agreement's counts or flags" }
+  counts = Counts { reprogrammings: 1 }
   expect broken_rule(caller, state => {
-    forge_account(edit state.ledger, ("other", "west"), Counts { reprogrammings: 1 })
-    state.corrections += 1
+    match each(0..3) {
+      0 => forge_flag(edit state.ledger, changed)
+      1 => forge_account(edit state.ledger, (changed, "west"), counts)
+      else => forge_share(edit state.ledger, (changed, "B", "west"), counts)
+    }
+
+    state.mark_correction(is_for)
   }) == rule
+}
+
+test "a correction can't add, remove or move points" {
+  (paid, failed) = (Counts { charged_points: 10 }, Counts { charged_points: 10, failed_points: 10 })
+  expect broken_rule("", state => {
+    match each(0..4) {
+      0 => forge_account(edit state.ledger, ("acme", "west"), paid)
+      1 => forge_account(edit state.ledger, ("acme", "east"), failed)
+      2 => forge_share(edit state.ledger, ("acme", "A", "east"), failed)
+      else => {
+        forge_share(edit state.ledger, ("acme", "A", "east"), none)
+        forge_share(edit state.ledger, ("acme", "B", "east"), paid)
+      }
+    }
+
+    state.mark_correction("acme")
+  }) == "a correction changes nobody's points"
 }
 
 // Under bolt, east has put a unit's first chip back. It's charged 80 points, and 40 of them failed.
@@ -138,7 +158,7 @@ test "a correction can't count one agreement's chips at another's prices" {
 
     expect state.ledger.account("bolt", "east").counts
       is Counts { charged_points: 20, failed_points: 10, .. }
-    state.corrections += 1
+    state.mark_correction("bolt")
   })
 
   expect broken == "a correction changes nobody's points"
@@ -150,7 +170,7 @@ pub fn store_old_counts(share: Counts) {
     database.change(rules.no_caller(), (state, _) => {
       forge_share(edit state.ledger, ("acme", "A", "east"), share)
       forge_account(edit state.ledger, ("acme", "east"), share)
-      state.corrections += 1
+      state.mark_correction("acme")
     })
 
     database.close()
