@@ -54,8 +54,9 @@ SPEC.md is a brief, so these were decided without the owner.
 6. A serial number on two chips is shown to the auditor, unless a chip replacement explains it, and
    no record that was accepted is ever lost or changed.
 7. A factory logs only in its own name and sees only its own counts. Nobody but the vendor sees
-   another customer's data, or changes the terms. No upload changes another agreement's counts or
-   flags.
+   another customer's data, or changes the terms. No upload or correction changes another
+   agreement's counts or flags.
+8. Starting the server never changes what anyone is charged or credited.
 
 ## Other rules
 - The factory that programmed a chip first, by the logs' times, pays for its license, and one that

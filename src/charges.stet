@@ -45,8 +45,8 @@ pub fn for_chip(chip: Str, history: History, prices: Prices) -> List<Charge> {
   for record in history.records {
     if record.chip != chip { continue }
     :programmed(level) = record.event else continue
-    work = if charges.is_empty() {
-      first_work(record, history)
+    work: Work = if charges.is_empty() {
+      if is_replacement(chip, history) { :replacement_chip } else { :new_unit }
     } else if level > top_level {
       :upgrade
     } else {
@@ -64,11 +64,11 @@ pub fn for_chip(chip: Str, history: History, prices: Prices) -> List<Charge> {
 
 // A chip may be programmed before it's fitted or after, so that time doesn't matter. One that came
 // out of the unit before any replacement put it in was the unit's first chip.
-fn first_work(first: Record, history: History) -> Work {
+pub fn is_replacement(chip: Str, history: History) -> Bool {
+  first = history.records.first_where(it => it.chip == chip and it.event is :programmed(_))
+    else return false
   repairs =
     history.records.filter(record => record.event is :replaced(_) and record.serial == first.serial)
-  fitting = repairs.first_where(repair => repair.chip == first.chip) else return :new_unit
-  was_put_back =
-    repairs.any(repair => repair.removed_chip() == first.chip and repair.at < fitting.at)
-  if was_put_back { :new_unit } else { :replacement_chip }
+  fitting = repairs.first_where(repair => repair.chip == chip) else return false
+  not repairs.any(repair => repair.removed_chip() == chip and repair.at < fitting.at)
 }

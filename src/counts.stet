@@ -20,6 +20,16 @@ pub fn Counts.plus(self, other: Counts) -> Counts { @combined(other, (own, more)
 // `part` has to have been added earlier.
 pub fn Counts.minus(self, part: Counts) -> Counts { @combined(part, (own, less) => own - less) }
 
+// The same counts, with each license as a replacement chip, or else each as a new unit.
+pub fn Counts.reclassified(self, is_replacement: Bool) -> Counts {
+  licenses = @new_units + @replacement_chips
+  if is_replacement {
+    Counts { ..self, new_units: 0, replacement_chips: licenses }
+  } else {
+    Counts { ..self, new_units: licenses, replacement_chips: 0 }
+  }
+}
+
 fn Counts.combined(self, other: Counts, combine: fn(Size, Size) -> Int) -> Counts {
   Counts {
     new_units: combine(@new_units, other.new_units),

@@ -241,13 +241,20 @@ pub fn Ledger.moved_chips(self) -> Set<(Text, Text)> {
   Set.of(fitted.filter(key => @records.count_by(it => it.removed_chip, key) > 0))
 }
 
-// Whether the chip's stored shares are what its records come to.
-pub fn Ledger.is_counted_right(self, agreement: Str, chip: Str, prices: Prices) -> Bool {
-  counts.by_factory(chip, @chip_history(agreement, chip), prices)
-    .all((factory, now) => @shares.get((agreement, chip, factory))?.counts == now)
+// Whether the chip's stored shares count it as a replacement.
+pub fn Ledger.is_replacement(self, agreement: Str, chip: Str) -> Bool {
+  @shares.all().under((agreement, chip)).values().any(share => share.counts.replacement_chips > 0)
 }
 
-pub fn Ledger.recount(edit self, agreement: Str, chip: Str, history: History, prices: Prices) {
+// Counts the chip's license as a replacement or as a new unit. It costs the same either way.
+pub fn Ledger.reclassify(edit self, agreement: Str, chip: Str, is_replacement: Bool) {
+  for (_, _, factory) in @shares.all().under((agreement, chip)).keys() {
+    share = @shares.get((agreement, chip, factory)) else panic("a share has gone")
+    @set_share(agreement, chip, factory, share.counts.reclassified(is_replacement))
+  }
+}
+
+fn Ledger.recount(edit self, agreement: Str, chip: Str, history: History, prices: Prices) {
   // A factory that has programmed a chip always has a share in it, so none is ever left over.
   for factory, now in counts.by_factory(chip, history, prices) {
     @set_share(agreement, chip, factory, now)

@@ -3,6 +3,7 @@ import error
 import server/rules
 import server/saved_state { Tx }
 import server/store
+import ./charges
 import ./counts { Counts }
 import ./ledger { Ledger }
 import ./terms { Allowance, Terms }
@@ -51,10 +52,10 @@ pub const database = saved_state.Database<State>.new()
 pub fn correct_old_counts() {
   for (agreement, chip) in database.state().ledger.moved_chips() {
     database.change(rules.no_caller(), (state, tx) => {
-      prices = state.terms(agreement).prices
-      if state.ledger.is_counted_right(agreement, chip, prices) { return }
+      is_replacement = charges.is_replacement(chip, state.ledger.chip_history(agreement, chip))
+      if state.ledger.is_replacement(agreement, chip) == is_replacement { return }
       tx.allow_when_full()
-      state.ledger.recount(agreement, chip, state.ledger.chip_history(agreement, chip), prices)
+      state.ledger.reclassify(agreement, chip, is_replacement)
       state.mark_correction(agreement)
     })
   }
