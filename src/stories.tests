@@ -1,0 +1,75 @@
+// The lives of single units, as stations log them, and what the real server then says of each.
+import json
+import server/scenarios { Reply }
+import ./counts { Counts }
+import ./main { Parties, agree, with_server }
+
+with scenarios
+
+fn fresh(name: Str = "acme", prices: Str = "[10,15]") -> Parties {
+  agree(name, "\{\"prices\":{prices},\"failure_credit_percent\":100}")
+}
+
+// `time` is a time of day on 2026-12-01 in Shenzhen, such as "09:00".
+fn at(time: Str, chip: Str, event: Str, more: Str = "") -> Text {
+  main.entry(0, "S", chip, event, more)
+    .replace("2027-02-28T08:00:00Z", "2026-12-01T{time}:00+08:00")
+}
+
+fn programmed(time: Str, chip: Str) -> Text { at(time, chip, "programmed", `,"level":1`) }
+
+fn Parties.log(self, entries: [Text]) { expect @upload(@east, entries).status() == 200 }
+
+fn Parties.audit(self, page: Str) -> Reply { @auditor.get("{@path}/{page}") }
+
+fn Parties.expect_counts(self, factory: Str, expected: Counts) {
+  report = @audit("factories/{factory}")
+  expect report.json_at("counts") == json.encode(expected)
+  expect report.int_at("credited_points") == expected.failed_points
+}
+
+fn Parties.expect_no_contradictions(self) {
+  expect @audit("contradictions").int_at("histories.size") == 0
+}
+
+// `date` is what the tester's clock said.
+fn scrap_and_pass(date: Str) -> List<Text> {
+  pass = at("00:00", "A", "test_passed").replace("2026-12-01T00:00:00", date).replace("one", "two")
+  [programmed("09:00", "A"), at("10:00", "A", "scrapped"), pass]
+}
+
+const one_failed_unit = Counts {
+  new_units: 1,
+  charged_points: 10,
+  failed_chips: 1,
+  failed_points: 10,
+}
+
+fn Parties.expect_early_pass(self) {
+  listed = @audit("contradictions")
+  expect listed.int_at("histories.size") == 1 and listed.text_at("histories.0.chip") == "A"
+  expect listed.int_at("histories.0.contradictions.size") == 1
+  found = "histories.0.contradictions.0"
+  expect listed.text_at("{found}.kind") == "passed_before_programming"
+  expect listed.int_at("{found}.evidence.size") == 2
+  expect listed.text_at("{found}.evidence.0.event") == "test_passed"
+  expect listed.text_at("{found}.evidence.1.event") == "programmed"
+  @expect_counts("east", one_failed_unit)
+}
+
+test "a pass that's dated over a day before the chip was programmed is shown, and costs nothing" {
+  with_server(() => {
+    acme = fresh()
+    acme.log(scrap_and_pass(each("2000-01-01T00:07:00", "2026-11-30T08:59:59")))
+    acme.expect_early_pass()
+  })
+}
+
+test "a pass that's dated just a day before the chip was programmed isn't flagged" {
+  with_server(() => {
+    acme = fresh()
+    acme.log(scrap_and_pass("2026-11-30T09:00:00"))
+    acme.expect_no_contradictions()
+    acme.expect_counts("east", one_failed_unit)
+  })
+}
