@@ -12,6 +12,7 @@ pub type Kind =
   | passed_after_write_off
   | programmed_after_write_off
   | passed_without_programming
+  | passed_before_programming
 
 pub data Contradiction { kind: Kind, evidence: List<Record> }
 
@@ -155,8 +156,8 @@ fn two_chips(one: Record, other: Record) -> Contradiction {
   Contradiction { kind: :serial_on_two_chips, evidence: History.of([one, other]).records }
 }
 
-// Whether these two of the records show that the chip has this kind of contradiction. The last kind
-// needs only one record, which is then both.
+// Whether these two of the records show that the chip has this kind of contradiction. A pass with no
+// programming needs only one record, which is then both.
 spec fn shows(kind: Kind, one: Record, other: Record, chip: Str, records: [Record]) -> Bool {
   match kind {
     :serial_on_two_chips => false
@@ -168,6 +169,11 @@ spec fn shows(kind: Kind, one: Record, other: Record, chip: Str, records: [Recor
       and one.chip == chip
       and one.event is :passed
       and every record in records { not programs(record, chip) }
+    :passed_before_programming => one.chip == chip
+      and one.event is :passed
+      and programs(other, chip)
+      and other.at - one.at > 24h
+      and every record in records { if programs(record, chip) { other.at <= record.at } }
   }
 }
 
@@ -189,6 +195,7 @@ pub fn in_chip(chip: Str, history: History) -> List<Contradiction> {
   claim is_listed_if_shown(:passed_after_write_off, chip, history.records, result)
   claim is_listed_if_shown(:programmed_after_write_off, chip, history.records, result)
   claim is_listed_if_shown(:passed_without_programming, chip, history.records, result)
+  claim is_listed_if_shown(:passed_before_programming, chip, history.records, result)
 
   // None is made up. Each has records of the history as its evidence, and they show it.
   claim every found in result {
@@ -197,6 +204,15 @@ pub fn in_chip(chip: Str, history: History) -> List<Contradiction> {
       and history.records.has(one)
       and history.records.has(other)
       and shows(found.kind, one, other, chip, history.records)
+  }
+
+  // Of the passes that came too early, the auditor is shown the earliest.
+  claim every found in result {
+    every record in history.records {
+      if found.kind is :passed_before_programming and record.chip == chip and record.event is :passed {
+        found.evidence.first() is some(pass) and pass.at <= record.at
+      }
+    }
   }
 
   own = history.records.filter(record => record.names_chip(chip))

@@ -17,6 +17,7 @@ const stations: List<Text> = ["one", "two"]
 // All that one agreement's factories have logged, with no record twice.
 data Customer { agreement: Text, prices: Prices, log: List<Record> }
 
+// Some clocks are a day behind, so two records can be just under, at or over 24 hours apart.
 pub fn draw_record(edit rng: random.Rng) -> Record {
   at = rng.below(3)
   event: Event = match rng.below(8) {
@@ -29,7 +30,8 @@ pub fn draw_record(edit rng: random.Rng) -> Record {
 
   record =
     logged(u8(rng.below(6)), serials[rng.below(2)], chips[at], event, factories[rng.below(2)])
-  Record { ..record, station: stations[rng.below(2)] }
+  clock_error = if rng.below(6) == 0 { 24h } else { 0s }
+  Record { ..record, at: record.at - clock_error, station: stations[rng.below(2)] }
 }
 
 // Two levels often have the same price.
@@ -114,6 +116,13 @@ pub fn expected_kinds(chip: Str, log: [Record]) -> List<Kind> {
 
   if programmings.is_empty() and named.any(it => it.event is :passed) {
     kinds.push(:passed_without_programming)
+  }
+
+  if not programmings.is_empty()
+      and named.any(
+        pass => pass.event is :passed and programmings.all(it => pass.at + 24h < it.at)
+      ) {
+    kinds.push(:passed_before_programming)
   }
 
   kinds
