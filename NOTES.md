@@ -30,8 +30,7 @@ SPEC.md is a brief, so these were decided without the owner.
   chips and serial numbers, so a chip that's programmed under two is charged under both.
 - **Can the stations' clocks be trusted?** Here they decide what's "later". A record that's dated
   over ten minutes ahead of the server is refused, but a clock that's behind can't be told from a late
-  upload. So a pass that's dated before its unit's scrap leaves the credit in place, and nothing is
-  flagged, even if it's dated years before the chip was programmed. The alternative is to flag that.
+  upload. So a pass that's dated before its unit's scrap leaves the credit in place.
 - **Is a chip that passed a test charged, if no log says that it was programmed?** Here it's only
   flagged, since its level isn't known and the log may yet arrive.
 - **What about a reference unit that's tested every day for years?** Once a factory has 10,000 records

@@ -84,6 +84,11 @@ Each contradiction has a `kind`, and the records that are its `evidence`:
 | `passed_after_write_off` | A scrapped unit or a replaced chip passed a test, and lost its credit |
 | `programmed_after_write_off` | A scrapped or replaced chip was programmed again |
 | `passed_without_programming` | A chip passed a test, but no log says that it was programmed |
+| `passed_before_programming` | A chip passed a test more than 24 hours before its first programming. The evidence is its earliest pass, and then that programming |
+
+A pass that's dated so early changes no count, since nobody knows when the test really ran. Smaller
+clock errors go unnoticed, so a pass that's wrongly dated a little before its unit's scrap leaves the
+credit in place, with no flag.
 
 An error is JSON, with an `error` code, a `message` and often the `field` at fault.
 
@@ -99,7 +104,7 @@ An error is JSON, with an `error` code, a `message` and often the `field` at fau
   passes and replacements disagree about which chip was fitted. So replacements that merge or fork are
   flagged, and so is a pass by a chip that was taken out and not put back. A unit with one chip isn't,
   and nor is a single repair whose old chip passed only before it, and whose new one only from then on.
-- Each of the other four kinds of contradiction is reported just when a chip's records have it, with
+- Each of the other five kinds of contradiction is reported just when a chip's records have it, with
   records that show it.
 
 **Proved** of finding those records: a unit's history has just its agreement's records of that serial

@@ -206,15 +206,6 @@ pub fn in_chip(chip: Str, history: History) -> List<Contradiction> {
       and shows(found.kind, one, other, chip, history.records)
   }
 
-  // Of the passes that came too early, the auditor is shown the earliest.
-  claim every found in result {
-    every record in history.records {
-      if found.kind is :passed_before_programming and record.chip == chip and record.event is :passed {
-        found.evidence.first() is some(pass) and pass.at <= record.at
-      }
-    }
-  }
-
   own = history.records.filter(record => record.names_chip(chip))
   programmings = own.filter(record => record.chip == chip and record.event is :programmed(_))
   var found = List<Contradiction>()
@@ -240,5 +231,36 @@ pub fn in_chip(chip: Str, history: History) -> List<Contradiction> {
     found.push(Contradiction { kind: :passed_without_programming, evidence: [pass] })
   }
 
+  if early_pass(chip, history) is some((pass, first)) {
+    found.push(Contradiction { kind: :passed_before_programming, evidence: [pass, first] })
+  }
+
   found
+}
+
+// How far a tester's clock may be behind a programmer's before the auditor is told.
+const max_clock_error = 24h
+
+// Returns the chip's earliest pass and its first programming, if the pass is dated too early.
+fn early_pass(chip: Str, history: History) -> (Record, Record)? {
+  claim if result is some((pass, first)) {
+    history.records.has(pass)
+      and history.records.has(first)
+      and shows(:passed_before_programming, pass, first, chip, history.records)
+      and every record in history.records {
+        if record.chip == chip and record.event is :passed { pass.at <= record.at }
+      }
+  }
+
+  claim if result is none {
+    every one in history.records {
+      every other in history.records {
+        not shows(:passed_before_programming, one, other, chip, history.records)
+      }
+    }
+  }
+
+  pass = try history.records.first_where(it => it.chip == chip and it.event is :passed)
+  first = try history.records.first_where(it => it.chip == chip and it.event is :programmed(_))
+  if first.at - pass.at > max_clock_error { (pass, first) } else { none }
 }
