@@ -18,6 +18,12 @@ fn at(time: Str, chip: Str, event: Str, more: Str = "") -> Text {
 
 fn programmed(time: Str, chip: Str) -> Text { at(time, chip, "programmed", `,"level":1`) }
 
+fn replaced(time: Str, old_chip: Str, new_chip: Str) -> Text {
+  at(time, new_chip, "chip_replaced", ",\"old_chip\":\"{old_chip}\"")
+}
+
+fn passed(time: Str, chip: Str) -> Text { at(time, chip, "test_passed") }
+
 fn Parties.log(self, entries: [Text]) { expect @upload(@east, entries).status() == 200 }
 
 fn Parties.audit(self, page: Str) -> Reply { @auditor.get("{@path}/{page}") }
@@ -34,7 +40,7 @@ fn Parties.expect_no_contradictions(self) {
 
 // `date` is what the tester's clock said.
 fn scrap_and_pass(date: Str) -> List<Text> {
-  pass = at("00:00", "A", "test_passed").replace("2026-12-01T00:00:00", date).replace("one", "two")
+  pass = passed("00:00", "A").replace("2026-12-01T00:00:00", date).replace("one", "two")
   [programmed("09:00", "A"), at("10:00", "A", "scrapped"), pass]
 }
 
@@ -71,5 +77,32 @@ test "a pass that's dated just a day before the chip was programmed isn't flagge
     acme.log(scrap_and_pass("2026-11-30T09:00:00"))
     acme.expect_no_contradictions()
     acme.expect_counts("east", one_failed_unit)
+  })
+}
+
+// The unit's first chip was programmed and failed, and it then passed with this one.
+fn Parties.expect_one_repair(self, chip: Str) {
+  @expect_no_contradictions()
+  unit = @audit("units/S")
+  expect unit.text_at("chip") == chip and unit.text_at("status") == "passed"
+  expect unit.int_at("contradictions.size") == 0 and unit.int_at("history_size") == 5
+  @expect_counts("east", Counts { ..one_failed_unit, replacement_chips: 1, charged_points: 20 })
+}
+
+fn two_repairs_at_once() -> List<Text> {
+  [
+    programmed("09:00", "C3"),
+    replaced("10:00", "C3", "C2"),
+    replaced("10:00", "C2", "C1"),
+    programmed("10:05", "C1"),
+    passed("10:10", "C1"),
+  ]
+}
+
+test "two replacements with the same time are read in the order that links them" {
+  with_server(() => {
+    acme = fresh()
+    acme.log(two_repairs_at_once())
+    acme.expect_one_repair("C1")
   })
 }
