@@ -8,6 +8,7 @@ import ./history { Event, History, Record }
 import ./ledger { Ledger }
 import ./samples { logged, sample_prices }
 import ./terms { Price, Prices }
+import ./units { Status }
 
 pub const chips: List<Text> = ["A", "B", "C"]
 pub const serials: List<Text> = ["S", "T"]
@@ -128,12 +129,35 @@ pub fn expected_kinds(chip: Str, log: [Record]) -> List<Kind> {
   kinds
 }
 
+// Starts from each of one instant's replacements in turn, and sees if it can take every step.
+fn in_line_if_possible(repairs: [Record]) -> List<Record> {
+  steps = Set.of(repairs.map(it => (old_chip_of(it), it.chip)))
+  for start in repairs {
+    var line: List<Text> = [old_chip_of(start)]
+    while repairs.first_where(it => old_chip_of(it) == line.last() and not line.has(it.chip))
+        is some(next) {
+      line.push(next.chip)
+    }
+
+    if line.size == steps.size + 1 {
+      return line.flat_map(chip => repairs.filter(it => it.chip == chip))
+    }
+  }
+
+  copy repairs
+}
+
+fn repairs_of(serial: Str, log: [Record]) -> List<Record> {
+  repairs = log
+    .filter(it => it.serial == serial and it.event is :replaced(_))
+    .sorted_by(it => (it.at, it.factory, it.station, it.chip, old_chip_of(it)))
+  repairs.chunks_by(it => it.at).flat_map(instant => in_line_if_possible(instant))
+}
+
 // Lists the chips that the replacements say the unit has had, and holds each record against that.
 pub fn is_on_two_chips(serial: Str, log: [Record]) -> Bool {
   unit = log.filter(it => it.serial == serial)
-  repairs = unit
-    .filter(it => it.event is :replaced(_))
-    .sorted_by(it => (it.at, it.factory, it.station, it.chip, old_chip_of(it)))
+  repairs = repairs_of(serial, log)
   first = repairs.first() else return Set.of(unit.map(it => it.chip)).size > 1
   var succession: List<Text> = [old_chip_of(first)]
   succession.extend(repairs.map(it => it.chip))
@@ -304,5 +328,70 @@ test "however a unit is repaired, it's one new unit, and each other chip is a re
     acme = Customer { agreement: "acme", prices: sample_prices, log }
     counts = upload_somehow([acme], edit rng).account("acme", "east").counts
     expect (counts.new_units, counts.replacement_chips) == (1, used.size - 1)
+  }
+}
+
+// One unit's log, in which most replacements share their time with another.
+fn draw_busy_bench(edit rng: random.Rng) -> List<Record> {
+  var log = List<Record>()
+  for _ in 0..rng.below(8) {
+    (record, at) = (draw_record(edit rng), rng.below(3))
+    repair =
+      logged(u8(2 + rng.below(2)), "S", chips[at], :replaced(chips[(at + 1 + rng.below(2)) % 3]))
+    log.push_unique(
+      if rng.below(2) == 0 {
+        Record { ..record, serial: "S" }
+      } else {
+        Record { ..repair, factory: record.factory, station: record.station }
+      }
+    )
+  }
+
+  log
+}
+
+test "whether or not an instant's replacements make a line, a unit's counts, flags and chip are the model's" {
+  var rng = random.new(5)
+  for _ in 0..3_000 {
+    log = draw_busy_bench(edit rng)
+    ledger = upload_somehow([Customer { agreement: "acme", prices: sample_prices, log }], edit rng)
+    expect_flags(ledger, "acme", log)
+    for factory in factories {
+      expect ledger.account("acme", factory).counts == expected_counts(factory, log, sample_prices)
+    }
+
+    if repairs_of("S", log).last() is some(last) {
+      expect units.current_chip(ledger.unit_history("acme", "S")) == last.chip
+    }
+  }
+}
+
+fn logged_anywhere(record: Record, edit rng: random.Rng) -> Record {
+  Record { ..record, factory: factories[rng.below(2)], station: stations[rng.below(2)] }
+}
+
+// This too knows what was built.
+test "a unit that gets one fresh chip after another is honest, however their times tie" {
+  var rng = random.new(6)
+  for _ in 0..1_000 {
+    var parts = List.filled_by(2 + rng.below(5), i => "C{i}"), minute: u8 = 1
+    rng.shuffle(edit parts)
+    var log = parts.map(chip => logged(0, "S", chip, :programmed(1)))
+    for i in 1..parts.size {
+      if rng.below(3) == 0 { minute += 1 }
+      log.push(logged_anywhere(logged(minute, "S", parts[i], :replaced(parts[i - 1])), edit rng))
+    }
+
+    last = parts[parts.size - 1]
+    (test_result, status) =
+      [(Event.passed, Status.passed), (Event.failed, Status.failed)][rng.below(2)]
+    log.push(logged(minute, "S", last, test_result))
+
+    ledger = upload_somehow([Customer { agreement: "acme", prices: sample_prices, log }], edit rng)
+    unit = ledger.unit_history("acme", "S")
+    expect ledger.flags.size() == 0
+    expect units.current_chip(unit) == last and units.status(unit) == status
+    counts = ledger.account("acme", "east").counts
+    expect (counts.new_units, counts.replacement_chips) == (1, parts.size - 1)
   }
 }
