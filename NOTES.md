@@ -13,11 +13,6 @@ SPEC.md is a brief, so these were decided without the owner.
   Otherwise one more line in a log would undo the loss.
 - **What if a pass and a scrap have the same time?** Nobody can tell which came first, so the credit
   is lost and the auditor is shown both.
-- **What if one unit has two replacements with the same time?** Here they're read in the order of their
-  factories, their stations and then the chips that went in. If that order isn't a chain, the auditor
-  is shown the unit, even though the other order might explain it, and the unit's `chip` and `status`
-  may be those of the chip in the middle. No count depends on it. The alternative is to look for an
-  order that's a chain.
 - **Is a chip that was taken out and put back still a failure?** Here it is, until it passes a test.
   The alternative is to take its credit away as soon as it's fitted again.
 - **What if a unit's first chip was replaced before it was ever programmed?** Here the one that went in

@@ -75,6 +75,12 @@ A record has `at`, `station`, `serial`, `chip` and one of these as its `event`:
 | `chip_replaced` | `old_chip` was taken out of the unit, and `chip` was fitted. Programming it is a record of its own |
 | `scrapped` | The whole unit was scrapped. A chip that was replaced needs no such record |
 
+A unit's replacements at one instant are read in a line, each taking out the chip that the one before
+fitted. If they make no such line, as when a chip comes back, they're read in the order of their
+factories, their stations and then the chips that went in. That may flag an honest unit, or show the
+wrong `chip` and `status`, so give such replacements different times. A `history` always lists them
+in that second order.
+
 Each contradiction has a `kind`, and the records that are its `evidence`:
 
 | Kind | Meaning |

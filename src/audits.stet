@@ -11,7 +11,7 @@ import ./history { History, Record }
 import ./ledger { Ledger, Subject }
 import ./names { usual_spelling }
 import ./state { database, State }
-import ./units { Status }
+import ./units { Status, Unit }
 import ./uploads { EventName }
 
 pub fn add_routes(edit router: http.Router<Text>) {
@@ -94,7 +94,8 @@ fn history_view(page: [Record], bill: [Charge]) -> List<RecordView> {
 
 fn unit_view(state: State, agreement: Str, serial: Str, skip: Size) -> UnitView {
   history = state.ledger.unit_history(agreement, serial)
-  chip = error.found(units.current_chip(history))
+  unit = Unit.of(history)
+  chip = error.found(units.current_chip(unit))
   page = page_of(history, skip)
 
   // What a programming cost depends on all that was done to its chip, in any unit.
@@ -107,8 +108,8 @@ fn unit_view(state: State, agreement: Str, serial: Str, skip: Size) -> UnitView 
   UnitView {
     serial,
     chip,
-    status: units.status(history),
-    contradictions: if contradictions.in_unit(history) is some(found) {
+    status: units.status(unit),
+    contradictions: if contradictions.in_unit(unit) is some(found) {
       [contradiction_view(found)]
     } else {
       []

@@ -5,6 +5,7 @@ part repairs
 import ./charges { programs }
 import ./failures { disproves, writes_off }
 import ./history { History, Record }
+import ./units { Unit }
 
 pub type Kind =
   | serial_on_two_chips
@@ -53,10 +54,10 @@ spec fn is_explained(records: [Record]) -> Bool {
   }) and every record in records { not is_stray(record.chip, records) }
 }
 
-// `unit` has the records of one serial number. Several chips are explained only if replacements
-// lead from each to the next, and each pass was by the chip that was fitted at the time. A chip may
-// be programmed before it's fitted, and fail a test after it's taken out.
-pub fn in_unit(unit: History) -> Contradiction? {
+// Several chips are explained only if replacements lead from each to the next, and each pass was by
+// the chip that was fitted at the time. A chip may be programmed before it's fitted, and fail a
+// test after it's taken out.
+pub fn in_unit(unit: Unit) -> Contradiction? {
   claim (result is none) == is_explained(unit.records)
 
   // The evidence is two of the unit's own records.
@@ -156,8 +157,8 @@ fn two_chips(one: Record, other: Record) -> Contradiction {
   Contradiction { kind: :serial_on_two_chips, evidence: History.of([one, other]).records }
 }
 
-// Whether these two of the records show that the chip has this kind of contradiction. A pass with no
-// programming needs only one record, which is then both.
+// Whether these two of the records show that the chip has this kind of contradiction. A pass with
+// no programming needs only one record, which is then both.
 spec fn shows(kind: Kind, one: Record, other: Record, chip: Str, records: [Record]) -> Bool {
   match kind {
     :serial_on_two_chips => false
@@ -173,7 +174,9 @@ spec fn shows(kind: Kind, one: Record, other: Record, chip: Str, records: [Recor
       and one.event is :passed
       and programs(other, chip)
       and other.at - one.at > 24h
-      and every record in records { if programs(record, chip) { other.at <= record.at } }
+      and every record in records {
+        if programs(record, chip) { other.at <= record.at }
+      }
   }
 }
 

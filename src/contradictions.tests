@@ -1,6 +1,6 @@
 import ./samples { logged }
 
-fn is_flagged(records: [Record]) -> Bool { in_unit(History.of(records)) is not none }
+fn is_flagged(records: [Record]) -> Bool { in_unit(Unit.of(History.of(records))) is not none }
 
 fn kinds_of_a(records: [Record]) -> List<Kind> {
   in_chip("A", History.of(records)).map(found => found.kind)
@@ -11,7 +11,7 @@ test "a serial number on two chips is flagged, with a record of each" {
     logged(1, "S", "A", :programmed(1)),
     logged(2, "S", "B", :programmed(1), "west"),
   ]
-  expect in_unit(History.of(records))
+  expect in_unit(Unit.of(History.of(records)))
     == Contradiction { kind: :serial_on_two_chips, evidence: records }
 }
 
@@ -42,9 +42,15 @@ test "a replacement that's logged twice is shown, since the old chip was no long
   expect is_flagged([logged(1, "S", "B", :replaced("A")), logged(2, "S", "B", :replaced("A"))])
 }
 
-test "replacements at one instant are read in the order of the chips that went in" {
+test "replacements at one instant are read in line, whatever the chips are called" {
   expect not is_flagged([logged(1, "S", "B", :replaced("A")), logged(1, "S", "C", :replaced("B"))])
-  expect is_flagged([logged(1, "S", "B", :replaced("C")), logged(1, "S", "A", :replaced("B"))])
+  expect not is_flagged([logged(1, "S", "B", :replaced("C")), logged(1, "S", "A", :replaced("B"))])
+}
+
+test "a chip that comes back at the same instant makes no line, so the chips that went in decide" {
+  swaps = [logged(2, "S", "B", :replaced("A")), logged(2, "S", "A", :replaced("B"))]
+  expect not is_flagged(swaps + [logged(3, "S", "B", :passed)])
+  expect is_flagged(swaps + [logged(3, "S", "A", :passed)])
 }
 
 test "a replacement doesn't cover a pass by the chip that wasn't fitted" {

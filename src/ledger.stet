@@ -10,6 +10,7 @@ import ./counts { Counts }
 import ./failures
 import ./history { History, Record, chips_named_in }
 import ./terms { Prices }
+import ./units { Unit }
 
 // An agreement, a chip, and how many of that chip's records arrived before this one.
 pub type RecordKey = (Text, Text, Int)
@@ -209,7 +210,7 @@ pub fn Ledger.add(edit self, agreement: Str, prices: Prices, records: [Record]) 
   for chip in @chips_revived_by(agreement, added) { @revive(agreement, chip) }
 
   for serial in Set.of(added.map(record => record.serial)) {
-    found = contradictions.in_unit(@unit_history(agreement, serial))
+    found = contradictions.in_unit(Unit.of(@unit_history(agreement, serial)))
     @set_flag(agreement, :unit, serial, found is not none)
   }
 

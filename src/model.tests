@@ -8,7 +8,7 @@ import ./history { Event, History, Record }
 import ./ledger { Ledger }
 import ./samples { logged, sample_prices }
 import ./terms { Price, Prices }
-import ./units { Status }
+import ./units { Status, Unit }
 
 pub const chips: List<Text> = ["A", "B", "C"]
 pub const serials: List<Text> = ["S", "T"]
@@ -361,7 +361,7 @@ test "whether or not an instant's replacements make a line, a unit's counts, fla
     }
 
     if repairs_of("S", log).last() is some(last) {
-      expect units.current_chip(ledger.unit_history("acme", "S")) == last.chip
+      expect units.current_chip(Unit.of(ledger.unit_history("acme", "S"))) == last.chip
     }
   }
 }
@@ -388,7 +388,7 @@ test "a unit that gets one fresh chip after another is honest, however their tim
     log.push(logged(minute, "S", last, test_result))
 
     ledger = upload_somehow([Customer { agreement: "acme", prices: sample_prices, log }], edit rng)
-    unit = ledger.unit_history("acme", "S")
+    unit = Unit.of(ledger.unit_history("acme", "S"))
     expect ledger.flags.size() == 0
     expect units.current_chip(unit) == last and units.status(unit) == status
     counts = ledger.account("acme", "east").counts

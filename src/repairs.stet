@@ -3,7 +3,7 @@
 part of contradictions
 
 // Two replacements put the same chip into a unit, and none took it out: A to B, and C to B.
-pub proof fn merging_is_flagged(unit: History, first: Size, second: Size) {
+pub proof fn merging_is_flagged(unit: Unit, first: Size, second: Size) {
   require first < second < unit.records.size
   require unit.records[first].event is :replaced(_) and unit.records[second].event is :replaced(_)
   require unit.records[first].chip == unit.records[second].chip
@@ -14,7 +14,7 @@ pub proof fn merging_is_flagged(unit: History, first: Size, second: Size) {
 }
 
 // Two replacements took the same chip out of a unit, and none put it in: A to B, and A to C.
-pub proof fn forking_is_flagged(unit: History, chip: Text, first: Size, second: Size) {
+pub proof fn forking_is_flagged(unit: Unit, chip: Text, first: Size, second: Size) {
   require first < second < unit.records.size
   require unit.records[first].event == :replaced(chip)
   require unit.records[second].event == :replaced(chip)
@@ -28,7 +28,7 @@ pub proof fn forking_is_flagged(unit: History, chip: Text, first: Size, second: 
 }
 
 // A chip passed in a unit at or after the time that it was taken out, and wasn't put back.
-pub proof fn pass_by_removed_chip_is_flagged(unit: History, removal: Record, pass: Record) {
+pub proof fn pass_by_removed_chip_is_flagged(unit: Unit, removal: Record, pass: Record) {
   require unit.records.has(removal) and removal.event == :replaced(pass.chip)
   require unit.records.has(pass) and pass.event is :passed and pass.at >= removal.at
   require every record in unit.records {
@@ -49,7 +49,7 @@ pub proof fn pass_by_removed_chip_is_flagged(unit: History, removal: Record, pas
 // One chip was replaced by another. The old one passed only before that, and the new one only from
 // then on. It doesn't matter when either was programmed or failed a test, or if the unit was
 // scrapped.
-pub proof fn honest_repair_is_not_flagged(unit: History, at: Size, old_chip: Text) {
+pub proof fn honest_repair_is_not_flagged(unit: Unit, at: Size, old_chip: Text) {
   require at < unit.records.size and unit.records[at].event == :replaced(old_chip)
   require every i, record in unit.records { i == at or record.event is not :replaced(_) }
   require every record in unit.records {

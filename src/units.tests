@@ -12,7 +12,7 @@ test "a unit's status follows its life" {
     (logged(8, "S", "B", :passed), Status.passed, "B"),
   ]
   for index, (_, expected_status, chip) in life {
-    so_far = History.of(life[..index + 1].map(step => step.0))
+    so_far = Unit.of(History.of(life[..index + 1].map(step => step.0)))
     expect status(so_far) == expected_status and current_chip(so_far) == chip
   }
 }
