@@ -106,3 +106,33 @@ test "two replacements with the same time are read in the order that links them"
     acme.expect_one_repair("C1")
   })
 }
+
+// The last record says that this chip replaced the unit's first.
+fn repair_and_another_scan(chip: Str) -> List<Text> {
+  [
+    programmed("09:00", "D1"),
+    replaced("10:00", "D1", "D2"),
+    programmed("10:05", "D2"),
+    passed("10:10", "D2"),
+    replaced("10:20", "D1", chip),
+  ]
+}
+
+test "a replacement that's scanned twice is kept, and changes nothing" {
+  with_server(() => {
+    acme = fresh()
+    acme.log(repair_and_another_scan("D2"))
+    acme.expect_one_repair("D2")
+    expect acme.audit("factories/east").int_at("records") == 5
+  })
+}
+
+test "a second replacement of the same chip by another is still flagged" {
+  with_server(() => {
+    acme = fresh()
+    acme.log(repair_and_another_scan("D3"))
+    listed = acme.audit("contradictions")
+    expect listed.int_at("histories.size") == 1 and listed.text_at("histories.0.serial") == "S"
+    expect listed.text_at("histories.0.contradictions.0.kind") == "serial_on_two_chips"
+  })
+}
