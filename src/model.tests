@@ -147,11 +147,13 @@ fn in_line_if_possible(repairs: [Record]) -> List<Record> {
   copy repairs
 }
 
+// Of the scans of one replacement, only the first is here.
 fn repairs_of(serial: Str, log: [Record]) -> List<Record> {
   repairs = log
     .filter(it => it.serial == serial and it.event is :replaced(_))
     .sorted_by(it => (it.at, it.factory, it.station, it.chip, old_chip_of(it)))
-  repairs.chunks_by(it => it.at).flat_map(instant => in_line_if_possible(instant))
+  in_order = repairs.chunks_by(it => it.at).flat_map(instant => in_line_if_possible(instant))
+  in_order.chunks_by(it => (old_chip_of(it), it.chip[..])).map(scans => scans[0])
 }
 
 // Lists the chips that the replacements say the unit has had, and holds each record against that.
@@ -371,7 +373,7 @@ fn logged_anywhere(record: Record, edit rng: random.Rng) -> Record {
 }
 
 // This too knows what was built.
-test "a unit that gets one fresh chip after another is honest, however their times tie" {
+test "a unit that gets one fresh chip after another is honest, however its scans tie or repeat" {
   var rng = random.new(6)
   for _ in 0..1_000 {
     var parts = List.filled_by(2 + rng.below(5), i => "C{i}"), minute: u8 = 1
@@ -379,7 +381,10 @@ test "a unit that gets one fresh chip after another is honest, however their tim
     var log = parts.map(chip => logged(0, "S", chip, :programmed(1)))
     for i in 1..parts.size {
       if rng.below(3) == 0 { minute += 1 }
-      log.push(logged_anywhere(logged(minute, "S", parts[i], :replaced(parts[i - 1])), edit rng))
+      for _ in 0..=rng.below(2) {
+        scan = logged(minute, "S", parts[i], :replaced(parts[i - 1]))
+        log.push_unique(logged_anywhere(scan, edit rng))
+      }
     }
 
     last = parts[parts.size - 1]
@@ -393,5 +398,27 @@ test "a unit that gets one fresh chip after another is honest, however their tim
     expect units.current_chip(unit) == last and units.status(unit) == status
     counts = ledger.account("acme", "east").counts
     expect (counts.new_units, counts.replacement_chips) == (1, parts.size - 1)
+  }
+}
+
+test "scanning a replacement again before the next changes no flag, chip, status or count" {
+  var rng = random.new(7)
+  for _ in 0..2_000 {
+    log = if rng.below(2) == 0 { draw_honest_life(edit rng) } else { draw_busy_bench(edit rng) }
+    at = Moment.epoch() + 30s + 1m * rng.below(8)
+    repair = repairs_of("S", log).last_where(it => it.at < at) else continue
+    acme = Customer { agreement: "acme", prices: sample_prices, log }
+    once = upload_somehow([acme], edit rng)
+    repeat = logged_anywhere(Record { ..repair, at }, edit rng)
+    twice = upload_somehow([Customer { ..acme, log: log + [repeat] }], edit rng)
+    expect twice.flags.all().keys() == once.flags.all().keys()
+    for factory in factories {
+      expect twice.account("acme", factory).counts == once.account("acme", factory).counts
+    }
+
+    (before, after) =
+      (Unit.of(once.unit_history("acme", "S")), Unit.of(twice.unit_history("acme", "S")))
+    expect units.current_chip(after) == units.current_chip(before)
+    expect units.status(after) == units.status(before)
   }
 }
