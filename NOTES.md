@@ -69,8 +69,9 @@ SPEC.md is a brief, so these were decided without the owner.
 - Logs are accepted from a factory that's over its allowance. Its `remaining_points` are then negative.
 - A contradiction is listed for as long as the records have it, so a late log can clear one. Apart from
   a lost credit, it changes no count.
-- A replacement that's logged twice, with different times or stations, gets its unit flagged, since the
-  old chip was no longer there.
+- A replacement with the same old and new chips as the unit's one just before it is a repeat, whatever
+  its time, station or factory. It's kept, and counts among the factory's `records`, but doesn't flag
+  the unit or change its chip or status. The first of them says when the chip was changed.
 - A level's price never changes, and no level may cost less than the one below. Higher levels can be
   added, up to 64. A new percentage applies to all that has been built.
 - Records that are the same in every field, and from the same factory, are one record. Times are

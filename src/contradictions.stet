@@ -5,7 +5,7 @@ part repairs
 import ./charges { programs }
 import ./failures { disproves, writes_off }
 import ./history { History, Record }
-import ./units { Unit }
+import ./units { Unit, has_no_repeat, has_no_replacement, is_same_step, stands_for }
 
 pub type Kind =
   | serial_on_two_chips
@@ -23,10 +23,6 @@ spec fn was_removed(chip: Str, records: [Record]) -> Bool {
 
 spec fn names(record: Record, chip: Str) -> Bool {
   record.chip == chip or (record.event is :replaced(removed) and removed == chip)
-}
-
-spec fn has_no_replacement(records: [Record], from: Int, to: Int) -> Bool {
-  every i in from..to { records.get(i)?.event is not some(:replaced(_)) }
 }
 
 // Only a pass or a replacement says which chip is fitted. These two disagree if the later one finds

@@ -38,8 +38,13 @@ test "replacements that fork, merge or leave a chip out explain nothing" {
   expect is_flagged([a_to_b, logged(each(1, 3), "S", "C", :programmed(1))])
 }
 
-test "a replacement that's logged twice is shown, since the old chip was no longer there" {
-  expect is_flagged([logged(1, "S", "B", :replaced("A")), logged(2, "S", "B", :replaced("A"))])
+test "a replacement that's logged twice is one repair, and the first says when" {
+  scans = [logged(1, "S", "B", :replaced("A")), logged(3, "S", "B", :replaced("A"), "west")]
+  expect not is_flagged(scans + [logged(2, "S", "B", :passed)])
+  expect is_flagged(scans + [logged(2, "S", "A", :passed)])
+
+  // With another replacement between them, the second isn't a repeat.
+  expect is_flagged(scans + [logged(2, "S", "C", :replaced("B"))])
 }
 
 test "replacements at one instant are read in line, whatever the chips are called" {

@@ -1,22 +1,103 @@
 // How a unit's records are read, and where its life has got to.
 import ./history { History, Record, may_precede }
 
-// The records of one serial number, as they're read for its flag, chip and status. That's the order
-// of its history, except that the replacements of one instant are put in line, if they make one.
+// The records of one serial number, as they're read for its flag, chip and status. That's its
+// history with the replacements of each instant put in line, if they make one, and with no repeats.
 pub type Unit { pub readonly records: List<Record> }
-  claim every j in 0..@records.size {
-    every i in 0..j { may_precede(@records[i], @records[j]) }
-  }
+  claim is_in_order(@records)
 
 pub fn Unit.of(history: History) -> Unit {
+  // Nothing is made up, and only repeats are left out.
+  claim every record in result.records { history.records.has(record) }
+  claim every record in history.records { is_read(record, result.records) }
+  claim has_no_repeat(result.records)
+
   places = places_in_lines(history)
-  Unit {
-    records: history.records.sorted_by(record => match record.event {
-      :replaced(_) => (record.at, 0, places.get((record.at, record.chip)) else 0)
-      :programmed(_) | :failed | :scrapped => (record.at, 1, 0)
-      :passed => (record.at, 2, 0)
-    }),
+  in_line = history.records.sorted_by(record => match record.event {
+    :replaced(_) => (record.at, 0, places.get((record.at, record.chip)) else 0)
+    :programmed(_) | :failed | :scrapped => (record.at, 1, 0)
+    :passed => (record.at, 2, 0)
+  })
+
+  Unit { records: without_repeats(in_line) }
+}
+
+spec fn is_in_order(records: [Record]) -> Bool {
+  every j in 0..records.size {
+    every i in 0..j { may_precede(records[i], records[j]) }
   }
+}
+
+pub spec fn has_no_replacement(records: [Record], from: Int, to: Int) -> Bool {
+  every i in from..to { records.get(i)?.event is not some(:replaced(_)) }
+}
+
+// Both are replacements, with the same old and new chips.
+pub spec fn is_same_step(one: Record, other: Record) -> Bool {
+  one.event is :replaced(_) and one.event == other.event and one.chip == other.chip
+}
+
+// The replacement at this position is the same step as `scan`, and was the latest at its time.
+pub spec fn stands_for(records: [Record], at: Int, scan: Record) -> Bool {
+  0 <= at < records.size
+    and is_same_step(records[at], scan)
+    and records[at].at <= scan.at
+    and every later in at + 1..records.size {
+      if records[later].event is :replaced(_) { scan.at <= records[later].at }
+    }
+}
+
+spec fn is_read(record: Record, records: [Record]) -> Bool {
+  if record.event is :replaced(_) {
+    any at in 0..records.size { stands_for(records, at, record) }
+  } else {
+    records.has(record)
+  }
+}
+
+pub spec fn has_no_repeat(records: [Record]) -> Bool {
+  every later in 0..records.size {
+    every earlier in 0..later {
+      not (is_same_step(records[earlier], records[later])
+        and has_no_replacement(records, earlier + 1, later))
+    }
+  }
+}
+
+// A repeat has the same old and new chips as the replacement just before it.
+fn without_repeats(records: [Record]) -> List<Record> {
+  proved require is_in_order(records)
+  claim is_in_order(result) and has_no_repeat(result)
+  claim every record in result { records.has(record) }
+  claim every record in records { is_read(record, result) }
+
+  var kept = List<Record>(), last_repair: Size? = none
+  for done, record in records {
+    invariant is_in_order(kept) and has_no_repeat(kept)
+    invariant every one in kept { records[..done].has(one) }
+    invariant every i in 0..done { is_read(records[i], kept) }
+    invariant if last_repair is some(at) {
+      at < kept.size
+        and kept[at].event is :replaced(_)
+        and has_no_replacement(kept, at + 1, kept.size)
+    } else {
+      has_no_replacement(kept, 0, kept.size)
+    }
+
+    if record.event is :replaced(_) {
+      if last_repair is some(at)
+          and kept[at].event == record.event
+          and kept[at].chip == record.chip {
+        continue
+      }
+
+      last_repair = kept.size
+    }
+
+    kept.push(record)
+  }
+
+  kept
 }
 
 // Where each chip comes in the line that fitted it at that time. An instant with no line has none.
