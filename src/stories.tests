@@ -136,3 +136,68 @@ test "a second replacement of the same chip by another is still flagged" {
     expect listed.text_at("histories.0.contradictions.0.kind") == "serial_on_two_chips"
   })
 }
+
+fn dead_first_chip() -> List<Text> {
+  [replaced("10:00", "A", "B"), programmed("10:05", "B"), passed("10:10", "B")]
+}
+
+// The unit's history and the chip's own agree about the chip's only programming.
+fn Parties.expect_work(self, chip: Str, work: Str) {
+  for page in ["units/S", "chips/{chip}"] {
+    records = json.parse(@audit(page).body)
+      .at("history")
+      .items()
+      .filter(it => it.at("chip").text() == chip and it.at("event").text() == "programmed")
+      .map(it => it.at("work").text())
+    expect records == [work]
+  }
+}
+
+fn Parties.expect_new_unit(self) {
+  @expect_counts("east", Counts { new_units: 1, charged_points: 10 })
+  @expect_work("B", "new_unit")
+  @expect_no_contradictions()
+}
+
+test "a unit whose first chip was dead is a new unit" {
+  with_server(() => {
+    acme = fresh()
+    acme.log(dead_first_chip())
+    acme.expect_new_unit()
+  })
+}
+
+test "another factory's log, early or late, can show that the first chip wasn't dead" {
+  with_server(() => {
+    (acme, is_late) = (fresh(), each(true, false))
+    if is_late { acme.log(dead_first_chip()) }
+    expect acme.upload(acme.west, [programmed("09:00", "A")]).status() == 200
+    if not is_late { acme.log(dead_first_chip()) }
+
+    acme.expect_counts("west", one_failed_unit)
+    acme.expect_counts("east", Counts { replacement_chips: 1, charged_points: 10 })
+    acme.expect_work("B", "replacement_chip")
+  })
+}
+
+test "after two dead chips the third is the new unit, and the fourth is a replacement" {
+  with_server(() => {
+    acme = fresh()
+    acme.log([
+      replaced("10:00", "A", "B"),
+      replaced("11:00", "B", "C"),
+      programmed("11:05", "C"),
+      replaced("12:00", "C", "D"),
+      programmed("12:05", "D"),
+    ])
+    acme.expect_counts("east", Counts {
+      ..one_failed_unit,
+      replacement_chips: 1,
+      charged_points: 20,
+    })
+
+    acme.expect_work("C", "new_unit")
+    acme.expect_work("D", "replacement_chip")
+    acme.expect_no_contradictions()
+  })
+}
