@@ -1,5 +1,6 @@
 import random
 import ./model
+import ./samples { sample_prices }
 import ./state { state_with }
 
 fn Life.name(self) -> Text {
@@ -38,6 +39,28 @@ test "pages list each contradiction once, and each has as many as its limits all
       expect (page.next is none) == rest.is_empty()
       waiting = rest
       from = page.next else ""
+    }
+  }
+}
+
+test "the work in the histories of chips, and in those of units, adds up to the counts" {
+  var rng = random.new(2)
+  for _ in 0..1_000 {
+    var log = List<Record>()
+    for _ in 0..rng.below(14) { log.push_unique(model.draw_record(edit rng)) }
+    state = state_with(log)
+    of_chips = chips_in(log)
+      .flat_map(chip => chip_view(state, "acme", chip, 0).history.filter(it => it.chip == chip))
+    of_units = Set.of(log.map(it => it.serial))
+      .keys()
+      .flat_map(serial => unit_view(state, "acme", serial, 0).history)
+    for factory in model.factories {
+      counts = model.expected_counts(factory, log, sample_prices)
+      for shown in [of_chips, of_units] {
+        work = shown.filter(it => it.factory == factory).filter_map(it => it.work)
+        expect work.count(it => it is :new_unit) == counts.new_units
+        expect work.count(it => it is :replacement_chip) == counts.replacement_chips
+      }
     }
   }
 }

@@ -169,11 +169,14 @@ pub fn is_on_two_chips(serial: Str, log: [Record]) -> Bool {
   })
 }
 
-// The first that the unit's replacements say of the chip is that it went in.
-fn came_as_spare(chip: Str, unit: [Record]) -> Bool {
-  mentions =
-    unit.filter(it => old_chip_of(it) == chip or (it.chip == chip and old_chip_of(it) != ""))
-  mentions.min_by(it => (it.at, it.chip != chip))?.chip == chip
+// The first that the unit's replacements say of the chip is that it went in, and by then one that
+// was programmed for the unit has come out.
+fn came_as_spare(chip: Str, serial: Str, log: [Record]) -> Bool {
+  repairs = repairs_of(serial, log)
+  at = repairs.find_where(it => it.chip == chip or old_chip_of(it) == chip) else return false
+  repairs[at].chip == chip and repairs[..at + 1].any(repair => {
+    log.any(it => it.serial == serial and it.chip == old_chip_of(repair) and level_of(it) > 0)
+  })
 }
 
 // Each step up in level is bought once for each chip, by whoever first needed it.
@@ -198,7 +201,7 @@ pub fn expected_counts(factory: Str, log: [Record], prices: Prices) -> Counts {
 
       if earlier.is_empty() {
         if is_failure { expected.failed_chips += 1 }
-        if came_as_spare(chip, log.filter(it => it.serial == record.serial)) {
+        if came_as_spare(chip, record.serial, log) {
           expected.replacement_chips += 1
         } else {
           expected.new_units += 1
@@ -421,4 +424,35 @@ test "scanning a replacement again before the next changes no flag, chip, status
     expect units.current_chip(after) == units.current_chip(before)
     expect units.status(after) == units.status(before)
   }
+}
+
+// This asks neither the model nor the rule. Any chip may be dead, and any may come back at once.
+test "a unit with a programmed chip and no contradiction is exactly one new unit" {
+  var rng = random.new(8), honest_units = 0
+  for _ in 0..3_000 {
+    var fitted = rng.below(5), minute: u8 = 1
+    var log = List<Record>(), used = Set.of([fitted])
+    for _ in 0..rng.below(6) {
+      removed = fitted
+      fitted = (fitted + 1 + rng.below(4)) % 5
+      minute += u8(rng.below(2))
+      log.push_unique(
+        logged_anywhere(logged(minute, "S", "C{fitted}", :replaced("C{removed}")), edit rng)
+      )
+      used.add(fitted)
+    }
+
+    alive = used.keys().filter(_ => rng.below(2) == 0)
+    for chip in alive {
+      log.push(logged_anywhere(logged(u8(rng.below(3)), "S", "C{chip}", :programmed(1)), edit rng))
+    }
+
+    ledger = upload_somehow([Customer { agreement: "acme", prices: sample_prices, log }], edit rng)
+    if alive.is_empty() or ledger.flags.size() > 0 { continue }
+    counts = ledger.account("acme", "east").counts.plus(ledger.account("acme", "west").counts)
+    expect (counts.new_units, counts.replacement_chips) == (1, alive.size - 1)
+    honest_units += 1
+  }
+
+  expect honest_units > 1_000
 }
