@@ -15,8 +15,6 @@ SPEC.md is a brief, so these were decided without the owner.
   is lost and the auditor is shown both.
 - **Is a chip that was taken out and put back still a failure?** Here it is, until it passes a test.
   The alternative is to take its credit away as soon as it's fitted again.
-- **What if a unit's first chip was replaced before it was ever programmed?** Here the one that went in
-  is a replacement, and is charged, but the unit isn't among the `new_units`.
 - **What if a scrap names a chip that had already been taken out?** Here only the chip that it names is
   written off, so the fitted one earns no credit, and nothing is flagged. The alternative is to flag it.
 - **Do factories share an allowance?** Here each has its own. Two factories that are offline for
@@ -51,14 +49,16 @@ SPEC.md is a brief, so these were decided without the owner.
    another customer's data, or changes the terms. No upload or correction changes another
    agreement's counts or flags.
 8. Starting the server never changes what anyone is charged or credited.
+9. A unit that has a programmed chip, and no contradiction on it or its chips, is exactly one new unit.
 
 ## Other rules
 - The factory that programmed a chip first, by the logs' times, pays for its license, and one that
   upgrades it pays the difference. A tie goes to the factory whose name sorts first. So a late log can
   move a charge from one factory to another.
-- A chip counts as a replacement if it took another's place in the unit that it was first programmed
-  for. But a unit's first chip is still a new unit if it's taken out and put back. Stored counts that
-  say otherwise are corrected when the server starts.
+- A chip counts as a replacement only if a replacement fitted it to the unit that it was first
+  programmed for, and some chip that had come out of that unit by then, or came out for it, has a
+  programming with that serial number. Otherwise it's a new unit. So is a chip that came out before any
+  replacement put it in, such as a first chip that's put back. A late log can change which it is.
 - Lowering a chip's level refunds nothing, and raising it again to a level that it has had is free.
 - A failed chip is credited to those who paid for it, whoever scrapped it. Credit is rounded down to a
   whole point. Failures beyond the percentage are credited later, as the factory builds more.

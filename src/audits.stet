@@ -92,6 +92,11 @@ fn history_view(page: [Record], bill: [Charge]) -> List<RecordView> {
   page.map(record => record_view(record, by_record.get(record)))
 }
 
+fn bill_for(state: State, agreement: Str, chip: Str, history: History) -> List<Charge> {
+  is_replacement = state.ledger.is_replacement(agreement, chip)
+  charges.for_chip(chip, history, state.terms(agreement).prices, is_replacement)
+}
+
 fn unit_view(state: State, agreement: Str, serial: Str, skip: Size) -> UnitView {
   history = state.ledger.unit_history(agreement, serial)
   unit = Unit.of(history)
@@ -99,9 +104,8 @@ fn unit_view(state: State, agreement: Str, serial: Str, skip: Size) -> UnitView 
   page = page_of(history, skip)
 
   // What a programming cost depends on all that was done to its chip, in any unit.
-  prices = state.terms(agreement).prices
   bill = chips_in(page).flat_map(each_chip => {
-    charges.for_chip(each_chip, state.ledger.chip_history(agreement, each_chip), prices)
+    bill_for(state, agreement, each_chip, state.ledger.chip_history(agreement, each_chip))
       .filter(charge => charge.record.serial == serial)
   })
 
@@ -122,7 +126,7 @@ fn unit_view(state: State, agreement: Str, serial: Str, skip: Size) -> UnitView 
 fn chip_view(state: State, agreement: Str, chip: Str, skip: Size) -> ChipView {
   history = state.ledger.chip_history(agreement, chip)
   if history.records.is_empty() { fail error.not_found() }
-  bill = charges.for_chip(chip, history, state.terms(agreement).prices)
+  bill = bill_for(state, agreement, chip, history)
   ChipView {
     chip,
     fate: match failures.fate(chip, history) {

@@ -2,8 +2,8 @@
 import ./history { History, Record }
 import ./terms { Prices }
 
-// A chip's first programming is a `new_unit`, or a `replacement_chip` if it was fitted to that unit
-// in place of another. Only those two take a license.
+// A chip's first programming is a `new_unit`, or a `replacement_chip` if that unit had already used
+// a license on another. Only those two take a license.
 pub type Work = new_unit | replacement_chip | reprogramming | upgrade
 
 pub fn Work.takes_license(self) -> Bool { self is :new_unit | :replacement_chip }
@@ -19,8 +19,9 @@ spec fn list_price(record: Record, prices: [Int]) -> Int {
   if record.event is :programmed(level) { prices.get(level - 1) else 0 } else { 0 }
 }
 
-// Returns a charge for each time that the chip was programmed, in order.
-pub fn for_chip(chip: Str, history: History, prices: Prices) -> List<Charge> {
+// Returns a charge for each time that the chip was programmed, in order. Whether it's a replacement
+// depends on its unit's other chips, so its own history can't say.
+pub fn for_chip(chip: Str, history: History, prices: Prices, is_replacement: Bool) -> List<Charge> {
   claim result.map(charge => charge.record)
     == history.records.filter(record => programs(record, chip))
 
@@ -46,7 +47,7 @@ pub fn for_chip(chip: Str, history: History, prices: Prices) -> List<Charge> {
     if record.chip != chip { continue }
     :programmed(level) = record.event else continue
     work: Work = if charges.is_empty() {
-      if is_replacement(chip, history) { :replacement_chip } else { :new_unit }
+      if is_replacement { :replacement_chip } else { :new_unit }
     } else if level > top_level {
       :upgrade
     } else {
@@ -62,13 +63,12 @@ pub fn for_chip(chip: Str, history: History, prices: Prices) -> List<Charge> {
   charges
 }
 
-// A chip may be programmed before it's fitted or after, so that time doesn't matter. One that came
-// out of the unit before any replacement put it in was the unit's first chip.
-pub fn is_replacement(chip: Str, history: History) -> Bool {
-  first = history.records.first_where(it => it.chip == chip and it.event is :programmed(_))
-    else return false
-  repairs =
-    history.records.filter(record => record.event is :replaced(_) and record.serial == first.serial)
-  fitting = repairs.first_where(repair => repair.chip == chip) else return false
-  not repairs.any(repair => repair.removed_chip() == chip and repair.at < fitting.at)
+// Returns the serial number that the chip was first programmed for, if a replacement fitted it to
+// that unit. A chip may be programmed before it's fitted or after, so that time doesn't matter.
+pub fn spare_for(chip: Str, history: History) -> Text? {
+  first = try history.records.first_where(it => it.chip == chip and it.event is :programmed(_))
+  was_fitted = history.records.any(
+    it => it.chip == chip and it.serial == first.serial and it.event is :replaced(_)
+  )
+  if was_fitted { first.serial } else { none }
 }

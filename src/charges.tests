@@ -1,7 +1,9 @@
 import ./samples { logged, sample_prices }
+import ./state { state_with }
 
 fn bill(chip: Str, records: [Record]) -> List<Text> {
-  for_chip(chip, History.of(records), sample_prices)
+  is_replacement = state_with(records).ledger.is_replacement("acme", chip)
+  for_chip(chip, History.of(records), sample_prices, is_replacement)
     .map(charge => "{charge.record.factory} {charge.work} {charge.points}")
 }
 

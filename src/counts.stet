@@ -44,10 +44,15 @@ fn Counts.combined(self, other: Counts, combine: fn(Size, Size) -> Int) -> Count
 
 // Returns what this chip adds to the counts of each factory that has programmed it. If it
 // failed, each of them may be credited with what it paid.
-pub fn by_factory(chip: Str, history: History, prices: Prices) -> Map<Text, Counts> {
+pub fn by_factory(
+  chip: Str,
+  history: History,
+  prices: Prices,
+  is_replacement: Bool,
+) -> Map<Text, Counts> {
   claim every factory: Text {
     (result.get(factory)?.charged_points else 0)
-      == owed_by(factory, charges.for_chip(chip, history, prices))
+      == owed_by(factory, charges.for_chip(chip, history, prices, is_replacement))
   }
 
   claim every _, share in result {
@@ -56,7 +61,7 @@ pub fn by_factory(chip: Str, history: History, prices: Prices) -> Map<Text, Coun
   }
 
   has_failed = failures.fate(chip, history) is :written_off
-  bill = charges.for_chip(chip, history, prices)
+  bill = charges.for_chip(chip, history, prices, is_replacement)
   var shares = Map<Text, Counts>()
   for done, charge in bill {
     invariant every factory: Text {

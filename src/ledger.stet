@@ -1,10 +1,12 @@
 // Every record that has been accepted, and the counts and flags that follow from them.
 //
 // The records are the only facts. Whenever one is added, each chip and unit that it names is judged
-// again from its whole history, so a late log has the same effect as a punctual one. A pass also
-// revives the chips that were scrapped in its unit. There may be thousands, so their histories
-// aren't read.
+// again from its whole history, so a late log has the same effect as a punctual one. A record also
+// bears on chips that it doesn't name. A pass revives those that were scrapped in its unit, and a
+// programming or a replacement can change which of the unit's spares is the new unit. There may be
+// thousands, so their histories aren't read.
 import server/store
+import ./charges
 import ./contradictions
 import ./counts { Counts }
 import ./failures
@@ -50,6 +52,9 @@ pub type Ledger {
     store.Table(),
   // By agreement, chip and factory.
   pub readonly shares: store.Table<(Text, Text, Text), Share> = store.Table(),
+  // By agreement and chip, the unit that it's a spare for (`charges.spare_for`). That unit's
+  // records decide whether it's a replacement. Any other chip is a new unit.
+  pub readonly spares: store.Table<(Text, Text), Text> = store.Table(),
   // By agreement and factory.
   pub readonly accounts: store.Table<(Text, Text), Account> = store.Table(),
   // By agreement, the subject's name, and the chip or the serial number.
@@ -203,17 +208,12 @@ pub fn Ledger.add(edit self, agreement: Str, prices: Prices, records: [Record]) 
   added = @keep_new(agreement, records)
   for chip in chips_named_in(added) {
     history = @chip_history(agreement, chip)
+    @judge_chip(agreement, chip, history)
     @recount(agreement, chip, history, prices)
-    @set_flag(agreement, :chip, chip, not contradictions.in_chip(chip, history).is_empty())
   }
 
   for chip in @chips_revived_by(agreement, added) { @revive(agreement, chip) }
-
-  for serial in Set.of(added.map(record => record.serial)) {
-    found = contradictions.in_unit(Unit.of(@unit_history(agreement, serial)))
-    @set_flag(agreement, :unit, serial, found is not none)
-  }
-
+  for serial in Set.of(added.map(record => record.serial)) { @judge_unit(agreement, serial) }
   added.size
 }
 
@@ -242,22 +242,52 @@ pub fn Ledger.moved_chips(self) -> Set<(Text, Text)> {
   Set.of(fitted.filter(key => @records.count_by(it => it.removed_chip, key) > 0))
 }
 
-// Whether the chip's stored shares count it as a replacement.
+pub fn Ledger.judge_chip(edit self, agreement: Str, chip: Str, history: History) {
+  @set_flag(agreement, :chip, chip, not contradictions.in_chip(chip, history).is_empty())
+  serial = charges.spare_for(chip, history)
+  if @spares.get((agreement, chip)) == serial { return }
+  if serial is some(unit) {
+    @spares.put((agreement, chip), unit)
+  } else {
+    @spares.remove((agreement, chip))
+  }
+}
+
+// Sets the unit's flag, and says which of its spares are replacements. So it has to come after
+// `judge_chip` for those chips.
+pub fn Ledger.judge_unit(edit self, agreement: Str, serial: Str) {
+  unit = Unit.of(@unit_history(agreement, serial))
+  @set_flag(agreement, :unit, serial, contradictions.in_unit(unit) is not none)
+
+  replacements = units.replacement_chips(unit)
+  for record in unit.records {
+    if record.event is :replaced(_) and @spares.get((agreement, record.chip)) == serial {
+      @reclassify(agreement, record.chip, replacements.has(record.chip))
+    }
+  }
+}
+
+// Whether the chip is counted as a replacement, as `judge_unit` last decided.
 pub fn Ledger.is_replacement(self, agreement: Str, chip: Str) -> Bool {
-  @shares.all().under((agreement, chip)).values().any(share => share.counts.replacement_chips > 0)
+  @spares.has((agreement, chip))
+    and @shares.all().under((agreement, chip)).values().any(it => it.counts.replacement_chips > 0)
 }
 
 // Counts the chip's license as a replacement or as a new unit. It costs the same either way.
-pub fn Ledger.reclassify(edit self, agreement: Str, chip: Str, is_replacement: Bool) {
+fn Ledger.reclassify(edit self, agreement: Str, chip: Str, is_replacement: Bool) {
   for (_, _, factory) in @shares.all().under((agreement, chip)).keys() {
     share = @shares.get((agreement, chip, factory)) else panic("a share has gone")
     @set_share(agreement, chip, factory, share.counts.reclassified(is_replacement))
   }
 }
 
+// Only a record that names a spare's unit can change whether it's a replacement, and `judge_unit`
+// then follows. So this keeps the stored answer.
 fn Ledger.recount(edit self, agreement: Str, chip: Str, history: History, prices: Prices) {
+  is_replacement = @is_replacement(agreement, chip)
+
   // A factory that has programmed a chip always has a share in it, so none is ever left over.
-  for factory, now in counts.by_factory(chip, history, prices) {
+  for factory, now in counts.by_factory(chip, history, prices, is_replacement) {
     @set_share(agreement, chip, factory, now)
   }
 }

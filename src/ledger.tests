@@ -18,6 +18,10 @@ pub fn forge_recount(edit ledger: Ledger, agreement: Str, chip: Str, prices: Pri
   ledger.recount(agreement, chip, ledger.chip_history(agreement, chip), prices)
 }
 
+pub fn forge_spare(edit ledger: Ledger, key: (Text, Text), serial: Text?) {
+  if serial is some(unit) { ledger.spares.put(key, unit) } else { ledger.spares.remove(key) }
+}
+
 pub fn forge_flag(edit ledger: Ledger, agreement: Str) {
   ledger.set_flag(agreement, :unit, "S", true)
 }
@@ -90,4 +94,19 @@ test "flags come and go as logs arrive" {
     logged(3, "S", "B", :programmed(1)),
   ])
   expect ledger.flags.size() == 0
+}
+
+test "a spare is counted by the unit that it was first programmed for, as late logs change that" {
+  var ledger = Ledger {}
+  for (record, replacement_chips) in [
+    (logged(5, "S", "B", :replaced("A")), 0),
+    (logged(6, "S", "B", :programmed(1)), 0),
+    (logged(1, "S", "A", :programmed(1)), 1),
+    (logged(7, "T", "B", :programmed(2)), 1),
+    (logged(2, "T", "B", :programmed(1)), 0),
+    (logged(8, "S", "A", :failed), 0),
+  ] {
+    _ = ledger.add("acme", sample_prices, [record])
+    expect ledger.account("acme", "east").counts.replacement_chips == replacement_chips
+  }
 }

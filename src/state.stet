@@ -3,7 +3,6 @@ import error
 import server/rules
 import server/saved_state { Tx }
 import server/store
-import ./charges
 import ./counts { Counts }
 import ./ledger { Ledger }
 import ./terms { Allowance, Terms }
@@ -48,14 +47,14 @@ pub fn State.terms(self, agreement: Str) -> Terms { error.found(@agreements.get(
 pub const database = saved_state.Database<State>.new()
 
 // Earlier releases counted a unit's first chip as a replacement if it was put back. This runs at
-// each start, and saves nothing once the counts are right.
+// each start.
 pub fn correct_old_counts() {
   for (agreement, chip) in database.state().ledger.moved_chips() {
     database.change(rules.no_caller(), (state, tx) => {
-      is_replacement = charges.is_replacement(chip, state.ledger.chip_history(agreement, chip))
-      if state.ledger.is_replacement(agreement, chip) == is_replacement { return }
       tx.allow_when_full()
-      state.ledger.reclassify(agreement, chip, is_replacement)
+      state.ledger.judge_chip(agreement, chip, state.ledger.chip_history(agreement, chip))
+      serial = state.ledger.spares.get((agreement, chip))
+      if serial is some(unit) { state.ledger.judge_unit(agreement, unit) }
       state.mark_correction(agreement)
     })
   }
@@ -126,6 +125,7 @@ pub State is saved_state.Stored {
 
     in_own_agreement = ledger.shares.all_changes(before.ledger.shares, (key, _, _) => key.0 == own)
       and ledger.accounts.all_changes(before.ledger.accounts, (key, _, _) => key.0 == own)
+      and ledger.spares.all_changes(before.ledger.spares, (key, _, _) => key.0 == own)
       and ledger.flags.all_changes(before.ledger.flags, (key, _, _) => key.0 == own)
     kept_in_own_agreement =
       tx.keeps_rule("nobody changes another agreement's counts or flags", in_own_agreement)

@@ -3,7 +3,7 @@
 // that another can't stand in for it.
 import ./counts { Counts }
 import ./history { Record }
-import ./ledger { forge_account, forge_flag, forge_recount, forge_record, forge_share }
+import ./ledger { forge_account, forge_flag, forge_recount, forge_record, forge_share, forge_spare }
 import ./samples { logged, sample_prices }
 
 const agreed = Terms { prices: sample_prices, failure_credit_percent: 10 }
@@ -105,9 +105,10 @@ test "a correction may change only the agreement that it's for, and no caller ma
   rule: Text? = if is_own { none } else { "nobody changes another agreement's counts or flags" }
   counts = Counts { reprogrammings: 1 }
   expect broken_rule(caller, state => {
-    match each(0..3) {
+    match each(0..4) {
       0 => forge_flag(edit state.ledger, changed)
-      1 => forge_account(edit state.ledger, (changed, "west"), counts)
+      1 => forge_spare(edit state.ledger, (changed, "A"), "S")
+      2 => forge_account(edit state.ledger, (changed, "west"), counts)
       else => forge_share(edit state.ledger, (changed, "B", "west"), counts)
     }
 

@@ -1,8 +1,8 @@
 // How a unit's records are read, and where its life has got to.
 import ./history { History, Record, may_precede }
 
-// The records of one serial number, as they're read for its flag, chip and status. That's its
-// history with the replacements of each instant put in line, if they make one, and with no repeats.
+// The records of one serial number, as they're read for its flag, chip, status and counts. That's
+// its history with no repeats, and each instant's replacements put in line, if they make one.
 pub type Unit { pub readonly records: List<Record> }
   claim is_in_order(@records)
 
@@ -133,6 +133,24 @@ fn line_of(repairs: [Record]) -> List<Text>? {
   }
 
   if line.size == successors.size { line } else { none }
+}
+
+// Returns the chips that count as replacements, if this is the unit that they were first programmed
+// for. By the time that each first went in, a chip that was programmed for the unit had come out.
+// One that came out before any replacement put it in was the unit's first chip.
+pub fn replacement_chips(unit: Unit) -> Set<Text> {
+  programmings = unit.records.filter(record => record.event is :programmed(_))
+  programmed = Set.of(programmings.map(record => record.chip))
+  var replacements = Set<Text>(), seen = Set<Text>(), has_lost_license = false
+  for record in unit.records {
+    :replaced(removed) = record.event else continue
+    if programmed.has(removed) { has_lost_license = true }
+    seen.add(removed)
+    if has_lost_license and not seen.has(record.chip) { replacements.add(record.chip) }
+    seen.add(record.chip)
+  }
+
+  replacements
 }
 
 pub type Status = untested | passed | failed | scrapped
