@@ -22,6 +22,23 @@ pub fn forge_spare(edit ledger: Ledger, key: (Text, Text), serial: Text?) {
   if serial is some(unit) { ledger.spares.put(key, unit) } else { ledger.spares.remove(key) }
 }
 
+// Leaves the agreement as an earlier release might have, with no table of spares. If `is_wrong`,
+// each flag is the opposite of what it should be, and so is whether each spare is a replacement.
+pub fn forge_old_data(edit ledger: Ledger, agreement: Str, is_wrong: Bool) {
+  for key in ledger.spares.all().under(agreement).keys() {
+    if is_wrong { ledger.reclassify(agreement, key.1, not ledger.is_replacement(agreement, key.1)) }
+    ledger.spares.remove(key)
+  }
+
+  if not is_wrong { return }
+  records = ledger.records.all().under(agreement).values()
+  for subject in Subject.all {
+    for id in Set.of(records.map(it => if subject is :chip { it.chip } else { it.serial })) {
+      ledger.set_flag(agreement, subject, id, not ledger.flags.has((agreement, subject.name, id)))
+    }
+  }
+}
+
 pub fn forge_flag(edit ledger: Ledger, agreement: Str) {
   ledger.set_flag(agreement, :unit, "S", true)
 }

@@ -5,8 +5,7 @@ import tasks
 import server/access_test { Customer }
 import server/request_search
 import server/scenarios { Reply, TestClient, anonymous, as_user, kill, start }
-import ./counts { Counts }
-import ./state { store_old_counts }
+import ./state { store_old_data }
 
 with scenarios
 
@@ -400,25 +399,32 @@ test "the same logs in the opposite order give the same replies, even after a cr
   })
 }
 
-// With OLD_COUNTS, it first stores what earlier releases made of the log in the next test.
 fn main_after_old_release() -> u8 {
-  if Env.get("OLD_COUNTS") == "yes" {
-    share = Counts { replacement_chips: 1, charged_points: 10, failed_chips: 1, failed_points: 10 }
-    store_old_counts(share) catch e { panic("the old counts weren't stored: {e}") }
+  if Env.get("OLD_DATA") is some(kind) and kind != "none" {
+    store_old_data(kind == "wrong") catch e { panic("the old data wasn't stored: {e}") }
   }
 
   main()
 }
 
+pub fn with_upgradable_server(scene: fn()) {
+  scenarios.run(main_after_old_release, settings: ["VENDOR_TOKEN={vendor_token}"], scene)
+}
+
+// `kind` is "wrong" or "right" to start on an earlier release's data, or "none" for a plain restart.
+pub fn restart_on_old_data(kind: Str) {
+  kill()
+  start(["OLD_DATA={kind}"])
+}
+
 test "counts that an earlier release stored are corrected at the start" {
-  scenarios.run(main_after_old_release, settings: ["VENDOR_TOKEN={vendor_token}"], () => {
+  with_upgradable_server(() => {
     acme = agree("acme")
     log = [programmed(1, "S", "A", 1), replaced(2, "S", "A", "B"), replaced(3, "S", "B", "A")]
     _ = acme.upload(acme.east, log)
     right = acme.report("east").json_at("counts")
-    for setting in ["OLD_COUNTS=yes", "OLD_COUNTS=no"] {
-      kill()
-      start([setting])
+    for kind in ["wrong", "none"] {
+      restart_on_old_data(kind)
       expect acme.report("east").json_at("counts") == right
     }
   })

@@ -3,7 +3,8 @@
 // that another can't stand in for it.
 import ./counts { Counts }
 import ./history { Record }
-import ./ledger { forge_account, forge_flag, forge_recount, forge_record, forge_share, forge_spare }
+import ./ledger { forge_account, forge_flag, forge_old_data, forge_record, forge_recount }
+import ./ledger { forge_share, forge_spare }
 import ./samples { logged, sample_prices }
 
 const agreed = Terms { prices: sample_prices, failure_credit_percent: 10 }
@@ -165,14 +166,15 @@ test "a correction can't count one agreement's chips at another's prices" {
   expect broken == "a correction changes nobody's points"
 }
 
-// Makes this east's share in acme's chip A, and its whole account, while no server is running.
-pub fn store_old_counts(share: Counts) {
+// Makes the stored data look like an earlier release's, while no server is running.
+pub fn store_old_data(is_wrong: Bool) {
   with saved_state.Store = database.open() {
-    database.change(rules.no_caller(), (state, _) => {
-      forge_share(edit state.ledger, ("acme", "A", "east"), share)
-      forge_account(edit state.ledger, ("acme", "east"), share)
-      state.mark_correction("acme")
-    })
+    for agreement in database.state().agreements.all().keys() {
+      database.change(rules.no_caller(), (state, _) => {
+        forge_old_data(edit state.ledger, agreement, is_wrong)
+        state.mark_correction(agreement)
+      })
+    }
 
     database.close()
   }

@@ -2,7 +2,7 @@
 import json
 import server/scenarios { Reply }
 import ./counts { Counts }
-import ./main { Parties, agree, with_server }
+import ./main { Parties, agree, restart_on_old_data, with_server, with_upgradable_server }
 
 with scenarios
 
@@ -199,5 +199,48 @@ test "after two dead chips the third is the new unit, and the fourth is a replac
     acme.expect_work("C", "new_unit")
     acme.expect_work("D", "replacement_chip")
     acme.expect_no_contradictions()
+  })
+}
+
+test "an earlier release's data opens with the answers of a fresh upload, and then stays so" {
+  with_upgradable_server(() => {
+    (dead, tied, early, twice) = (fresh("dead"), fresh("tied"), fresh("early"), fresh("twice"))
+    dead.log(dead_first_chip())
+    tied.log(two_repairs_at_once())
+    early.log(scrap_and_pass("2000-01-01T00:07:00"))
+    twice.log(repair_and_another_scan("D2"))
+    for kind in ["wrong", "none"] {
+      restart_on_old_data(kind)
+      dead.expect_new_unit()
+      tied.expect_one_repair("C1")
+      early.expect_early_pass()
+      twice.expect_one_repair("D2")
+    }
+  })
+}
+
+test "a restart leaves each agreement's points at its own prices" {
+  with_upgradable_server(() => {
+    (_, bolt) = (fresh("acme"), fresh("bolt", "[40,60]"))
+    bolt.log([
+      programmed("09:00", "A"),
+      programmed("09:30", "B"),
+      replaced("10:00", "A", "B"),
+      replaced("10:01", "B", "A"),
+      passed("10:10", "A"),
+    ])
+    counts = Counts {
+      new_units: 1,
+      replacement_chips: 1,
+      charged_points: 80,
+      failed_chips: 1,
+      failed_points: 40,
+    }
+
+    bolt.expect_counts("east", counts)
+    for kind in ["none", "right", "wrong"] {
+      restart_on_old_data(kind)
+      bolt.expect_counts("east", counts)
+    }
   })
 }
