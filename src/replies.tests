@@ -1,10 +1,10 @@
 // Compares what the real server tells factories and auditors with the model in model.tests, as logs
-// arrive, terms change and the power fails.
+// arrive, terms change, the power fails and the server starts on an earlier release's data.
 import json
 import random
 import server/scenarios { TestClient, power_loss, start }
 import ./history { Record }
-import ./main { Parties, agree, the_vendor, with_server }
+import ./main { Parties, agree, restart_on_old_data, the_vendor, with_upgradable_server }
 import ./model { chips, factories, level_of, serials }
 import ./terms { Prices }
 
@@ -166,18 +166,19 @@ test "whatever happens between uploads, factories and auditors are told what the
   seed: u64,
 ) {
   set_time_limit(120s)
-  with_server(() => {
+  with_upgradable_server(() => {
     var rng = random.new(seed)
     var customers = [new_customer("acme", edit rng), new_customer("acme-two", edit rng)]
     for _ in 0..24 {
       edit customer = customers[rng.below(2)]
-      match rng.below(8) {
+      match rng.below(9) {
         0 => customer.change_terms(edit rng)
         1 => customer.change_allowance(edit rng)
         2 => {
           power_loss()
-          start([])
+          start(["OLD_DATA=none"])
         }
+        3 => restart_on_old_data(if rng.below(3) == 0 { "right" } else { "wrong" })
         else => customer.upload(edit rng)
       }
 
