@@ -236,13 +236,46 @@ fn Ledger.keep_new(edit self, agreement: Str, records: [Record]) -> List<Record>
   added
 }
 
-// Returns the agreement and the identifier of each chip that has been both fitted and taken out.
-pub fn Ledger.moved_chips(self) -> Set<(Text, Text)> {
-  fitted = @records.all_by(it => it.removed_chip).keys().map(key => (key.0, key.1))
-  Set.of(fitted.filter(key => @records.count_by(it => it.removed_chip, key) > 0))
+// Judges the agreement's chips or units again, in order, starting after this one, until it has read
+// `max_records`. Returns the last that it did, or none if there are no more. No points change.
+pub fn Ledger.judge_again(
+  edit self,
+  agreement: Str,
+  subject: Subject,
+  after: Str,
+  max_records: Int,
+) -> Text? {
+  var id: Text = after, records_read = 0
+  while records_read < max_records {
+    id = try @next_id(agreement, subject, id)
+    match subject {
+      :chip => {
+        @judge_chip(agreement, id, @chip_history(agreement, id))
+        records_read += @count_naming_chip(agreement, id)
+      }
+      :unit => {
+        @judge_unit(agreement, id)
+        records_read += @count_naming_serial(agreement, id)
+      }
+    }
+  }
+
+  id
 }
 
-pub fn Ledger.judge_chip(edit self, agreement: Str, chip: Str, history: History) {
+// Skips a chip that has only ever been logged as coming out, which has no pass and no programming.
+fn Ledger.next_id(self, agreement: Str, subject: Subject, after: Str) -> Text? {
+  match subject {
+    :chip =>
+      @records.all().under(agreement).after((agreement, after)).limit(1).values().first()?.chip
+    :unit => {
+      later = @records.all_by(it => it.serial).under(agreement).after((agreement, after))
+      later.limit(1).values().first()?.serial
+    }
+  }
+}
+
+fn Ledger.judge_chip(edit self, agreement: Str, chip: Str, history: History) {
   @set_flag(agreement, :chip, chip, not contradictions.in_chip(chip, history).is_empty())
   serial = charges.spare_for(chip, history)
   if @spares.get((agreement, chip)) == serial { return }
@@ -255,7 +288,7 @@ pub fn Ledger.judge_chip(edit self, agreement: Str, chip: Str, history: History)
 
 // Sets the unit's flag, and says which of its spares are replacements. So it has to come after
 // `judge_chip` for those chips.
-pub fn Ledger.judge_unit(edit self, agreement: Str, serial: Str) {
+fn Ledger.judge_unit(edit self, agreement: Str, serial: Str) {
   unit = Unit.of(@unit_history(agreement, serial))
   @set_flag(agreement, :unit, serial, contradictions.in_unit(unit) is not none)
 

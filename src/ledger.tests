@@ -26,7 +26,10 @@ pub fn forge_spare(edit ledger: Ledger, key: (Text, Text), serial: Text?) {
 // each flag is the opposite of what it should be, and so is whether each spare is a replacement.
 pub fn forge_old_data(edit ledger: Ledger, agreement: Str, is_wrong: Bool) {
   for key in ledger.spares.all().under(agreement).keys() {
-    if is_wrong { ledger.reclassify(agreement, key.1, not ledger.is_replacement(agreement, key.1)) }
+    if is_wrong {
+      ledger.reclassify(agreement, key.1, not ledger.is_replacement(agreement, key.1))
+    }
+
     ledger.spares.remove(key)
   }
 

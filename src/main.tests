@@ -411,7 +411,8 @@ pub fn with_upgradable_server(scene: fn()) {
   scenarios.run(main_after_old_release, settings: ["VENDOR_TOKEN={vendor_token}"], scene)
 }
 
-// `kind` is "wrong" or "right" to start on an earlier release's data, or "none" for a plain restart.
+// `kind` is "wrong" or "right" to start on an earlier release's data, or "none" for a plain
+// restart.
 pub fn restart_on_old_data(kind: Str) {
   kill()
   start(["OLD_DATA={kind}"])
@@ -427,6 +428,20 @@ test "counts that an earlier release stored are corrected at the start" {
       restart_on_old_data(kind)
       expect acme.report("east").json_at("counts") == right
     }
+  })
+}
+
+test "old data that takes several changes is all corrected" {
+  set_time_limit(120s)
+  with_upgradable_server(() => {
+    (acme, units) = (agree("acme"), 5_500)
+    log = List.filled_by(units, i => replaced(1, "S{i}", "A{i}", "B{i}"))
+      + List.filled_by(units, i => programmed(2, "S{i}", "B{i}", 1))
+    for batch in log.chunks(2_000) { expect acme.upload(acme.east, batch).status() == 200 }
+
+    restart_on_old_data("wrong")
+    expect acme.report("east").int_at("counts.new_units") == units
+    expect acme.auditor.get("{acme.path}/contradictions").int_at("histories.size") == 0
   })
 }
 

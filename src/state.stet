@@ -4,7 +4,7 @@ import server/rules
 import server/saved_state { Tx }
 import server/store
 import ./counts { Counts }
-import ./ledger { Ledger }
+import ./ledger { Ledger, Subject }
 import ./terms { Allowance, Terms }
 
 pub const vendor_role = 1
@@ -33,6 +33,8 @@ pub type State {
   // correction by these.
   corrections: Int = 0,
   corrected_agreement: Text = "",
+  // The `current_edition` that the stored counts and flags follow.
+  edition: Int = 0,
 }
 
 pub State is store.Tables
@@ -46,18 +48,37 @@ pub fn State.terms(self, agreement: Str) -> Terms { error.found(@agreements.get(
 
 pub const database = saved_state.Database<State>.new()
 
-// Earlier releases counted a unit's first chip as a replacement if it was put back. This runs at
-// each start.
+// Add 1 to this when a release changes what's flagged, or which chips are replacements.
+const current_edition = 1
+
+// This keeps each correction small enough to be saved as one change.
+const records_per_correction = 10_000
+
+// Brings an earlier release's counts and flags up to date. If it's interrupted, the next start does
+// it all again.
 pub fn correct_old_counts() {
-  for (agreement, chip) in database.state().ledger.moved_chips() {
-    database.change(rules.no_caller(), (state, tx) => {
-      tx.allow_when_full()
-      state.ledger.judge_chip(agreement, chip, state.ledger.chip_history(agreement, chip))
-      serial = state.ledger.spares.get((agreement, chip))
-      if serial is some(unit) { state.ledger.judge_unit(agreement, unit) }
-      state.mark_correction(agreement)
-    })
+  if database.state().edition == current_edition { return }
+  agreements = database.state().agreements.all().keys()
+  for agreement in agreements {
+    // Chips come first, since a unit has to know its spares.
+    for subject in [Subject.chip, :unit] {
+      var done = ""
+      loop { done = correct_next(agreement, subject, done) else break }
+    }
   }
+
+  database.change(rules.no_caller(), (state, tx) => {
+    tx.allow_when_full()
+    state.edition = current_edition
+  })
+}
+
+fn correct_next(agreement: Str, subject: Subject, after: Str) -> Text? {
+  database.change(rules.no_caller(), (state, tx) => {
+    tx.allow_when_full()
+    state.mark_correction(agreement)
+    state.ledger.judge_again(agreement, subject, after, records_per_correction)
+  })
 }
 
 fn State.mark_correction(edit self, agreement: Str) {
@@ -80,7 +101,8 @@ pub State is saved_state.Stored {
 
   fn rules(before: State, after: State, edit tx: Tx) {
     // A new table won't compile until it's listed here.
-    State { agreements, factories, keys, ledger, corrections, corrected_agreement } = after
+    State { agreements, factories, keys, ledger, corrections, corrected_agreement, edition: _ } =
+      after
 
     only_vendor = tx.role == vendor_role
       or (agreements.all_changes(before.agreements, (_, _, _) => false)

@@ -176,6 +176,7 @@ pub fn store_old_data(is_wrong: Bool) {
       })
     }
 
+    database.change(rules.no_caller(), (state, _) => state.edition = 0)
     database.close()
   }
 }
