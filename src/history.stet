@@ -56,6 +56,8 @@ pub fn History.of(records: [Record]) -> History {
   History { records: records.sorted_by(record => record.position()) }
 }
 
+pub fn History.into_records(take self) -> List<Record> { take @records }
+
 pub proof fn order_is_ignored(one: [Record], another: [Record]) {
   require is_permutation(one, another)
   claim identical(History.of(one), History.of(another))

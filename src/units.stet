@@ -6,14 +6,15 @@ import ./history { History, Record, may_precede }
 pub type Unit { pub readonly records: List<Record> }
   claim is_in_order(@records)
 
-pub fn Unit.of(history: History) -> Unit {
+pub fn Unit.of(take history: History) -> Unit {
   // Nothing is made up, and only repeats are left out.
   claim every record in result.records { history.records.has(record) }
   claim every record in history.records { is_read(record, result.records) }
   claim has_no_repeat(result.records)
 
   places = places_in_lines(history)
-  in_line = history.records.sorted_by(record => match record.event {
+  var in_line = history.into_records()
+  in_line.sort_by(record => match record.event {
     :replaced(_) => (record.at, 0, places.get((record.at, record.chip)) else 0)
     :programmed(_) | :failed | :scrapped => (record.at, 1, 0)
     :passed => (record.at, 2, 0)
@@ -65,17 +66,17 @@ pub spec fn has_no_repeat(records: [Record]) -> Bool {
 }
 
 // A repeat has the same old and new chips as the replacement just before it.
-fn without_repeats(records: [Record]) -> List<Record> {
+fn without_repeats(take records: List<Record>) -> List<Record> {
   proved require is_in_order(records)
   claim is_in_order(result) and has_no_repeat(result)
   claim every record in result { records.has(record) }
   claim every record in records { is_read(record, result) }
 
   var kept = List<Record>(), last_repair: Size? = none
-  for done, record in records {
+  for done, record in take records {
     invariant is_in_order(kept) and has_no_repeat(kept)
-    invariant every one in kept { records[..done].has(one) }
-    invariant every i in 0..done { is_read(records[i], kept) }
+    invariant every one in kept { (old records)[..done].has(one) }
+    invariant every i in 0..done { is_read((old records)[i], kept) }
     invariant if last_repair is some(at) {
       at < kept.size
         and kept[at].event is :replaced(_)
