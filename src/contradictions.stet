@@ -1,11 +1,12 @@
 // Finds records that can't all be true of honest production. A log that arrives late may explain
 // one, and it then goes away.
-part repairs
+part licenses, repairs
 
 import ./charges { programs }
 import ./failures { disproves, writes_off }
 import ./history { History, Record }
 import ./units { Unit, has_no_repeat, has_no_replacement, is_same_step, stands_for }
+import ./units { is_replacement_at, loses_license, moves, was_programmed }
 
 pub type Kind =
   | serial_on_two_chips

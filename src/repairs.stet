@@ -114,7 +114,7 @@ spec fn place_of(scan: Record, records: [Record]) -> Int {
 proof fn stays_fitted(records: [Record], first: Int, second: Int) {
   require is_explained(records) and 0 <= first < second < records.size
   require records[first].event is :replaced(_) and records[second].event is :replaced(_)
-  claim was_removed(records[first].chip, records)
+  claim any i in first + 1..second + 1 { records[i].event == :replaced(records[first].chip) }
   decreases second
 
   if range_list(first + 1, second).first_where(i => records[i].event is :replaced(_))

@@ -136,14 +136,51 @@ fn line_of(repairs: [Record]) -> List<Text>? {
   if line.size == successors.size { line } else { none }
 }
 
+pub spec fn was_programmed(chip: Str, records: [Record]) -> Bool {
+  any record in records { record.chip == chip and record.event is :programmed(_) }
+}
+
+// It's a replacement that takes the chip out or puts it in.
+pub spec fn moves(record: Record, chip: Str) -> Bool {
+  record.event is :replaced(removed) and (removed == chip or record.chip == chip)
+}
+
+pub spec fn loses_license(records: [Record], at: Int) -> Bool {
+  records.get(at)?.event is some(:replaced(removed)) and was_programmed(removed, records)
+}
+
+pub spec fn is_replacement_at(records: [Record], at: Int, chip: Str) -> Bool {
+  0 <= at < records.size
+    and records[at].event is :replaced(removed)
+    and removed != chip
+    and records[at].chip == chip
+    and (every earlier in 0..at { not moves(records[earlier], chip) })
+    and any loss in 0..at + 1 { loses_license(records, loss) }
+}
+
 // Returns the chips that count as replacements, if this is the unit that they were first programmed
 // for. By the time that each first went in, a chip that was programmed for the unit had come out.
 // One that came out before any replacement put it in was the unit's first chip.
 pub fn replacement_chips(unit: Unit) -> Set<Text> {
+  claim every chip: Text {
+    result.has(chip) == any at in 0..unit.records.size { is_replacement_at(unit.records, at, chip) }
+  }
+
   programmings = unit.records.filter(record => record.event is :programmed(_))
   programmed = Set.of(programmings.map(record => record.chip))
   var replacements = Set<Text>(), seen = Set<Text>(), has_lost_license = false
-  for record in unit.records {
+  spec records = unit.records
+  prove every chip: Text { programmed.has(chip) == was_programmed(chip, records) }
+  for done, record in unit.records {
+    invariant has_lost_license == any at in 0..done { loses_license(records, at) }
+    invariant every chip: Text {
+      seen.has(chip) == any at in 0..done { moves(records[at], chip) }
+    }
+
+    invariant every chip: Text {
+      replacements.has(chip) == any at in 0..done { is_replacement_at(records, at, chip) }
+    }
+
     :replaced(removed) = record.event else continue
     if programmed.has(removed) { has_lost_license = true }
     seen.add(removed)
