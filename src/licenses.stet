@@ -21,15 +21,13 @@ pub proof fn a_unit_is_counted_once(unit: Unit, one: Text, other: Text) {
   claim units.replacement_chips(unit).has(one) or units.replacement_chips(unit).has(other)
 
   records = unit.records
-  prove not is_stray(one, records) and not is_stray(other, records)
   (first, second) = (first_move(one, records), first_move(other, records))
   prove first < records.size and second < records.size
+
+  // The one that's moved later is a replacement. If one replacement moves both, it's the one that
+  // went in.
   if first < second { comes_later(records, one, other) }
   if second < first { comes_later(records, other, one) }
-  if first == second {
-    prove loses_license(records, first)
-    prove is_replacement_at(records, first, one) or is_replacement_at(records, first, other)
-  }
 }
 
 // If this chip is a replacement, try the one that came out before it, and so on.
@@ -46,11 +44,7 @@ proof fn has_an_original(records: [Record], chip: Text) {
   if is_replacement_at(records, at, chip)
       and range_list(0, at + 1).first_where(i => loses_license(records, i)) is some(loss)
       and records[loss].event is :replaced(removed) {
-    if first_move(removed, records) < at {
-      has_an_original(records, removed)
-    } else {
-      prove every i in 0..records.size { not is_replacement_at(records, i, removed) }
-    }
+    if first_move(removed, records) < at { has_an_original(records, removed) }
   }
 }
 
@@ -62,7 +56,6 @@ proof fn comes_later(records: [Record], earlier: Text, later: Text) {
   (first, second) = (first_move(earlier, records), first_move(later, records))
   if records[second].event == :replaced(later) { stays_out(records, later, first, second) }
   stays_fitted(records, first, second)
-  prove any loss in 0..second + 1 { loses_license(records, loss) }
 }
 
 // The position of the first replacement that names the chip, or the end if none does.

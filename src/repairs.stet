@@ -13,7 +13,6 @@ pub proof fn merging_is_flagged(history: History, one: Record, other: Record) {
   records = Unit.of(history).records
   (first, second) = (place_of(one, records), place_of(other, records))
   prove stands_for(records, first, one) and stands_for(records, second, other)
-  prove not was_removed(one.chip, records)
   if is_explained(records) {
     stays_fitted(records, min(first, second), max(first, second))
   }

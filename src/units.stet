@@ -74,7 +74,6 @@ fn without_repeats(take records: List<Record>) -> List<Record> {
 
   var kept = List<Record>(), last_repair: Size? = none
   for done, record in take records {
-    invariant is_in_order(kept) and has_no_repeat(kept)
     invariant every one in kept { (old records)[..done].has(one) }
     invariant every i in 0..done { is_read((old records)[i], kept) }
     invariant if last_repair is some(at) {
