@@ -15,6 +15,7 @@ pub data Entry {
   serial: Text,
   chip: Text,
   level: Int? = none,
+  old_chip: Text? = none,
 }
 
 data Upload is Json { records: List<Entry> }
@@ -23,6 +24,8 @@ data Issued is Json { token: Text }
 pub data Counts { new_units: Int, reprogrammings: Int, failed_chips: Int }
 data Report is Json { counts: Counts }
 pub data Life is Json { history_size: Int }
+pub data Contradiction { kind: Text }
+pub data Unit is Json { chip: Text, contradictions: List<Contradiction> }
 pub data Lives is Json { histories: List<Life>, next: Text? }
 
 // Starts the server, and waits until it says that it's ready.
@@ -51,6 +54,10 @@ pub fn entry(second: Int, event: Str, serial: Str, chip: Str) -> Entry {
     chip: longest(chip),
     level: if event == "programmed" { 1 } else { none },
   }
+}
+
+pub fn replacement(serial: Str, old_chip: Str, chip: Str) -> Entry {
+  Entry { ..entry(0, "chip_replaced", serial, chip), old_chip: longest(old_chip) }
 }
 
 pub fn upload(factory: web.Client, log: [Entry]) {

@@ -1,8 +1,8 @@
 // Runs the built server on the largest upload and the longest histories that it allows, and kills
 // it. It's started in an empty folder.
 import exec
-import ./driver { Counts, Life, Lives, entry, expect_counts, expect_refusal, upload }
-import ./driver { largest_upload, longest, longest_history, start }
+import ./driver { Counts, Life, Lives, Unit, entry, expect_counts, expect_refusal, upload }
+import ./driver { largest_upload, longest, longest_history, replacement, start }
 
 fn main() {
   var server = start()
@@ -42,6 +42,24 @@ fn main() {
       or listed[0].history_size != longest_history {
     panic("a history is missing")
   }
+
+  // The longest line of replacements, all at one instant, with only its last chip alive.
+  steps = longest_history - 1
+  upload(factory, List.filled_by(steps, i => replacement("LINE", "L{i + 1}", "L{i}")))
+  upload(factory, [entry(1, "programmed", "LINE", "L0")])
+  repaired = vendor.get_json<Unit>("/agreements/acme/units/{longest("LINE")}")
+  if repaired.chip != longest("L0") or not repaired.contradictions.is_empty() {
+    panic("the replacements weren't read in line")
+  }
+
+  // The most spares that one record can make into replacements: all took the place of one chip.
+  spares = (longest_history - 1) / 2
+  upload(factory, List.filled_by(spares, i => replacement("FORK", "FIRST", "F{i}")))
+  upload(factory, List.filled_by(spares, i => entry(1, "programmed", "FORK", "F{i}")))
+  built = with_failures.new_units + 1
+  expect_counts(vendor, Counts { ..with_failures, new_units: built + spares, failed_chips: 0 })
+  upload(factory, [entry(0, "programmed", "FORK", "FIRST")])
+  expect_counts(vendor, Counts { ..with_failures, new_units: built + 1, failed_chips: 1 })
 
   if exec.stop(server, :term, 10s) is not :exited(0) { panic("the server didn't stop cleanly") }
 }
