@@ -6,8 +6,7 @@ credits failures up to an agreed percentage, tells each factory how many more un
 and shows auditors the histories that contradict themselves.
 
 Licenses are priced in points, with a price for each feature level. A chip costs the price of the
-highest level that it has ever been programmed to. NOTES.md has the finer rules, and the questions
-that are open.
+highest level that it has ever been programmed to. NOTES.md has the finer rules.
 
 ## Running it
 
@@ -22,6 +21,10 @@ records a factory may store. It speaks plain HTTP, so put it behind a proxy that
 All records are also held in memory. A million units with two records each took 500 MB, and 8 seconds
 to start. With the longest identifiers a record takes about 550 bytes, so one factory's quota can take
 5.5 GB. All customers share that memory, so lower the quota to suit the machine.
+
+The first start on an earlier release's data works out its counts and flags again, and takes about
+three times as long. Nobody's points change. The earlier release won't start on the data after that, so
+take a backup first.
 
 ## An example
 
@@ -96,6 +99,12 @@ A pass that's dated so early changes no count, since nobody knows when the test 
 clock errors go unnoticed, so a pass that's wrongly dated a little before its unit's scrap leaves the
 credit in place, with no flag.
 
+A chip or a serial number may be in at most 10,000 of each factory's records. An upload that would pass
+that gets 409 with the code `history_too_long`, and none of it is kept. Its `field` names a record at
+fault. A reference unit that's tested every day can reach the limit. Its station should then leave that
+unit's records out, and send the rest of the upload again. If those tests have to be logged, change to a
+new reference unit, with a chip and a serial number of its own.
+
 An error is JSON, with an `error` code, a `message` and often the `field` at fault.
 
 ## What's proved, and what's tested
@@ -106,10 +115,16 @@ An error is JSON, with an `error` code, a `message` and often the `field` at fau
 - A chip is a failure just when it was scrapped or replaced, and neither it nor the scrapped unit
   passed a test then or later. A factory's failed points for it are what it paid for it, or else none.
 - The same records in any order make the same history, from which counts and flags are worked out.
-- A unit is flagged just when it has had several chips and one of them is in no replacement, or its
-  passes and replacements disagree about which chip was fitted. So replacements that merge or fork are
-  flagged, and so is a pass by a chip that was taken out and not put back. A unit with one chip isn't,
-  and nor is a single repair whose old chip passed only before it, and whose new one only from then on.
+- Reading a unit's history adds no record, and leaves no repeated replacement in. It leaves a record out
+  only if it keeps the same replacement from then or earlier, with no other dated between them. The
+  order of one instant's replacements is only tested.
+- As it's read, a unit is flagged just when it has had several chips and one of them is in no
+  replacement, or its passes and replacements disagree about which chip was fitted. So replacements that
+  merge or fork are flagged, and so is a pass by a chip that was taken out and not put back. A unit with
+  one chip isn't, and nor is a single repair, however often it was scanned, whose old chip passed only
+  before the first scan, and whose new one only from then on.
+- Of the chips that were programmed for a unit, at least one isn't taken for a replacement, and if the
+  unit isn't flagged, exactly one. Carrying that into `new_units` and a history's `work` is only tested.
 - Each of the other five kinds of contradiction is reported just when a chip's records have it, with
   records that show it.
 
@@ -137,10 +152,11 @@ tested.
 - Those proofs don't cover sign-in, or that each route makes its check. Nor do they cover the reply to
   an upload, or what auditors are sent. All of those are only tested.
 
-**Proved of every route,** and also checked on every change:
+**Proved of every route, and of the corrections at the start,** and also checked on every change:
 - A record is never changed or removed, and a factory logs only in its own name.
-- No caller changes another agreement's counts or flags. Only the server's own correction of old counts,
-  at its start, is let through.
+- No caller changes another agreement's counts or flags, and a correction changes only those of the one
+  agreement that it's for.
+- A correction never changes anyone's charged or failed points.
 - A factory's charged and failed points move by just what its shares of its chips do.
 
 The first rests on a check at each insert that the record's place is free, and the last on a check
@@ -152,13 +168,15 @@ vendor changes terms, allowances and keys. A test breaks each of these rules and
 that it's refused.
 
 **Only tested:**
-- That repeats are ignored, and the stored counts and flags are kept up to date as logs arrive. So
-  it's tested, and not proved, that uploads in any order give identical counts. The ledger is compared
-  with a model that has its own rules for counts and flags, in random orders and batches, with several
-  agreements, stations and prices. The server's reports and lists of contradictions are compared with
-  it too, through restarts and changes of terms and allowances.
+- That a record that's sent again is ignored, and the stored counts and flags are kept up to date as
+  logs arrive. So it's tested, and not proved, that uploads in any order give identical counts. The
+  ledger is compared with a model that has its own rules for counts and flags, in random orders and
+  batches, with several agreements, stations and prices. The server's reports and lists of
+  contradictions are compared with it too, through restarts and changes of terms and allowances.
 - The counts of new units, replacements, reprogrammings and upgrades, against the same model, and that a
-  unit is one new unit however often its chips are swapped. So is the correction of old counts.
+  unit is counted as one new unit however often its chips are swapped, and whichever were dead.
+- That an earlier release's data opens with the counts and flags of a fresh upload. The tests forge that
+  data, with every flag and spare wrong.
 - That an upload is within the quotas just when that factory's own log is, that each chip and serial
   number that's accepted can be looked up, and that pages list each contradiction once and limit
   their work.
