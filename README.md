@@ -22,7 +22,7 @@ All records are also held in memory. A million units with two records each took 
 to start. With the longest identifiers a record takes about 550 bytes, so one factory's quota can take
 5.5 GB. All customers share that memory, so lower the quota to suit the machine.
 
-The first start on an earlier release's data works out its counts and flags again, and takes about
+The first start on an earlier release's data works out its counts and flags again, and takes two or
 three times as long. Nobody's points change. The earlier release won't start on the data after that, so
 take a backup first.
 
