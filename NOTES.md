@@ -4,6 +4,8 @@
 None.
 
 ## Rules that must always hold
+Where these speak of what was logged, they mean the records that aren't set aside.
+
 1. Reprogramming a chip never uses a second license, and raising its feature level costs only the
    difference, whichever factories do it.
 2. A scrapped unit that later passes a test loses its scrap credit.
@@ -11,13 +13,20 @@ None.
 4. Uploading the same logs in any order, or more than once, gives identical counts and flags,
    whichever release took them.
 5. A factory is never told that it may build more than its allowance covers.
-6. A serial number on two chips is shown to the auditor, unless a chip replacement explains it, and
-   no record that was accepted is ever lost or changed.
+6. A serial number on two chips is shown to the auditor, unless a chip replacement explains it. Once
+   it's settled, it's shown among the settled ones.
 7. A factory logs only in its own name and sees only its own counts. Nobody but the vendor sees
-   another customer's data, or changes the terms. No upload or correction changes another
-   agreement's counts or flags.
+   another customer's data, or changes the terms. No upload, ruling or correction changes another
+   agreement's counts, flags or settlements.
 8. Starting the server never changes what anyone is charged or credited.
 9. A unit that has a programmed chip, and no contradiction on it or its chips, is exactly one new unit.
+10. Counts and contradictions are always those of a fresh upload of just the records that aren't set
+    aside, whatever the order of uploads and rulings.
+11. A settlement never hides a record of its unit or chip, or a kind of contradiction, that came after
+    the version that it named.
+12. No record that was accepted is ever lost or changed, even if it's set aside, and nor is any ruling.
+13. Only the vendor sets records aside or restores them, so only the vendor's rulings can move points.
+    Factories can't make or read rulings.
 
 ## Other rules
 - A replacement chip uses a license, and the chip that came out counts as a failure.
@@ -38,19 +47,32 @@ None.
   whole point. Failures beyond the percentage are credited later, as the factory builds more.
 - A scrap credit is lost if the chip passes under any serial number, or the serial number passes with
   any chip. A replaced chip's credit is lost only if that chip passes, even if it has been put back.
-- A lost scrap credit never comes back, even if the unit is scrapped again.
+- A lost scrap credit comes back only if the vendor sets aside every pass that disproves the scrap, or
+  every scrap that's disproved. Scrapping the unit again doesn't bring it back.
 - If a pass and a scrap have the same time, the credit is lost and the auditor is shown both.
 - A scrap writes off only the chip that it names. If that one had already been taken out, the fitted
   one earns no credit, and nothing is flagged.
 - The stations' clocks decide what's "later". A record that's dated over ten minutes ahead of the
   server is refused. A pass that's dated before its unit's scrap leaves the credit in place.
-- A record can't be withdrawn, and a contradiction can't be marked as settled. The vendor can make up
-  for a mistake by changing the allowance.
+- Setting a record aside can move a charge to another factory, even beyond its allowance, and can make
+  a new contradiction. Settling changes no count.
+- A record that's set aside still counts toward `history_size`, its factory's `records` and the limits.
+  If it's sent again, it's a repeat and stays set aside.
+- A ruling is all or none. It keeps each thing once, spelled as a history would show it. The limit of 200
+  is on the list as it's sent, repeats included.
+- A refused ruling names the first thing in its list that has any fault, with that thing's first code.
+  A record that no upload could have had, for its level, time or factory, is `not_stored`.
+- A history's `version` changes just when a record that names its serial number or chip is added, set
+  aside or restored, or its kinds of contradiction change. It never goes back to an earlier one, and any
+  change opens the history.
+- A scrapped chip's history also shows its unit's next pass with another chip, unless that pass or the
+  scrap is set aside. That pass counts for `?factory=`. It doesn't name the chip, so it changes the
+  chip's version only if it changes its kinds.
 - `may_build` doesn't count on credit that further building would free, and can't know of logs that
   haven't arrived. Its levels are alternatives, and don't add up.
 - Logs are accepted from a factory that's over its allowance. Its `remaining_points` are then negative.
-- A contradiction is listed for as long as the records have it, so a late log can clear one. Apart from
-  a lost credit, it changes nobody's points.
+- A contradiction lasts for as long as the records have it, so a late log or a ruling can clear one, even
+  if it's settled. Apart from a lost credit, it changes nobody's points.
 - A replacement with the same old and new chips as the unit's one just before it is a repeat, whatever
   its time, station or factory. It's kept, and counts among the factory's `records`, but doesn't flag
   the unit or change its chip or status. The first of them says when the chip was changed.
