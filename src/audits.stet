@@ -184,11 +184,11 @@ const records_per_page = 200_000
 // About how many records `chip_view` or `unit_view` reads for a history's first page.
 fn records_needed(ledger: Ledger, agreement: Str, subject: Subject, id: Str) -> Int {
   match subject {
-    :chip => ledger.count_naming_chip(agreement, id)
+    :chip => ledger.count_naming(agreement, :chip, id)
     :unit => {
       unit = ledger.unit_history(agreement, id)
       unit.records.size
-        + chips_in(page_of(unit, 0)).sum(chip => ledger.count_naming_chip(agreement, chip))
+        + chips_in(page_of(unit, 0)).sum(chip => ledger.count_naming(agreement, :chip, chip))
     }
   }
 }

@@ -5,6 +5,8 @@
 // bears on chips that it doesn't name. A pass revives those that were scrapped in its unit, and a
 // programming or a replacement can change which of the unit's spares is the new unit. There may be
 // thousands, so their histories aren't read.
+part asides
+
 import server/store
 import ./charges
 import ./contradictions
@@ -42,14 +44,29 @@ pub RecordIndexes is store.Indexes<RecordKey, Record> {
 // What one chip adds to one factory's account. `account` is that account's key.
 pub data Share { account: (Text, Text), counts: Counts }
 
-pub data Account { counts: Counts = Counts {}, records: Size = 0 }
+// `records` includes those that are set aside.
+pub data Account { counts: Counts = Counts {}, records: Size = 0, records_set_aside: Size = 0 }
 
 // What has a contradictory history. A unit is known by its serial number.
 pub type Subject = chip | unit
 
+// An agreement, a subject's name, and the chip or the serial number.
+pub type HistoryKey = (Text, Text, Text)
+
+pub fn histories_naming(agreement: Str, record: Record) -> List<HistoryKey> {
+  var keys: List<HistoryKey> = [
+    (agreement, Subject.unit.name, record.serial),
+    (agreement, Subject.chip.name, record.chip),
+  ]
+  if record.removed_chip() is some(chip) { keys.push((agreement, Subject.chip.name, chip)) }
+  keys
+}
+
 pub type Ledger {
+  // Each record is in one of these two tables. Only those in the first are counted or flagged.
   pub readonly records: store.Table<RecordKey, Record, store.InMemory, RecordIndexes> =
     store.Table(),
+  pub readonly asides: store.Table<RecordKey, Aside, store.InMemory, AsideIndexes> = store.Table(),
   // By agreement, chip and factory.
   pub readonly shares: store.Table<(Text, Text, Text), Share> = store.Table(),
   // By agreement and chip, the unit that it's a spare for (`charges.spare_for`). That unit's
@@ -57,8 +74,7 @@ pub type Ledger {
   pub readonly spares: store.Table<(Text, Text), Text> = store.Table(),
   // By agreement and factory.
   pub readonly accounts: store.Table<(Text, Text), Account> = store.Table(),
-  // By agreement, the subject's name, and the chip or the serial number.
-  pub readonly flags: store.Table<(Text, Text, Text), Subject> = store.Table(),
+  pub readonly flags: store.Table<HistoryKey, Subject> = store.Table(),
 }
 
 pub Ledger is store.Tables
@@ -80,13 +96,15 @@ fn Ledger.records_of_chip(self, agreement: Str, chip: Str) -> List<Record> {
   @records.all().under((agreement, chip)).values()
 }
 
-pub fn Ledger.count_naming_serial(self, agreement: Str, serial: Str) -> Int {
-  @records.count_by(it => it.serial, (agreement, serial))
-}
+// How many records name this chip or serial number, including those that are set aside.
+pub fn Ledger.count_naming(self, agreement: Str, subject: Subject, id: Str) -> Int {
+  counted = match subject {
+    :chip => @records.count_under((agreement, id))
+      + @records.count_by(it => it.removed_chip, (agreement, id))
+    :unit => @records.count_by(it => it.serial, (agreement, id))
+  }
 
-pub fn Ledger.count_naming_chip(self, agreement: Str, chip: Str) -> Int {
-  @records.count_under((agreement, chip))
-    + @records.count_by(it => it.removed_chip, (agreement, chip))
+  counted + @asides.count_by(it => it.history, (agreement, subject.name, id))
 }
 
 pub fn Ledger.unit_history(self, agreement: Str, serial: Str) -> History {
@@ -206,6 +224,12 @@ pub fn Ledger.add(edit self, agreement: Str, prices: Prices, records: [Record]) 
   }
 
   added = @keep_new(agreement, records)
+  @count_in(agreement, prices, added)
+  added.size
+}
+
+// Brings the counts and flags up to date with these records' having been added or restored.
+fn Ledger.count_in(edit self, agreement: Str, prices: Prices, added: [Record]) {
   for chip in chips_named_in(added) {
     history = @chip_history(agreement, chip)
     @judge_chip(agreement, chip, history)
@@ -214,7 +238,6 @@ pub fn Ledger.add(edit self, agreement: Str, prices: Prices, records: [Record]) 
 
   for chip in @chips_revived_by(agreement, added) { @revive(agreement, chip) }
   for serial in Set.of(added.map(record => record.serial)) { @judge_unit(agreement, serial) }
-  added.size
 }
 
 // Returns those of the records that were new.
@@ -224,6 +247,7 @@ fn Ledger.keep_new(edit self, agreement: Str, records: [Record]) -> List<Record>
   var added = List<Record>()
   for chip, arrivals in records.group_by(record => record.chip) {
     var known = Set.of(@records_of_chip(agreement, chip))
+    known.extend(@asides_under(agreement, chip))
     for record in arrivals {
       if known.has(record) { continue }
       @records.insert((agreement, chip, known.size), record)
@@ -249,15 +273,11 @@ pub fn Ledger.judge_again(
   while records_read < max_records {
     id = try @next_id(agreement, subject, id)
     match subject {
-      :chip => {
-        @judge_chip(agreement, id, @chip_history(agreement, id))
-        records_read += @count_naming_chip(agreement, id)
-      }
-      :unit => {
-        @judge_unit(agreement, id)
-        records_read += @count_naming_serial(agreement, id)
-      }
+      :chip => @judge_chip(agreement, id, @chip_history(agreement, id))
+      :unit => @judge_unit(agreement, id)
     }
+
+    records_read += @count_naming(agreement, subject, id)
   }
 
   id
@@ -314,15 +334,18 @@ fn Ledger.reclassify(edit self, agreement: Str, chip: Str, is_replacement: Bool)
   }
 }
 
-// Only a record that names a spare's unit can change whether it's a replacement, and `judge_unit`
-// then follows. So this keeps the stored answer.
+// Whenever a spare may have become a replacement or stopped being one, `judge_unit` follows. So
+// this keeps the stored answer.
 fn Ledger.recount(edit self, agreement: Str, chip: Str, history: History, prices: Prices) {
   is_replacement = @is_replacement(agreement, chip)
+  owed = counts.by_factory(chip, history, prices, is_replacement)
 
-  // A factory that has programmed a chip always has a share in it, so none is ever left over.
-  for factory, now in counts.by_factory(chip, history, prices, is_replacement) {
-    @set_share(agreement, chip, factory, now)
+  // A share is left over once all of its factory's programmings of the chip are set aside.
+  for (_, _, factory) in @shares.all().under((agreement, chip)).keys() {
+    if not owed.has(factory) { @set_share(agreement, chip, factory, Counts {}) }
   }
+
+  for factory, now in owed { @set_share(agreement, chip, factory, now) }
 }
 
 // Whatever else its history has, a revived chip is flagged, costs what it did, and isn't a failure.

@@ -130,3 +130,19 @@ test "a spare is counted by the unit that it was first programmed for, as late l
     expect ledger.account("acme", "east").counts.replacement_chips == replacement_chips
   }
 }
+
+test "without its first programming, a chip can be a replacement in a unit that the ruling doesn't name" {
+  var ledger = Ledger {}
+  mistake = logged(1, "T", "B", :programmed(1))
+  _ = ledger.add("acme", sample_prices, [
+    mistake,
+    logged(2, "S", "A", :programmed(1)),
+    logged(3, "S", "B", :replaced("A")),
+    logged(4, "S", "B", :programmed(1)),
+  ])
+  ledger.set_aside("acme", sample_prices, [mistake], 1)
+  expect ledger.account("acme", "east").counts is Counts { new_units: 1, replacement_chips: 1, .. }
+
+  ledger.restore("acme", sample_prices, [mistake])
+  expect ledger.account("acme", "east").counts is Counts { new_units: 2, replacement_chips: 0, .. }
+}

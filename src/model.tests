@@ -5,7 +5,7 @@ import random
 import ./contradictions { Kind }
 import ./counts { Counts }
 import ./history { Event, History, Record }
-import ./ledger { Ledger }
+import ./ledger { Account, Ledger }
 import ./samples { logged, sample_prices }
 import ./terms { Price, Prices }
 import ./units { Status, Unit }
@@ -455,4 +455,47 @@ test "a unit with a programmed chip and no contradiction is exactly one new unit
   }
 
   expect honest_units > 1_000
+}
+
+// Each step uploads some of a log, sets some of it aside or restores some, under either agreement.
+test "whatever is set aside or restored, the counts and flags are the model's for the rest" {
+  set_time_limit(120s)
+  var rng = random.new(9)
+  for _ in 0..1_000 {
+    var customers = draw_customers(edit rng), ledger = Ledger()
+    customers[0].log.extend(draw_busy_bench(edit rng))
+    var stored = List.filled(2, Set<Record>()), aside = List.filled(2, Set<Record>())
+    for ruling in 1..=16 {
+      at = rng.below(2)
+      Customer { agreement, prices, log } = customers[at]
+      some_records = log.filter(_ => rng.below(if ruling <= 4 { 2 } else { 5 }) == 0)
+      match if ruling <= 4 { 0 } else { rng.below(4) } {
+        0 => {
+          known = stored[at].size
+          stored[at].extend(some_records)
+          expect ledger.add(agreement, prices, some_records) == stored[at].size - known
+        }
+        1 => {
+          ledger.restore(agreement, prices, some_records)
+          aside[at].retain(record => not some_records.has(record))
+        }
+        else => {
+          ledger.set_aside(agreement, prices, some_records, ruling)
+          aside[at].extend(some_records.filter(record => stored[at].has(record)))
+        }
+      }
+
+      for index, customer in customers {
+        rest = stored[index].difference(aside[index]).keys()
+        expect_flags(ledger, customer.agreement, rest)
+        for factory in factories {
+          expect ledger.account(customer.agreement, factory) == Account {
+            counts: expected_counts(factory, rest, customer.prices),
+            records: stored[index].count(record => record.factory == factory),
+            records_set_aside: aside[index].count(record => record.factory == factory),
+          }
+        }
+      }
+    }
+  }
 }

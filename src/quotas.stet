@@ -2,7 +2,7 @@
 import error
 import settings
 import ./history { Record }
-import ./ledger { Ledger }
+import ./ledger { Ledger, Subject }
 
 // A history is always read whole. Without this limit, a factory could make one too large for any
 // request's memory, and so keep the auditor from listing contradictions. It also limits how many
@@ -30,8 +30,8 @@ pub fn Quotas.enforce(self, ledger: Ledger, agreement: Str, factory: Str, upload
 
   serials = Set.of(upload.map(record => record.serial)).keys()
   chips = history.chips_named_in(upload).keys()
-  long_serials = Set.of(serials.filter(it => @overuses_serial(ledger, agreement, factory, it)))
-  long_chips = Set.of(chips.filter(it => @overuses_chip(ledger, agreement, factory, it)))
+  long_serials = Set.of(serials.filter(it => @overuses(ledger, agreement, factory, :unit, it)))
+  long_chips = Set.of(chips.filter(it => @overuses(ledger, agreement, factory, :chip, it)))
   for index, record in upload {
     field = field_among(record, long_serials, long_chips) else continue
     refusal = error.conflict("is in too many records", code: "history_too_long")
@@ -39,17 +39,24 @@ pub fn Quotas.enforce(self, ledger: Ledger, agreement: Str, factory: Str, upload
   }
 }
 
-// The first test here and in `overuses_chip` only saves reading a history that's short.
-fn Quotas.overuses_serial(self, ledger: Ledger, agreement: Str, factory: Str, serial: Str) -> Bool {
-  if ledger.count_naming_serial(agreement, serial) <= @history_records { return false }
-  records = ledger.unit_history(agreement, serial).records
-  records.count(record => record.factory == factory) > @history_records
-}
+// Records that are set aside count too. The first test only saves reading a history that's short.
+fn Quotas.overuses(
+  self,
+  ledger: Ledger,
+  agreement: Str,
+  factory: Str,
+  subject: Subject,
+  id: Str,
+) -> Bool {
+  if ledger.count_naming(agreement, subject, id) <= @history_records { return false }
+  counted = match subject {
+    :unit => ledger.unit_history(agreement, id).records.count(it => it.factory == factory)
+    :chip => ledger.chip_history(agreement, id).records
+      .count(it => it.factory == factory and it.names_chip(id))
+  }
 
-fn Quotas.overuses_chip(self, ledger: Ledger, agreement: Str, factory: Str, chip: Str) -> Bool {
-  if ledger.count_naming_chip(agreement, chip) <= @history_records { return false }
-  records = ledger.chip_history(agreement, chip).records
-  records.count(record => record.factory == factory and record.names_chip(chip)) > @history_records
+  set_aside = ledger.asides_of(agreement, subject, id).count(it => it.record.factory == factory)
+  counted + set_aside > @history_records
 }
 
 fn field_among(record: Record, serials: Set<Text>, chips: Set<Text>) -> Text? {

@@ -41,12 +41,13 @@ fn fits(own: [Record], quotas: Quotas) -> Bool {
     })
 }
 
-test "an upload is accepted just when the factory's own log fits, whatever others have logged" {
+test "an upload is accepted just when the factory's own log fits, whatever others have logged or is set aside" {
   var rng = random.new(1)
   for _ in 0..300 {
     quotas = Quotas { factory_records: 1 + rng.below(8), history_records: 1 + rng.below(4) }
     var ledger = Ledger(), accepted = List<Record>()
     for _ in 0..10 {
+      ledger.set_aside("acme", sample_prices, accepted.filter(_ => rng.below(4) == 0), 1)
       factory = model.factories[rng.below(2)]
       var upload = List<Record>(), log = copy accepted, after = copy ledger
       for _ in 0..=rng.below(3) {
