@@ -8,7 +8,7 @@ import ./charges { Charge, Work }
 import ./contradictions { Contradiction, Kind }
 import ./failures
 import ./history { History, Record }
-import ./ledger { Ledger, Subject }
+import ./ledger { Aside, Ledger, Subject }
 import ./names { usual_spelling }
 import ./state { database, State }
 import ./units { Status, Unit }
@@ -23,7 +23,8 @@ pub fn add_routes(edit router: http.Router<Text>) {
 // A station's reference unit may be tested thousands of times, so a history comes in pages.
 const history_page_size = 200
 
-// `work` and `points` are for a programming in a history, and aren't repeated in evidence.
+// `work` and `points` are for a programming in a history, and aren't repeated in evidence. A record
+// that's set aside has that ruling's id in their place.
 data RecordView {
   at: Moment,
   event: EventName,
@@ -35,14 +36,16 @@ data RecordView {
   old_chip: Text?,
   work: Work?,
   points: Int?,
+  set_aside: Int?,
 }
 
 data ContradictionView { kind: Kind, evidence: List<RecordView> }
 
+// If all of its records are set aside, a unit has no `chip` or `status`, and a chip has no `fate`.
 data UnitView is Json {
   serial: Text,
-  chip: Text,
-  status: Status,
+  chip: Text?,
+  status: Status?,
   contradictions: List<ContradictionView>,
   history_size: Int,
   history: List<RecordView>,
@@ -52,14 +55,14 @@ type FateName = in_use | written_off | revived
 
 data ChipView is Json {
   chip: Text,
-  fate: FateName,
+  fate: FateName?,
   charged_points: Int,
   contradictions: List<ContradictionView>,
   history_size: Int,
   history: List<RecordView>,
 }
 
-fn record_view(record: Record, charge: Charge?) -> RecordView {
+fn record_view(record: Record, charge: Charge? = none, set_aside: Int? = none) -> RecordView {
   RecordView {
     at: record.at,
     event: uploads.event_name(record.event),
@@ -71,14 +74,21 @@ fn record_view(record: Record, charge: Charge?) -> RecordView {
     old_chip: record.removed_chip(),
     work: charge?.work,
     points: charge?.points,
+    set_aside,
   }
 }
 
 fn contradiction_view(found: Contradiction) -> ContradictionView {
   ContradictionView {
     kind: found.kind,
-    evidence: found.evidence.map(record => record_view(record, none)),
+    evidence: found.evidence.map(record => record_view(record)),
   }
+}
+
+// A history is shown with the records that are set aside in their places.
+fn with_asides(take history: History, asides: [Aside]) -> History {
+  if asides.is_empty() { return history }
+  History.of(history.into_records() + asides.map(aside => aside.record))
 }
 
 fn page_of(history: History, skip: Size) -> [Record] {
@@ -87,9 +97,10 @@ fn page_of(history: History, skip: Size) -> [Record] {
 
 fn chips_in(page: [Record]) -> List<Text> { Set.of(page.map(record => record.chip)).keys() }
 
-fn history_view(page: [Record], bill: [Charge]) -> List<RecordView> {
+fn history_view(page: [Record], bill: [Charge], asides: [Aside]) -> List<RecordView> {
   by_record = Map.of(bill, charge => (charge.record, charge))
-  page.map(record => record_view(record, by_record.get(record)))
+  rulings = Map.of(asides, aside => (aside.record, aside.ruling))
+  page.map(record => record_view(record, by_record.get(record), rulings.get(record)))
 }
 
 fn bill_for(state: State, agreement: Str, chip: Str, history: History) -> List<Charge> {
@@ -100,8 +111,10 @@ fn bill_for(state: State, agreement: Str, chip: Str, history: History) -> List<C
 fn unit_view(state: State, agreement: Str, serial: Str, skip: Size) -> UnitView {
   history = state.ledger.unit_history(agreement, serial)
   unit = Unit.of(history)
-  chip = error.found(units.current_chip(unit))
-  page = page_of(history, skip)
+  asides = state.ledger.asides_of(agreement, :unit, serial)
+  shown = with_asides(history, asides)
+  if shown.records.is_empty() { fail error.not_found() }
+  page = page_of(shown, skip)
 
   // What a programming cost depends on all that was done to its chip, in any unit.
   bill = chips_in(page).flat_map(each_chip => {
@@ -111,33 +124,39 @@ fn unit_view(state: State, agreement: Str, serial: Str, skip: Size) -> UnitView 
 
   UnitView {
     serial,
-    chip,
-    status: units.status(unit),
+    chip: units.current_chip(unit),
+    status: if unit.records.is_empty() { none } else { units.status(unit) },
     contradictions: if contradictions.in_unit(unit) is some(found) {
       [contradiction_view(found)]
     } else {
       []
     },
-    history_size: history.records.size,
-    history: history_view(page, bill),
+    history_size: shown.records.size,
+    history: history_view(page, bill, asides),
   }
 }
 
 fn chip_view(state: State, agreement: Str, chip: Str, skip: Size) -> ChipView {
   history = state.ledger.chip_history(agreement, chip)
-  if history.records.is_empty() { fail error.not_found() }
   bill = bill_for(state, agreement, chip, history)
+  found = contradictions.in_chip(chip, history)
+  fate: FateName? = match failures.fate(chip, history) {
+    _ if history.records.is_empty() => none
+    :in_use => :in_use
+    :written_off => :written_off
+    :revived(_, _) => :revived
+  }
+
+  asides = state.ledger.asides_of(agreement, :chip, chip)
+  shown = with_asides(history, asides)
+  if shown.records.is_empty() { fail error.not_found() }
   ChipView {
     chip,
-    fate: match failures.fate(chip, history) {
-      :in_use => :in_use
-      :written_off => :written_off
-      :revived(_, _) => :revived
-    },
+    fate,
     charged_points: bill.sum(charge => charge.points),
-    contradictions: contradictions.in_chip(chip, history).map(contradiction_view),
-    history_size: history.records.size,
-    history: history_view(page_of(history, skip), bill),
+    contradictions: found.map(contradiction_view),
+    history_size: shown.records.size,
+    history: history_view(page_of(shown, skip), bill, asides),
   }
 }
 
@@ -186,7 +205,7 @@ fn records_needed(ledger: Ledger, agreement: Str, subject: Subject, id: Str) -> 
   match subject {
     :chip => ledger.count_naming(agreement, :chip, id)
     :unit => {
-      unit = ledger.unit_history(agreement, id)
+      unit = with_asides(ledger.unit_history(agreement, id), ledger.asides_of(agreement, :unit, id))
       unit.records.size
         + chips_in(page_of(unit, 0)).sum(chip => ledger.count_naming(agreement, :chip, chip))
     }

@@ -64,3 +64,60 @@ test "the work in the histories of chips, and in those of units, adds up to the 
     }
   }
 }
+
+// The records that name a unit or a chip, in the order that they're shown.
+fn naming(subject: Subject, id: Str, log: [Record]) -> List<Record> {
+  History.of(log.filter(it => if subject is :unit {
+    it.serial == id
+  } else {
+    it.names_chip(id)
+  })).records
+}
+
+// `shown` has to be `fresh`, and also just these records, which the ruling 7 set aside.
+fn expect_history(shown: [RecordView], fresh: [RecordView], aside: [Record]) {
+  expect shown.filter(it => it.set_aside is none) == fresh
+  expect shown.filter(it => it.set_aside is not none)
+    == aside.map(record => RecordView { ..record_view(record), set_aside: 7 })
+  expect shown.map(it => it.at).is_sorted()
+}
+
+test "a history is that of a fresh upload, and also shows its records that are set aside" {
+  var rng = random.new(3)
+  for _ in 0..1_000 {
+    var log = List<Record>()
+    for _ in 0..rng.below(14) { log.push_unique(model.draw_record(edit rng)) }
+    aside = log.filter(_ => rng.below(2) == 0)
+    rest = log.filter(record => not aside.has(record))
+    var state = state_with(log), fresh = state_with(rest)
+    state.ledger.set_aside("acme", sample_prices, aside, 7)
+
+    for serial in Set.of(log.map(it => it.serial)) {
+      shown = unit_view(state, "acme", serial, 0)
+      expected = if naming(:unit, serial, rest).is_empty() {
+        UnitView { ..shown, chip: none, status: none, contradictions: [], history: [] }
+      } else {
+        unit_view(fresh, "acme", serial, 0)
+      }
+
+      expect (shown.chip, shown.status) == (expected.chip, expected.status)
+      expect shown.contradictions == expected.contradictions
+      expect shown.history_size == shown.history.size
+      expect_history(shown.history, expected.history, naming(:unit, serial, aside))
+    }
+
+    for chip in history.chips_named_in(log) {
+      shown = chip_view(state, "acme", chip, 0)
+      expected = if naming(:chip, chip, rest).is_empty() {
+        ChipView { ..shown, fate: none, charged_points: 0, contradictions: [], history: [] }
+      } else {
+        chip_view(fresh, "acme", chip, 0)
+      }
+
+      expect (shown.fate, shown.charged_points) == (expected.fate, expected.charged_points)
+      expect shown.contradictions == expected.contradictions
+      expect shown.history_size == shown.history.size
+      expect_history(shown.history, expected.history, naming(:chip, chip, aside))
+    }
+  }
+}

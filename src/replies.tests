@@ -115,6 +115,7 @@ fn Customer.expected_report(self, index: Size) -> Text {
     .put("factory", factory)
     .put("allowance", allowance)
     .put("records", @log.count(record => record.factory == factory))
+    .put("records_set_aside", 0)
     .put("counts", counts)
     .put("credited_points", credit)
     .put("remaining_points", remaining)

@@ -21,6 +21,7 @@ pub data FactoryReport is Json {
   factory: Text,
   allowance: Int,
   records: Int,
+  records_set_aside: Int,
   counts: Counts,
   credited_points: Int,
   remaining_points: Int,
@@ -74,6 +75,7 @@ fn report_from(name: Str, allowance: Allowance, terms: Terms, account: Account) 
     factory: name,
     allowance,
     records: account.records,
+    records_set_aside: account.records_set_aside,
     counts: account.counts,
     credited_points: balance.credit(account.counts, percent),
     remaining_points: balance.remaining(allowance, account.counts, percent),
