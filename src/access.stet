@@ -64,3 +64,12 @@ pub fn logging_factory(state: State, caller_id: Str, agreement: Str) -> Text {
 
   fail error.forbidden("only a factory's key can upload logs", code: "not_allowed")
 }
+
+// Setting a record aside or restoring it can move points.
+pub fn permit_setting_aside(state: State, caller_id: Str, role: Int, agreement: Str) {
+  claim succeeds == (role == vendor_role)
+
+  if role == vendor_role { return }
+  _ = holder_in(state, caller_id, agreement)  // Another agreement's key gets 404.
+  fail error.forbidden("only the vendor may set records aside or restore them", code: "not_allowed")
+}

@@ -25,6 +25,25 @@ fn Ledger.asides_under(self, agreement: Str, chip: Str) -> List<Record> {
   @asides.all().under((agreement, chip)).values().map(aside => aside.record)
 }
 
+pub type Standing = counted | set_aside
+
+// Leaves out those of the records that aren't stored.
+pub fn Ledger.standings(self, agreement: Str, records: [Record]) -> Map<Record, Standing> {
+  wanted = Set.of(records)
+  var found = Map<Record, Standing>()
+  for chip in Set.of(records.map(record => record.chip)) {
+    for record in @records_of_chip(agreement, chip) {
+      if wanted.has(record) { found[record] = :counted }
+    }
+
+    for record in @asides_under(agreement, chip) {
+      if wanted.has(record) { found[record] = :set_aside }
+    }
+  }
+
+  found
+}
+
 // Sets aside those of the records that are stored, and aren't set aside yet.
 pub fn Ledger.set_aside(edit self, agreement: Str, prices: Prices, records: [Record], ruling: Int) {
   wanted = Set.of(records)

@@ -25,7 +25,7 @@ const history_page_size = 200
 
 // `work` and `points` are for a programming in a history, and aren't repeated in evidence. A record
 // that's set aside has that ruling's id in their place.
-data RecordView {
+pub data RecordView {
   at: Moment,
   event: EventName,
   factory: Text,
@@ -62,7 +62,7 @@ data ChipView is Json {
   history: List<RecordView>,
 }
 
-fn record_view(record: Record, charge: Charge? = none, set_aside: Int? = none) -> RecordView {
+pub fn record_view(record: Record, charge: Charge? = none, set_aside: Int? = none) -> RecordView {
   RecordView {
     at: record.at,
     event: uploads.event_name(record.event),

@@ -5,6 +5,11 @@ pub fn forge_record(edit ledger: Ledger, key: RecordKey, record: Record?) {
   if record is some(forged) { ledger.records.put(key, forged) } else { ledger.records.remove(key) }
 }
 
+pub fn forge_aside(edit ledger: Ledger, key: RecordKey, record: Record?) {
+  forged = record else return ledger.asides.remove(key)
+  ledger.asides.put(key, Aside { record: forged, ruling: 1 })
+}
+
 pub fn forge_share(edit ledger: Ledger, key: (Text, Text, Text), counts: Counts?) {
   forged = counts else return ledger.shares.remove(key)
   ledger.shares.put(key, Share { account: (key.0, key.2), counts: forged })

@@ -13,6 +13,7 @@ import ./audits
 import ./privacy
 import ./quotas
 import ./reports
+import ./rulings
 import ./state { database, vendor_role }
 import ./uploads
 import ./vendor
@@ -22,6 +23,7 @@ fn add_routes(edit router: http.Router<Text>) {
   uploads.add_routes(edit router)
   reports.add_routes(edit router)
   audits.add_routes(edit router)
+  rulings.add_routes(edit router)
   router.health("/healthz", () => true)
 }
 

@@ -5,6 +5,7 @@ import tasks
 import server/access_test { Customer }
 import server/request_search
 import server/scenarios { Reply, TestClient, anonymous, as_user, kill, start }
+import ./counts { Counts }
 import ./state { store_old_data }
 
 with scenarios
@@ -61,7 +62,35 @@ pub fn Parties.upload(self, client: TestClient, entries: [Text]) -> Reply {
   client.post("{@path}/logs", "\{\"records\":[{entries.join(",")}]}")
 }
 
+// An entry of a log, as a ruling names it.
+pub fn of_factory(factory: Str, entry: Str) -> Text { "\{\"factory\":\"{factory}\",{entry[1..]}" }
+
+pub fn Parties.rule(
+  self,
+  client: TestClient,
+  action: Str,
+  things: [Text],
+  reason: Str = "checked",
+) -> Reply {
+  body = json.object().put("action", action).put("reason", reason)
+  client.post("{@path}/rulings", body.raw("records", "[{things.join(",")}]").finish())
+}
+
 fn Parties.report(self, factory: Str) -> Reply { @auditor.get("{@path}/factories/{factory}") }
+
+pub fn Parties.log(self, entries: [Text]) { expect @upload(@east, entries).status() == 200 }
+
+pub fn Parties.audit(self, page: Str) -> Reply { @auditor.get("{@path}/{page}") }
+
+pub fn Parties.expect_counts(self, factory: Str, expected: Counts) {
+  report = @audit("factories/{factory}")
+  expect report.json_at("counts") == json.encode(expected)
+  expect report.int_at("credited_points") == expected.failed_points
+}
+
+pub fn Parties.expect_no_contradictions(self) {
+  expect @audit("contradictions").int_at("histories.size") == 0
+}
 
 test "only the vendor makes an agreement, and it survives a crash" {
   with_server(() => {
@@ -514,7 +543,20 @@ fn set_up_customer(name: Str) -> Customer {
   log = [programmed(1, serial, "{name}-a", 1), replaced(2, serial, "{name}-a", "{name}-b")]
   expect parties.upload(parties.east, log).status() == 200
   expect parties.upload(parties.west, [programmed(3, serial, "{name}-c", 1)]).status() == 200
-  for page in ["", "/factories/east", "/units/{serial}", "/chips/{name}-a", "/contradictions"] {
+  for (action, record) in [("set_aside", log[0]), ("restore", log[0]), ("set_aside", log[0])] {
+    expect parties.rule(the_vendor(), action, [of_factory("east", record)]).status() == 201
+  }
+
+  pages = [
+    "",
+    "/factories/east",
+    "/units/{serial}",
+    "/chips/{name}-a",
+    "/contradictions",
+    "/rulings",
+    "/rulings/1",
+  ]
+  for page in pages {
     expect parties.auditor.get("{parties.path}{page}").status() == 200
   }
 

@@ -5,6 +5,7 @@ import server/saved_state { Tx }
 import server/store
 import ./counts { Counts }
 import ./ledger { Ledger, Subject }
+import ./rulings { Ruling }
 import ./terms { Allowance, Terms }
 
 pub const vendor_role = 1
@@ -29,6 +30,7 @@ pub type State {
   pub factories: store.Table<(Text, Text), Factory> = store.Table(),  // by agreement and name
   pub keys: store.Table<Text, AccessKey, store.InMemory, KeyIndexes> = store.Table(),
   pub ledger: Ledger = Ledger(),
+  pub rulings: store.Table<(Text, Int), Ruling> = store.Table(),  // by agreement and id
   // How many corrections have been made, and the agreement that the last was for. The rules know a
   // correction by these.
   corrections: Int = 0,
@@ -91,6 +93,14 @@ fn points_in(counts: Counts?) -> (Size, Size) {
   (counts?.charged_points else 0, counts?.failed_points else 0)
 }
 
+fn State.has_new_ruling(self, before: State, agreement: Str) -> Bool {
+  @rulings.count_under(agreement) > before.rulings.count_under(agreement)
+}
+
+fn State.is_own(self, before: State, own: Text?, agreement: Str) -> Bool {
+  agreement == own or @has_new_ruling(before, agreement)
+}
+
 pub State is saved_state.Stored {
   // A key may be revoked while a request that used it is still running.
   fn check_caller(self, user: saved_state.AppUser, _now: Moment) {
@@ -101,8 +111,16 @@ pub State is saved_state.Stored {
 
   fn rules(before: State, after: State, edit tx: Tx) {
     // A new table won't compile until it's listed here.
-    State { agreements, factories, keys, ledger, corrections, corrected_agreement, edition: _ } =
-      after
+    State {
+      agreements,
+      factories,
+      keys,
+      ledger,
+      rulings,
+      corrections,
+      corrected_agreement,
+      edition: _,
+    } = after
 
     only_vendor = tx.role == vendor_role
       or (agreements.all_changes(before.agreements, (_, _, _) => false)
@@ -123,21 +141,58 @@ pub State is saved_state.Stored {
       message: "A level's price can't change, though higher levels can be added.",
     )
 
-    records_are_kept = ledger.records.all_old_rows(before.ledger.records, _ => false)
+    // A record can only move, as it is, between the counted ones and those that are set aside.
+    records_are_kept = ledger.records.all_changes(before.ledger.records, (key, was, now) => {
+      was is none or (now is none and ledger.asides.get(key)?.record == was)
+    })
+      and ledger.asides.all_changes(before.ledger.asides, (key, was, now) => {
+        if was is none {
+          before.ledger.records.get(key) == now?.record and not ledger.records.has(key)
+        } else {
+          now is none and ledger.records.get(key) == was?.record
+        }
+      })
+
     kept_records_are_kept = tx.keeps_rule("a record is never changed or removed", records_are_kept)
     proved require kept_records_are_kept
 
-    in_own_name = ledger.records.all_changes(before.ledger.records, ((agreement, _, _), _, new) => {
+    in_own_name = ledger.records.all_changes(before.ledger.records, (place, _, new) => {
       record = new else return true
+      is_restored = before.ledger.asides.has(place) and not ledger.asides.has(place)
+      if is_restored { return true }
       before.keys.get(tx.user_id) is some(key)
-        and key.agreement == agreement
+        and key.agreement == place.0
         and key.holder == :factory(record.factory)
     })
 
     kept_in_own_name = tx.keeps_rule("a factory logs only in its own name", in_own_name)
     proved require kept_in_own_name
 
-    // A change's own agreement is that of its caller's key, or the one that a correction is for.
+    rulings_are_kept = rulings.all_old_rows(before.rulings, _ => false)
+    kept_rulings_are_kept = tx.keeps_rule("a ruling is never changed or removed", rulings_are_kept)
+    proved require kept_rulings_are_kept
+
+    may_rule = rulings.size() <= before.rulings.size() + 1
+      and rulings.all_changes(before.rulings, (_, _, new) => {
+        new?.by == tx.user_id and tx.role == vendor_role
+      })
+
+    kept_may_rule =
+      tx.keeps_rule("a ruling is made alone, and in the name of someone who may rule", may_rule)
+    proved require kept_may_rule
+
+    vendor_sets_aside = ledger.asides.all_changes(before.ledger.asides, (key, _, _) => {
+      tx.role == vendor_role and after.has_new_ruling(before, key.0)
+    })
+
+    kept_vendor_sets_aside = tx.keeps_rule(
+      "only the vendor's ruling sets a record aside or restores it",
+      vendor_sets_aside,
+    )
+    proved require kept_vendor_sets_aside
+
+    // A change's own agreement is that of its caller's key, or the one that a correction or a
+    // ruling is for.
     is_correction = tx.user_id == "" and corrections != before.corrections
     own: Text? = if is_correction {
       corrected_agreement
@@ -145,10 +200,22 @@ pub State is saved_state.Stored {
       before.keys.get(tx.user_id)?.agreement
     }
 
-    in_own_agreement = ledger.shares.all_changes(before.ledger.shares, (key, _, _) => key.0 == own)
-      and ledger.accounts.all_changes(before.ledger.accounts, (key, _, _) => key.0 == own)
-      and ledger.spares.all_changes(before.ledger.spares, (key, _, _) => key.0 == own)
-      and ledger.flags.all_changes(before.ledger.flags, (key, _, _) => key.0 == own)
+    in_own_agreement = ledger.shares.all_changes(
+      before.ledger.shares,
+      (key, _, _) => after.is_own(before, own, key.0),
+    )
+      and ledger.accounts.all_changes(
+        before.ledger.accounts,
+        (key, _, _) => after.is_own(before, own, key.0),
+      )
+      and ledger.spares.all_changes(
+        before.ledger.spares,
+        (key, _, _) => after.is_own(before, own, key.0),
+      )
+      and ledger.flags.all_changes(
+        before.ledger.flags,
+        (key, _, _) => after.is_own(before, own, key.0),
+      )
     kept_in_own_agreement =
       tx.keeps_rule("nobody changes another agreement's counts or flags", in_own_agreement)
     proved require kept_in_own_agreement

@@ -4,7 +4,7 @@
 import ./counts { Counts }
 import ./history { Record }
 import ./ledger { forge_account, forge_flag, forge_old_data, forge_record, forge_recount }
-import ./ledger { forge_share, forge_spare }
+import ./ledger { RecordKey, forge_aside, forge_share, forge_spare }
 import ./samples { logged, sample_prices }
 
 const agreed = Terms { prices: sample_prices, failure_credit_percent: 10 }
@@ -20,6 +20,10 @@ pub fn state_with(log: [Record]) -> State {
 // Returns the rule that stops this caller from making this edit. Each key's id is its holder's
 // name. East has programmed the chip A, for 10 points.
 fn broken_rule(caller: Str, make_edit: fn(edit State)) -> Text? {
+  rule_that_stops(caller, usual_state(), make_edit)
+}
+
+fn usual_state() -> State {
   var before = State {}
   before.agreements.put("acme", agreed)
   before.keys.put("auditor", AccessKey { agreement: "acme", holder: :auditor, hash: "auditor" })
@@ -28,7 +32,7 @@ fn broken_rule(caller: Str, make_edit: fn(edit State)) -> Text? {
   }
 
   add_record(edit before, "acme", 1)
-  rule_that_stops(caller, before, make_edit)
+  before
 }
 
 fn rule_that_stops(caller: Str, before: State, make_edit: fn(edit State)) -> Text? {
@@ -99,20 +103,24 @@ test "nobody changes another agreement's counts or flags" {
   ) == rule
 }
 
+// Tries a row in each of the tables that follow from the records. No points change.
+fn forge_something(edit state: State, agreement: Str) {
+  counts = Counts { reprogrammings: 1 }
+  match each(0..4) {
+    0 => forge_flag(edit state.ledger, agreement)
+    1 => forge_spare(edit state.ledger, (agreement, "A"), "S")
+    2 => forge_account(edit state.ledger, (agreement, "west"), counts)
+    else => forge_share(edit state.ledger, (agreement, "B", "west"), counts)
+  }
+}
+
 test "a correction may change only the agreement that it's for, and no caller may make one" {
   (caller, is_for, changed) =
     (each("", "east", "vendor"), each("acme", "other"), each("acme", "other"))
   is_own = if caller == "east" { changed == "acme" } else { caller == "" and changed == is_for }
   rule: Text? = if is_own { none } else { "nobody changes another agreement's counts or flags" }
-  counts = Counts { reprogrammings: 1 }
   expect broken_rule(caller, state => {
-    match each(0..4) {
-      0 => forge_flag(edit state.ledger, changed)
-      1 => forge_spare(edit state.ledger, (changed, "A"), "S")
-      2 => forge_account(edit state.ledger, (changed, "west"), counts)
-      else => forge_share(edit state.ledger, (changed, "B", "west"), counts)
-    }
-
+    forge_something(edit state, changed)
     state.mark_correction(is_for)
   }) == rule
 }
@@ -207,4 +215,108 @@ test "a factory's failures are the sum of its failed chips" {
   expect rule_broken_by(failed, "east", paid) == rule
   expect rule_broken_by(paid, "east", failed) == rule
   expect rule_broken_by(failed, "west", Counts { failed_points: 10 }) == rule
+}
+
+fn add_ruling(edit state: State, agreement: Str, by: Str = "vendor") {
+  ruling = Ruling { action: :set_aside, reason: "checked", records: [], at: Moment.epoch(), by }
+  state.rulings.insert((agreement, state.rulings.count_under(agreement) + 1), ruling)
+}
+
+fn first_record() -> Record { logged(1, "S", "A", :programmed(1)) }
+
+// East's record has been set aside, by the ruling 1.
+fn state_with_aside() -> State {
+  var state = usual_state()
+  state.ledger.set_aside("acme", sample_prices, [first_record()], 1)
+  add_ruling(edit state, "acme")
+  state
+}
+
+test "setting aside and restoring can't lose, change or make up a record" {
+  key: RecordKey = ("acme", "A", 0)
+  other = logged(2, "S", "A", :programmed(1))
+  is_aside = each(false, true)
+  broken = rule_that_stops(
+    "vendor",
+    if is_aside { state_with_aside() } else { usual_state() },
+    state => {
+      add_ruling(edit state, "acme")
+      match each(0..4) {
+        0 => forge_aside(edit state.ledger, key, if is_aside { none } else { first_record() })
+        1 => forge_aside(edit state.ledger, ("acme", "A", 1), other)
+        2 => {
+          forge_record(edit state.ledger, key, none)
+          forge_aside(edit state.ledger, key, other)
+        }
+        else => {
+          forge_record(edit state.ledger, key, other)
+          forge_aside(edit state.ledger, key, none)
+        }
+      }
+    },
+  )
+
+  expect broken == "a record is never changed or removed"
+}
+
+test "a ruling is never changed or removed" {
+  broken = rule_that_stops("vendor", state_with_aside(), state => {
+    if each(true, false) { return state.rulings.remove(("acme", 1)) }
+    _ = state.rulings.update(("acme", 1), ruling => ruling.reason = "another")
+  })
+
+  expect broken == "a ruling is never changed or removed"
+}
+
+test "a ruling is made alone, and in the name of someone who may rule" {
+  rule = "a ruling is made alone, and in the name of someone who may rule"
+  expect broken_rule("vendor", state => add_ruling(edit state, "acme")) is none
+  expect broken_rule("vendor", state => add_ruling(edit state, "acme", by: "auditor")) == rule
+  for caller in ["east", ""] {
+    expect broken_rule(caller, state => add_ruling(edit state, "acme", by: caller)) == rule
+  }
+
+  expect broken_rule("vendor", state => {
+    for agreement in ["acme", "other"] { add_ruling(edit state, agreement) }
+  }) == rule
+}
+
+test "only the vendor's ruling sets a record aside or restores it" {
+  (caller, ruled) =
+    each(("vendor", "acme"), ("vendor", "other"), ("vendor", ""), ("east", ""), ("", ""))
+  is_aside = each(false, true)
+  broken = rule_that_stops(
+    caller,
+    if is_aside { state_with_aside() } else { usual_state() },
+    state => {
+      if ruled != "" { add_ruling(edit state, ruled, by: caller) }
+      if is_aside {
+        return state.ledger.restore("acme", sample_prices, [first_record()])
+      }
+
+      state.ledger.set_aside("acme", sample_prices, [first_record()], 1)
+    },
+  )
+
+  is_allowed = caller == "vendor" and ruled == "acme"
+  expect broken
+    == if is_allowed {
+      none
+    } else {
+      "only the vendor's ruling sets a record aside or restores it"
+    }
+}
+
+test "a ruling changes only its own agreement" {
+  changed = each("acme", "other")
+  rule: Text? = if changed == "acme" {
+    none
+  } else {
+    "nobody changes another agreement's counts or flags"
+  }
+
+  expect broken_rule("vendor", state => {
+    forge_something(edit state, changed)
+    add_ruling(edit state, "acme")
+  }) == rule
 }

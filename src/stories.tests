@@ -1,42 +1,28 @@
 // The lives of single units, as stations log them, and what the real server then says of each.
 import json
-import server/scenarios { Reply }
+import server/scenarios
 import ./counts { Counts }
 import ./main { Parties, agree, restart_on_old_data, with_server, with_upgradable_server }
 
 with scenarios
 
-fn fresh(name: Str = "acme", prices: Str = "[10,15]") -> Parties {
+pub fn fresh(name: Str = "acme", prices: Str = "[10,15]") -> Parties {
   agree(name, "\{\"prices\":{prices},\"failure_credit_percent\":100}")
 }
 
 // `time` is a time of day on 2026-12-01 in Shenzhen, such as "09:00".
-fn at(time: Str, chip: Str, event: Str, more: Str = "") -> Text {
+pub fn at(time: Str, chip: Str, event: Str, more: Str = "") -> Text {
   main.entry(0, "S", chip, event, more)
     .replace("2027-02-28T08:00:00Z", "2026-12-01T{time}:00+08:00")
 }
 
-fn programmed(time: Str, chip: Str) -> Text { at(time, chip, "programmed", `,"level":1`) }
+pub fn programmed(time: Str, chip: Str) -> Text { at(time, chip, "programmed", `,"level":1`) }
 
-fn replaced(time: Str, old_chip: Str, new_chip: Str) -> Text {
+pub fn replaced(time: Str, old_chip: Str, new_chip: Str) -> Text {
   at(time, new_chip, "chip_replaced", ",\"old_chip\":\"{old_chip}\"")
 }
 
-fn passed(time: Str, chip: Str) -> Text { at(time, chip, "test_passed") }
-
-fn Parties.log(self, entries: [Text]) { expect @upload(@east, entries).status() == 200 }
-
-fn Parties.audit(self, page: Str) -> Reply { @auditor.get("{@path}/{page}") }
-
-fn Parties.expect_counts(self, factory: Str, expected: Counts) {
-  report = @audit("factories/{factory}")
-  expect report.json_at("counts") == json.encode(expected)
-  expect report.int_at("credited_points") == expected.failed_points
-}
-
-fn Parties.expect_no_contradictions(self) {
-  expect @audit("contradictions").int_at("histories.size") == 0
-}
+pub fn passed(time: Str, chip: Str) -> Text { at(time, chip, "test_passed") }
 
 // `date` is what the tester's clock said.
 fn scrap_and_pass(date: Str) -> List<Text> {

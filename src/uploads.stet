@@ -36,7 +36,7 @@ pub table event_name(event: Event) -> EventName {
 
 type Station = Text where 1 <= it.size <= 64
 
-data LogEntry {
+pub data LogEntry {
   at: Moment,
   event: EventName,
   station: Station,
@@ -57,12 +57,7 @@ fn upload(caller: SignedIn<Text>, request: Request, agreement: Str, sent: Upload
     prices = state.terms(agreement).prices
     var records = List<Record>()
     for index, entry in sent.records {
-      records.push(entry.to_record(factory, prices, tx.now) catch e {
-        fail error.with_field(
-          error.bad_request(e.reason, code: "bad_record"),
-          "records[{index}].{e.field}",
-        )
-      })
+      records.push(entry.to_new_record(factory, prices, tx.now) catch e { fail e.in_record(index) })
     }
 
     added = state.ledger.add(agreement, prices, records)
@@ -74,10 +69,23 @@ fn upload(caller: SignedIn<Text>, request: Request, agreement: Str, sent: Upload
   })
 }
 
-data BadField { field: Literal, reason: error.Sentence }
+pub data BadField { field: Literal, reason: error.Sentence }
 
-fn LogEntry.to_record(self, factory: Str, prices: Prices, now: Moment) -> Record {
+pub fn BadField.in_record(self, index: Int) -> error.Error {
+  error.with_field(error.bad_request(@reason, code: "bad_record"), "records[{index}].{@field}")
+}
+
+fn LogEntry.to_new_record(self, factory: Str, prices: Prices, now: Moment) -> Record {
   if @at > now + clock_tolerance { fail BadField { field: "at", reason: "is in the future" } }
+  record = @to_record(factory)
+  if record.event is :programmed(level) and level > prices.size {
+    fail BadField { field: "level", reason: "isn't in the agreement" }
+  }
+
+  record
+}
+
+pub fn LogEntry.to_record(self, factory: Str) -> Record {
   if @level is not none and @event is not :programmed {
     fail BadField { field: "level", reason: "is only for the event programmed" }
   }
@@ -88,7 +96,7 @@ fn LogEntry.to_record(self, factory: Str, prices: Prices, now: Moment) -> Record
 
   chip = usual_spelling(@chip)
   event: Event = match @event {
-    :programmed => :programmed(@agreed_level(prices))
+    :programmed => :programmed(@level else fail BadField { field: "level", reason: "is needed" })
     :chip_replaced => :replaced(@chip_other_than(chip))
     :test_passed => :passed
     :test_failed => :failed
@@ -96,15 +104,6 @@ fn LogEntry.to_record(self, factory: Str, prices: Prices, now: Moment) -> Record
   }
 
   Record { at: @at, event, factory, station: @station, serial: usual_spelling(@serial), chip }
-}
-
-fn LogEntry.agreed_level(self, prices: Prices) -> Level {
-  level = @level else fail BadField { field: "level", reason: "is needed" }
-  if level > prices.size {
-    fail BadField { field: "level", reason: "isn't in the agreement" }
-  }
-
-  level
 }
 
 fn LogEntry.chip_other_than(self, new_chip: Str) -> Text {

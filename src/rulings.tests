@@ -1,0 +1,242 @@
+// Rulings, as the real server takes them, with the replies that the owner expects.
+import json
+import server/scenarios { Reply, TestClient, kill, start }
+import ./counts { Counts }
+import ./main { Parties, of_factory, the_vendor, with_server }
+import ./stories { at, passed, programmed, replaced }
+
+with scenarios
+
+fn fresh(name: Str = "acme") -> Parties {
+  parties = stories.fresh(name)
+  for (factory, allowance) in [("east", 100), ("west", 10)] {
+    body = json.object().put("allowance", allowance).finish()
+    expect the_vendor().put("{parties.path}/factories/{factory}", body).status() == 200
+  }
+
+  parties
+}
+
+fn under(serial: Str, entry: Str) -> Text { entry.replace(`"S"`, json.quote(serial)) }
+
+// A's first pass was scanned with the label of B's unit.
+fn wrong_label() -> List<Text> {
+  [
+    programmed("09:00", "A"),
+    under("T", programmed("09:01", "B")),
+    under("T", passed("09:10", "A")),
+    passed("09:11", "A"),
+  ]
+}
+
+fn Parties.act_on(self, action: Str, factory: Str, entry: Str) -> Int {
+  reply = @rule(the_vendor(), action, [of_factory(factory, entry)])
+  expect reply.status() == 201
+  reply.int_at("id")
+}
+
+// The chips and serial numbers on all of the list's pages.
+fn Parties.listed(self, query: Str = "") -> List<Text> {
+  var ids = List<Text>(), from = ""
+  loop {
+    page = json.parse(@audit("contradictions?{query}&from={from}").body)
+    for life in page.at("histories").items() {
+      ids.push(life.at(if life.at("type").text() == "unit" { "serial" } else { "chip" }).text())
+    }
+
+    from = page.at("next").opt_text() else return ids
+  }
+}
+
+fn has_field(reply: Reply, name: Str) -> Bool {
+  json.parse(reply.body).root().entries().any(entry => entry.name == name)
+}
+
+fn expect_refusal(reply: Reply, code: Str, field: Str) {
+  expect (reply.status(), reply.text_at("error"), reply.text_at("field")) == (409, code, field)
+}
+
+test "a wrongly scanned label is set aside, stays so, and can be restored" {
+  with_server(() => {
+    (acme, log) = (fresh(), wrong_label())
+    acme.log(log)
+    expect acme.listed() == ["A", "T"]
+
+    expect acme.act_on("set_aside", "east", log[2]) == 1
+    expect acme.listed().is_empty() and acme.listed("state=all").is_empty()
+    (unit, east) = (acme.audit("units/T"), acme.audit("factories/east"))
+    expect unit.text_at("chip") == "B" and unit.text_at("status") == "untested"
+    expect unit.int_at("history_size") == 2 and unit.int_at("history.1.set_aside") == 1
+    expect east.int_at("records") == 4 and east.int_at("records_set_aside") == 1
+    expect east.int_at("counts.charged_points") == 20
+
+    expect acme.upload(acme.east, log).body == `{"added":0,"repeated":4}`
+    kill()
+    start([])
+    expect acme.audit("units/T").body == unit.body and acme.listed().is_empty()
+    expect acme.audit("factories/east").body == east.body
+
+    expect acme.act_on("restore", "east", log[2]) == 2
+    expect acme.listed() == ["A", "T"]
+    rulings = acme.audit("rulings")
+    expect rulings.int_at("rulings.size") == 2
+    expect rulings.text_at("rulings.0.action") == "set_aside"
+    expect rulings.text_at("rulings.1.action") == "restore"
+  })
+}
+
+test "setting a programming aside moves its charge, even beyond an allowance" {
+  with_server(() => {
+    acme = fresh()
+    (first, upgrade) = (programmed("09:00", "A"), at("10:00", "A", "programmed", `,"level":2`))
+    acme.log([first])
+    expect acme.upload(acme.west, [upgrade]).status() == 200
+    acme.expect_counts("east", Counts { new_units: 1, charged_points: 10 })
+    acme.expect_counts("west", Counts { upgrades: 1, charged_points: 5 })
+
+    _ = acme.act_on("set_aside", "east", first)
+    acme.expect_counts("east", Counts {})
+    acme.expect_counts("west", Counts { new_units: 1, charged_points: 15 })
+    expect acme.audit("factories/west").int_at("remaining_points") == -5
+
+    _ = acme.act_on("set_aside", "west", upgrade)
+    for factory in ["east", "west"] { acme.expect_counts(factory, Counts {}) }
+    (chip, unit) = (acme.audit("chips/A"), acme.audit("units/S"))
+    expect chip.int_at("history_size") == 2 and unit.int_at("history_size") == 2
+    expect not has_field(chip, "fate")
+    expect not has_field(unit, "chip") and not has_field(unit, "status")
+  })
+}
+
+test "a scrap credit comes back once every later pass is set aside, until another arrives" {
+  with_server(() => {
+    (acme, passes) = (fresh(), [passed("11:00", "B"), passed("12:00", "B")])
+    acme.log([programmed("09:00", "A"), at("10:00", "A", "scrapped")])
+    expect acme.upload(acme.west, passes).status() == 200
+    for pass in passes {
+      expect acme.audit("factories/east").int_at("credited_points") == 0
+      _ = acme.act_on("set_aside", "west", pass)
+    }
+
+    expect acme.audit("factories/east").int_at("credited_points") == 10
+    expect acme.audit("chips/A").text_at("fate") == "written_off"
+    acme.expect_no_contradictions()
+
+    expect acme.upload(acme.west, [passed("11:30", "B")]).status() == 200
+    expect acme.audit("factories/east").int_at("credited_points") == 0
+  })
+}
+
+test "a spare is a new unit if its replacement is set aside, or the first chip's programming is" {
+  with_server(() => {
+    (acme, first, repair) = (fresh(), programmed("09:00", "A"), replaced("10:00", "A", "B"))
+    acme.log([first, repair, programmed("10:05", "B"), passed("10:10", "B")])
+    _ = acme.act_on("set_aside", "east", repair)
+    acme.expect_counts("east", Counts { new_units: 2, charged_points: 20 })
+    expect acme.listed() == ["S"]
+    expect acme.audit("units/S").text_at("contradictions.0.kind") == "serial_on_two_chips"
+
+    _ = acme.act_on("restore", "east", repair)
+    _ = acme.act_on("set_aside", "east", first)
+    acme.expect_counts("east", Counts { new_units: 1, charged_points: 10 })
+    acme.expect_no_contradictions()
+  })
+}
+
+test "only the vendor sets records aside, all or none, and in one agreement" {
+  with_server(() => {
+    (acme, other, log) = (fresh(), fresh("other"), wrong_label())
+    for parties in [acme, other] { parties.log(log) }
+    pass = of_factory("east", log[2])
+    expect acme.rule(acme.auditor, each("set_aside", "restore"), [pass]).status() == 403
+    expect acme.rule(acme.east, "set_aside", [pass]).status() == 403
+    expect acme.rule(other.auditor, "set_aside", [pass]).status() == 404
+    expect acme.rule(the_vendor(), "set_aside", [pass], reason: "").status() == 400
+    expect acme.rule(the_vendor(), "set_aside", List.filled(201, pass)).status() == 400
+    both = acme.rule(the_vendor(), "set_aside", [pass, of_factory("west", log[2])])
+    expect_refusal(both, "not_stored", "records[1]")
+    expect acme.audit("factories/east").int_at("records_set_aside") == 0
+
+    respelled = log[2].replace(`"A"`, `"a"`).replace("09:10:00+08:00", "01:10:00Z")
+    expect acme.act_on("set_aside", "east", respelled) == 1
+    expect acme.listed().is_empty() and other.listed() == ["A", "T"]
+    expect other.act_on("set_aside", "east", log[2]) == 1
+    for page in ["rulings", "rulings/1"] {
+      expect acme.east.get("{acme.path}/{page}").status() == 403
+      expect other.auditor.get("{acme.path}/{page}").status() == 404
+    }
+  })
+}
+
+test "a ruling has each record once, and reads back as it was made" {
+  with_server(() => {
+    (acme, repair) = (fresh(), replaced("10:00", "A", "B"))
+    acme.log([repair])
+    twice = [of_factory("east", repair), of_factory("east", repair.replace(`"A"`, `"a"`))]
+    made = acme.rule(the_vendor(), "set_aside", twice, reason: "x".repeat(1_000))
+    expect made.status() == 201 and made.text_at("by") == "vendor"
+    expect made.text_at("at").starts_with("2027-03-01T09:") and made.text_at("reason").size == 1_000
+    expect made.json_at("records")
+      == `[{"at":"2026-12-01T02:00:00.000Z","event":"chip_replaced","factory":"east","station":"one","serial":"S","chip":"B","old_chip":"A"}]`
+    expect acme.audit("factories/east").int_at("records_set_aside") == 1
+
+    expect acme.audit("rulings/1").body == made.body
+    expect acme.audit("rulings").json_at("rulings.0") == made.body
+    for id in ["0", "2", "one"] { expect acme.audit("rulings/{id}").status() == 404 }
+    expect the_vendor().get("/agreements/nobody/rulings").status() == 404
+  })
+}
+
+test "a refusal names the first record at fault" {
+  with_server(() => {
+    (acme, log) = (fresh(), wrong_label())
+    acme.log(log)
+    _ = acme.act_on("set_aside", "east", log[2])
+    (counted, aside) = (of_factory("east", log[0]), of_factory("east", log[2]))
+    for unknown in [
+      of_factory("north", log[0]),
+      counted.replace(`"level":1`, `"level":3`),
+      counted.replace("2026", "2036"),
+    ] {
+      refused = acme.rule(the_vendor(), "set_aside", [counted, counted, aside, unknown])
+      expect_refusal(refused, "nothing_to_do", "records[2]")
+      expect_refusal(
+        acme.rule(the_vendor(), "restore", [unknown, counted]),
+        "not_stored",
+        "records[0]",
+      )
+    }
+
+    expect_refusal(
+      acme.rule(the_vendor(), "restore", [aside, counted]),
+      "nothing_to_do",
+      "records[1]",
+    )
+    expect acme.rule(the_vendor(), "set_aside", []).status() == 400
+    for malformed in [
+      log[0],
+      counted.replace(`,"level":1`, ""),
+      counted.replace(`"level"`, `"x":1,"level"`),
+    ] {
+      expect acme.rule(the_vendor(), "set_aside", [malformed]).status() == 400
+    }
+
+    expect acme.rule(the_vendor(), "set_aside", [counted], reason: "é".repeat(501)).status() == 400
+    expect acme.audit("rulings").int_at("rulings.size") == 1
+  })
+}
+
+test "rulings are listed oldest first, 50 at a time" {
+  with_server(() => {
+    (acme, record) = (fresh(), programmed("09:00", "A"))
+    acme.log([record])
+    for i in 0..52 {
+      _ = acme.act_on(["set_aside", "restore"][i % 2], "east", record)
+    }
+
+    (first, rest) = (acme.audit("rulings"), acme.audit("rulings?skip=50"))
+    expect first.int_at("rulings.size") == 50 and first.int_at("rulings.49.id") == 50
+    expect rest.int_at("rulings.size") == 2 and rest.int_at("rulings.0.id") == 51
+    expect acme.audit("rulings?skip=52").body == `{"rulings":[]}`
+  })
+}
