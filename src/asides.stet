@@ -55,6 +55,7 @@ pub fn Ledger.set_aside(edit self, agreement: Str, prices: Prices, records: [Rec
       @records.remove(key)
       @asides.insert(key, Aside { record, ruling })
       @edit_account(agreement, record.factory, account => account.records_set_aside += 1)
+      for named in histories_naming(agreement, record) { @revise(named) }
       moved.push(record)
     }
   }
@@ -73,6 +74,7 @@ pub fn Ledger.restore(edit self, agreement: Str, prices: Prices, records: [Recor
       @asides.remove(key)
       @records.insert(key, record)
       @edit_account(agreement, record.factory, account => account.records_set_aside -= 1)
+      for named in histories_naming(agreement, record) { @revise(named) }
       moved.push(record)
     }
   }
@@ -89,8 +91,12 @@ fn Ledger.count_out(edit self, agreement: Str, prices: Prices, gone: [Record]) {
     @judge_chip(agreement, chip, history)
     @recount(agreement, chip, history, prices)
 
-    // Without its first programming, a chip may be a spare for a unit that no record here names.
-    if named.has(chip) and @spares.get((agreement, chip)) is some(serial) { serials.add(serial) }
+    if named.has(chip) {
+      // Without its first programming, it may be a spare for a unit that no record here names.
+      if @spares.get((agreement, chip)) is some(serial) { serials.add(serial) }
+    } else if failures.fate(chip, history) is not :revived(_, _) {
+      @revise((agreement, Subject.chip.name, chip))
+    }
   }
 
   for serial in serials { @judge_unit(agreement, serial) }

@@ -46,6 +46,7 @@ data UnitView is Json {
   serial: Text,
   chip: Text?,
   status: Status?,
+  version: Text,
   contradictions: List<ContradictionView>,
   history_size: Int,
   history: List<RecordView>,
@@ -57,6 +58,7 @@ data ChipView is Json {
   chip: Text,
   fate: FateName?,
   charged_points: Int,
+  version: Text,
   contradictions: List<ContradictionView>,
   history_size: Int,
   history: List<RecordView>,
@@ -122,15 +124,13 @@ fn unit_view(state: State, agreement: Str, serial: Str, skip: Size) -> UnitView 
       .filter(charge => charge.record.serial == serial)
   })
 
+  found: List<Contradiction> = if contradictions.in_unit(unit) is some(one) { [one] } else { [] }
   UnitView {
     serial,
     chip: units.current_chip(unit),
     status: if unit.records.is_empty() { none } else { units.status(unit) },
-    contradictions: if contradictions.in_unit(unit) is some(found) {
-      [contradiction_view(found)]
-    } else {
-      []
-    },
+    version: state.ledger.version(agreement, :unit, serial, found.map(it => it.kind)).token(),
+    contradictions: found.map(contradiction_view),
     history_size: shown.records.size,
     history: history_view(page, bill, asides),
   }
@@ -154,6 +154,7 @@ fn chip_view(state: State, agreement: Str, chip: Str, skip: Size) -> ChipView {
     chip,
     fate,
     charged_points: bill.sum(charge => charge.points),
+    version: state.ledger.version(agreement, :chip, chip, found.map(it => it.kind)).token(),
     contradictions: found.map(contradiction_view),
     history_size: shown.records.size,
     history: history_view(page_of(shown, skip), bill, asides),

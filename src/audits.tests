@@ -67,11 +67,7 @@ test "the work in the histories of chips, and in those of units, adds up to the 
 
 // The records that name a unit or a chip, in the order that they're shown.
 fn naming(subject: Subject, id: Str, log: [Record]) -> List<Record> {
-  History.of(log.filter(it => if subject is :unit {
-    it.serial == id
-  } else {
-    it.names_chip(id)
-  })).records
+  History.of(model.naming(subject, id, log)).records
 }
 
 // `shown` has to be `fresh`, and also just these records, which the ruling 7 set aside.

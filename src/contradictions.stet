@@ -8,6 +8,7 @@ import ./history { History, Record }
 import ./units { Unit, has_no_repeat, has_no_replacement, is_same_step, stands_for }
 import ./units { is_replacement_at, loses_license, moves, was_programmed }
 
+// A history's version has the positions of its kinds, so add any new one at the end.
 pub type Kind =
   | serial_on_two_chips
   | chip_with_two_serials

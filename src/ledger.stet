@@ -5,11 +5,11 @@
 // bears on chips that it doesn't name. A pass revives those that were scrapped in its unit, and a
 // programming or a replacement can change which of the unit's spares is the new unit. There may be
 // thousands, so their histories aren't read.
-part asides
+part asides, versions
 
 import server/store
 import ./charges
-import ./contradictions
+import ./contradictions { Kind }
 import ./counts { Counts }
 import ./failures
 import ./history { History, Record, chips_named_in }
@@ -75,6 +75,9 @@ pub type Ledger {
   // By agreement and factory.
   pub readonly accounts: store.Table<(Text, Text), Account> = store.Table(),
   pub readonly flags: store.Table<HistoryKey, Subject> = store.Table(),
+  // This rises when a record that names the history is set aside or restored, or setting another
+  // aside takes away one of its contradictions. It's part of the history's `Version`.
+  pub readonly revisions: store.Table<HistoryKey, Int> = store.Table(),
 }
 
 pub Ledger is store.Tables

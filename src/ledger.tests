@@ -47,6 +47,10 @@ pub fn forge_old_data(edit ledger: Ledger, agreement: Str, is_wrong: Bool) {
   }
 }
 
+pub fn forge_revision(edit ledger: Ledger, agreement: Str) {
+  ledger.revise((agreement, "unit", "S"))
+}
+
 pub fn forge_flag(edit ledger: Ledger, agreement: Str) {
   ledger.set_flag(agreement, :unit, "S", true)
 }

@@ -5,7 +5,7 @@ import random
 import ./contradictions { Kind }
 import ./counts { Counts }
 import ./history { Event, History, Record }
-import ./ledger { Account, Ledger }
+import ./ledger { Account, Ledger, Subject }
 import ./samples { logged, sample_prices }
 import ./terms { Price, Prices }
 import ./units { Status, Unit }
@@ -167,6 +167,23 @@ pub fn is_on_two_chips(serial: Str, log: [Record]) -> Bool {
     fitted = succession[repairs.count(it => it.at <= record.at)]
     if record.event is :passed { record.chip != fitted } else { not succession.has(record.chip) }
   })
+}
+
+pub fn histories() -> List<(Subject, Text)> {
+  chips.map(chip => (Subject.chip, copy chip)) + serials.map(serial => (Subject.unit, copy serial))
+}
+
+pub fn naming(subject: Subject, id: Str, log: [Record]) -> List<Record> {
+  log.filter(it => if subject is :unit {
+    it.serial == id
+  } else {
+    it.chip == id or old_chip_of(it) == id
+  })
+}
+
+pub fn kinds_of(subject: Subject, id: Str, log: [Record]) -> List<Kind> {
+  if subject is :chip { return expected_kinds(id, log) }
+  if is_on_two_chips(id, log) { [:serial_on_two_chips] } else { [] }
 }
 
 // The first that the unit's replacements say of the chip is that it went in, and by then one that

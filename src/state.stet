@@ -97,8 +97,14 @@ fn State.has_new_ruling(self, before: State, agreement: Str) -> Bool {
   @rulings.count_under(agreement) > before.rulings.count_under(agreement)
 }
 
-fn State.is_own(self, before: State, own: Text?, agreement: Str) -> Bool {
-  agreement == own or @has_new_ruling(before, agreement)
+// Whether all that follows from the records is unchanged, outside the agreements that pass this
+// test.
+fn counts_change_only_in(before: Ledger, after: Ledger, may_change: fn(Str) -> Bool) -> Bool {
+  after.shares.all_changes(before.shares, (key, _, _) => may_change(key.0))
+    and after.accounts.all_changes(before.accounts, (key, _, _) => may_change(key.0))
+    and after.spares.all_changes(before.spares, (key, _, _) => may_change(key.0))
+    and after.flags.all_changes(before.flags, (key, _, _) => may_change(key.0))
+    and after.revisions.all_changes(before.revisions, (key, _, _) => may_change(key.0))
 }
 
 pub State is saved_state.Stored {
@@ -200,22 +206,10 @@ pub State is saved_state.Stored {
       before.keys.get(tx.user_id)?.agreement
     }
 
-    in_own_agreement = ledger.shares.all_changes(
-      before.ledger.shares,
-      (key, _, _) => after.is_own(before, own, key.0),
-    )
-      and ledger.accounts.all_changes(
-        before.ledger.accounts,
-        (key, _, _) => after.is_own(before, own, key.0),
-      )
-      and ledger.spares.all_changes(
-        before.ledger.spares,
-        (key, _, _) => after.is_own(before, own, key.0),
-      )
-      and ledger.flags.all_changes(
-        before.ledger.flags,
-        (key, _, _) => after.is_own(before, own, key.0),
-      )
+    in_own_agreement = counts_change_only_in(before.ledger, ledger, agreement => {
+      agreement == own or after.has_new_ruling(before, agreement)
+    })
+
     kept_in_own_agreement =
       tx.keeps_rule("nobody changes another agreement's counts or flags", in_own_agreement)
     proved require kept_in_own_agreement

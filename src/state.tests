@@ -4,7 +4,7 @@
 import ./counts { Counts }
 import ./history { Record }
 import ./ledger { forge_account, forge_flag, forge_old_data, forge_record, forge_recount }
-import ./ledger { RecordKey, forge_aside, forge_share, forge_spare }
+import ./ledger { RecordKey, forge_aside, forge_revision, forge_share, forge_spare }
 import ./samples { logged, sample_prices }
 
 const agreed = Terms { prices: sample_prices, failure_credit_percent: 10 }
@@ -106,10 +106,11 @@ test "nobody changes another agreement's counts or flags" {
 // Tries a row in each of the tables that follow from the records. No points change.
 fn forge_something(edit state: State, agreement: Str) {
   counts = Counts { reprogrammings: 1 }
-  match each(0..4) {
+  match each(0..5) {
     0 => forge_flag(edit state.ledger, agreement)
     1 => forge_spare(edit state.ledger, (agreement, "A"), "S")
     2 => forge_account(edit state.ledger, (agreement, "west"), counts)
+    3 => forge_revision(edit state.ledger, agreement)
     else => forge_share(edit state.ledger, (agreement, "B", "west"), counts)
   }
 }
