@@ -5,7 +5,7 @@
 // bears on chips that it doesn't name. A pass revives those that were scrapped in its unit, and a
 // programming or a replacement can change which of the unit's spares is the new unit. There may be
 // thousands, so their histories aren't read.
-part asides, versions
+part asides, settlements
 
 import server/store
 import ./charges
@@ -78,6 +78,8 @@ pub type Ledger {
   // This rises when a record that names the history is set aside or restored, or setting another
   // aside takes away one of its contradictions. It's part of the history's `Version`.
   pub readonly revisions: store.Table<HistoryKey, Int> = store.Table(),
+  // The histories that are settled now, each with its version. Any other with a flag is open.
+  pub readonly settlements: store.Table<HistoryKey, Version> = store.Table(),
 }
 
 pub Ledger is store.Tables
@@ -255,6 +257,7 @@ fn Ledger.keep_new(edit self, agreement: Str, records: [Record]) -> List<Record>
       if known.has(record) { continue }
       @records.insert((agreement, chip, known.size), record)
       @edit_account(agreement, record.factory, account => account.records += 1)
+      for named in histories_naming(agreement, record) { @reopen(named) }
       known.add(record)
       added.push(record)
     }
@@ -280,6 +283,7 @@ pub fn Ledger.judge_again(
       :unit => @judge_unit(agreement, id)
     }
 
+    @reopen_if_changed(agreement, subject, id)
     records_read += @count_naming(agreement, subject, id)
   }
 
@@ -354,6 +358,7 @@ fn Ledger.recount(edit self, agreement: Str, chip: Str, history: History, prices
 // Whatever else its history has, a revived chip is flagged, costs what it did, and isn't a failure.
 fn Ledger.revive(edit self, agreement: Str, chip: Str) {
   @set_flag(agreement, :chip, chip, true)
+  @reopen_for(agreement, chip, :passed_after_write_off)
   for ((_, _, factory), share) in @shares.all().under((agreement, chip)).to_list() {
     @set_share(agreement, chip, factory, Counts {
       ..share.counts,

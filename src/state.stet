@@ -4,6 +4,7 @@ import server/rules
 import server/saved_state { Tx }
 import server/store
 import ./counts { Counts }
+import ./history { Record }
 import ./ledger { Ledger, Subject }
 import ./rulings { Ruling }
 import ./terms { Allowance, Terms }
@@ -107,6 +108,13 @@ fn counts_change_only_in(before: Ledger, after: Ledger, may_change: fn(Str) -> B
     and after.revisions.all_changes(before.revisions, (key, _, _) => may_change(key.0))
 }
 
+fn is_in_settled_history(ledger: Ledger, agreement: Str, record: Record) -> Bool {
+  ledger.settlements.has((agreement, Subject.unit.name, record.serial))
+    or ledger.settlements.has((agreement, Subject.chip.name, record.chip))
+    or (record.event is :replaced(removed)
+      and ledger.settlements.has((agreement, Subject.chip.name, removed)))
+}
+
 pub State is saved_state.Stored {
   // A key may be revoked while a request that used it is still running.
   fn check_caller(self, user: saved_state.AppUser, _now: Moment) {
@@ -197,6 +205,22 @@ pub State is saved_state.Stored {
     )
     proved require kept_vendor_sets_aside
 
+    ruling_settles = ledger.settlements.all_changes(before.ledger.settlements, (key, _, now) => {
+      now is none or after.has_new_ruling(before, key.0)
+    })
+
+    kept_ruling_settles = tx.keeps_rule("only a ruling settles a history", ruling_settles)
+    proved require kept_ruling_settles
+
+    nothing_is_hidden = ledger.records.all_changes(before.ledger.records, (key, was, now) => {
+      record = now else was else return true
+      not is_in_settled_history(ledger, key.0, record)
+    })
+
+    kept_nothing_is_hidden =
+      tx.keeps_rule("a record that comes or goes opens its histories", nothing_is_hidden)
+    proved require kept_nothing_is_hidden
+
     // A change's own agreement is that of its caller's key, or the one that a correction or a
     // ruling is for.
     is_correction = tx.user_id == "" and corrections != before.corrections
@@ -209,6 +233,9 @@ pub State is saved_state.Stored {
     in_own_agreement = counts_change_only_in(before.ledger, ledger, agreement => {
       agreement == own or after.has_new_ruling(before, agreement)
     })
+      and ledger.settlements.all_changes(before.ledger.settlements, (key, _, _) => {
+        key.0 == own or after.has_new_ruling(before, key.0)
+      })
 
     kept_in_own_agreement =
       tx.keeps_rule("nobody changes another agreement's counts or flags", in_own_agreement)

@@ -2,9 +2,10 @@
 // would notice if a rule were weakened or removed. Each names the rule that refuses its edit, so
 // that another can't stand in for it.
 import ./counts { Counts }
-import ./history { Record }
 import ./ledger { forge_account, forge_flag, forge_old_data, forge_record, forge_recount }
-import ./ledger { RecordKey, forge_aside, forge_revision, forge_share, forge_spare }
+import ./ledger {
+  HistoryKey, RecordKey, Version, forge_aside, forge_revision, forge_share, forge_spare,
+}
 import ./samples { logged, sample_prices }
 
 const agreed = Terms { prices: sample_prices, failure_credit_percent: 10 }
@@ -320,4 +321,49 @@ test "a ruling changes only its own agreement" {
     forge_something(edit state, changed)
     add_ruling(edit state, "acme")
   }) == rule
+}
+
+fn settle(edit state: State, key: HistoryKey) {
+  state.ledger.settle(key, Version { records: 1, revision: 0, kinds: [] })
+}
+
+test "only a ruling settles a history, and only in its own agreement" {
+  (caller, ruled) = each(("vendor", "acme"), ("vendor", "other"), ("auditor", ""), ("east", ""))
+  rule: Text? = if ruled == "acme" { none } else { "only a ruling settles a history" }
+  expect broken_rule(caller, state => {
+    if ruled != "" { add_ruling(edit state, ruled) }
+    settle(edit state, ("acme", "unit", "S"))
+  }) == rule
+}
+
+test "nobody opens another agreement's history" {
+  var before = usual_state()
+  settle(edit before, ("other", "unit", "S"))
+  broken = rule_that_stops("vendor", before, state => {
+    add_ruling(edit state, "acme")
+    state.ledger.reopen(("other", "unit", "S"))
+  })
+
+  expect broken == "nobody changes another agreement's counts or flags"
+}
+
+test "a record that comes or goes opens its histories" {
+  key: HistoryKey = each(("acme", "unit", "S"), ("acme", "chip", "A"), ("acme", "chip", "B"))
+  (repair, step) = (logged(2, "S", "B", :replaced("A")), each(0..3))
+  var before = usual_state()
+  if step > 0 { _ = before.ledger.add("acme", sample_prices, [repair]) }
+  if step > 1 { before.ledger.set_aside("acme", sample_prices, [repair], 1) }
+  settle(edit before, key)
+  broken = rule_that_stops(if step == 0 { "east" } else { "vendor" }, before, state => {
+    match step {
+      0 => _ = state.ledger.add("acme", sample_prices, [repair])
+      1 => state.ledger.set_aside("acme", sample_prices, [repair], 1)
+      else => state.ledger.restore("acme", sample_prices, [repair])
+    }
+
+    if step > 0 { add_ruling(edit state, "acme") }
+    settle(edit state, key)
+  })
+
+  expect broken == "a record that comes or goes opens its histories"
 }

@@ -1,6 +1,6 @@
 import random
 import ./model
-import ./samples { sample_prices }
+import ./samples { logged, sample_prices }
 
 // What the ticket says a version follows: where each record that names the history stands, and its
 // kinds of contradiction.
@@ -16,13 +16,13 @@ fn facts_of(subject: Subject, id: Str, stored: [Record], aside: [Record]) -> Fac
 }
 
 // There are few records, so that the same ones keep going out and coming back.
-test "a version changes just when a history's records or kinds do, and is never used again" {
+test "a history gets a new version, and opens, just when its records or kinds change" {
   set_time_limit(120s)
   var rng = random.new(1)
   for _ in 0..1_000 {
     log = List.filled_by(2 + rng.below(8), _ => model.draw_record(edit rng))
     var ledger = Ledger(), stored = List<Record>(), aside = List<Record>()
-    var seen = Map<Text, List<(Facts, Text)>>()
+    var seen = Map<Text, List<(Facts, Text)>>(), settled = Set<Text>()
     for ruling in 1..=20 {
       chosen = List.filled_by(1 + rng.below(2), _ => log[rng.below(log.size)])
       match rng.below(3) {
@@ -42,15 +42,43 @@ test "a version changes just when a history's records or kinds do, and is never 
 
       for (subject, id) in model.histories() {
         facts = facts_of(subject, id, stored, aside)
-        token = ledger.version("acme", subject, id, facts.kinds).token()
+        version = ledger.current_version("acme", subject, id)
+        token = version.token()
         edit earlier = seen.get_or_insert(id, [])
         if earlier.last() is some((last_facts, last_token)) and last_facts == facts {
           expect token == last_token
         } else {
           expect earlier.all(it => it.1 != token)
           earlier.push((facts, token))
+          _ = settled.swap_remove(id)
+        }
+
+        key: HistoryKey = ("acme", subject.name, id)
+        if facts.kinds.is_empty() {
+          expect ledger.state_of(key) is none
+        } else {
+          expect ledger.state_of(key) == if settled.has(id) { :settled } else { :open }
+          if rng.below(2) == 0 {
+            ledger.settle(key, version)
+            settled.add(id)
+          }
         }
       }
+
+      expect ledger.settlements.size() == settled.size
     }
   }
+}
+
+test "a correction opens a settled history only if it finds other contradictions" {
+  var ledger = Ledger()
+  _ = ledger.add("acme", sample_prices, [
+    logged(1, "S", "A", :passed),
+    logged(1, "T", "A", :passed),
+  ])
+  (version, is_same) = (ledger.current_version("acme", :chip, "A"), each(true, false))
+  earlier = Version { ..version, kinds: [:chip_with_two_serials] }
+  ledger.settle(("acme", "chip", "A"), if is_same { version } else { earlier })
+  _ = ledger.judge_again("acme", :chip, "", 100)
+  expect ledger.state_of(("acme", "chip", "A")) == if is_same { :settled } else { :open }
 }
