@@ -7,6 +7,7 @@ import error
 import keys
 import server/auth
 import server/http { SignedIn }
+import ./rulings { Action }
 import ./state { database, Holder, State, vendor_role }
 
 // The id of a caller who isn't the vendor is their key's.
@@ -65,11 +66,21 @@ pub fn logging_factory(state: State, caller_id: Str, agreement: Str) -> Text {
   fail error.forbidden("only a factory's key can upload logs", code: "not_allowed")
 }
 
-// Setting a record aside or restoring it can move points.
-pub fn permit_setting_aside(state: State, caller_id: Str, role: Int, agreement: Str) {
-  claim succeeds == (role == vendor_role)
+// Setting a record aside or restoring it can move points, so that's only for the vendor.
+pub fn permit_ruling(state: State, caller_id: Str, role: Int, agreement: Str, action: Action) {
+  claim succeeds
+    == (role == vendor_role
+      or (action is :settle | :reopen and holds_key(state, caller_id, agreement, :auditor)))
 
   if role == vendor_role { return }
-  _ = holder_in(state, caller_id, agreement)  // Another agreement's key gets 404.
-  fail error.forbidden("only the vendor may set records aside or restore them", code: "not_allowed")
+  if holder_in(state, caller_id, agreement) is not :auditor {
+    fail error.forbidden("a factory can't make a ruling", code: "not_allowed")
+  }
+
+  if action is :set_aside | :restore {
+    fail error.forbidden(
+      "only the vendor may set records aside or restore them",
+      code: "not_allowed",
+    )
+  }
 }

@@ -1,5 +1,6 @@
 // The routes that show auditors the lives of units and chips, and those that are contradictory.
 import error
+import format
 import json { Json }
 import server/http { Request, SignedIn, WithSlashes }
 import server/verbs { Verbs }
@@ -8,8 +9,9 @@ import ./charges { Charge, Work }
 import ./contradictions { Contradiction, Kind }
 import ./failures
 import ./history { History, Record }
-import ./ledger { Aside, Ledger, Subject }
+import ./ledger { Aside, HistoryKey, HistoryState, Ledger, Subject }
 import ./names { usual_spelling }
+import ./rulings
 import ./state { database, State }
 import ./units { Status, Unit }
 import ./uploads { EventName }
@@ -41,12 +43,15 @@ pub data RecordView {
 
 data ContradictionView { kind: Kind, evidence: List<RecordView> }
 
+// Only a history with contradictions has a `state`, and may have a `ruling`.
+data Review { version: Text, state: HistoryState?, ruling: Int? }
+
 // If all of its records are set aside, a unit has no `chip` or `status`, and a chip has no `fate`.
 data UnitView is Json {
   serial: Text,
   chip: Text?,
   status: Status?,
-  version: Text,
+  review: format.Flat<Review>,
   contradictions: List<ContradictionView>,
   history_size: Int,
   history: List<RecordView>,
@@ -58,7 +63,7 @@ data ChipView is Json {
   chip: Text,
   fate: FateName?,
   charged_points: Int,
-  version: Text,
+  review: format.Flat<Review>,
   contradictions: List<ContradictionView>,
   history_size: Int,
   history: List<RecordView>,
@@ -84,6 +89,21 @@ fn contradiction_view(found: Contradiction) -> ContradictionView {
   ContradictionView {
     kind: found.kind,
     evidence: found.evidence.map(record => record_view(record)),
+  }
+}
+
+fn review_of(
+  state: State,
+  agreement: Str,
+  subject: Subject,
+  id: Str,
+  found: [Contradiction],
+) -> Review {
+  key: HistoryKey = (agreement, subject.name, id)
+  Review {
+    version: state.ledger.version(agreement, subject, id, found.map(it => it.kind)).token(),
+    state: state.ledger.state_of(key),
+    ruling: if found.is_empty() { none } else { rulings.last_naming(state, key) },
   }
 }
 
@@ -129,7 +149,7 @@ fn unit_view(state: State, agreement: Str, serial: Str, skip: Size) -> UnitView 
     serial,
     chip: units.current_chip(unit),
     status: if unit.records.is_empty() { none } else { units.status(unit) },
-    version: state.ledger.version(agreement, :unit, serial, found.map(it => it.kind)).token(),
+    review: format.Flat(review_of(state, agreement, :unit, serial, found)),
     contradictions: found.map(contradiction_view),
     history_size: shown.records.size,
     history: history_view(page, bill, asides),
@@ -154,7 +174,7 @@ fn chip_view(state: State, agreement: Str, chip: Str, skip: Size) -> ChipView {
     chip,
     fate,
     charged_points: bill.sum(charge => charge.points),
-    version: state.ledger.version(agreement, :chip, chip, found.map(it => it.kind)).token(),
+    review: format.Flat(review_of(state, agreement, :chip, chip, found)),
     contradictions: found.map(contradiction_view),
     history_size: shown.records.size,
     history: history_view(page_of(shown, skip), bill, asides),

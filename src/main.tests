@@ -73,7 +73,14 @@ pub fn Parties.rule(
   reason: Str = "checked",
 ) -> Reply {
   body = json.object().put("action", action).put("reason", reason)
-  client.post("{@path}/rulings", body.raw("records", "[{things.join(",")}]").finish())
+  list = if action is "settle" | "reopen" { "histories" } else { "records" }
+  client.post("{@path}/rulings", body.raw(list, "[{things.join(",")}]").finish())
+}
+
+// A history at its current version, as a ruling names it. `field` is "serial" or "chip".
+pub fn Parties.named(self, field: Str, id: Str) -> Text {
+  history = @audit(if field == "serial" { "units/{id}" } else { "chips/{id}" })
+  json.object().put(field, id).put("version", history.text_at("version")).finish()
 }
 
 fn Parties.report(self, factory: Str) -> Reply { @auditor.get("{@path}/factories/{factory}") }
@@ -547,6 +554,10 @@ fn set_up_customer(name: Str) -> Customer {
     expect parties.rule(the_vendor(), action, [of_factory("east", record)]).status() == 201
   }
 
+  for action in ["settle", "reopen"] {
+    expect parties.rule(parties.auditor, action, [parties.named("serial", serial)]).status() == 201
+  }
+
   pages = [
     "",
     "/factories/east",
@@ -574,7 +585,8 @@ fn set_up_customer(name: Str) -> Customer {
     ],
     refused: [
       (parties.east, "GET /agreements/* except /agreements/:agreement/factories/:factory"),
-      (parties.auditor, "POST PUT DELETE /agreements/*"),
+      (parties.east, "POST /agreements/:agreement/rulings"),
+      (parties.auditor, "POST PUT DELETE /agreements/* except /agreements/:agreement/rulings"),
     ],
     leavers: [(as_user("{name}-spare").with_login(spare), revoke)],
   }

@@ -28,7 +28,13 @@ pub data FactoryReport is Json {
   may_build: List<Headroom>,
 }
 
-data AgreementReport is Json { terms: Terms, counts: Counts, factories: List<FactoryReport> }
+data AgreementReport is Json {
+  terms: Terms,
+  counts: Counts,
+  open_contradictions: Int,
+  settled_contradictions: Int,
+  factories: List<FactoryReport>,
+}
 
 fn factory_report(state: State, agreement: Str, name: Str, factory: Factory) -> FactoryReport {
   claim if succeeds {
@@ -106,7 +112,15 @@ fn show_factory(
 fn show_agreement(caller: SignedIn<Text>, request: Request, agreement: Str) -> AgreementReport {
   database.read(request, state => {
     access.permit_audit(state, caller, agreement)
-    var report = AgreementReport { terms: state.terms(agreement), counts: Counts {}, factories: [] }
+    settled = state.ledger.settlements.count_under(agreement)
+    var report = AgreementReport {
+      terms: state.terms(agreement),
+      counts: Counts {},
+      open_contradictions: state.ledger.flags.count_under(agreement) - settled,
+      settled_contradictions: settled,
+      factories: [],
+    }
+
     for ((_, name), factory) in state.factories.all().under(agreement).to_list() {
       one = factory_report(state, agreement, name, factory)
       report.counts = report.counts.plus(one.counts)

@@ -240,3 +240,138 @@ test "rulings are listed oldest first, 50 at a time" {
     expect acme.audit("rulings?skip=52").body == `{"rulings":[]}`
   })
 }
+
+// `page` is a history's, such as "units/S".
+fn Parties.expect_state(self, page: Str, state: Str, ruling: Int?) {
+  history = json.parse(@audit(page).body)
+  expect history.at("state").text() == state and history.at("ruling").opt_int() == ruling
+}
+
+fn Parties.open_and_settled(self) -> (Int, Int) {
+  report = @auditor.get(@path)
+  (report.int_at("open_contradictions"), report.int_at("settled_contradictions"))
+}
+
+test "a settlement lasts until the history changes, and can't be of an old version" {
+  with_server(() => {
+    acme = fresh()
+    acme.log([programmed("09:00", "A")])
+    expect acme.upload(acme.west, [programmed("10:00", "B")]).status() == 200
+    acme.expect_state("units/S", "open", none)
+    first = acme.named("serial", "S")
+    settled = acme.rule(acme.auditor, "settle", [first])
+    expect settled.status() == 201 and settled.int_at("id") == 1
+    expect settled.json_at("histories") == "[{first}]" and not has_field(settled, "records")
+    keys = json.parse(the_vendor().get("{acme.path}/keys").body)
+    expect keys.at("keys")
+        .items()
+        .filter(key => key.at("role").text() == "auditor")
+        .map(key => key.at("id").text())
+      == [settled.text_at("by")]
+    expect acme.open_and_settled() == (0, 1)
+    for factory in ["east", "west"] {
+      acme.expect_counts(factory, Counts { new_units: 1, charged_points: 10 })
+    }
+
+    acme.log([programmed("09:00", "A")])
+    kill()
+    start([])
+    acme.expect_state("units/S", "settled", 1)
+    expect acme.named("serial", "S") == first
+
+    expect acme.upload(acme.west, [programmed("08:00", "C")]).status() == 200
+    acme.expect_state("units/S", "open", 1)
+    expect acme.open_and_settled() == (1, 0)
+    expect_refusal(acme.rule(acme.auditor, "settle", [first]), "history_changed", "histories[0]")
+    second = acme.named("serial", "S")
+    expect acme.rule(acme.auditor, "settle", [second]).int_at("id") == 2
+    expect_refusal(acme.rule(acme.auditor, "settle", [second]), "nothing_to_do", "histories[0]")
+    expect acme.rule(acme.auditor, "reopen", [second]).int_at("id") == 3
+    acme.expect_state("units/S", "open", 3)
+  })
+}
+
+fn Parties.kinds(self, page: Str) -> List<Text> {
+  json.parse(@audit(page).body).at("contradictions").items().map(found => found.at("kind").text())
+}
+
+test "another chip's pass opens a settled chip, which stays open when that's set aside" {
+  with_server(() => {
+    (acme, pass) = (fresh(), passed("11:00", "B"))
+    acme.log([programmed("09:00", "A"), at("10:00", "A", "scrapped"), programmed("10:30", "A")])
+    chip = acme.named("chip", "A")
+    expect acme.rule(acme.auditor, "settle", [chip]).status() == 201
+    acme.expect_state("chips/A", "settled", 1)
+
+    acme.log([pass])
+    acme.expect_state("chips/A", "open", 1)
+    expect acme.kinds("chips/A") == ["passed_after_write_off", "programmed_after_write_off"]
+
+    _ = acme.act_on("set_aside", "east", pass)
+    acme.expect_state("chips/A", "open", 1)
+    expect acme.kinds("chips/A") == ["programmed_after_write_off"]
+    expect_refusal(acme.rule(acme.auditor, "settle", [chip]), "history_changed", "histories[0]")
+  })
+}
+
+test "settling is all or none, and a refusal names the first history at fault" {
+  with_server(() => {
+    (acme, other) = (fresh(), fresh("other"))
+    acme.log(wrong_label())
+    (chip, unit, honest) =
+      (acme.named("chip", "a"), acme.named("serial", "T"), acme.named("chip", "B"))
+    (unknown, stale) = (chip.replace("chip", "serial"), `{"chip":"B","version":"old"}`)
+    for (fault, code) in [
+      (unknown, "not_stored"),
+      (stale, "history_changed"),
+      (honest, "nothing_to_do"),
+    ] {
+      expect_refusal(
+        acme.rule(the_vendor(), "settle", [chip, chip, fault, unknown]),
+        code,
+        "histories[2]",
+      )
+    }
+
+    expect_refusal(acme.rule(acme.auditor, "reopen", [chip]), "nothing_to_do", "histories[0]")
+    expect acme.rule(acme.east, each("settle", "reopen"), [chip]).status() == 403
+    expect acme.rule(other.auditor, "settle", [chip]).status() == 404
+    expect acme.open_and_settled() == (2, 0)
+
+    settled = acme.rule(the_vendor(), "settle", [chip, unit, chip.replace(`"a"`, `"A"`)])
+    expect settled.text_at("by") == "vendor" and settled.int_at("histories.size") == 2
+    expect settled.text_at("histories.0.chip") == "A" and acme.open_and_settled() == (0, 2)
+
+    // With no contradiction left, it has no state.
+    _ = acme.act_on("set_aside", "east", wrong_label()[2])
+    expect not has_field(acme.audit("chips/A"), "state")
+      and not has_field(acme.audit("chips/A"), "ruling")
+    expect acme.open_and_settled() == (0, 0)
+  })
+}
+
+test "a ruling has to name the kind of thing that its action is for" {
+  with_server(() => {
+    acme = fresh()
+    acme.log(wrong_label())
+    chip = acme.named("chip", "A")
+    for histories in [`{"version":"1"}`, `{"chip":"A"}`, chip.replace("\{", `{"serial":"S",`)] {
+      expect acme.rule(acme.auditor, "settle", [histories]).status() == 400
+    }
+
+    for size in [0, 201] {
+      expect acme.rule(acme.auditor, "settle", List.filled(size, chip)).status() == 400
+    }
+
+    for action in ["settle", "set_aside", "forget"] {
+      body = json.object().put("action", action).put("reason", "checked").finish()
+      both = body.replace(
+        "}",
+        ",\"histories\":[{chip}],\"records\":[{of_factory("east", wrong_label()[0])}]}",
+      )
+      for sent in [body, both] {
+        expect the_vendor().post("{acme.path}/rulings", sent).status() == 400
+      }
+    }
+  })
+}

@@ -6,7 +6,7 @@ import server/store
 import ./counts { Counts }
 import ./history { Record }
 import ./ledger { Ledger, Subject }
-import ./rulings { Ruling }
+import ./rulings { Ruling, RulingIndexes }
 import ./terms { Allowance, Terms }
 
 pub const vendor_role = 1
@@ -31,7 +31,8 @@ pub type State {
   pub factories: store.Table<(Text, Text), Factory> = store.Table(),  // by agreement and name
   pub keys: store.Table<Text, AccessKey, store.InMemory, KeyIndexes> = store.Table(),
   pub ledger: Ledger = Ledger(),
-  pub rulings: store.Table<(Text, Int), Ruling> = store.Table(),  // by agreement and id
+  // By agreement and id.
+  pub rulings: store.Table<(Text, Int), Ruling, store.InMemory, RulingIndexes> = store.Table(),
   // How many corrections have been made, and the agreement that the last was for. The rules know a
   // correction by these.
   corrections: Int = 0,
@@ -186,9 +187,12 @@ pub State is saved_state.Stored {
     kept_rulings_are_kept = tx.keeps_rule("a ruling is never changed or removed", rulings_are_kept)
     proved require kept_rulings_are_kept
 
+    own_key = before.keys.get(tx.user_id)
+    is_auditor = tx.role != vendor_role and own_key?.holder == :auditor
     may_rule = rulings.size() <= before.rulings.size() + 1
-      and rulings.all_changes(before.rulings, (_, _, new) => {
-        new?.by == tx.user_id and tx.role == vendor_role
+      and rulings.all_changes(before.rulings, (key, _, new) => {
+        new?.by == tx.user_id
+          and (tx.role == vendor_role or (is_auditor and own_key?.agreement == key.0))
       })
 
     kept_may_rule =
@@ -224,11 +228,7 @@ pub State is saved_state.Stored {
     // A change's own agreement is that of its caller's key, or the one that a correction or a
     // ruling is for.
     is_correction = tx.user_id == "" and corrections != before.corrections
-    own: Text? = if is_correction {
-      corrected_agreement
-    } else {
-      before.keys.get(tx.user_id)?.agreement
-    }
+    own: Text? = if is_correction { corrected_agreement } else { own_key?.agreement }
 
     in_own_agreement = counts_change_only_in(before.ledger, ledger, agreement => {
       agreement == own or after.has_new_ruling(before, agreement)
@@ -240,6 +240,12 @@ pub State is saved_state.Stored {
     kept_in_own_agreement =
       tx.keeps_rule("nobody changes another agreement's counts or flags", in_own_agreement)
     proved require kept_in_own_agreement
+
+    auditor_keeps_counts =
+      not is_auditor or counts_change_only_in(before.ledger, ledger, _ => false)
+    kept_auditor_keeps_counts =
+      tx.keeps_rule("an auditor changes no count or flag", auditor_keeps_counts)
+    proved require kept_auditor_keeps_counts
 
     points_are_kept = not is_correction
       or (ledger.shares.all_changes(

@@ -273,6 +273,8 @@ test "a ruling is never changed or removed" {
 test "a ruling is made alone, and in the name of someone who may rule" {
   rule = "a ruling is made alone, and in the name of someone who may rule"
   expect broken_rule("vendor", state => add_ruling(edit state, "acme")) is none
+  expect broken_rule("auditor", state => add_ruling(edit state, "acme", by: "auditor")) is none
+  expect broken_rule("auditor", state => add_ruling(edit state, "other", by: "auditor")) == rule
   expect broken_rule("vendor", state => add_ruling(edit state, "acme", by: "auditor")) == rule
   for caller in ["east", ""] {
     expect broken_rule(caller, state => add_ruling(edit state, "acme", by: caller)) == rule
@@ -284,8 +286,14 @@ test "a ruling is made alone, and in the name of someone who may rule" {
 }
 
 test "only the vendor's ruling sets a record aside or restores it" {
-  (caller, ruled) =
-    each(("vendor", "acme"), ("vendor", "other"), ("vendor", ""), ("east", ""), ("", ""))
+  (caller, ruled) = each(
+    ("vendor", "acme"),
+    ("vendor", "other"),
+    ("vendor", ""),
+    ("auditor", "acme"),
+    ("east", ""),
+    ("", ""),
+  )
   is_aside = each(false, true)
   broken = rule_that_stops(
     caller,
@@ -321,6 +329,13 @@ test "a ruling changes only its own agreement" {
     forge_something(edit state, changed)
     add_ruling(edit state, "acme")
   }) == rule
+}
+
+test "an auditor changes no count or flag" {
+  expect broken_rule("auditor", state => {
+    forge_something(edit state, "acme")
+    add_ruling(edit state, "acme", by: "auditor")
+  }) == "an auditor changes no count or flag"
 }
 
 fn settle(edit state: State, key: HistoryKey) {
