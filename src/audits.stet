@@ -3,6 +3,7 @@ import error
 import format
 import json { Json }
 import server/http { Request, SignedIn, WithSlashes }
+import server/store
 import server/verbs { Verbs }
 import ./access
 import ./charges { Charge, Work }
@@ -210,7 +211,32 @@ fn show_chip(
 }
 
 type PageSize = Int where 1 <= it <= 200
-data ListPage is http.Query { from: Text = "", limit: PageSize = 50 }
+type StateFilter = open | settled | all
+
+data ListPage is http.Query {
+  from: Text = "",
+  limit: PageSize = 50,
+  state: StateFilter = :open,
+  kind: Kind? = none,
+  factory: Text? = none,
+}
+
+// Whether a history that's flagged passes the filters.
+fn ListPage.keeps(self, ledger: Ledger, agreement: Str, subject: Subject, id: Str) -> Bool {
+  is_settled = ledger.settlements.has((agreement, subject.name, id))
+  if @state == (if is_settled { :open } else { :settled }) { return false }
+  if @kind is some(kind) and not ledger.current_version(agreement, subject, id).kinds.has(kind) {
+    return false
+  }
+
+  factory = @factory else return true
+  history = match subject {
+    :chip => ledger.chip_history(agreement, id)
+    :unit => ledger.unit_history(agreement, id)
+  }
+
+  history.records.any(record => record.factory == factory)
+}
 
 type Life = unit(UnitView) | chip(ChipView)
 Life is Json { tag = :member("type") }
@@ -233,30 +259,50 @@ fn records_needed(ledger: Ledger, agreement: Str, subject: Subject, id: Str) -> 
   }
 }
 
-// How many of the wanted histories can be made from this many records.
-fn histories_within(ledger: Ledger, agreement: Str, wanted: ListPage, max_records: Int) -> Int {
-  flags = ledger.flags.all().under(agreement)
-  page =
-    flags.page<(Subject, Text)>(wanted.from, wanted.limit, ((_, _, id), subject) => (subject, id))
-  var needed = 0
-  for count, (subject, id) in page.items {
-    needed += records_needed(ledger, agreement, subject, id)
-    if needed > max_records { return count }
+// Returns the histories that belong on the page, and the cursor for the flags that it didn't get
+// to. Those that are left out count toward `max_records` too, so there may be none on it. It always
+// gets through one flag, however long that history is.
+fn choose_histories(
+  ledger: Ledger,
+  agreement: Str,
+  wanted: ListPage,
+  max_records: Int,
+) -> store.Page<HistoryKey> {
+  var chosen = List<HistoryKey>(), from = wanted.from, needed = 0
+  loop {
+    step = ledger.flags.all()
+      .under(agreement).page<(Subject, Text)>(from, 1, ((_, _, id), subject) => (subject, id))
+    (subject, id) = step.items.first() else break
+    is_first = needed == 0
+    is_kept = wanted.keeps(ledger, agreement, subject, id)
+    needed += if is_kept {
+      records_needed(ledger, agreement, subject, id)
+    } else {
+      ledger.count_naming(agreement, subject, id)
+    }
+
+    is_full = needed > max_records or (is_kept and chosen.size == wanted.limit)
+    if is_full and not is_first { return store.Page { items: chosen, next: from } }
+    if is_kept { chosen.push((agreement, subject.name, id)) }
+    from = step.next else break
   }
 
-  page.items.size
+  store.Page { items: chosen }
 }
 
-// A page always has room for one history, however long.
 fn contradiction_page(state: State, agreement: Str, wanted: ListPage, max_records: Int) -> Lives {
-  limit = max(histories_within(state.ledger, agreement, wanted, max_records), 1)
-  flags = state.ledger.flags.all().under(agreement)
-  page = flags.page<Life>(wanted.from, limit, ((_, _, id), subject) => match subject {
-    :unit => :unit(unit_view(state, agreement, id, 0))
-    :chip => :chip(chip_view(state, agreement, id, 0))
+  chosen = choose_histories(state.ledger, agreement, wanted, max_records)
+  last = chosen.items.last() else return Lives { histories: [], next: chosen.next }
+
+  // The store ends the page sooner if its histories take too much memory.
+  (flags, keys) = (state.ledger.flags.all().under(agreement).through(last), Set.of(chosen.items))
+  page = flags.page<Life>(wanted.from, wanted.limit, (key, subject) => match subject {
+    _ if not keys.has(key) => none
+    :unit => :unit(unit_view(state, agreement, key.2, 0))
+    :chip => :chip(chip_view(state, agreement, key.2, 0))
   })
 
-  Lives { histories: page.items, next: page.next }
+  Lives { histories: page.items, next: page.next else chosen.next }
 }
 
 fn list_contradictions(

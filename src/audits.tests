@@ -43,6 +43,63 @@ test "pages list each contradiction once, and each has as many as its limits all
   }
 }
 
+// The histories that the ticket's filters keep, in the list's order.
+fn expected_names(wanted: ListPage, state: State, rest: [Record], settled: [Text]) -> List<Text> {
+  kept = model.histories().filter(((subject, id)) => {
+    kinds = model.kinds_of(subject, id, rest)
+    if kinds.is_empty() { return false }
+    shown = if subject is :unit {
+      unit_view(state, "acme", id, 0).history
+    } else {
+      chip_view(state, "acme", id, 0).history
+    }
+
+    (wanted.state is :all or settled.has(id) == (wanted.state is :settled))
+      and (wanted.kind is none or kinds.any(kind => kind == wanted.kind))
+      and (wanted.factory is none
+        or shown.any(it => it.factory == wanted.factory and it.set_aside is none))
+  })
+
+  kept.map(((subject, id)) => "{subject} {id}")
+}
+
+test "filtered pages list each history that's wanted once, however little work each may do" {
+  var rng = random.new(4), empty_pages = 0
+  for _ in 0..2_000 {
+    var log = List<Record>(), settled = List<Text>()
+    for _ in 0..rng.below(14) { log.push_unique(model.draw_record(edit rng)) }
+    aside = log.filter(_ => rng.below(4) == 0)
+    var state = state_with(log)
+    state.ledger.set_aside("acme", sample_prices, aside, 1)
+    for (key, subject) in state.ledger.flags.all().to_list().filter(_ => rng.below(2) == 0) {
+      state.ledger.settle(key, state.ledger.current_version("acme", subject, key.2))
+      settled.push(key.2)
+    }
+
+    var listed = List<Text>()
+    var wanted = ListPage {
+      limit: 1 + rng.below(3),
+      state: [StateFilter.open, :settled, :all][rng.below(3)],
+      kind: Kind.all.get(rng.below(12)),
+      factory: ["east", "west", "north"].get(rng.below(6)),
+    }
+
+    max_records = rng.below(40)
+    loop {
+      page = contradiction_page(state, "acme", wanted, max_records)
+      expect page.histories.size <= wanted.limit
+      listed.extend(page.histories.map(life => life.name()))
+      wanted.from = page.next else break
+      if page.histories.is_empty() { empty_pages += 1 }
+    }
+
+    expect listed == expected_names(wanted, state, log.filter(it => not aside.has(it)), settled)
+  }
+
+  // A page doesn't go on looking for a match once it has done its work.
+  expect empty_pages > 100
+}
+
 test "the work in the histories of chips, and in those of units, adds up to the counts" {
   var rng = random.new(2)
   for _ in 0..1_000 {

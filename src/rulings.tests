@@ -268,6 +268,8 @@ test "a settlement lasts until the history changes, and can't be of an old versi
         .filter(key => key.at("role").text() == "auditor")
         .map(key => key.at("id").text())
       == [settled.text_at("by")]
+    expect acme.listed().is_empty() and acme.listed("state=settled") == ["S"]
+    expect acme.audit("contradictions?state=settled").int_at("histories.0.ruling") == 1
     expect acme.open_and_settled() == (0, 1)
     for factory in ["east", "west"] {
       acme.expect_counts(factory, Counts { new_units: 1, charged_points: 10 })
@@ -372,6 +374,22 @@ test "a ruling has to name the kind of thing that its action is for" {
       for sent in [body, both] {
         expect the_vendor().post("{acme.path}/rulings", sent).status() == 400
       }
+    }
+  })
+}
+
+test "the list is filtered by kind and by factory" {
+  with_server(() => {
+    acme = fresh()
+    acme.log(wrong_label())
+    expect acme.upload(acme.west, [under("U", passed("09:20", "P"))]).status() == 200
+    expect acme.listed("factory=west") == ["P"]
+    expect acme.listed("kind=serial_on_two_chips") == ["T"]
+    expect acme.listed("factory=west&kind=serial_on_two_chips").is_empty()
+    expect acme.listed("factory=east&limit=1") == ["A", "T"]
+    expect acme.listed("factory=north").is_empty()
+    for query in ["kind=wrong", "state=wrong"] {
+      expect acme.audit("contradictions?{query}").status() == 400
     }
   })
 }
