@@ -550,12 +550,14 @@ fn set_up_customer(name: Str) -> Customer {
   log = [programmed(1, serial, "{name}-a", 1), replaced(2, serial, "{name}-a", "{name}-b")]
   expect parties.upload(parties.east, log).status() == 200
   expect parties.upload(parties.west, [programmed(3, serial, "{name}-c", 1)]).status() == 200
-  for (action, record) in [("set_aside", log[0]), ("restore", log[0]), ("set_aside", log[0])] {
-    expect parties.rule(the_vendor(), action, [of_factory("east", record)]).status() == 201
-  }
+  records = log.map(record => of_factory("east", record))
+  expect parties.rule(the_vendor(), "set_aside", records).status() == 201
+  expect parties.rule(the_vendor(), "restore", records[1..]).status() == 201
 
+  expect parties.upload(parties.west, [entry(4, serial, "{name}-d", "test_passed")]).status() == 200
+  histories = [parties.named("serial", serial), parties.named("chip", "{name}-d")]
   for action in ["settle", "reopen"] {
-    expect parties.rule(parties.auditor, action, [parties.named("serial", serial)]).status() == 201
+    expect parties.rule(parties.auditor, action, histories).status() == 201
   }
 
   pages = [

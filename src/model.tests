@@ -186,6 +186,19 @@ pub fn kinds_of(subject: Subject, id: Str, log: [Record]) -> List<Kind> {
   if is_on_two_chips(id, log) { [:serial_on_two_chips] } else { [] }
 }
 
+// What a version follows: where each record that names the history stands, and its
+// kinds of contradiction.
+pub data Facts { stored: Set<Record>, aside: Set<Record>, kinds: List<Kind> }
+
+pub fn facts_of(subject: Subject, id: Str, stored: [Record], aside: [Record]) -> Facts {
+  rest = stored.filter(record => not aside.has(record))
+  Facts {
+    stored: Set.of(naming(subject, id, stored)),
+    aside: Set.of(naming(subject, id, aside)),
+    kinds: kinds_of(subject, id, rest),
+  }
+}
+
 // The first that the unit's replacements say of the chip is that it went in, and by then one that
 // was programmed for the unit has come out.
 fn came_as_spare(chip: Str, serial: Str, log: [Record]) -> Bool {

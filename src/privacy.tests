@@ -2,6 +2,7 @@
 // route, and have to get the same bytes in both, whether they're answered or refused.
 import server/scenarios { Reply }
 import server/two_worlds
+import ./main { of_factory }
 import ./main { Parties, agree, entry, programmed, replaced, the_vendor, vendor_token, with_server }
 
 with scenarios
@@ -65,6 +66,27 @@ test "a customer can't tell that others exist, or what they have stored" {
   })
 }
 
+// The other customer has set aside the same record, and settled the same chip at the same version.
+test "a customer can't tell what has been ruled for another" {
+  set_time_limit(10m)
+  two_worlds.run(with_server, worlds => {
+    (acme, other) = (agree("acme"), agree("acme-two"))
+    log = [entry(1, "S", "A", "test_passed"), entry(1, "S", "B", "test_passed")]
+    for parties in [acme, other] { expect parties.upload(parties.east, log).status() == 200 }
+    chip = acme.named("chip", "A")
+    _ = worlds.secretly(owner: other.auditor, outsiders: [acme.auditor], () => {
+      expect other.rule(the_vendor(), "set_aside", [of_factory("east", log[1])]).status() == 201
+      other.rule(other.auditor, "settle", [chip])
+    })
+
+    for action in ["reopen", "settle"] {
+      for parties in [acme, other] { _ = parties.rule(acme.auditor, action, [chip]) }
+    }
+
+    worlds.also_get(["rulings/2", "contradictions?state=all"].map(page => "{acme.path}/{page}"))
+  })
+}
+
 // If both handle one chip or unit, each one's counts do depend on the other's logs.
 test "a factory can't tell another's allowance, or what it has done with other chips" {
   set_time_limit(5m)
@@ -73,7 +95,8 @@ test "a factory can't tell another's allowance, or what it has done with other c
     _ = worlds.secretly(owner: acme.auditor, outsiders: [acme.west], () => {
       expect the_vendor().put("{acme.path}/factories/east", `{"allowance":5}`).status() == 200
       expect the_vendor().put("{acme.path}/factories/north", `{"allowance":5}`).status() == 201
-      upload_first_log(acme, eventful_log())
+      expect upload_first_log(acme, eventful_log()).status() == 200
+      acme.rule(the_vendor(), "set_aside", [of_factory("east", eventful_log()[3])])
     })
 
     _ = acme.upload(acme.west, [programmed(1, "T", "D", 1), entry(2, "T", "D", "scrapped")])

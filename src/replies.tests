@@ -1,11 +1,15 @@
 // Compares what the real server tells factories and auditors with the model in model.tests, as logs
-// arrive, terms change, the power fails and the server starts on an earlier release's data.
+// arrive, rulings are made, terms change, the power fails and the server starts on an earlier
+// release's data.
 import json
 import random
 import server/scenarios { TestClient, power_loss, start }
 import ./history { Record }
-import ./main { Parties, agree, restart_on_old_data, the_vendor, with_upgradable_server }
-import ./model { chips, factories, level_of, serials }
+import ./ledger { Subject }
+import ./main {
+  Parties, agree, of_factory, restart_on_old_data, the_vendor, with_upgradable_server,
+}
+import ./model { Facts, factories, level_of }
 import ./terms { Prices }
 
 with scenarios
@@ -19,6 +23,22 @@ data Customer {
   percent_hundredths: Int = 5_000,
   allowances: List<Int> = [1000, 1000],
   log: List<Record> = [],
+  aside: List<Record> = [],
+  // How each history that's settled stood then.
+  settled: Map<(Subject, Text), Facts> = Map(),
+  rulings: Int = 0,
+}
+
+fn Customer.counted(self) -> List<Record> { @log.filter(record => not @aside.has(record)) }
+
+fn Customer.facts(self, subject: Subject, id: Str) -> Facts {
+  model.facts_of(subject, id, @log, @aside)
+}
+
+fn Customer.open_changed_histories(edit self) {
+  for ((subject, id), facts) in @settled.map((history, facts) => (history, facts)) {
+    if facts != @facts(subject, id) { _ = @settled.swap_remove((subject, id)) }
+  }
 }
 
 fn terms_json(prices: [Int], hundredths: Int) -> Text {
@@ -77,6 +97,39 @@ fn Customer.upload(edit self, edit rng: random.Rng) {
   expect reply.int_at("repeated") == batch.size - (@log.size - known)
 }
 
+// It names one or two records, and is refused if either is already as it asks.
+fn Customer.rule_on_records(edit self, edit rng: random.Rng) {
+  if @log.is_empty() { return }
+  records = List.filled_by(1 + rng.below(2), _ => @log[rng.below(@log.size)])
+  is_restore = @aside.has(records[0])
+  entries = records.map(it => of_factory(it.factory, entry_json(it, rng.below(2) == 0)))
+  reply = @parties.rule(the_vendor(), if is_restore { "restore" } else { "set_aside" }, entries)
+  if records.any(record => @aside.has(record) != is_restore) {
+    expect reply.text_at("error") == "nothing_to_do"
+    return
+  }
+
+  @rulings += 1
+  expect reply.int_at("id") == @rulings
+  @aside.retain(record => not records.has(record))
+  if not is_restore { @aside.extend(Set.of(records).keys()) }
+}
+
+fn Customer.settle_or_reopen(edit self, edit rng: random.Rng) {
+  flagged = model.histories().filter(((subject, id)) => not @facts(subject, id).kinds.is_empty())
+  (subject, id) = rng.choice(flagged) else return
+  action = if @settled.swap_remove((subject, id)) is none {
+    @settled[(subject, id)] = @facts(subject, id)
+    "settle"
+  } else {
+    "reopen"
+  }
+
+  named = @parties.named(if subject is :unit { "serial" } else { "chip" }, id)
+  @rulings += 1
+  expect @parties.rule(@parties.auditor, action, [named]).int_at("id") == @rulings
+}
+
 fn Customer.change_terms(edit self, edit rng: random.Rng) {
   if rng.below(2) == 0 { @levels = @prices.size }
   @percent_hundredths = [0, 250, 3_333, 5_000, 10_000][rng.below(5)]
@@ -95,7 +148,7 @@ fn Customer.change_allowance(edit self, edit rng: random.Rng) {
 // Credit and room are counted out a point and a unit at a time, with no division to get wrong.
 fn Customer.expected_report(self, index: Size) -> Text {
   (factory, allowance) = (factories[index], @allowances[index])
-  counts = model.expected_counts(factory, @log, @prices)
+  counts = model.expected_counts(factory, @counted(), @prices)
   var credit = 0, may_build = List<Text>()
   while credit < counts.failed_points
       and (credit + 1) * 10_000 <= counts.charged_points * @percent_hundredths {
@@ -115,7 +168,7 @@ fn Customer.expected_report(self, index: Size) -> Text {
     .put("factory", factory)
     .put("allowance", allowance)
     .put("records", @log.count(record => record.factory == factory))
-    .put("records_set_aside", 0)
+    .put("records_set_aside", @aside.count(record => record.factory == factory))
     .put("counts", counts)
     .put("credited_points", credit)
     .put("remaining_points", remaining)
@@ -123,18 +176,14 @@ fn Customer.expected_report(self, index: Size) -> Text {
     .finish()
 }
 
-fn Customer.expected_contradictions(self) -> List<Text> {
-  var expected =
-    chips.flat_map(chip => model.expected_kinds(chip, @log).map(kind => "{chip} {kind}"))
-  for serial in serials {
-    if model.is_on_two_chips(serial, @log) { expected.push("{serial} serial_on_two_chips") }
-  }
-
-  expected
+fn Customer.expected_contradictions(self, is_settled: Bool) -> List<Text> {
+  model.histories()
+    .filter(history => @settled.has(history) == is_settled)
+    .flat_map(((subject, id)) => @facts(subject, id).kinds.map(kind => "{id} {kind}"))
 }
 
-fn Customer.listed_contradictions(self) -> List<Text> {
-  reply = @parties.auditor.get("{@parties.path}/contradictions")
+fn Customer.listed_contradictions(self, query: Str) -> List<Text> {
+  reply = @parties.auditor.get("{@parties.path}/contradictions{query}")
   var listed = List<Text>()
   for life in json.parse(reply.body).at("histories").items() {
     id = life.at(if life.at("type").text() == "unit" { "serial" } else { "chip" }).text()
@@ -160,7 +209,11 @@ fn Customer.expect_replies(self) {
         + overview.int_at("factories.1.counts.{total.name}")
   }
 
-  expect @listed_contradictions() == @expected_contradictions()
+  expect @listed_contradictions("") == @expected_contradictions(is_settled: false)
+  expect @listed_contradictions("?state=settled") == @expected_contradictions(is_settled: true)
+  flagged = model.histories().count(((subject, id)) => not @facts(subject, id).kinds.is_empty())
+  expect overview.int_at("open_contradictions") == flagged - @settled.size
+  expect overview.int_at("settled_contradictions") == @settled.size
 }
 
 test "whatever happens between uploads, factories and auditors are told what the model says" (
@@ -170,9 +223,9 @@ test "whatever happens between uploads, factories and auditors are told what the
   with_upgradable_server(() => {
     var rng = random.new(seed)
     var customers = [new_customer("acme", edit rng), new_customer("acme-two", edit rng)]
-    for _ in 0..24 {
+    for _ in 0..36 {
       edit customer = customers[rng.below(2)]
-      match rng.below(9) {
+      match rng.below(14) {
         0 => customer.change_terms(edit rng)
         1 => customer.change_allowance(edit rng)
         2 => {
@@ -180,9 +233,12 @@ test "whatever happens between uploads, factories and auditors are told what the
           start(["OLD_DATA=none"])
         }
         3 => restart_on_old_data(if rng.below(3) == 0 { "right" } else { "wrong" })
+        4 | 5 => customer.rule_on_records(edit rng)
+        6 | 7 | 8 => customer.settle_or_reopen(edit rng)
         else => customer.upload(edit rng)
       }
 
+      customer.open_changed_histories()
       for each_customer in customers { each_customer.expect_replies() }
     }
   })

@@ -1,5 +1,6 @@
 // Rulings, as the real server takes them, with the replies that the owner expects.
 import json
+import tasks
 import server/scenarios { Reply, TestClient, kill, start }
 import ./counts { Counts }
 import ./main { Parties, of_factory, the_vendor, with_server }
@@ -391,5 +392,47 @@ test "the list is filtered by kind and by factory" {
     for query in ["kind=wrong", "state=wrong"] {
       expect acme.audit("contradictions?{query}").status() == 400
     }
+  })
+}
+
+test "a settlement that races with a new record never hides it" {
+  with_server(() => {
+    acme = fresh()
+    acme.log([programmed("09:00", "A"), programmed("10:00", "B")])
+    unit = acme.named("serial", "S")
+    (settled, uploaded) = simulate(
+      only: [],
+      () => tasks.all(
+        () => acme.rule(acme.auditor, "settle", [unit]),
+        () => acme.upload(acme.west, [programmed("11:00", "C")]),
+      ),
+    )
+    expect uploaded.status() == 200 and acme.listed() == ["S"]
+    if settled.status() != 201 { expect_refusal(settled, "history_changed", "histories[0]") }
+  })
+}
+
+// The vendor sends one ruling twice, while a station sends its log again.
+fn Parties.set_aside_together(self, log: [Text]) -> List<Reply> {
+  mistakes = log[1..3].map(entry => of_factory("east", entry))
+  tasks.map_index(3, i => match i {
+    0 => @upload(@east, log)
+    else => @rule(the_vendor(), "set_aside", mistakes)
+  })
+}
+
+test "whatever fails, a ruling is kept whole if it was acknowledged, and is made only once" {
+  with_server(() => {
+    acme = fresh()
+    acme.log(wrong_label())
+    replies = simulate(() => acme.set_aside_together(wrong_label()))
+    (made, east) = (acme.audit("rulings").int_at("rulings.size"), acme.audit("factories/east"))
+    expect replies.count(reply => reply.end is :status(201)) <= made <= 1
+    expect east.int_at("records") == 4 and east.int_at("records_set_aside") == 2 * made
+    expect east.int_at("counts.charged_points") == 20 - 10 * made
+
+    again = acme.set_aside_together(wrong_label())
+    expect again.count(reply => reply.status() == 201) == 1 - made
+    acme.expect_counts("east", Counts { new_units: 1, charged_points: 10 })
   })
 }

@@ -1,19 +1,6 @@
 import random
-import ./model
+import ./model { Facts, facts_of }
 import ./samples { logged, sample_prices }
-
-// What the ticket says a version follows: where each record that names the history stands, and its
-// kinds of contradiction.
-data Facts { stored: Set<Record>, aside: Set<Record>, kinds: List<Kind> }
-
-fn facts_of(subject: Subject, id: Str, stored: [Record], aside: [Record]) -> Facts {
-  rest = stored.filter(record => not aside.has(record))
-  Facts {
-    stored: Set.of(model.naming(subject, id, stored)),
-    aside: Set.of(model.naming(subject, id, aside)),
-    kinds: model.kinds_of(subject, id, rest),
-  }
-}
 
 // There are few records, so that the same ones keep going out and coming back.
 test "a history gets a new version, and opens, just when its records or kinds change" {
