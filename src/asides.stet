@@ -92,6 +92,8 @@ fn Ledger.count_out(edit self, agreement: Str, prices: Prices, gone: [Record]) {
     @recount(agreement, chip, history, prices)
 
     if named.has(chip) {
+      @clear_unused_shares(agreement, chip, history)
+
       // Without its first programming, it may be a spare for a unit that no record here names.
       if @spares.get((agreement, chip)) is some(serial) { serials.add(serial) }
     } else if failures.fate(chip, history) is not :revived(_, _) {
@@ -100,6 +102,15 @@ fn Ledger.count_out(edit self, agreement: Str, prices: Prices, gone: [Record]) {
   }
 
   for serial in serials { @judge_unit(agreement, serial) }
+}
+
+// A factory pays nothing for a chip once all of its programmings of it are set aside.
+fn Ledger.clear_unused_shares(edit self, agreement: Str, chip: Str, history: History) {
+  programmings = history.records.filter(record => record.event is :programmed(_))
+  payers = Set.of(programmings.map(record => record.factory))
+  for (_, _, factory) in @shares.all().under((agreement, chip)).keys() {
+    if not payers.has(factory) { @set_share(agreement, chip, factory, Counts {}) }
+  }
 }
 
 // Returns the chips that have a scrap which one of these records disproved, and no other pass of

@@ -345,14 +345,11 @@ fn Ledger.reclassify(edit self, agreement: Str, chip: Str, is_replacement: Bool)
 // this keeps the stored answer.
 fn Ledger.recount(edit self, agreement: Str, chip: Str, history: History, prices: Prices) {
   is_replacement = @is_replacement(agreement, chip)
-  owed = counts.by_factory(chip, history, prices, is_replacement)
 
-  // A share is left over once all of its factory's programmings of the chip are set aside.
-  for (_, _, factory) in @shares.all().under((agreement, chip)).keys() {
-    if not owed.has(factory) { @set_share(agreement, chip, factory, Counts {}) }
+  // A factory that has programmed a chip has a share in it. Only `count_out` can leave one over.
+  for factory, now in counts.by_factory(chip, history, prices, is_replacement) {
+    @set_share(agreement, chip, factory, now)
   }
-
-  for factory, now in owed { @set_share(agreement, chip, factory, now) }
 }
 
 // Whatever else its history has, a revived chip is flagged, costs what it did, and isn't a failure.

@@ -171,13 +171,14 @@ pub State is saved_state.Stored {
     kept_records_are_kept = tx.keeps_rule("a record is never changed or removed", records_are_kept)
     proved require kept_records_are_kept
 
+    own_key = before.keys.get(tx.user_id)
     in_own_name = ledger.records.all_changes(before.ledger.records, (place, _, new) => {
       record = new else return true
-      is_restored = before.ledger.asides.has(place) and not ledger.asides.has(place)
-      if is_restored { return true }
-      before.keys.get(tx.user_id) is some(key)
-        and key.agreement == place.0
-        and key.holder == :factory(record.factory)
+      is_own =
+        own_key is some(key) and key.agreement == place.0 and key.holder == :factory(record.factory)
+
+      // One that's restored was logged earlier.
+      is_own or (before.ledger.asides.has(place) and not ledger.asides.has(place))
     })
 
     kept_in_own_name = tx.keeps_rule("a factory logs only in its own name", in_own_name)
@@ -187,7 +188,6 @@ pub State is saved_state.Stored {
     kept_rulings_are_kept = tx.keeps_rule("a ruling is never changed or removed", rulings_are_kept)
     proved require kept_rulings_are_kept
 
-    own_key = before.keys.get(tx.user_id)
     is_auditor = tx.role != vendor_role and own_key?.holder == :auditor
     may_rule = rulings.size() <= before.rulings.size() + 1
       and rulings.all_changes(before.rulings, (key, _, new) => {
