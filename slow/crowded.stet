@@ -1,7 +1,9 @@
 // Runs the built server on units that have had many chips, each with the longest history allowed.
 // That's two million records. README.md says how to run it.
 import exec
-import ../test/driver { Counts, Lives, entry, expect_counts, longest_history, upload }
+import ../test/driver {
+  Counts, count_listed, entry, expect_counts, longest_history, rule_on_records, upload,
+}
 
 const chips = 200
 const shared_units = 60
@@ -19,18 +21,21 @@ fn main() {
 
   // One pass takes away the credit of every chip.
   expect_counts(vendor, Counts { new_units: chips, reprogrammings: 0, failed_chips: chips })
-  upload(factory, [entry(longest_history, "test_passed", "SHARED0", "ANOTHER")])
+  pass = entry(longest_history, "test_passed", "SHARED0", "ANOTHER")
+  upload(factory, [pass])
   expect_counts(vendor, Counts { new_units: chips, reprogrammings: 0, failed_chips: 0 })
 
   // Each of those chips and shared units is contradictory, and so is the chip that passed.
-  var listed = 0, from = ""
-  loop {
-    page = vendor.get_json<Lives>("/agreements/acme/contradictions?from={from}")
-    listed += page.histories.size
-    from = page.next else break
-  }
-
+  listed = count_listed(vendor, "open")
   if listed != chips + shared_units + 1 { panic("{listed} histories were listed") }
+  if count_listed(vendor, "all", "west") != 0 { panic("west has no records") }
+
+  // Setting the pass aside would read all of their histories at once. NOTES.md has this way round.
+  scraps = List.filled_by(chips, chip => entry(0, "scrapped", "SHARED0", "C{chip}"))
+  for part in scraps.chunks(5) { rule_on_records(vendor, "set_aside", part) }
+  rule_on_records(vendor, "set_aside", [pass])
+  for part in scraps.chunks(5) { rule_on_records(vendor, "restore", part) }
+  expect_counts(vendor, Counts { new_units: chips, reprogrammings: 0, failed_chips: chips })
 
   if exec.stop(server, :term, 10s) is not :exited(0) { panic("the server didn't stop cleanly") }
 }

@@ -1,11 +1,13 @@
 // What the scripts use to drive the built server. Its path is in PROGRAM, and its address in URL.
 import exec
+import format
 import json { Json }
 import settings
 import web
 
 pub const largest_upload = 2_000
 pub const longest_history = 10_000
+pub const largest_ruling = 200
 const vendor_token: Str = "the-token-of-the-vendor"
 
 pub data Entry {
@@ -23,7 +25,7 @@ data Receipt is Json { added: Int }
 data Issued is Json { token: Text }
 pub data Counts { new_units: Int, reprogrammings: Int, failed_chips: Int }
 data Report is Json { counts: Counts }
-pub data Life is Json { history_size: Int }
+pub data Life is Json { history_size: Int, version: Text }
 pub data Contradiction { kind: Text }
 pub data Unit is Json { chip: Text, contradictions: List<Contradiction> }
 pub data Lives is Json { histories: List<Life>, next: Text? }
@@ -64,6 +66,53 @@ pub fn upload(factory: web.Client, log: [Entry]) {
   for records in log.chunks(largest_upload) {
     receipt = factory.post_json<Receipt>("/agreements/acme/logs", json.encode(Upload { records }))
     if receipt.added != records.size { panic("some records weren't added") }
+  }
+}
+
+data NamedRecord { factory: Text, entry: format.Flat<Entry> }
+pub data NamedChip { chip: Text, version: Text }
+
+data Ruling is Json {
+  action: Text,
+  reason: Text,
+  records: List<NamedRecord>? = none,
+  histories: List<NamedChip>? = none,
+}
+
+data Ruled is Json { id: Int }
+
+fn rule(vendor: web.Client, ruling: Ruling) {
+  _ = vendor.post_json<Ruled>("/agreements/acme/rulings", json.encode(ruling))
+}
+
+fn longest_reason() -> Text { "r".repeat(1_000) }
+
+pub fn rule_on_records(vendor: web.Client, action: Str, log: [Entry]) {
+  for part in log.chunks(largest_ruling) {
+    records = part.map(it => NamedRecord { factory: "east", entry: format.Flat(it) })
+    rule(vendor, Ruling { action, reason: longest_reason(), records })
+  }
+}
+
+pub fn settle_chips(vendor: web.Client, chips: [Text]) {
+  var histories = List<NamedChip>()
+  for chip in chips.map(it => longest(it)) {
+    version = vendor.get_json<Life>("/agreements/acme/chips/{chip}").version
+    histories.push(NamedChip { chip, version })
+  }
+
+  rule(vendor, Ruling { action: "settle", reason: longest_reason(), histories })
+}
+
+// How many histories are on all of the list's pages.
+pub fn count_listed(vendor: web.Client, state: Str, factory: Str = "") -> Int {
+  var listed = 0, from = ""
+  loop {
+    page = vendor.get_json<Lives>(
+      "/agreements/acme/contradictions?state={state}&factory={factory}&from={from}"
+    )
+    listed += page.histories.size
+    from = page.next else return listed
   }
 }
 

@@ -1,7 +1,8 @@
-// Runs the built server on the largest upload and the longest histories that it allows, and kills
-// it. It's started in an empty folder.
+// Runs the built server on the largest upload and ruling and the longest histories that it allows,
+// and kills it. It's started in an empty folder.
 import exec
 import ./driver { Counts, Life, Lives, Unit, entry, expect_counts, expect_refusal, upload }
+import ./driver { count_listed, largest_ruling, rule_on_records, settle_chips }
 import ./driver { largest_upload, longest, longest_history, replacement, start }
 
 fn main() {
@@ -9,7 +10,8 @@ fn main() {
   (vendor, factory) = driver.agree()
 
   // A station that's stuck on one chip's identifier.
-  upload(factory, List.filled_by(longest_history, i => entry(i, "programmed", "S{i}", "-STUCK")))
+  stuck = List.filled_by(longest_history, i => entry(i, "programmed", "S{i}", "-STUCK"))
+  upload(factory, stuck)
   expect_refusal(factory, [entry(0, "programmed", "ONE-MORE", "-STUCK")], 409)
   expect_refusal(factory, List.filled(largest_upload + 1, entry(0, "scrapped", "U", "V")), 400)
   expect_counts(vendor, Counts {
@@ -42,6 +44,20 @@ fn main() {
       or listed[0].history_size != longest_history {
     panic("a history is missing")
   }
+
+  // The largest settlement, and then a ruling that gives all of those chips their credit back.
+  settle_chips(vendor, List.filled_by(largest_ruling, i => "C{i}"))
+  if count_listed(vendor, "settled") != largest_ruling { panic("some histories weren't settled") }
+  rule_on_records(vendor, "set_aside", [entry(2, "test_passed", "SHARED", "C0")])
+  expect_counts(vendor, with_failures)
+  rule_on_records(vendor, "restore", [entry(2, "test_passed", "SHARED", "C0")])
+  if count_listed(vendor, "settled") != 0 { panic("some histories weren't opened") }
+
+  // The longest history is all set aside, by the largest rulings. It's still at its limit.
+  rule_on_records(vendor, "set_aside", stuck)
+  expect_counts(vendor, Counts { new_units: scrapped, reprogrammings: 0, failed_chips: 0 })
+  expect_refusal(factory, [entry(0, "programmed", "ONE-MORE", "-STUCK")], 409)
+  rule_on_records(vendor, "restore", stuck)
 
   // The longest line of replacements, all at one instant, with only its last chip alive.
   steps = longest_history - 1
