@@ -67,10 +67,19 @@ pub fn logging_factory(state: State, caller_id: Str, agreement: Str) -> Text {
 }
 
 // Setting a record aside or restoring it can move points, so that's only for the vendor.
+pub spec fn may_rule(
+  state: State,
+  caller_id: Str,
+  role: Int,
+  agreement: Str,
+  action: Action,
+) -> Bool {
+  role == vendor_role
+    or (action is :settle | :reopen and holds_key(state, caller_id, agreement, :auditor))
+}
+
 pub fn permit_ruling(state: State, caller_id: Str, role: Int, agreement: Str, action: Action) {
-  claim succeeds
-    == (role == vendor_role
-      or (action is :settle | :reopen and holds_key(state, caller_id, agreement, :auditor)))
+  claim succeeds == may_rule(state, caller_id, role, agreement, action)
 
   if role == vendor_role { return }
   if holder_in(state, caller_id, agreement) is not :auditor {

@@ -12,7 +12,7 @@ pub data AsideIndexes { history: store.Index<HistoryKey> }
 
 pub AsideIndexes is store.Indexes<RecordKey, Aside> {
   fn add_keys(edit self, key: RecordKey, aside: Aside) {
-    for named in histories_naming(key.0, aside.record) { @history.add(named) }
+    for_histories_naming(key.0, aside.record, named => @history.add(named))
   }
 }
 
@@ -21,65 +21,84 @@ pub fn Ledger.asides_of(self, agreement: Str, subject: Subject, id: Str) -> List
   @asides.all_with_key(it => it.history, (agreement, subject.name, id)).values()
 }
 
-fn Ledger.asides_under(self, agreement: Str, chip: Str) -> List<Record> {
-  @asides.all().under((agreement, chip)).values().map(aside => aside.record)
-}
+// Where each of these records is stored, in either table. It leaves out those that aren't stored.
+pub fn Ledger.keys_of(self, agreement: Str, records: [Record]) -> Map<Record, RecordKey> {
+  claim every _, key in result { key.0 == agreement }
 
-pub type Standing = counted | set_aside
-
-// Leaves out those of the records that aren't stored.
-pub fn Ledger.standings(self, agreement: Str, records: [Record]) -> Map<Record, Standing> {
   wanted = Set.of(records)
-  var found = Map<Record, Standing>()
+  var keys = Map<Record, RecordKey>()
   for chip in Set.of(records.map(record => record.chip)) {
-    for record in @records_of_chip(agreement, chip) {
-      if wanted.has(record) { found[record] = :counted }
+    for ((_, _, place), record) in @records.all().under((agreement, chip)).to_list() {
+      if wanted.has(record) { keys[record] = (agreement, chip, place) }
     }
 
-    for record in @asides_under(agreement, chip) {
-      if wanted.has(record) { found[record] = :set_aside }
+    for ((_, _, place), aside) in @asides.all().under((agreement, chip)).to_list() {
+      if wanted.has(aside.record) { keys[aside.record] = (agreement, chip, place) }
     }
   }
 
-  found
+  keys
 }
 
 // Sets aside those of the records that are stored, and aren't set aside yet.
 pub fn Ledger.set_aside(edit self, agreement: Str, prices: Prices, records: [Record], ruling: Int) {
-  wanted = Set.of(records)
-  var moved = List<Record>()
-  for chip in Set.of(records.map(record => record.chip)) {
-    for key in @records.all().under((agreement, chip)).keys() {
-      record = @records.get(key) else panic("a record has gone")
-      if not wanted.has(record) { continue }
-      @records.remove(key)
-      @asides.insert(key, Aside { record, ruling })
-      @edit_account(agreement, record.factory, account => account.records_set_aside += 1)
-      for named in histories_naming(agreement, record) { @revise(named) }
-      moved.push(record)
-    }
+  gone = @move_aside(agreement, records, ruling)
+  for record in gone {
+    @edit_account(agreement, record.factory, account => account.records_set_aside += 1)
   }
 
-  @count_out(agreement, prices, moved)
+  @count_out(agreement, prices, gone)
 }
 
 // Restores those of the records that are set aside. That's then just like uploading them late.
 pub fn Ledger.restore(edit self, agreement: Str, prices: Prices, records: [Record]) {
-  wanted = Set.of(records)
-  var moved = List<Record>()
-  for chip in Set.of(records.map(record => record.chip)) {
-    for key in @asides.all().under((agreement, chip)).keys() {
-      record = @asides.get(key)?.record else panic("a record has gone")
-      if not wanted.has(record) { continue }
-      @asides.remove(key)
-      @records.insert(key, record)
-      @edit_account(agreement, record.factory, account => account.records_set_aside -= 1)
-      for named in histories_naming(agreement, record) { @revise(named) }
-      moved.push(record)
-    }
+  restored = @move_back(agreement, records)
+  for record in restored {
+    @edit_account(agreement, record.factory, account => account.records_set_aside -= 1)
   }
 
-  @count_in(agreement, prices, moved)
+  @count_in(agreement, prices, restored)
+}
+
+// This and `move_back` return the records that they moved.
+fn Ledger.move_aside(edit self, agreement: Str, records: [Record], ruling: Int) -> List<Record> {
+  claim has_only_set_aside(old self, self, agreement)
+  claim @has_only_opened(old self, agreement) and @hides_nothing(old self)
+
+  var moved = List<Record>()
+  for _, key in @keys_of(agreement, records) {
+    invariant has_only_set_aside(old self, self, agreement)
+    invariant @has_only_opened(old self, agreement)
+    invariant @hides_nothing(old self)
+
+    record = @records.get(key) else continue
+    for_histories_naming(agreement, record, named => @revise(named))
+    @records.remove(key)
+    @asides.insert(key, Aside { record, ruling })
+    moved.push(record)
+  }
+
+  moved
+}
+
+fn Ledger.move_back(edit self, agreement: Str, records: [Record]) -> List<Record> {
+  claim has_only_set_aside(self, old self, agreement)
+  claim @has_only_opened(old self, agreement) and @hides_nothing(old self)
+
+  var moved = List<Record>()
+  for _, key in @keys_of(agreement, records) {
+    invariant has_only_set_aside(self, old self, agreement)
+    invariant @has_only_opened(old self, agreement)
+    invariant @hides_nothing(old self)
+
+    record = @asides.get(key)?.record else continue
+    for_histories_naming(agreement, record, named => @revise(named))
+    @asides.remove(key)
+    @records.insert(key, record)
+    moved.push(record)
+  }
+
+  moved
 }
 
 // Brings the counts and flags up to date with these records' having been set aside.

@@ -5,7 +5,7 @@
 // bears on chips that it doesn't name. A pass revives those that were scrapped in its unit, and a
 // programming or a replacement can change which of the unit's spares is the new unit. There may be
 // thousands, so their histories aren't read.
-part asides, settlements
+part asides, edits, settlements
 
 import server/store
 import ./charges
@@ -53,13 +53,10 @@ pub type Subject = chip | unit
 // An agreement, a subject's name, and the chip or the serial number.
 pub type HistoryKey = (Text, Text, Text)
 
-pub fn histories_naming(agreement: Str, record: Record) -> List<HistoryKey> {
-  var keys: List<HistoryKey> = [
-    (agreement, Subject.unit.name, record.serial),
-    (agreement, Subject.chip.name, record.chip),
-  ]
-  if record.removed_chip() is some(chip) { keys.push((agreement, Subject.chip.name, chip)) }
-  keys
+fn for_histories_naming(agreement: Str, record: Record, visit: fn(HistoryKey)) {
+  visit((agreement, Subject.unit.name, record.serial))
+  visit((agreement, Subject.chip.name, record.chip))
+  if record.event is :replaced(removed) { visit((agreement, Subject.chip.name, removed)) }
 }
 
 pub type Ledger {
@@ -252,12 +249,12 @@ fn Ledger.keep_new(edit self, agreement: Str, records: [Record]) -> List<Record>
   var added = List<Record>()
   for chip, arrivals in records.group_by(record => record.chip) {
     var known = Set.of(@records_of_chip(agreement, chip))
-    known.extend(@asides_under(agreement, chip))
+    for row in @asides.all().under((agreement, chip)) { known.add(row.value().record) }
     for record in arrivals {
       if known.has(record) { continue }
       @records.insert((agreement, chip, known.size), record)
       @edit_account(agreement, record.factory, account => account.records += 1)
-      for named in histories_naming(agreement, record) { @reopen(named) }
+      for_histories_naming(agreement, record, named => @reopen(named))
       known.add(record)
       added.push(record)
     }

@@ -3,12 +3,13 @@ import error
 import format
 import json { Json }
 import server/http { Request, Response, SignedIn }
+import server/saved_state { Tx }
 import server/store
 import server/verbs { Verbs }
 import ./access
 import ./audits { RecordView }
 import ./history { Record }
-import ./ledger { HistoryKey, HistoryState, Ledger, Standing, Subject, Version }
+import ./ledger { HistoryKey, Ledger, Subject, Version }
 import ./names { Marking, usual_spelling }
 import ./state { database, State }
 import ./uploads { LogEntry }
@@ -31,8 +32,8 @@ pub data NamedHistory { subject: Subject, id: Text, version: Text }
 pub data Ruling {
   action: Action,
   reason: Text,
-  records: List<Record> = [],
-  histories: List<NamedHistory> = [],
+  records: List<Record>,
+  histories: List<NamedHistory>,
   at: Moment,
   by: Text,
 }
@@ -67,41 +68,75 @@ data NewRuling is Json {
   histories: HistoryEntries?,
 }
 
+// The proof of `State.rules` needs each action to have a write of its own, and each ruling to be
+// saved before it takes effect.
 fn make_ruling(
   caller: SignedIn<Text>,
   request: Request,
   agreement: Str,
   sent: NewRuling,
 ) -> Response {
-  database.write(request, caller, (state, tx) => {
-    access.permit_ruling(state, tx.user_id, tx.role, agreement, sent.action)
-    prices = state.terms(agreement).prices
-    id = state.rulings.count_under(agreement) + 1
-    var ruling = Ruling { action: sent.action, reason: sent.reason, at: tx.now, by: tx.user_id }
-    match sent.action {
-      :set_aside => {
-        ruling.records = checked_records(state.ledger, agreement, sent.named_records(), :set_aside)
-        state.ledger.set_aside(agreement, prices, ruling.records, id)
-      }
-      :restore => {
-        ruling.records = checked_records(state.ledger, agreement, sent.named_records(), :counted)
-        state.ledger.restore(agreement, prices, ruling.records)
-      }
-      :settle => {
-        versions = checked_histories(state.ledger, agreement, sent.named_histories(), :settled)
-        for named, version in versions { state.ledger.settle(named.key(agreement), version) }
-        ruling.histories = versions.keys()
-      }
-      :reopen => {
-        ruling.histories =
-          checked_histories(state.ledger, agreement, sent.named_histories(), :open).keys()
-        for named in ruling.histories { state.ledger.reopen(named.key(agreement)) }
-      }
-    }
+  match sent.action {
+    :set_aside => database.write(request, caller, (state, tx) => {
+      Accepted { id, ruling, .. } = accept(edit state, tx, agreement, sent)
+      state.ledger.set_aside(agreement, state.terms(agreement).prices, ruling.records, id)
+      http.json_of(201, ruling_view(id, ruling))
+    })
+    :restore => database.write(request, caller, (state, tx) => {
+      Accepted { id, ruling, .. } = accept(edit state, tx, agreement, sent)
+      state.ledger.restore(agreement, state.terms(agreement).prices, ruling.records)
+      http.json_of(201, ruling_view(id, ruling))
+    })
+    :settle => database.write(request, caller, (state, tx) => {
+      Accepted { id, ruling, versions } = accept(edit state, tx, agreement, sent)
+      for named, version in versions { state.ledger.settle(named.key(agreement), version) }
+      http.json_of(201, ruling_view(id, ruling))
+    })
+    :reopen => database.write(request, caller, (state, tx) => {
+      Accepted { id, ruling, .. } = accept(edit state, tx, agreement, sent)
+      for named in ruling.histories { state.ledger.reopen(named.key(agreement)) }
+      http.json_of(201, ruling_view(id, ruling))
+    })
+  }
+}
 
-    state.rulings.insert((agreement, id), ruling)
-    http.json_of(201, ruling_view(id, ruling))
-  })
+data Accepted { id: Int, ruling: Ruling, versions: Map<NamedHistory, Version> }
+
+// Saves the ruling, unless it has to be refused.
+fn accept(edit state: State, tx: Tx, agreement: Str, sent: NewRuling) -> Accepted {
+  claim if succeeds {
+    state.rulings.differs_only_at(old state.rulings, (agreement, result.id))
+      and (old state).rulings.row((agreement, result.id)) is none
+      and state.rulings.row((agreement, result.id))?.by == tx.user_id
+      and state.rulings.size() > (old state).rulings.size()
+      and state.ruled_agreement == agreement
+      and access.may_rule(state, tx.user_id, tx.role, agreement, sent.action)
+  }
+
+  action = sent.action
+  access.permit_ruling(state, tx.user_id, tx.role, agreement, action)
+  state.require_agreement(agreement)
+  var records = List<Record>(), versions = Map<NamedHistory, Version>()
+  match action {
+    :set_aside | :restore =>
+      records = checked_records(state.ledger, agreement, action, sent.named_records())
+    :settle | :reopen =>
+      versions = checked_histories(state.ledger, agreement, action, sent.named_histories())
+  }
+
+  id = state.rulings.count_under(agreement) + 1
+  ruling = Ruling {
+    action,
+    reason: sent.reason,
+    records,
+    histories: versions.keys(),
+    at: tx.now,
+    by: tx.user_id,
+  }
+
+  state.rulings.insert((agreement, id), ruling)
+  state.ruled_agreement = agreement
+  Accepted { id, ruling, versions }
 }
 
 fn NewRuling.named_records(self) -> List<Record> {
@@ -147,30 +182,30 @@ fn Refusal.at(self, field: Str) -> error.Error {
   error.with_field(error.conflict(@message, code: @code), field)
 }
 
-// Fails unless each record is stored, and doesn't yet stand as it's wanted to. Returns each once.
+// Fails unless each record is stored, and isn't already as the action asks. Returns each once.
 fn checked_records(
   ledger: Ledger,
   agreement: Str,
+  action: Action,
   records: [Record],
-  wanted: Standing,
 ) -> List<Record> {
-  standings = ledger.standings(agreement, records)
+  keys = ledger.keys_of(agreement, records)
   for index, record in records {
     field = "records[{index}]"
-    standing = standings.get(record) else fail Refusal.not_stored.at(field)
-    if standing == wanted { fail Refusal.nothing_to_do.at(field) }
+    key = keys.get(record) else fail Refusal.not_stored.at(field)
+    if ledger.asides.has(key) == (action is :set_aside) { fail Refusal.nothing_to_do.at(field) }
   }
 
   Set.of(records).keys()
 }
 
-// Fails unless each history is at the version that's named, and has contradictions that aren't yet
-// in the state that's wanted. Returns each once, with that version.
+// Fails unless each history is at the version that's named, and has contradictions that aren't
+// already as the action asks. Returns each once, with that version.
 fn checked_histories(
   ledger: Ledger,
   agreement: Str,
+  action: Action,
   histories: [NamedHistory],
-  wanted: HistoryState,
 ) -> Map<NamedHistory, Version> {
   var versions = Map<NamedHistory, Version>()
   for index, named in histories {
@@ -180,7 +215,10 @@ fn checked_histories(
     if version.records == 0 { fail Refusal.not_stored.at(field) }
     if version.token() != named.version { fail Refusal.history_changed.at(field) }
     now = ledger.state_of(named.key(agreement))
-    if now is none or now == wanted { fail Refusal.nothing_to_do.at(field) }
+    if now is none or (now == :settled) == (action is :settle) {
+      fail Refusal.nothing_to_do.at(field)
+    }
+
     versions[named] = version
   }
 

@@ -33,6 +33,8 @@ pub type State {
   pub ledger: Ledger = Ledger(),
   // By agreement and id.
   pub rulings: store.Table<(Text, Int), Ruling, store.InMemory, RulingIndexes> = store.Table(),
+  // The agreement that the last ruling was for. The rules keep a ruling's effects within it.
+  pub ruled_agreement: Text = "",
   // How many corrections have been made, and the agreement that the last was for. The rules know a
   // correction by these.
   corrections: Int = 0,
@@ -95,20 +97,6 @@ fn points_in(counts: Counts?) -> (Size, Size) {
   (counts?.charged_points else 0, counts?.failed_points else 0)
 }
 
-fn State.has_new_ruling(self, before: State, agreement: Str) -> Bool {
-  @rulings.count_under(agreement) > before.rulings.count_under(agreement)
-}
-
-// Whether all that follows from the records is unchanged, outside the agreements that pass this
-// test.
-fn counts_change_only_in(before: Ledger, after: Ledger, may_change: fn(Str) -> Bool) -> Bool {
-  after.shares.all_changes(before.shares, (key, _, _) => may_change(key.0))
-    and after.accounts.all_changes(before.accounts, (key, _, _) => may_change(key.0))
-    and after.spares.all_changes(before.spares, (key, _, _) => may_change(key.0))
-    and after.flags.all_changes(before.flags, (key, _, _) => may_change(key.0))
-    and after.revisions.all_changes(before.revisions, (key, _, _) => may_change(key.0))
-}
-
 fn is_in_settled_history(ledger: Ledger, agreement: Str, record: Record) -> Bool {
   ledger.settlements.has((agreement, Subject.unit.name, record.serial))
     or ledger.settlements.has((agreement, Subject.chip.name, record.chip))
@@ -134,6 +122,7 @@ pub State is saved_state.Stored {
       rulings,
       corrections,
       corrected_agreement,
+      ruled_agreement,
       edition: _,
     } = after
 
@@ -156,97 +145,8 @@ pub State is saved_state.Stored {
       message: "A level's price can't change, though higher levels can be added.",
     )
 
-    // A record can only move, as it is, between the counted ones and those that are set aside.
-    records_are_kept = ledger.records.all_changes(before.ledger.records, (key, was, now) => {
-      was is none or (now is none and ledger.asides.get(key)?.record == was)
-    })
-      and ledger.asides.all_changes(before.ledger.asides, (key, was, now) => {
-        if was is none {
-          before.ledger.records.get(key) == now?.record and not ledger.records.has(key)
-        } else {
-          now is none and ledger.records.get(key) == was?.record
-        }
-      })
-
-    kept_records_are_kept = tx.keeps_rule("a record is never changed or removed", records_are_kept)
-    proved require kept_records_are_kept
-
-    own_key = before.keys.get(tx.user_id)
-    in_own_name = ledger.records.all_changes(before.ledger.records, (place, _, new) => {
-      record = new else return true
-      is_own =
-        own_key is some(key) and key.agreement == place.0 and key.holder == :factory(record.factory)
-
-      // One that's restored was logged earlier.
-      is_own or (before.ledger.asides.has(place) and not ledger.asides.has(place))
-    })
-
-    kept_in_own_name = tx.keeps_rule("a factory logs only in its own name", in_own_name)
-    proved require kept_in_own_name
-
-    rulings_are_kept = rulings.all_old_rows(before.rulings, _ => false)
-    kept_rulings_are_kept = tx.keeps_rule("a ruling is never changed or removed", rulings_are_kept)
-    proved require kept_rulings_are_kept
-
-    is_auditor = tx.role != vendor_role and own_key?.holder == :auditor
-    may_rule = rulings.size() <= before.rulings.size() + 1
-      and rulings.all_changes(before.rulings, (key, _, new) => {
-        new?.by == tx.user_id
-          and (tx.role == vendor_role or (is_auditor and own_key?.agreement == key.0))
-      })
-
-    kept_may_rule =
-      tx.keeps_rule("a ruling is made alone, and in the name of someone who may rule", may_rule)
-    proved require kept_may_rule
-
-    vendor_sets_aside = ledger.asides.all_changes(before.ledger.asides, (key, _, _) => {
-      tx.role == vendor_role and after.has_new_ruling(before, key.0)
-    })
-
-    kept_vendor_sets_aside = tx.keeps_rule(
-      "only the vendor's ruling sets a record aside or restores it",
-      vendor_sets_aside,
-    )
-    proved require kept_vendor_sets_aside
-
-    ruling_settles = ledger.settlements.all_changes(before.ledger.settlements, (key, _, now) => {
-      now is none or after.has_new_ruling(before, key.0)
-    })
-
-    kept_ruling_settles = tx.keeps_rule("only a ruling settles a history", ruling_settles)
-    proved require kept_ruling_settles
-
-    nothing_is_hidden = ledger.records.all_changes(before.ledger.records, (key, was, now) => {
-      record = now else was else return true
-      not is_in_settled_history(ledger, key.0, record)
-    })
-
-    kept_nothing_is_hidden =
-      tx.keeps_rule("a record that comes or goes opens its histories", nothing_is_hidden)
-    proved require kept_nothing_is_hidden
-
-    // A change's own agreement is that of its caller's key, or the one that a correction or a
-    // ruling is for.
+    // Each rule's proof has to wade through those before it, so the hardest come first.
     is_correction = tx.user_id == "" and corrections != before.corrections
-    own: Text? = if is_correction { corrected_agreement } else { own_key?.agreement }
-
-    in_own_agreement = counts_change_only_in(before.ledger, ledger, agreement => {
-      agreement == own or after.has_new_ruling(before, agreement)
-    })
-      and ledger.settlements.all_changes(before.ledger.settlements, (key, _, _) => {
-        key.0 == own or after.has_new_ruling(before, key.0)
-      })
-
-    kept_in_own_agreement =
-      tx.keeps_rule("nobody changes another agreement's counts or flags", in_own_agreement)
-    proved require kept_in_own_agreement
-
-    auditor_keeps_counts =
-      not is_auditor or counts_change_only_in(before.ledger, ledger, _ => false)
-    kept_auditor_keeps_counts =
-      tx.keeps_rule("an auditor changes no count or flag", auditor_keeps_counts)
-    proved require kept_auditor_keeps_counts
-
     points_are_kept = not is_correction
       or (ledger.shares.all_changes(
         before.ledger.shares,
@@ -282,5 +182,115 @@ pub State is saved_state.Stored {
     kept_failures_add_up =
       tx.keeps_rule("a factory's failures are the sum of its failed chips", failures_add_up)
     proved require kept_failures_add_up
+
+    // A record can only move, as it is, between the counted ones and those that are set aside.
+    records_are_kept = ledger.records.all_changes(before.ledger.records, (key, was, now) => {
+      was is none or (now is none and ledger.asides.get(key)?.record == was)
+    })
+      and ledger.asides.all_changes(before.ledger.asides, (key, was, now) => {
+        if was is none {
+          before.ledger.records.get(key) == now?.record and not ledger.records.has(key)
+        } else {
+          now is none and ledger.records.get(key) == was?.record
+        }
+      })
+
+    kept_records_are_kept = tx.keeps_rule("a record is never changed or removed", records_are_kept)
+    proved require kept_records_are_kept
+
+    own_key = before.keys.get(tx.user_id)
+    in_own_name = ledger.records.all_changes(before.ledger.records, (place, _, new) => {
+      record = new else return true
+      is_own =
+        own_key is some(key) and key.agreement == place.0 and key.holder == :factory(record.factory)
+
+      // One that's restored was logged earlier.
+      is_own or (before.ledger.asides.has(place) and not ledger.asides.has(place))
+    })
+
+    kept_in_own_name = tx.keeps_rule("a factory logs only in its own name", in_own_name)
+    proved require kept_in_own_name
+
+    // A change's own agreement is that of its caller's key, or the one that a correction or a
+    // ruling is for.
+    is_ruling = rulings.size() != before.rulings.size()
+    own: Text? = if is_correction {
+      corrected_agreement
+    } else if is_ruling {
+      ruled_agreement
+    } else {
+      own_key?.agreement
+    }
+
+    // This rule is in two halves, since the proof of the whole is too long to be found.
+    own_counts = ledger.shares.all_changes(before.ledger.shares, (key, _, _) => key.0 == own)
+      and ledger.accounts.all_changes(before.ledger.accounts, (key, _, _) => key.0 == own)
+    kept_own_counts =
+      tx.keeps_rule("nobody changes another agreement's counts or flags", own_counts)
+    proved require kept_own_counts
+
+    own_flags = ledger.spares.all_changes(before.ledger.spares, (key, _, _) => key.0 == own)
+      and ledger.flags.all_changes(before.ledger.flags, (key, _, _) => key.0 == own)
+    kept_own_flags = tx.keeps_rule("nobody changes another agreement's counts or flags", own_flags)
+    proved require kept_own_flags
+
+    rulings_are_kept = rulings.all_old_rows(before.rulings, _ => false)
+    kept_rulings_are_kept = tx.keeps_rule("a ruling is never changed or removed", rulings_are_kept)
+    proved require kept_rulings_are_kept
+
+    is_auditor = tx.role != vendor_role and own_key?.holder == :auditor
+    may_rule = rulings.all_changes(before.rulings, (key, _, new) => {
+      key.0 == ruled_agreement
+        and new?.by == tx.user_id
+        and (tx.role == vendor_role or (is_auditor and own_key?.agreement == key.0))
+    })
+
+    kept_may_rule =
+      tx.keeps_rule("a ruling is for one agreement, in the name of someone who may rule", may_rule)
+    proved require kept_may_rule
+
+    vendor_sets_aside = ledger.asides.all_changes(before.ledger.asides, (_, _, _) => {
+      is_ruling and tx.role == vendor_role
+    })
+
+    kept_vendor_sets_aside = tx.keeps_rule(
+      "only the vendor's ruling sets a record aside or restores it",
+      vendor_sets_aside,
+    )
+    proved require kept_vendor_sets_aside
+
+    ruling_settles = ledger.settlements.all_changes(before.ledger.settlements, (_, _, now) => {
+      now is none or is_ruling
+    })
+
+    kept_ruling_settles = tx.keeps_rule("only a ruling settles a history", ruling_settles)
+    proved require kept_ruling_settles
+
+    nothing_is_hidden = ledger.records.all_changes(before.ledger.records, (key, was, now) => {
+      record = now else was else return true
+      not is_in_settled_history(ledger, key.0, record)
+    })
+
+    kept_nothing_is_hidden =
+      tx.keeps_rule("a record that comes or goes opens its histories", nothing_is_hidden)
+    proved require kept_nothing_is_hidden
+
+    own_histories = ledger.asides.all_changes(before.ledger.asides, (key, _, _) => key.0 == own)
+      and ledger.revisions.all_changes(before.ledger.revisions, (key, _, _) => key.0 == own)
+      and ledger.settlements.all_changes(before.ledger.settlements, (key, _, _) => key.0 == own)
+    kept_own_histories =
+      tx.keeps_rule("nobody changes another agreement's histories", own_histories)
+    proved require kept_own_histories
+
+    auditor_keeps_counts = is_correction
+      or not is_auditor
+      or (ledger.shares.all_changes(before.ledger.shares, (_, _, _) => false)
+        and ledger.accounts.all_changes(before.ledger.accounts, (_, _, _) => false)
+        and ledger.spares.all_changes(before.ledger.spares, (_, _, _) => false)
+        and ledger.flags.all_changes(before.ledger.flags, (_, _, _) => false)
+        and ledger.revisions.all_changes(before.ledger.revisions, (_, _, _) => false))
+    kept_auditor_keeps_counts =
+      tx.keeps_rule("an auditor changes no count or flag", auditor_keeps_counts)
+    proved require kept_auditor_keeps_counts
   }
 }

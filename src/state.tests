@@ -107,11 +107,10 @@ test "nobody changes another agreement's counts or flags" {
 // Tries a row in each of the tables that follow from the records. No points change.
 fn forge_something(edit state: State, agreement: Str) {
   counts = Counts { reprogrammings: 1 }
-  match each(0..5) {
+  match each(0..4) {
     0 => forge_flag(edit state.ledger, agreement)
     1 => forge_spare(edit state.ledger, (agreement, "A"), "S")
     2 => forge_account(edit state.ledger, (agreement, "west"), counts)
-    3 => forge_revision(edit state.ledger, agreement)
     else => forge_share(edit state.ledger, (agreement, "B", "west"), counts)
   }
 }
@@ -220,8 +219,17 @@ test "a factory's failures are the sum of its failed chips" {
 }
 
 fn add_ruling(edit state: State, agreement: Str, by: Str = "vendor") {
-  ruling = Ruling { action: :set_aside, reason: "checked", records: [], at: Moment.epoch(), by }
+  ruling = Ruling {
+    action: :set_aside,
+    reason: "checked",
+    records: [],
+    histories: [],
+    at: Moment.epoch(),
+    by,
+  }
+
   state.rulings.insert((agreement, state.rulings.count_under(agreement) + 1), ruling)
+  state.ruled_agreement = agreement
 }
 
 fn first_record() -> Record { logged(1, "S", "A", :programmed(1)) }
@@ -270,8 +278,8 @@ test "a ruling is never changed or removed" {
   expect broken == "a ruling is never changed or removed"
 }
 
-test "a ruling is made alone, and in the name of someone who may rule" {
-  rule = "a ruling is made alone, and in the name of someone who may rule"
+test "a ruling is for one agreement, in the name of someone who may rule" {
+  rule = "a ruling is for one agreement, in the name of someone who may rule"
   expect broken_rule("vendor", state => add_ruling(edit state, "acme")) is none
   expect broken_rule("auditor", state => add_ruling(edit state, "acme", by: "auditor")) is none
   expect broken_rule("auditor", state => add_ruling(edit state, "other", by: "auditor")) == rule
@@ -308,13 +316,11 @@ test "only the vendor's ruling sets a record aside or restores it" {
     },
   )
 
-  is_allowed = caller == "vendor" and ruled == "acme"
-  expect broken
-    == if is_allowed {
-      none
-    } else {
-      "only the vendor's ruling sets a record aside or restores it"
-    }
+  expect broken == match (caller, ruled) {
+    ("vendor", "acme") => none
+    ("vendor" | "", _) => "nobody changes another agreement's counts or flags"
+    else => "only the vendor's ruling sets a record aside or restores it"
+  }
 }
 
 test "a ruling changes only its own agreement" {
@@ -333,7 +339,12 @@ test "a ruling changes only its own agreement" {
 
 test "an auditor changes no count or flag" {
   expect broken_rule("auditor", state => {
-    forge_something(edit state, "acme")
+    if each(true, false) {
+      forge_something(edit state, "acme")
+    } else {
+      forge_revision(edit state.ledger, "acme")
+    }
+
     add_ruling(edit state, "acme", by: "auditor")
   }) == "an auditor changes no count or flag"
 }
@@ -344,22 +355,28 @@ fn settle(edit state: State, key: HistoryKey) {
 
 test "only a ruling settles a history, and only in its own agreement" {
   (caller, ruled) = each(("vendor", "acme"), ("vendor", "other"), ("auditor", ""), ("east", ""))
-  rule: Text? = if ruled == "acme" { none } else { "only a ruling settles a history" }
+  rule: Text? = match ruled {
+    "acme" => none
+    "other" => "nobody changes another agreement's histories"
+    else => "only a ruling settles a history"
+  }
+
   expect broken_rule(caller, state => {
     if ruled != "" { add_ruling(edit state, ruled) }
     settle(edit state, ("acme", "unit", "S"))
   }) == rule
 }
 
-test "nobody opens another agreement's history" {
+test "nobody opens another agreement's history, or changes its version" {
   var before = usual_state()
   settle(edit before, ("other", "unit", "S"))
   broken = rule_that_stops("vendor", before, state => {
     add_ruling(edit state, "acme")
+    if each(true, false) { return forge_revision(edit state.ledger, "another") }
     state.ledger.reopen(("other", "unit", "S"))
   })
 
-  expect broken == "nobody changes another agreement's counts or flags"
+  expect broken == "nobody changes another agreement's histories"
 }
 
 test "a record that comes or goes opens its histories" {
