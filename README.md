@@ -3,7 +3,8 @@
 An HTTP service that counts licensed sensor modules across contract factories. Programming stations
 upload their logs, in any order and however late. The service tells rework from new production,
 credits failures up to an agreed percentage, tells each factory how many more units it may build,
-and shows auditors the histories that contradict themselves.
+and shows auditors the histories that contradict themselves. The vendor can set mistaken records aside,
+and auditors can settle the contradictions that they have looked into.
 
 Licenses are priced in points, with a price for each feature level. A chip costs the price of the
 highest level that it has ever been programmed to. NOTES.md has the finer rules.
@@ -22,9 +23,9 @@ All records are also held in memory. A million units with two records each took 
 to start. With the longest identifiers a record takes about 550 bytes, so one factory's quota can take
 5.5 GB. All customers share that memory, so lower the quota to suit the machine.
 
-The first start on an earlier release's data works out its counts and flags again, and takes two or
-three times as long. Nobody's points change. The earlier release won't start on the data after that, so
-take a backup first.
+Data from the last release before rulings opens as it is, with every contradiction open. The first start
+on older data works out its counts and flags again, and takes two or three times as long. Nobody's points
+change. An earlier release may not start on the data once this one has used it, so take a backup first.
 
 ## An example
 
@@ -50,6 +51,12 @@ vendor or an auditor finds SN1 among the contradictions:
     curl $ACME/factories/dongguan -H "Authorization: Bearer $KEY"
     curl $ACME/contradictions -H "$VENDOR"
 
+B2's label turns out to have been scanned wrongly, so the vendor sets that record aside:
+
+    curl $ACME/rulings -H "$VENDOR" --json '{"action": "set_aside", "reason": "Wrong label", "records": [
+      {"factory": "dongguan", "at": "2026-12-01T09:09:00+08:00", "station": "line-2", "serial": "SN1", "chip": "B2", "event": "programmed", "level": 1}
+    ]}'
+
 ## Routes
 
 Each takes a bearer token. `…` stands for `/agreements/:agreement`. The vendor may call whatever an
@@ -63,10 +70,12 @@ auditor may. A key works for one agreement, and its token is shown only once.
 | `POST …/factories/:factory/keys`, `POST …/auditor-keys` | vendor | Issues a key |
 | `GET …/keys`, `DELETE …/keys/:id` | vendor | Lists the keys, or revokes one |
 | `POST …/logs` | factory | Takes up to 2,000 `records`, all or none. It's safe to send them again |
-| `GET …/factories/:factory` | that factory, auditor | Counts, credit, remaining points and `may_build` |
-| `GET …` | auditor | The terms, the total counts and every factory's report |
+| `GET …/factories/:factory` | that factory, auditor | Counts, credit, remaining points and `may_build`. Its `records` include its `records_set_aside` |
+| `GET …` | auditor | The terms, the total counts, how many histories have `open_contradictions` and `settled_contradictions`, and every factory's report |
 | `GET …/units/:serial`, `GET …/chips/:chip` | auditor | A history, 200 records at a time. Pass `?skip=200` for more |
-| `GET …/contradictions` | auditor | The contradictory histories, up to `?limit=` (50, at most 200). A page of long ones has fewer. While there's a `next`, pass it as `?from=` for more |
+| `GET …/contradictions` | auditor | The open contradictory histories, up to `?limit=` (50, at most 200). A page may be short or empty. While there's a `next`, pass it as `?from=` for more |
+| `POST …/rulings` | vendor, and for some actions auditor | Makes a ruling |
+| `GET …/rulings`, `GET …/rulings/:id` | auditor | The `rulings`, oldest first and 50 at a time, or one of them. Pass `?skip=50` for more |
 | `GET /healthz` | anyone | Says whether the server is ready |
 
 A record has `at`, `station`, `serial`, `chip` and one of these as its `event`:
@@ -107,9 +116,38 @@ new reference unit, with a chip and a serial number of its own.
 
 An error is JSON, with an `error` code, a `message` and often the `field` at fault.
 
+## Rulings
+
+A ruling has an `action`, a `reason` of 1 to 1,000 bytes, and 1 to 200 things to act on, all or none.
+
+| Action | Who | It names |
+|-|-|-|
+| `set_aside`, `restore` | vendor | `records`, each as it was uploaded, plus its `factory` |
+| `settle`, `reopen` | auditor, vendor | `histories`, each a `serial` or a `chip`, with its `version` |
+
+The reply is 201, with those fields, an `id` that counts from 1 in each agreement, `at`, and `by`, which is
+`vendor` or the key's id. A refusal is 409, and its `field` names the first thing at fault:
+
+| Code | Meaning |
+|-|-|
+| `not_stored` | There's no such record or history |
+| `history_changed` | That isn't the history's current version |
+| `nothing_to_do` | It's already as asked, or the history has no contradiction |
+
+Once a record is set aside, everything is counted and flagged as if it had never been uploaded. It stays
+in the histories that it names, with the ruling's id as `set_aside`, and no `work` or `points`. A history
+with nothing else left has no `status` or `fate`, and such a unit has no `chip`.
+
+Settling changes no count. Every history has a `version`. One with contradictions also has a `state`,
+`open` or `settled`, and as `ruling` the id of the last `settle` or `reopen` that named it. Any change of
+version opens it.
+
+The list of contradictions takes `?state=settled` or `?state=all`, `?kind=`, and `?factory=`, which keeps
+the histories where that factory has a record that isn't set aside. They combine.
+
 ## What's proved, and what's tested
 
-**Proved,** given the records of one chip or unit:
+**Proved,** given the records of one chip or unit that aren't set aside:
 - Only a chip's first programming takes a license. Each later one costs what its level's price
   exceeds all that was paid before, if anything, and is charged to the factory that logged it.
 - A chip is a failure just when it was scrapped or replaced, and neither it nor the scrapped unit
@@ -128,8 +166,8 @@ An error is JSON, with an `error` code, a `message` and often the `field` at fau
 - Each of the other five kinds of contradiction is reported just when a chip's records have it, with
   records that show it.
 
-**Proved** of finding those records: a unit's history has just its agreement's records of that serial
-number. A chip's has every record that's stored under it or took it out, and none of another
+**Proved** of finding those records: a unit's history has just its agreement's counted records of that
+serial number. A chip's has every one that's stored under it or took it out, and none of another
 agreement's. That it has a scrapped unit's later pass with a different chip is only tested.
 
 **Proved** of an upload: adding its records reads only the histories of the chips and units that they
@@ -146,16 +184,24 @@ tested.
 
 **Proved** of access:
 - The checks for reading admit just the vendor, the agreement's auditors and, for its own report, the
-  factory. The one for uploading admits only the agreement's factories.
+  factory. The one for uploading admits only the agreement's factories. The one for rulings admits just
+  the vendor and, to settle or reopen, the agreement's auditors.
 - Whichever report a factory asks for, its answer or refusal depends on nothing stored but its own key,
   terms, allowance and counts. The auditors' check always refuses it, in words that depend on no more.
 - Those proofs don't cover sign-in, or that each route makes its check. Nor do they cover the reply to
   an upload, or what auditors are sent. All of those are only tested.
 
 **Proved of every route, and of the corrections at the start,** and also checked on every change:
-- A record is never changed or removed, and a factory logs only in its own name.
-- No caller changes another agreement's counts or flags, and a correction changes only those of the one
-  agreement that it's for.
+- A record is never changed or lost, even as it's set aside or restored, and a factory logs only in its
+  own name.
+- A ruling is never changed or removed, and is made in its own name by the vendor or one of the
+  agreement's auditors.
+- Records are set aside or restored only along with a ruling by the vendor. An auditor changes no count
+  or flag.
+- A history is settled only along with a ruling, and is no longer settled once a record that names it is
+  added, set aside or restored.
+- No key changes another agreement's counts, flags or settlements, and a ruling or a correction changes
+  only those of the one agreement that it's for.
 - A correction never changes anyone's charged or failed points.
 - A factory's charged and failed points move by just what its shares of its chips do.
 
@@ -173,6 +219,12 @@ that it's refused.
   ledger is compared with a model that has its own rules for counts and flags, in random orders and
   batches, with several agreements, stations and prices. The server's reports and lists of
   contradictions are compared with it too, through restarts and changes of terms and allowances.
+- That a ruling acts on just what it names, and that counts, flags and histories are then those of a fresh
+  upload of the rest. Random uploads and rulings are compared with the model, in the ledger and through
+  the server.
+- That a version changes just when it should and never comes back, that a settlement of an old version is
+  refused, and that a new kind of contradiction opens a settled history. The list's filters and the
+  numbers of open and settled histories are compared with the model too.
 - The counts of new units, replacements, reprogrammings and upgrades, against the same model, and that a
   unit is counted as one new unit however often its chips are swapped, and whichever were dead.
 - That an earlier release's data opens with the counts and flags of a fresh upload. The tests forge that
@@ -185,9 +237,9 @@ that it's refused.
   secret and without it. Neither covers how long a reply takes, or a server that's out of memory or
   disk, which all customers share.
 - Sign-in, a unit's status and the JSON, by examples. Simulations test crashes, full disks
-  and uploads at the same time, and a script runs the built server on its largest inputs.
+  and uploads and rulings at the same time, and a script runs the built server on its largest inputs.
 
-A second script stores two million records in the longest histories allowed. It takes about five
+A second script stores two million records in the longest histories allowed. It takes over five
 minutes, so the gate doesn't run it:
 
     stet build
