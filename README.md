@@ -194,8 +194,8 @@ tested.
 **Proved of every route, and of the corrections at the start,** and also checked on every change:
 - A record is never changed or lost, even as it's set aside or restored, and a factory logs only in its
   own name.
-- A ruling is never changed or removed, and is made in its own name by the vendor or one of the
-  agreement's auditors.
+- A ruling is never changed or removed, and its `by` is whoever made it, who is the vendor or one of
+  the agreement's auditors.
 - Records are set aside or restored only along with a ruling by the vendor. An auditor changes no count
   or flag.
 - A history is settled only along with a ruling, and is no longer settled once a record that names it is
