@@ -91,7 +91,7 @@ Where these speak of what was logged, they mean the records that aren't set asid
 - An upload that names hundreds of long histories may need over a second of work. It then gets 422,
   and has to be sent in smaller parts.
 - So may a ruling, and none of it is then kept. Setting a pass aside reads the history of each chip that
-  may get its credit back, so one pass is too much if that's about 60,000 chips, or dozens with the longest
+  may get its credit back, so one pass is too much if that's about 50,000 chips, or dozens with the longest
   histories. The vendor can then set those scraps aside in parts, then the pass, and restore the scraps.
 - Factories may scrap many units under one placeholder serial number, and a pass with that number takes
   away all of their credits. From about 100,000 records of one serial number, which takes ten factories
