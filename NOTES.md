@@ -1,7 +1,10 @@
 # Notes
 
 ## Open questions
-None.
+- May a factory see another factory's record, if that's the evidence for one of its lost credits? The
+  ticket asks for the write-off and the pass, but either may be a competitor's, with its name, station,
+  time, serial number and chip. Rule 7 outranks that, so such a record is left out for the factory, and its
+  manager has to ask an auditor for it. To show it, the owner would have to change rule 7.
 
 ## Rules that must always hold
 Where these speak of what was logged, they mean the records that aren't set aside.
@@ -27,6 +30,9 @@ Where these speak of what was logged, they mean the records that aren't set asid
 12. No record that was accepted is ever lost or changed, even if it's set aside, and nor is any ruling.
 13. Only the vendor sets records aside or restores them, so only the vendor's rulings can move points.
     Factories can't make or read rulings.
+14. A chip is among a factory's lost credits, once, just when it's revived and the factory is charged for
+    it, whatever the order of uploads and rulings.
+15. Reading the lost credits changes no count, version or settlement.
 
 ## Other rules
 - A replacement chip uses a license, and the chip that came out counts as a failure.
@@ -49,6 +55,12 @@ Where these speak of what was logged, they mean the records that aren't set asid
   any chip. A replaced chip's credit is lost only if that chip passes, even if it has been put back.
 - A lost scrap credit comes back only if the vendor sets aside every pass that disproves the scrap, or
   every scrap that's disproved. Scrapping the unit again doesn't bring it back.
+- A lost credit's `evidence` is that of the chip's `passed_after_write_off`. A factory's key gets only
+  those of the two that it logged itself, so it may get one or none, and no other record takes their place.
+  The chip and its `points` are listed all the same. Auditors and the vendor get both records.
+- A factory that only reprogrammed a revived chip, for no points, has lost no credit for it.
+- The pages of a factory's lost credits, and their `next`, never show another factory's chips or how many
+  there are. An empty page's `next` can name one of its own chips that has some other contradiction.
 - If a pass and a scrap have the same time, the credit is lost and the auditor is shown both.
 - A scrap writes off only the chip that it names. If that one had already been taken out, the fitted
   one earns no credit, and nothing is flagged.
