@@ -55,6 +55,12 @@ pub fn permit_audit(state: State, caller: SignedIn<Text>, agreement: Str) {
   }
 }
 
+// For a route that factories may read too, whether the caller may see all that was logged.
+pub fn may_audit(state: State, caller: SignedIn<Text>, agreement: Str) -> Bool {
+  permit_audit(state, caller, agreement) catch _ { return false }
+  true
+}
+
 // Returns the factory in whose name the caller logs. Not even the vendor can log for a factory.
 pub fn logging_factory(state: State, caller_id: Str, agreement: Str) -> Text {
   claim if succeeds { holds_key(state, caller_id, agreement, :factory(result)) }

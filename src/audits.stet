@@ -210,7 +210,7 @@ fn show_chip(
   })
 }
 
-type PageSize = Int where 1 <= it <= 200
+pub type PageSize = Int where 1 <= it <= 200
 type StateFilter = open | settled | all
 
 data ListPage is http.Query {
@@ -245,7 +245,7 @@ data Lives { histories: List<Life>, next: Text? }
 Lives is Json
 
 // One unit's history can take a second to make, so a page is limited by the records that it reads.
-const records_per_page = 200_000
+pub const records_per_page = 200_000
 
 // About how many records `chip_view` or `unit_view` reads for a history's first page.
 fn records_needed(ledger: Ledger, agreement: Str, subject: Subject, id: Str) -> Int {

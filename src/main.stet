@@ -10,6 +10,7 @@ import server/http
 import server/saved_state
 import ./access
 import ./audits
+import ./lost_credits
 import ./privacy
 import ./quotas
 import ./reports
@@ -22,6 +23,7 @@ fn add_routes(edit router: http.Router<Text>) {
   vendor.add_routes(edit router)
   uploads.add_routes(edit router)
   reports.add_routes(edit router)
+  lost_credits.add_routes(edit router)
   audits.add_routes(edit router)
   rulings.add_routes(edit router)
   router.health("/healthz", () => true)

@@ -560,9 +560,17 @@ fn set_up_customer(name: Str) -> Customer {
     expect parties.rule(parties.auditor, action, histories).status() == 201
   }
 
+  lost = [
+    programmed(1, "{name}-2", "{name}-e", 1),
+    entry(2, "{name}-2", "{name}-e", "scrapped"),
+    entry(3, "{name}-2", "{name}-e", "test_passed"),
+  ]
+  expect parties.upload(parties.east, lost).status() == 200
+
   pages = [
     "",
     "/factories/east",
+    "/factories/east/lost-credits",
     "/units/{serial}",
     "/chips/{name}-a",
     "/contradictions",
@@ -575,6 +583,7 @@ fn set_up_customer(name: Str) -> Customer {
 
   spare = the_vendor().post("{parties.path}/auditor-keys", "")
   revoke = the_vendor().new_request("DELETE", "{parties.path}/keys/{spare.text_at("id")}", "")
+  report = "/agreements/:agreement/factories/:factory"
   Customer {
     people: [parties.auditor, parties.east, parties.west],
     staff: [the_vendor()],
@@ -586,7 +595,7 @@ fn set_up_customer(name: Str) -> Customer {
       "/agreements/:agreement/keys/*",
     ],
     refused: [
-      (parties.east, "GET /agreements/* except /agreements/:agreement/factories/:factory"),
+      (parties.east, "GET /agreements/* except {report} {report}/lost-credits"),
       (parties.east, "POST /agreements/:agreement/rulings"),
       (parties.auditor, "POST PUT DELETE /agreements/* except /agreements/:agreement/rulings"),
     ],

@@ -1,5 +1,5 @@
-// Proves that what a factory can read depends on nobody's rows but its own. Nothing calls this
-// code.
+// Proves that a factory's report depends on nobody's rows but its own, and that it can't audit.
+// Nothing calls this code.
 import error
 import server/http { SignedIn }
 import ./access
@@ -12,7 +12,7 @@ fn ask_for_report(state: State, caller: SignedIn<Text>, agreement: Str, factory:
   :report(reports.factory_reply(state, caller, agreement, factory) catch e { return :refused(e) })
 }
 
-// Each other route that a key can read begins with this check.
+// Apart from the lost credits, each other route that a key can read begins with this check.
 fn ask_to_audit(state: State, caller: SignedIn<Text>, agreement: Str) -> Outcome {
   access.permit_audit(state, caller, agreement) catch e { return :refused(e) }
   :admitted

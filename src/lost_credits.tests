@@ -1,0 +1,204 @@
+// A factory's lost credits, as the real server lists them, with the replies that the owner expects.
+import json
+import server/scenarios { Reply, TestClient, anonymous, kill, start }
+import ./main { Parties, of_factory, the_vendor, with_server }
+import ./stories { at, passed, programmed, replaced }
+
+with scenarios
+
+fn fresh(name: Str = "acme") -> Parties {
+  parties = stories.fresh(name)
+  for path in ["east", "west"].map(factory => "{parties.path}/factories/{factory}") {
+    expect the_vendor().put(path, `{"allowance":100}`).status() == 200
+  }
+
+  parties
+}
+
+fn under(serial: Str, entry: Str) -> Text { entry.replace(`"S"`, json.quote(serial)) }
+
+fn scrapped_and_passed(chip: Str) -> List<Text> {
+  [programmed("09:00", chip), at("10:00", chip, "scrapped"), passed("11:00", chip)]
+}
+
+fn Parties.lost(self, client: TestClient, factory: Str = "east", query: Str = "") -> Reply {
+  client.get("{@path}/factories/{factory}/lost-credits{query}")
+}
+
+fn Parties.credited(self) -> Int {
+  @east.get("{@path}/factories/east").int_at("credited_points")
+}
+
+fn Parties.expect_none_lost(self) { expect @lost(@east).body == `{"chips":[]}` }
+
+// The list has only the chip A. Each record of the evidence is its event, chip and time in UTC.
+fn expect_only_a(list: Reply, points: Int, evidence: [Str]) {
+  expect list.int_at("chips.size") == 1 and not list.contains(`"next"`)
+  expect list.text_at("chips.0.chip") == "A" and list.int_at("chips.0.points") == points
+  shown = json.parse(list.json_at("chips.0.evidence")).root().items().map(record => {
+    "{record.at("event").text()} {record.at("chip").text()} {record.at("at").text()[11..16]}"
+  })
+
+  expect shown.join(", ") == evidence.join(", ")
+}
+
+test "a scrapped chip is listed once it passes, even after a repeat or a restart" {
+  with_server(() => {
+    (acme, log) = (fresh(), scrapped_and_passed("A"))
+    acme.log(log[..2])
+    acme.expect_none_lost()
+    expect acme.credited() == 10
+
+    acme.log(log[2..])
+    list = acme.lost(acme.east)
+    expect acme.credited() == 0
+    expect_only_a(list, 10, ["scrapped A 02:00", "test_passed A 03:00"])
+    expect list.json_at("chips.0.evidence")
+      == acme.audit("chips/A").json_at("contradictions.0.evidence")
+
+    acme.log(log)
+    expect acme.lost(acme.east).body == list.body
+    kill()
+    start([])
+    expect acme.lost(acme.east).body == list.body
+  })
+}
+
+test "a replaced chip is listed once it passes in another unit, with all that it cost" {
+  with_server(() => {
+    acme = fresh()
+    acme.log([programmed("09:00", "A"), at("09:30", "A", "programmed", `,"level":2`)])
+    acme.log([replaced("10:00", "A", "B"), programmed("10:05", "B"), passed("10:10", "B")])
+    acme.expect_none_lost()
+
+    acme.log([under("T", passed("11:00", "A"))])
+    expect_only_a(acme.lost(acme.east), 15, ["chip_replaced B 02:00", "test_passed A 03:00"])
+  })
+}
+
+test "a scrapped chip is listed once its unit passes with another, whatever the percentage" {
+  with_server(() => {
+    acme = fresh()
+    acme.log(scrapped_and_passed("A")[..2])
+    acme.log([programmed("10:30", "B"), passed("11:00", "B")])
+    list = acme.lost(acme.east)
+    expect_only_a(list, 10, ["scrapped A 02:00", "test_passed B 03:00"])
+
+    terms = `{"prices":[10,15],"failure_credit_percent":0}`
+    expect the_vendor().put(acme.path, terms).status() == 200
+    expect acme.lost(acme.east).body == list.body
+  })
+}
+
+test "a chip that cost nothing isn't listed, and nor is one with another contradiction" {
+  with_server(() => {
+    acme = fresh()
+    acme.log(scrapped_and_passed("P")[1..].map(entry => under("U", entry)))
+    reworked = [programmed("09:00", "Q"), at("10:00", "Q", "scrapped"), programmed("10:30", "Q")]
+    acme.log(reworked.map(entry => under("V", entry)))
+    for chip in ["P", "Q"] { expect acme.audit("chips/{chip}").text_at("state") == "open" }
+    acme.expect_none_lost()
+  })
+}
+
+test "a settled chip stays listed, and leaves only while its pass is set aside" {
+  with_server(() => {
+    (acme, log) = (fresh(), scrapped_and_passed("A"))
+    acme.log(log)
+    list = acme.lost(acme.east)
+    expect list.text_at("chips.0.chip") == "A"
+    expect acme.rule(acme.auditor, "settle", [acme.named("chip", "A")]).status() == 201
+    (chip, report) = (acme.audit("chips/A"), acme.auditor.get(acme.path))
+    expect acme.lost(acme.east).body == list.body
+    expect acme.audit("chips/A").body == chip.body
+    expect acme.auditor.get(acme.path).body == report.body
+
+    pass = of_factory("east", log[2])
+    expect acme.rule(the_vendor(), "set_aside", [pass]).status() == 201
+    acme.expect_none_lost()
+    expect acme.credited() == 10
+
+    expect acme.rule(the_vendor(), "restore", [pass]).status() == 201
+    expect acme.lost(acme.east).body == list.body
+  })
+}
+
+test "lost credits come in pages, in the order of their chips" {
+  with_server(() => {
+    acme = fresh()
+    for chip in ["C", "A", "B"] {
+      acme.log(scrapped_and_passed(chip).map(entry => under("S{chip}", entry)))
+    }
+
+    first = acme.lost(acme.east, query: "?limit=2")
+    rest = acme.lost(acme.east, query: "?limit=2&from={first.text_at("next")}")
+    expect first.int_at("chips.size") == 2 and rest.int_at("chips.size") == 1
+    expect first.text_at("chips.0.chip") == "A" and first.text_at("chips.1.chip") == "B"
+    expect rest.text_at("chips.0.chip") == "C" and not rest.contains(`"next"`)
+    for limit in [0, 201] {
+      expect acme.lost(acme.east, query: "?limit={limit}").status() == 400
+    }
+  })
+}
+
+test "the list has the same readers and refusals as the factory's report" {
+  with_server(() => {
+    (acme, other) = (fresh(), fresh("other"))
+    acme.log(scrapped_and_passed("A"))
+    for reader in [acme.auditor, the_vendor()] {
+      expect_only_a(acme.lost(reader), 10, ["scrapped A 02:00", "test_passed A 03:00"])
+    }
+
+    for (client, factory, status) in [
+      (acme.west, "east", 403),
+      (acme.west, "north", 403),
+      (other.auditor, "east", 404),
+      (other.east, "east", 404),
+      (acme.auditor, "north", 404),
+      (anonymous(), "east", 401),
+    ] {
+      refusal = acme.lost(client, factory)
+      expect refusal.status() == status
+      expect refusal.body == client.get("{acme.path}/factories/{factory}").body
+    }
+
+    expect the_vendor().get("/agreements/nobody/factories/east/lost-credits").status() == 404
+  })
+}
+
+test "a factory is shown only the evidence that it logged, and an auditor all of it" {
+  with_server(() => {
+    (acme, both) = (fresh(), ["scrapped A 02:00", "test_passed B 03:00"])
+    (east_scraps, east_tests) = (each(false, true), each(false, true))
+    var own = List<Str>()
+    acme.log([programmed("09:00", "A")])
+    for (is_own, entry, shown) in [
+      (east_scraps, at("10:00", "A", "scrapped"), both[0]),
+      (east_tests, passed("11:00", "B"), both[1]),
+    ] {
+      expect acme.upload(if is_own { acme.east } else { acme.west }, [entry]).status() == 200
+      if is_own { own.push(shown) }
+    }
+
+    expect_only_a(acme.lost(acme.east), 10, own)
+    for reader in [acme.auditor, the_vendor()] { expect_only_a(acme.lost(reader), 10, both) }
+    expect acme.lost(acme.west, "west").body == `{"chips":[]}`
+  })
+}
+
+test "each factory that paid for a chip has its own part listed, as late logs move it" {
+  with_server(() => {
+    acme = fresh()
+    acme.log(scrapped_and_passed("A"))
+    expect acme.upload(acme.west, [programmed("09:10", "A")]).status() == 200
+    expect acme.lost(acme.west, "west").body == `{"chips":[]}`
+
+    expect acme.upload(acme.west, [at("09:30", "A", "programmed", `,"level":2`)]).status() == 200
+    expect_only_a(acme.lost(acme.west, "west"), 5, [])
+    expect acme.lost(acme.east).int_at("chips.0.points") == 10
+
+    expect acme.upload(acme.west, [programmed("08:00", "A")]).status() == 200
+    expect_only_a(acme.lost(acme.west, "west"), 15, [])
+    acme.expect_none_lost()
+  })
+}
