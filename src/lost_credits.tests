@@ -1,7 +1,12 @@
 // A factory's lost credits, as the real server lists them, with the replies that the owner expects.
+// The last tests compare its pages with the model.
 import json
+import random
 import server/scenarios { Reply, TestClient, anonymous, kill, start }
+import ./history { Event, Record }
 import ./main { Parties, of_factory, the_vendor, with_server }
+import ./model
+import ./samples { logged, sample_prices }
 import ./stories { at, passed, programmed, replaced }
 
 with scenarios
@@ -201,4 +206,88 @@ test "each factory that paid for a chip has its own part listed, as late logs mo
     expect_only_a(acme.lost(acme.west, "west"), 15, [])
     acme.expect_none_lost()
   })
+}
+
+// Every page that the factory's own key gets.
+fn pages_of(ledger: Ledger, factory: Str, limit: PageSize, max_records: Int) -> List<LostCredits> {
+  listing = Listing { agreement: "acme", factory, shows_others: false }
+  var pages = List<LostCredits>(), from = ""
+  loop {
+    page = listing.page(ledger, ListPage { from, limit }, max_records)
+    pages.push(page)
+    from = page.next else return pages
+  }
+}
+
+test "whatever is uploaded, set aside or restored, the pages list the model's lost credits once" {
+  set_time_limit(120s)
+  var rng = random.new(1), empty_pages = 0, full_pages = 0
+  for _ in 0..1_000 {
+    log = List.filled_by(rng.below(24), _ => model.draw_record(edit rng))
+    prices = model.draw_prices(edit rng)
+    var ledger = Ledger(), stored = Set<Record>(), aside = Set<Record>()
+    for ruling in 1..=8 {
+      records = log.filter(_ => rng.below(3) == 0)
+      match rng.below(4) {
+        0 => {
+          ledger.set_aside("acme", prices, records, ruling)
+          aside.extend(records.filter(record => stored.has(record)))
+        }
+        1 => {
+          ledger.restore("acme", prices, records)
+          aside.retain(record => not records.has(record))
+        }
+        else => {
+          _ = ledger.add("acme", prices, records)
+          stored.extend(records)
+        }
+      }
+
+      for factory in model.factories {
+        limit = 1 + rng.below(3)
+        pages = pages_of(ledger, factory, limit, rng.below(30))
+        expect pages.flat_map(page => page.chips.map(lost => (copy lost.chip, lost.points)))
+          == model.expected_lost_credits(factory, stored.difference(aside).keys(), prices)
+        expect pages.all(page => page.chips.size <= limit)
+        empty_pages += pages.count(page => page.chips.is_empty() and page.next is not none)
+        full_pages += pages.count(page => page.chips.size == limit and page.next is not none)
+      }
+    }
+  }
+
+  // A page doesn't go on looking once it has done its work.
+  expect empty_pages > 100 and full_pages > 100
+}
+
+fn lost_credit(chip: Str, factory: Str) -> List<Record> {
+  events = [Event.programmed(1), :scrapped, :passed]
+  events.map(event => logged(1, "S{chip}", chip, event, factory))
+}
+
+// East's chips are A, B and C, and west's come before, between and after them.
+test "however little work a page may do, it doesn't show that another factory has chips" {
+  var rng = random.new(2)
+  for _ in 0..1_000 {
+    var ledger = Ledger()
+    log = List.filled_by(rng.below(24), _ => model.draw_record(edit rng))
+    _ = ledger.add("acme", sample_prices, log)
+    (limit, max_records) = (1 + rng.below(3), rng.below(30))
+    alone = pages_of(ledger, "east", limit, max_records)
+    for chip in ["0", "A0", "B0", "C0"] {
+      _ = ledger.add("acme", sample_prices, lost_credit(chip, "west"))
+    }
+
+    expect pages_of(ledger, "east", limit, max_records) == alone
+  }
+}
+
+test "a page with chips on it doesn't show that a later one has another contradiction" {
+  var ledger = Ledger()
+  _ = ledger.add("acme", sample_prices, lost_credit("A", "east") + lost_credit("C", "east"))
+  _ = ledger.add("acme", sample_prices, [logged(1, "T", "B", :programmed(1))])
+  (limit, max_records) = each((1, 100), (2, 5))
+  unflagged = pages_of(ledger, "east", limit, max_records)[0]
+
+  _ = ledger.add("acme", sample_prices, [logged(2, "U", "B", :failed, "west")])
+  expect pages_of(ledger, "east", limit, max_records)[0] == unflagged
 }

@@ -247,6 +247,14 @@ pub fn expected_counts(factory: Str, log: [Record], prices: Prices) -> Counts {
   expected
 }
 
+// The chips that came back, in order, each with what the factory is charged for it, if anything.
+pub fn expected_lost_credits(factory: Str, log: [Record], prices: Prices) -> List<(Text, Int)> {
+  chips.filter(chip => came_back(chip, log)).filter_map(chip => {
+    points = expected_counts(factory, log.filter(it => it.chip == chip), prices).charged_points
+    if points > 0 { (copy chip, Int(points)) } else { none }
+  })
+}
+
 test "however the logs arrive, the counts are the model's" {
   var rng = random.new(1)
   for _ in 0..3_000 {

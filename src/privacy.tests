@@ -1,5 +1,6 @@
 // Each test plays its scene twice, with a secret and without it. The outsiders then call every
-// route, and have to get the same bytes in both, whether they're answered or refused.
+// route, or in the last test just one, and have to get the same bytes in both, whether they're
+// answered or refused.
 import server/scenarios { Reply }
 import server/two_worlds
 import ./main { of_factory }
@@ -60,7 +61,14 @@ test "a customer can't tell that others exist, or what they have stored" {
     work_as_usual(acme)
     for path in [acme.path, "/agreements/acme-two"] {
       _ = acme.east.post("{path}/logs", `{"records":[]}`)
-      pages = ["", "/factories/east", "/units/S", "/chips/B", "/contradictions?from={cursor}"]
+      pages = [
+        "",
+        "/factories/east",
+        "/factories/east/lost-credits?from={cursor}",
+        "/units/S",
+        "/chips/B",
+        "/contradictions?from={cursor}",
+      ]
       worlds.also_get(pages.map(page => "{path}{page}"))
     }
   })
@@ -102,4 +110,38 @@ test "a factory can't tell another's allowance, or what it has done with other c
     _ = acme.upload(acme.west, [programmed(1, "T", "D", 1), entry(2, "T", "D", "scrapped")])
     worlds.also_get(["east", "north", "west"].map(name => "{acme.path}/factories/{name}"))
   })
+}
+
+// West's pages of lost credits, once east's log has taken away those for A, B and C.
+fn lost_to(log: [Text]) -> List<Text> {
+  var pages = List<Text>()
+  with_server(() => {
+    acme = agree("acme")
+    for chip in ["A", "B", "C"] {
+      scrap = [programmed(1, "S", chip, 1), entry(2, "S", chip, "scrapped")]
+      expect acme.upload(acme.west, scrap).status() == 200
+    }
+
+    acme.log(log)
+    list = "{acme.path}/factories/west/lost-credits"
+    first = acme.west.get("{list}?limit=2")
+    rest = acme.west.get("{list}?limit=1&from={first.text_at("next")}")
+    expect first.int_at("chips.size") == 2 and rest.int_at("chips.size") == 1
+    pages = [copy first.body, copy rest.body]
+  })
+
+  pages
+}
+
+// This plays its two scenes itself, since `two_worlds` has too many words to try in them.
+test "a factory's lost credits don't show another's records or chips" {
+  own_losses = ["B2", "D"].flat_map(chip => {
+    [
+      programmed(1, "T", chip, 1),
+      entry(2, "T", chip, "scrapped"),
+      entry(4, "S", chip, "test_passed"),
+    ]
+  })
+
+  expect lost_to(own_losses) == lost_to([entry(3, "S", "X", "test_passed")])
 }

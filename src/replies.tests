@@ -195,9 +195,31 @@ fn Customer.listed_contradictions(self, query: Str) -> List<Text> {
   listed
 }
 
+// The evidence is what the chip's history has. A factory gets just what it logged of that.
+fn Customer.expected_lost_credits(self, factory: Str, is_auditor: Bool) -> Text {
+  entries = model.expected_lost_credits(factory, @counted(), @prices).map(((chip, points)) => {
+    history = json.parse(@parties.audit("chips/{chip}").body)
+    contradictions = history.at("contradictions").items()
+    revival = contradictions.first_where(it => it.at("kind").text() == "passed_after_write_off")
+      else panic("the chip isn't revived")
+    evidence = revival.at("evidence")
+      .items()
+      .filter(record => is_auditor or record.at("factory").text() == factory)
+      .map(record => "{record.json()}")
+    entry = json.object().put("chip", chip).put("points", points)
+    entry.raw("evidence", "[{evidence.join(",")}]").finish()
+  })
+
+  "\{\"chips\":[{entries.join(",")}]}"
+}
+
 fn Customer.expect_replies(self) {
   overview = @parties.auditor.get(@parties.path)
   for index, factory in factories {
+    lost = "{@parties.path}/factories/{factory}/lost-credits"
+    expect @client(factory).get(lost).body == @expected_lost_credits(factory, is_auditor: false)
+    expect @parties.auditor.get(lost).body == @expected_lost_credits(factory, is_auditor: true)
+
     expected = @expected_report(index)
     expect @client(factory).get("{@parties.path}/factories/{factory}").body == expected
     expect overview.json_at("factories.{index}") == expected
