@@ -2,7 +2,8 @@
 // That's two million records. README.md says how to run it.
 import exec
 import ../test/driver {
-  Counts, count_listed, entry, expect_counts, longest_history, rule_on_records, upload,
+  Counts, count_listed, entry, expect_counts, expect_lost_credits, longest_history, rule_on_records,
+  upload,
 }
 
 const chips = 200
@@ -24,6 +25,7 @@ fn main() {
   pass = entry(longest_history, "test_passed", "SHARED0", "ANOTHER")
   upload(factory, [pass])
   expect_counts(vendor, Counts { new_units: chips, reprogrammings: 0, failed_chips: 0 })
+  expect_lost_credits(factory, chips)
 
   // Each of those chips and shared units is contradictory, and so is the chip that passed.
   listed = count_listed(vendor, "open")

@@ -29,6 +29,8 @@ pub data Life is Json { history_size: Int, version: Text }
 pub data Contradiction { kind: Text }
 pub data Unit is Json { chip: Text, contradictions: List<Contradiction> }
 pub data Lives is Json { histories: List<Life>, next: Text? }
+data LostCredit { chip: Text }
+data LostCredits is Json { chips: List<LostCredit>, next: Text? }
 
 // Starts the server, and waits until it says that it's ready.
 pub fn start() -> exec.Child {
@@ -113,6 +115,23 @@ pub fn count_listed(vendor: web.Client, state: Str, factory: Str = "") -> Int {
     )
     listed += page.histories.size
     from = page.next else return listed
+  }
+}
+
+// The largest pages of the factory's lost credits have to list the chips C0, C1 and so on, in
+// order.
+pub fn expect_lost_credits(factory: web.Client, count: Size) {
+  var listed = List<Text>(), from = ""
+  loop {
+    page = factory.get_json<LostCredits>(
+      "/agreements/acme/factories/east/lost-credits?limit=200&from={from}"
+    )
+    listed.extend(page.chips.map(lost => lost.chip))
+    from = page.next else break
+  }
+
+  if listed != List.filled_by(count, i => longest("C{i}")).sorted() {
+    panic("the {listed.size} lost credits aren't the {count} that were expected")
   }
 }
 

@@ -2,7 +2,7 @@
 // and kills it. It's started in an empty folder.
 import exec
 import ./driver { Counts, Life, Lives, Unit, entry, expect_counts, expect_refusal, upload }
-import ./driver { count_listed, largest_ruling, rule_on_records, settle_chips }
+import ./driver { count_listed, expect_lost_credits, largest_ruling, rule_on_records, settle_chips }
 import ./driver { largest_upload, longest, longest_history, replacement, start }
 
 fn main() {
@@ -37,6 +37,7 @@ fn main() {
   _ = exec.stop(server, :kill, 0s)
   server = start()
   expect_counts(vendor, Counts { ..with_failures, failed_chips: 0 })
+  expect_lost_credits(factory, scrapped)
   unit = vendor.get_json<Life>("/agreements/acme/units/{longest("SHARED")}")
   listed = vendor.get_json<Lives>("/agreements/acme/contradictions?limit=200").histories
   if unit.history_size != longest_history
@@ -50,6 +51,7 @@ fn main() {
   if count_listed(vendor, "settled") != largest_ruling { panic("some histories weren't settled") }
   rule_on_records(vendor, "set_aside", [entry(2, "test_passed", "SHARED", "C0")])
   expect_counts(vendor, with_failures)
+  expect_lost_credits(factory, 0)
   rule_on_records(vendor, "restore", [entry(2, "test_passed", "SHARED", "C0")])
   if count_listed(vendor, "settled") != 0 { panic("some histories weren't opened") }
 
