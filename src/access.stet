@@ -29,7 +29,7 @@ fn holder_in(state: State, caller_id: Str, agreement: Str) -> Holder {
   key.holder
 }
 
-spec fn holds_key(state: State, caller_id: Str, agreement: Str, holder: Holder) -> Bool {
+pub spec fn holds_key(state: State, caller_id: Str, agreement: Str, holder: Holder) -> Bool {
   state.keys.row(caller_id) is some(key) and key.agreement == agreement and key.holder == holder
 }
 
@@ -57,6 +57,8 @@ pub fn permit_audit(state: State, caller: SignedIn<Text>, agreement: Str) {
 
 // For a route that factories may read too, whether the caller may see all that was logged.
 pub fn may_audit(state: State, caller: SignedIn<Text>, agreement: Str) -> Bool {
+  claim result == (caller.role == vendor_role or holds_key(state, caller.id, agreement, :auditor))
+
   permit_audit(state, caller, agreement) catch _ { return false }
   true
 }

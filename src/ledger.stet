@@ -88,7 +88,7 @@ pub fn Ledger.account(self, agreement: Str, factory: Str) -> Account {
   @accounts.get((agreement, factory)) else Account {}
 }
 
-spec fn Ledger.holds(self, agreement: Str, record: Record) -> Bool {
+pub spec fn Ledger.holds(self, agreement: Str, record: Record) -> Bool {
   any key: RecordKey { key.0 == agreement and @records.row(key) == record }
 }
 

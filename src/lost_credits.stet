@@ -9,8 +9,9 @@ import server/verbs { Verbs }
 import ./access
 import ./audits { PageSize, RecordView, record_view, records_per_page }
 import ./failures
+import ./history { Record }
 import ./ledger { Ledger, Subject }
-import ./state { database, State }
+import ./state { database, State, vendor_role }
 
 pub fn add_routes(edit router: http.Router<Text>) {
   router.read("GET /agreements/:agreement/factories/:factory/lost-credits", list_lost_credits)
@@ -23,9 +24,32 @@ data ListPage is http.Query { from: Text = "", limit: PageSize = 50 }
 // Whose list it is, and whether its reader may see what other factories have logged.
 data Listing { agreement: Text, factory: Text, shows_others: Bool }
 
+spec fn Listing.may_show(self, evidence: [RecordView]) -> Bool {
+  evidence.size <= 2 and (@shows_others or every record in evidence { record.factory == @factory })
+}
+
+spec fn is_charged(ledger: Ledger, agreement: Str, factory: Str, chip: Str, points: Int) -> Bool {
+  points > 0
+    and ledger.shares.row((agreement, chip, factory)) is some(share)
+    and share.counts.charged_points == points
+}
+
+// The agreement has a write-off of the chip, and a pass that disproves it. Neither is set aside.
+spec fn is_revived(ledger: Ledger, agreement: Str, chip: Str) -> Bool {
+  any write_off: Record {
+    ledger.holds(agreement, write_off)
+      and failures.writes_off(write_off, chip)
+      and any pass: Record {
+        ledger.holds(agreement, pass) and failures.disproves(pass, write_off, chip)
+      }
+  }
+}
+
 // The first flagged chip after the cursor that the factory is charged for, with those points. A
 // cursor shows its chip, so this never stops at another factory's, however many it has to pass.
 fn Listing.next_flagged(self, ledger: Ledger, from: Str) -> store.Page<(Text, Int)> {
+  claim every item in result.items { is_charged(ledger, @agreement, @factory, item.0, item.1) }
+
   flags = ledger.flags.all().under((@agreement, Subject.chip.name))
   flags.page<(Text, Int)>(from, 1, ((_, _, chip), _) => {
     share = try ledger.shares.get((@agreement, chip, @factory))
@@ -35,6 +59,8 @@ fn Listing.next_flagged(self, ledger: Ledger, from: Str) -> store.Page<(Text, In
 
 // Returns none unless the chip is revived.
 fn Listing.evidence_for(self, ledger: Ledger, chip: Str) -> List<RecordView>? {
+  claim if result is some(evidence) { is_revived(ledger, @agreement, chip) and @may_show(evidence) }
+
   :revived(write_off, pass) =
     failures.fate(chip, ledger.chip_history(@agreement, chip)) else return none
   [write_off, pass]
@@ -45,6 +71,12 @@ fn Listing.evidence_for(self, ledger: Ledger, chip: Str) -> List<RecordView>? {
 // Chips that are flagged for something else count toward `max_records` too, so the page may be
 // short or empty. It always gets through one chip, however long that history is.
 fn Listing.page(self, ledger: Ledger, wanted: ListPage, max_records: Int) -> LostCredits {
+  claim every lost in result.chips {
+    is_revived(ledger, @agreement, lost.chip)
+      and is_charged(ledger, @agreement, @factory, lost.chip, lost.points)
+      and @may_show(lost.evidence)
+  }
+
   var chips = List<LostCredit>(), from = wanted.from, needed = 0
 
   // Only auditors are told which other chips are flagged, so `next` is this if it can be.
@@ -77,6 +109,25 @@ fn lost_credits_reply(
   factory: Str,
   wanted: ListPage,
 ) -> LostCredits {
+  // It has only revived chips that the factory is charged for, each with just those points.
+  claim if succeeds {
+    every lost in result.chips {
+      is_revived(state.ledger, agreement, lost.chip)
+        and is_charged(state.ledger, agreement, factory, lost.chip, lost.points)
+    }
+  }
+
+  // Anyone but the vendor and the auditors gets only their own list, and the records that they
+  // logged.
+  claim if succeeds
+      and caller.role != vendor_role
+      and not access.holds_key(state, caller.id, agreement, :auditor) {
+    access.holds_key(state, caller.id, agreement, :factory(factory))
+      and every lost in result.chips {
+        every record in lost.evidence { record.factory == factory }
+      }
+  }
+
   access.permit_factory_view(state, caller, agreement, factory)
   if not state.factories.has((agreement, factory)) { fail error.not_found() }
   listing = Listing { agreement, factory, shows_others: access.may_audit(state, caller, agreement) }
