@@ -4,7 +4,8 @@ An HTTP service that counts licensed sensor modules across contract factories. P
 upload their logs, in any order and however late. The service tells rework from new production,
 credits failures up to an agreed percentage, tells each factory how many more units it may build,
 and shows auditors the histories that contradict themselves. The vendor can set mistaken records aside,
-and auditors can settle the contradictions that they have looked into.
+and auditors can settle the contradictions that they have looked into. A factory can see which of its
+chips have lost their credit.
 
 Licenses are priced in points, with a price for each feature level. A chip costs the price of the
 highest level that it has ever been programmed to. NOTES.md has the finer rules.
@@ -71,6 +72,7 @@ auditor may. A key works for one agreement, and its token is shown only once.
 | `GET …/keys`, `DELETE …/keys/:id` | vendor | Lists the keys, or revokes one |
 | `POST …/logs` | factory | Takes up to 2,000 `records`, all or none. It's safe to send them again |
 | `GET …/factories/:factory` | that factory, auditor | Counts, credit, remaining points and `may_build`. Its `records` include its `records_set_aside` |
+| `GET …/factories/:factory/lost-credits` | that factory, auditor | The `chips` that have lost their credit, in order. It's paged like the contradictions |
 | `GET …` | auditor | The terms, the total counts, how many histories have `open_contradictions` and `settled_contradictions`, and every factory's report |
 | `GET …/units/:serial`, `GET …/chips/:chip` | auditor | A history, 200 records at a time. Pass `?skip=200` for more |
 | `GET …/contradictions` | auditor | The open contradictory histories, up to `?limit=` (50, at most 200). A page may be short or empty. While there's a `next`, pass it as `?from=` for more |
@@ -115,6 +117,22 @@ unit's records out, and send the rest of the upload again. If those tests have t
 new reference unit, with a chip and a serial number of its own.
 
 An error is JSON, with an `error` code, a `message` and often the `field` at fault.
+
+## Lost credits
+
+A factory's list has each chip whose `fate` is `revived`, and for which that factory is charged, even if
+its history is settled. It follows late logs and rulings at once.
+
+| Field | Meaning |
+|-|-|
+| `chip` | The identifier |
+| `points` | What the factory is charged for the chip, whatever the agreed percentage |
+| `evidence` | The scrap or replacement, and then the pass that disproved it, as in the chip's `passed_after_write_off` |
+
+A factory isn't shown a record that another factory logged, so its `evidence` may have one record or none.
+An auditor who reads the same list gets both.
+
+A page takes longer if the agreement has very many flagged chips. With a million, it took up to 0.6 seconds.
 
 ## Rulings
 
@@ -182,10 +200,18 @@ tested.
   allowance, unless other logs add to its charges or take its credit away, or the vendor lowers the
   allowance or the percentage.
 
+**Proved** of the lost credits:
+- A chip is listed only if it was scrapped or replaced and a pass disproves that, by records that aren't
+  set aside. Its `points` are those of the factory's stored share in it, and are more than 0.
+- A factory's key gets only that factory's list, and as evidence only records that it logged.
+- Reading the list saves nothing, as the compiler checks of every `GET` route.
+
+That no chip is missed or repeated, which records are the evidence, and what `next` shows are only tested.
+
 **Proved** of access:
-- The checks for reading admit just the vendor, the agreement's auditors and, for its own report, the
-  factory. The one for uploading admits only the agreement's factories. The one for rulings admits just
-  the vendor and, to settle or reopen, the agreement's auditors.
+- The checks for reading admit just the vendor, the agreement's auditors and, for its own report and lost
+  credits, the factory. The one for uploading admits only the agreement's factories. The one for rulings
+  admits just the vendor and, to settle or reopen, the agreement's auditors.
 - Whichever report a factory asks for, its answer or refusal depends on nothing stored but its own key,
   terms, allowance and counts. The auditors' check always refuses it, in words that depend on no more.
 - Those proofs don't cover sign-in, or that each route makes its check. Nor do they cover the reply to
@@ -225,6 +251,9 @@ that it's refused.
 - That a version changes just when it should and never comes back, that a settlement of an old version is
   refused, and that a new kind of contradiction opens a settled history. The list's filters and the
   numbers of open and settled histories are compared with the model too.
+- That the lost credits have every chip that they should, once and in order, against the same model, through
+  random uploads and rulings, restarts and old data, and however the pages are cut. That a factory's pages
+  are the same whatever chips of its own another factory has.
 - The counts of new units, replacements, reprogrammings and upgrades, against the same model, and that a
   unit is counted as one new unit however often its chips are swapped, and whichever were dead.
 - That an earlier release's data opens with the counts and flags of a fresh upload. The tests forge that
