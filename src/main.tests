@@ -546,6 +546,13 @@ test "whatever fails, an upload is kept whole if it was acknowledged, and can be
 // The next two tests find each route by themselves, starting from this.
 fn set_up_customer(name: Str) -> Customer {
   parties = agree(name)
+  lost = [
+    programmed(1, "{name}-2", "{name}-e", 1),
+    entry(2, "{name}-2", "{name}-e", "scrapped"),
+    entry(3, "{name}-2", "{name}-e", "test_passed"),
+  ]
+  expect parties.upload(parties.east, lost).status() == 200
+
   serial = "{name}-1"
   log = [programmed(1, serial, "{name}-a", 1), replaced(2, serial, "{name}-a", "{name}-b")]
   expect parties.upload(parties.east, log).status() == 200
@@ -559,13 +566,6 @@ fn set_up_customer(name: Str) -> Customer {
   for action in ["settle", "reopen"] {
     expect parties.rule(parties.auditor, action, histories).status() == 201
   }
-
-  lost = [
-    programmed(1, "{name}-2", "{name}-e", 1),
-    entry(2, "{name}-2", "{name}-e", "scrapped"),
-    entry(3, "{name}-2", "{name}-e", "test_passed"),
-  ]
-  expect parties.upload(parties.east, lost).status() == 200
 
   pages = [
     "",
