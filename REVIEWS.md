@@ -1,0 +1,49 @@
+# Reviews
+
+## 2027-01-07, after the list of lost credits
+
+**No bug was found.** All of this was tried on the built server:
+- 1,000 random runs of uploads, rulings and settlements by three factories, six runs at a time. Points,
+  lost credits, evidence, versions and pages were checked after each step, against a model written from
+  NOTES.md. Each run was then compared with a fresh upload in another order, and read again after a kill.
+- Times from year 0 to 9999, leap seconds, identifiers full of punctuation, odd station names, bad limits
+  and cursors, repeated idempotency keys, and strangers' and other customers' keys.
+- The largest upload and page of rulings. With 8 million of another factory's chips flagged, a page of lost
+  credits took a second. With 3 million, six readers at once didn't hold up another customer's uploads.
+- A kill during four callers' uploads, which lost nothing that was acknowledged. A second server on the
+  same folder, and a data file cut short, were both refused at the start.
+- Data written by the last release before rulings, which kept its counts and had the right lost credits.
+
+### For the owner to decide
+Each of these follows from README.md or NOTES.md, but could hurt someone. The worst come first. Level 1
+costs 10 points, and the failure credit is 100 percent.
+
+1. **One factory can take away another's credit, and the loser isn't shown why.** East programs 50 chips and
+   scraps them under the serial number `NONE`. West logs one pass of its own chip Z under `NONE`. East's
+   credit falls from 500 to 0, and its list has the 50 scraps and no pass. If west logged the scrap too, a
+   chip's `evidence` is empty. Nothing says that a record was left out, so the manager still has to ask an
+   auditor. Should the list say so, and should a pass by another factory count without a ruling?
+2. **A tester that's a few hours slow keeps a scrap credit alive, unflagged.** A is programmed at 09:00 and
+   scrapped at 10:00. It passes at 11:00, on a tester whose time zone is 8 hours out, so that's logged as
+   03:00. East keeps the 10 points, and there's no contradiction, though the pass is dated six hours before
+   the chip had firmware. Is 24 hours too much slack for a chip that's being credited?
+3. **Units that are all logged under one chip and serial number cost one license, unflagged.** A hundred
+   rounds of programming and passing A under S cost 10 points. They show only as 99 `reprogrammings`. The
+   spec makes reprogramming free, but should so many be shown to the auditor?
+4. **A replacement that's never logged as programmed makes a working unit free.** A is programmed, B
+   replaces it, and B passes. East is charged 10 and credited 10. B is flagged, but nobody is charged for it
+   unless the factory logs the programming.
+5. **The time of a competitor's pass can be worked out, though it's left out of the evidence.** West's unit
+   W1 passed once. East scrapped ten chips of its own under W1, a second apart. Just the six that were dated
+   up to that pass came onto its list, which gives the second. East's counts would tell it the same. It has
+   to know the serial number, and auditors see the flags.
+6. **Scrapping a repaired unit under its old chip loses a credit, unflagged.** B replaces A and is
+   programmed, and the scrap names A. The unit is `scrapped`, but east is credited 10 of its 20 points. B
+   isn't among its lost credits, and there's no contradiction.
+7. **A chip that's taken out and put back at one instant can get an honest unit flagged, by its name.** With
+   A to B and B to A at the same time, and then a pass by A, the unit has `serial_on_two_chips` and shows
+   chip B. With the two names swapped, the unit isn't flagged.
+8. **A limit can keep out a pass, or a whole log.** Fifteen factories each scrapped 9,999 chips under
+   `NONE`. A single pass under it got 422, so all of the credits stood. With ten factories it was accepted.
+   And a reference unit's 10,001st record gets 409 for its whole upload, new units included, until the
+   station leaves that record out.
