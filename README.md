@@ -165,6 +165,10 @@ the histories where that factory has a record that isn't set aside. They combine
 
 ## What's proved, and what's tested
 
+The rules for charging, crediting and flagging one chip or unit are proved. That the stored counts and
+flags keep up with those rules, as logs and rulings arrive, is only tested. Reports and lists are made from
+what's stored, so they all share that gap. A flag marks a history that has a contradiction.
+
 **Proved,** given the records of one chip or unit that aren't set aside:
 - Only a chip's first programming takes a license. Each later one costs what its level's price
   exceeds all that was paid before, if anything, and is charged to the factory that logged it.
@@ -184,25 +188,25 @@ the histories where that factory has a record that isn't set aside. They combine
 - Each of the other five kinds of contradiction is reported just when a chip's records have it, with
   records that show it.
 
-**Proved** of finding those records: a unit's history has just its agreement's counted records of that
-serial number. A chip's has every one that's stored under it or took it out, and none of another
-agreement's. That it has a scrapped unit's later pass with a different chip is only tested.
+**Proved** of finding those records, among the ones that aren't set aside: a unit gets all of its agreement's
+records of that serial number, and no others. A chip gets every record that was filed under it or took it
+out, and none of another agreement's. That an upload files each record under the right chip is only tested.
+So is finding a scrapped unit's later pass with a different chip.
 
 **Proved** of an upload: adding its records reads only the histories of the chips and units that they
-name. Given its new records, every chip that was scrapped in a unit which they show to pass then or
-later is found, and none whose write-off they don't disprove. Taking those chips' credit away is only
-tested.
+name. When a new record shows a unit passing, every chip that had been scrapped in that unit by then is
+found, and no chip is found wrongly. Taking those chips' credit away is only tested.
 
 **Proved,** given a factory's stored counts:
 - Its report shows those counts. The credit in it is all that its failures cost or all that the
   percentage allows, whichever is less, and `may_build` is as many units as its remaining points cover.
-- If it builds no more new units than it's told it may, at any one level, it stays within its
-  allowance, unless other logs add to its charges or take its credit away, or the vendor lowers the
-  allowance or the percentage.
+- If it picks one level, and builds no more new units than it's told it may at that level, it stays within
+  its allowance. That holds unless other logs or a ruling add to its charges or take its credit away, or the
+  vendor lowers the allowance or the percentage.
 
 **Proved** of the lost credits:
 - A chip is listed only if it was scrapped or replaced and a pass disproves that, by records that aren't
-  set aside. Its `points` are those of the factory's stored share in it, and are more than 0.
+  set aside. Its `points` are the factory's stored charge for that chip, and are more than 0.
 - A factory's key gets only that factory's list, and as evidence only records that it logged.
 - Reading the list saves nothing, as the compiler checks of every `GET` route.
 
@@ -212,14 +216,17 @@ That no chip is missed or repeated, which records are the evidence, and what `ne
 - The checks for reading admit just the vendor, the agreement's auditors and, for its own report and lost
   credits, the factory. The one for uploading admits only the agreement's factories. The one for rulings
   admits just the vendor and, to settle or reopen, the agreement's auditors.
-- Whichever report a factory asks for, its answer or refusal depends on nothing stored but its own key,
-  terms, allowance and counts. The auditors' check always refuses it, in words that depend on no more.
+- When a factory asks for any factory's report, the answer or refusal depends on nothing stored but its own
+  key, terms, allowance and counts. The check on auditors' routes always refuses it, and gives away no more.
+- Its list of lost credits has no such proof. Another factory's records of the same chip or serial number can
+  change that list, as they can its counts. That the other's remaining records can't is only tested.
 - Those proofs don't cover sign-in, or that each route makes its check. Nor do they cover the reply to
   an upload, or what auditors are sent. All of those are only tested.
 
-**Proved of every route, and of the corrections at the start,** and also checked on every change:
-- A record is never changed or lost, even as it's set aside or restored, and a factory logs only in its
-  own name.
+**Proved of every route,** and of the corrections that the first start makes to older data. These are also
+checked on every change:
+- A record is never changed or removed, even as it's set aside or restored, and a factory logs only in its
+  own name. That records survive a crash is only tested.
 - A ruling is never changed or removed, and its `by` is whoever made it, who is the vendor or one of
   the agreement's auditors.
 - Records are set aside or restored only along with a ruling by the vendor. An auditor changes no count
@@ -229,11 +236,11 @@ That no chip is missed or repeated, which records are the evidence, and what `ne
 - No key changes another agreement's counts, flags or settlements, and a ruling or a correction changes
   only those of the one agreement that it's for.
 - A correction never changes anyone's charged or failed points.
-- A factory's charged and failed points move by just what its shares of its chips do.
+- A factory's totals of charged and failed points change by just as much as its points for single chips do.
 
-The first rests on a check at each insert that the record's place is free, and the last on a check
-that each share is in its own factory's account. The proofs about stored rows take the store's word
-for how its tables work.
+The first of these rests on a check, whenever a record is stored, that it overwrites no other. The last
+rests on a check that a chip's points go to the right factory's total. The proofs about stored data take the
+store's word for how its tables work.
 
 **Only checked on every change,** which isn't saved otherwise: a level keeps its price, and only the
 vendor changes terms, allowances and keys. A test breaks each of these rules and those above, to see
@@ -253,7 +260,7 @@ that it's refused.
   numbers of open and settled histories are compared with the model too.
 - That the lost credits have every chip that they should, once and in order, against the same model, through
   random uploads and rulings, restarts and old data, and however the pages are cut. That a factory's pages
-  are the same whatever chips of its own another factory has.
+  are the same whatever another factory has done with other chips and units.
 - The counts of new units, replacements, reprogrammings and upgrades, against the same model, and that a
   unit is counted as one new unit however often its chips are swapped, and whichever were dead.
 - That an earlier release's data opens with the counts and flags of a fresh upload. The tests forge that
