@@ -1,8 +1,10 @@
 // The lives of single units, as stations log them, and what the real server then says of each.
 import json
+import time
 import server/scenarios
 import ./counts { Counts }
 import ./main { Parties, agree, restart_on_old_data, with_server, with_upgradable_server }
+import ./main { of_factory, the_vendor }
 
 with scenarios
 
@@ -228,5 +230,60 @@ test "a restart leaves each agreement's points at its own prices" {
       restart_on_old_data(kind)
       bolt.expect_counts("east", counts)
     }
+  })
+}
+
+// A line for each contradiction on the list: its chip or serial number, its kind, and the times of
+// its evidence in Shenzhen.
+fn Parties.found(self, query: Str = "") -> List<Text> {
+  var lines = List<Text>()
+  for life in json.parse(@audit("contradictions?{query}").body).at("histories").items() {
+    id = life.at(if life.at("type").text() == "unit" { "serial" } else { "chip" }).text()
+    for found in life.at("contradictions").items() {
+      times = found.at("evidence").items().map(record => {
+        local = "{(time.parse(record.at("at").text()) else panic("that's no time")) + 8h}"
+        copy local[11..16]
+      })
+
+      lines.push("{id} {found.at("kind").text()} {times.join(" ")}")
+    }
+  }
+
+  lines
+}
+
+fn ten_programmings() -> List<Text> { List.filled_by(10, i => programmed("09:0{i}", "A")) }
+
+test "a chip's eleventh programming is shown, whoever logs it, and costs nothing" {
+  with_server(() => {
+    (acme, log) = (fresh(), ten_programmings() + [passed("10:00", "A")])
+    for _ in 0..2 {
+      acme.log(log)
+      acme.expect_no_contradictions()
+    }
+
+    expect acme.upload(acme.west, [programmed("09:30", "A")]).status() == 200
+    for query in ["", "kind=programmed_too_often"] {
+      expect acme.found(query) == ["A programmed_too_often 09:00 09:30"]
+    }
+
+    acme.expect_counts("east", Counts { new_units: 1, reprogrammings: 9, charged_points: 10 })
+    acme.expect_counts("west", Counts { reprogrammings: 1 })
+
+    expect acme.rule(the_vendor(), "set_aside", [of_factory("east", log[5])]).status() == 201
+    expect acme.found("state=all").is_empty()
+  })
+}
+
+test "a hundred units that are logged as one chip and serial number are shown" {
+  with_server(() => {
+    acme = fresh()
+    for round in 0..100 {
+      minute = "{10 + round / 60}:{(round % 60).zero_pad(2)}"
+      acme.log([programmed(minute, "A"), passed(minute, "A")])
+    }
+
+    expect acme.found() == ["A programmed_too_often 10:00 10:10"]
+    acme.expect_counts("east", Counts { new_units: 1, reprogrammings: 99, charged_points: 10 })
   })
 }
