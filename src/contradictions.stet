@@ -16,6 +16,7 @@ pub type Kind =
   | programmed_after_write_off
   | passed_without_programming
   | passed_before_programming
+  | programmed_too_often
 
 pub data Contradiction { kind: Kind, evidence: List<Record> }
 
@@ -175,6 +176,10 @@ spec fn shows(kind: Kind, one: Record, other: Record, chip: Str, records: [Recor
       and every record in records {
         if programs(record, chip) { other.at <= record.at }
       }
+    :programmed_too_often => {
+      programmings = records.filter(record => programs(record, chip))
+      programmings.first() == one and programmings.get(10) == other
+    }
   }
 }
 
@@ -197,6 +202,12 @@ pub fn in_chip(chip: Str, history: History) -> List<Contradiction> {
   claim is_listed_if_shown(:programmed_after_write_off, chip, history.records, result)
   claim is_listed_if_shown(:passed_without_programming, chip, history.records, result)
   claim is_listed_if_shown(:passed_before_programming, chip, history.records, result)
+  claim is_listed_if_shown(:programmed_too_often, chip, history.records, result)
+
+  // However they're logged, one license never covers more than 10 units unnoticed.
+  claim if result.is_empty() {
+    history.records.count(record => programs(record, chip)) <= 10
+  }
 
   // None is made up. Each has records of the history as its evidence, and they show it.
   claim every found in result {

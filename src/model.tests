@@ -126,7 +126,16 @@ pub fn expected_kinds(chip: Str, log: [Record]) -> List<Kind> {
     kinds.push(:passed_before_programming)
   }
 
+  if programmings.size > 10 { kinds.push(:programmed_too_often) }
   kinds
+}
+
+// The chip's first programming and its eleventh.
+fn evidence_of_overuse(chip: Str, log: [Record]) -> List<Record> {
+  programmings = log
+    .filter(it => it.chip == chip and level_of(it) > 0)
+    .sorted_by(it => (it.at, it.factory, level_of(it), it.station, it.serial))
+  [programmings[0], programmings[10]]
 }
 
 // Starts from each of one instant's replacements in turn, and sees if it can take every step.
@@ -275,6 +284,10 @@ fn expect_flags(ledger: Ledger, agreement: Str, log: [Record]) {
     kinds = expected_kinds(chip, log)
     found = contradictions.in_chip(chip, ledger.chip_history(agreement, chip))
     expect found.map(it => it.kind) == kinds
+    for one in found {
+      if one.kind is :programmed_too_often { expect one.evidence == evidence_of_overuse(chip, log) }
+    }
+
     expect ledger.flags.has((agreement, "chip", chip)) == not kinds.is_empty()
   }
 
@@ -536,4 +549,43 @@ test "whatever is set aside or restored, the counts and flags are the model's fo
       }
     }
   }
+}
+
+// Chip A is programmed about ten times, often at one instant, among a few other records.
+pub fn draw_rework(edit rng: random.Rng) -> List<Record> {
+  var log = List<Record>()
+  serial_count = 1 + rng.below(2)
+  for _ in 0..9 + rng.below(6) {
+    (serial, level) = (serials[rng.below(serial_count)], 1 + rng.below(3))
+    log.push_unique(
+      logged_anywhere(logged(u8(rng.below(6)), serial, "A", :programmed(level)), edit rng)
+    )
+  }
+
+  for _ in 0..rng.below(4) { log.push_unique(draw_record(edit rng)) }
+  log
+}
+
+test "however often a chip is programmed, its flags are the model's, as records go and come back" {
+  var rng = random.new(10), overused = 0
+  for _ in 0..500 {
+    log = draw_rework(edit rng)
+    var ledger =
+      upload_somehow([Customer { agreement: "acme", prices: sample_prices, log }], edit rng)
+    expect_flags(ledger, "acme", log)
+
+    aside = log.filter(_ => rng.below(8) == 0)
+    ledger.set_aside("acme", sample_prices, aside, 1)
+    expect_flags(ledger, "acme", log.filter(record => not aside.has(record)))
+
+    ledger.restore("acme", sample_prices, aside)
+    expect_flags(ledger, "acme", log)
+    for factory in factories {
+      expect ledger.account("acme", factory).counts == expected_counts(factory, log, sample_prices)
+    }
+
+    if expected_kinds("A", log).has(:programmed_too_often) { overused += 1 }
+  }
+
+  expect 100 < overused < 400
 }
