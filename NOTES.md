@@ -33,6 +33,7 @@ Where these speak of what was logged, they mean the records that aren't set asid
 14. A chip is among a factory's lost credits, once, just when it's revived and the factory is charged for
     it, whatever the order of uploads and rulings.
 15. Reading the lost credits changes no count, version or settlement.
+16. A chip that has more than 10 programmings is shown to the auditor.
 
 ## Other rules
 - A replacement chip uses a license, and the chip that came out counts as a failure.

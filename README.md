@@ -105,6 +105,10 @@ Each contradiction has a `kind`, and the records that are its `evidence`:
 | `programmed_after_write_off` | A scrapped or replaced chip was programmed again |
 | `passed_without_programming` | A chip passed a test, but no log says that it was programmed |
 | `passed_before_programming` | A chip passed a test more than 24 hours before its first programming. The evidence is its earliest pass, and then that programming |
+| `programmed_too_often` | A chip has more than 10 programmings, whatever their levels, serial numbers and factories. The evidence is the first and the eleventh |
+
+The logs can't tell rework from new units that are all logged under one chip and serial number. So up to
+10 such units cost one license, and go unnoticed.
 
 A pass that's dated so early changes no count, since nobody knows when the test really ran. Smaller
 clock errors go unnoticed, so a pass that's wrongly dated a little before its unit's scrap leaves the

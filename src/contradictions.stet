@@ -247,8 +247,16 @@ pub fn in_chip(chip: Str, history: History) -> List<Contradiction> {
     found.push(Contradiction { kind: :passed_before_programming, evidence: [pass, first] })
   }
 
+  if programmings.get(max_programmings) is some(extra) {
+    found.push(Contradiction { kind: :programmed_too_often, evidence: [programmings[0], extra] })
+  }
+
   found
 }
+
+// The logs can't tell rework from new units that are all logged as one chip and serial number, so
+// the auditor is told of any more than this.
+const max_programmings = 10
 
 // How far a tester's clock may be behind a programmer's before the auditor is told.
 const max_clock_error = 24h
