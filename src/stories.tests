@@ -287,3 +287,60 @@ test "a hundred units that are logged as one chip and serial number are shown" {
     acme.expect_counts("east", Counts { new_units: 1, reprogrammings: 99, charged_points: 10 })
   })
 }
+
+fn put_back() -> List<Text> {
+  [
+    programmed("09:00", "A"),
+    passed("09:10", "A"),
+    replaced("10:00", "A", "B"),
+    replaced("11:00", "B", "A"),
+  ]
+}
+
+test "a chip that's put back is shown and stays credited, until it passes or is scrapped" {
+  with_server(() => {
+    (acme, pass) = (fresh(), passed("12:00", "A"))
+    acme.log(put_back())
+    for query in ["", "kind=fitted_after_write_off"] {
+      expect acme.found(query) == ["A fitted_after_write_off 10:00 11:00"]
+    }
+
+    acme.expect_counts("east", one_failed_unit)
+    expect acme.east.get("{acme.path}/factories/east/lost-credits").body == `{"chips":[]}`
+    first = acme.named("chip", "A")
+
+    acme.log([pass])
+    expect acme.found() == ["A passed_after_write_off 10:00 12:00"]
+    acme.expect_counts("east", Counts { new_units: 1, charged_points: 10 })
+    second = acme.named("chip", "A")
+
+    expect acme.rule(the_vendor(), "set_aside", [of_factory("east", pass)]).status() == 201
+    expect acme.found() == ["A fitted_after_write_off 10:00 11:00"]
+    expect not [first, second].has(acme.named("chip", "A"))
+
+    acme.log([at("13:00", "A", "scrapped")])
+    acme.expect_no_contradictions()
+    acme.expect_counts("east", one_failed_unit)
+  })
+}
+
+fn under(serial: Str, entry: Str) -> Text { entry.replace(`"S"`, json.quote(serial)) }
+
+test "a scrapped chip that's fitted to another unit is shown, and stays credited" {
+  with_server(() => {
+    acme = fresh()
+    acme.log([programmed("09:00", "A"), at("10:00", "A", "scrapped")])
+    expect acme.upload(acme.west, [under("T", replaced("11:00", "D", "A"))]).status() == 200
+    expect acme.found()
+      == ["A chip_with_two_serials 09:00 11:00", "A fitted_after_write_off 10:00 11:00"]
+    acme.expect_counts("east", one_failed_unit)
+  })
+}
+
+test "a chip that's fitted and taken out at one instant isn't shown" {
+  with_server(() => {
+    acme = fresh()
+    acme.log([programmed("09:00", "A"), replaced("10:00", "A", "B"), replaced("10:00", "B", "C")])
+    acme.expect_no_contradictions()
+  })
+}
