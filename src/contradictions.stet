@@ -17,6 +17,7 @@ pub type Kind =
   | passed_without_programming
   | passed_before_programming
   | programmed_too_often
+  | fitted_after_write_off
 
 pub data Contradiction { kind: Kind, evidence: List<Record> }
 
@@ -26,6 +27,10 @@ spec fn was_removed(chip: Str, records: [Record]) -> Bool {
 
 spec fn names(record: Record, chip: Str) -> Bool {
   record.chip == chip or (record.event is :replaced(removed) and removed == chip)
+}
+
+spec fn fits(record: Record, chip: Str) -> Bool {
+  record.chip == chip and record.event is :replaced(_)
 }
 
 // Only a pass or a replacement says which chip is fitted. These two disagree if the later one finds
@@ -180,6 +185,14 @@ spec fn shows(kind: Kind, one: Record, other: Record, chip: Str, records: [Recor
       programmings = records.filter(record => programs(record, chip))
       programmings.first() == one and programmings.get(10) == other
     }
+    :fitted_after_write_off => writes_off(one, chip)
+      and fits(other, chip)
+      and other.at > one.at
+      and every write_off in records {
+        if writes_off(write_off, chip) {
+          write_off.at <= one.at and every pass in records { not disproves(pass, write_off, chip) }
+        }
+      }
   }
 }
 
@@ -203,6 +216,7 @@ pub fn in_chip(chip: Str, history: History) -> List<Contradiction> {
   claim is_listed_if_shown(:passed_without_programming, chip, history.records, result)
   claim is_listed_if_shown(:passed_before_programming, chip, history.records, result)
   claim is_listed_if_shown(:programmed_too_often, chip, history.records, result)
+  claim is_listed_if_shown(:fitted_after_write_off, chip, history.records, result)
 
   // However they're logged, one license never covers more than 10 units unnoticed.
   claim if result.is_empty() {

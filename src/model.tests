@@ -127,7 +127,31 @@ pub fn expected_kinds(chip: Str, log: [Record]) -> List<Kind> {
   }
 
   if programmings.size > 10 { kinds.push(:programmed_too_often) }
+  if has_failed(chip, log) and not late_fittings(chip, log).is_empty() {
+    kinds.push(:fitted_after_write_off)
+  }
+
   kinds
+}
+
+// The replacements that fit the chip, and are later than all of its write-offs.
+fn late_fittings(chip: Str, log: [Record]) -> List<Record> {
+  losses = losses_of(chip, log)
+  log.filter(
+    it => it.chip == chip and it.event is :replaced(_) and losses.all(loss => loss.at < it.at)
+  )
+}
+
+// The chip's last write-off, and the first of its late fittings. At one instant, a history has the
+// replacements before the scraps.
+fn evidence_of_refitting(chip: Str, log: [Record]) -> List<Record> {
+  [losses, fittings] = [losses_of(chip, log), late_fittings(chip, log)].map(records => {
+    records.sorted_by(it => {
+      (it.at, it.event is :scrapped, it.factory, it.station, it.serial, it.chip, old_chip_of(it))
+    })
+  }) else panic("there are two")
+
+  [losses[losses.size - 1], fittings[0]]
 }
 
 // The chip's first programming and its eleventh.
@@ -285,7 +309,11 @@ fn expect_flags(ledger: Ledger, agreement: Str, log: [Record]) {
     found = contradictions.in_chip(chip, ledger.chip_history(agreement, chip))
     expect found.map(it => it.kind) == kinds
     for one in found {
-      if one.kind is :programmed_too_often { expect one.evidence == evidence_of_overuse(chip, log) }
+      match one.kind {
+        :programmed_too_often => expect one.evidence == evidence_of_overuse(chip, log)
+        :fitted_after_write_off => expect one.evidence == evidence_of_refitting(chip, log)
+        else => {}
+      }
     }
 
     expect ledger.flags.has((agreement, "chip", chip)) == not kinds.is_empty()
@@ -588,4 +616,32 @@ test "however often a chip is programmed, its flags are the model's, as records 
   }
 
   expect 100 < overused < 400
+}
+
+// This knows which chip is in the unit, and doesn't ask the model.
+test "a factory is never credited for the chip that's in a unit, unless that chip is flagged" {
+  var rng = random.new(11), credited_units = 0
+  for _ in 0..1_000 {
+    var fitted = rng.below(3), log = List<Record>()
+    for minute in 1..=1 + rng.below(5) {
+      removed = chips[fitted]
+      fitted = (fitted + 1 + rng.below(2)) % 3
+      log.push(
+        logged_anywhere(logged(u8(minute), "S", chips[fitted], :replaced(removed)), edit rng)
+      )
+    }
+
+    // No other chip costs anything, so any credit is for this one.
+    log.push(logged(0, "S", chips[fitted], :programmed(1)))
+    if rng.below(2) == 0 {
+      log.push(logged(u8(rng.below(8)), "S", chips[fitted], [Event.failed, :passed][rng.below(2)]))
+    }
+
+    ledger = upload_somehow([Customer { agreement: "acme", prices: sample_prices, log }], edit rng)
+    if ledger.account("acme", "east").counts.failed_points == 0 { continue }
+    expect ledger.flags.has(("acme", "chip", chips[fitted]))
+    credited_units += 1
+  }
+
+  expect credited_units > 100
 }
