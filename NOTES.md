@@ -34,6 +34,8 @@ Where these speak of what was logged, they mean the records that aren't set asid
     it, whatever the order of uploads and rulings.
 15. Reading the lost credits changes no count, version or settlement.
 16. A chip that has more than 10 programmings is shown to the auditor.
+17. A chip that's credited as a failure is shown to the auditor, if it was fitted to a unit later than it
+    was last written off.
 
 ## Other rules
 - A replacement chip uses a license, and the chip that came out counts as a failure.
@@ -88,7 +90,12 @@ Where these speak of what was logged, they mean the records that aren't set asid
   if it's settled. Apart from a lost credit, it changes nobody's points.
 - A replacement with the same old and new chips as the unit's one just before it is a repeat, whatever
   its time, station or factory. It's kept, and counts among the factory's `records`, but doesn't flag
-  the unit or change its chip or status. The first of them says when the chip was changed.
+  the unit or change its chip or status. The first of them says when the chip was changed. For
+  `fitted_after_write_off` it counts like any other record, so it can flag the chip that went in, or clear
+  the one that came out.
+- Where records have the same time, the history's order decides which is the evidence for
+  `programmed_too_often` or `fitted_after_write_off`. A fitting at the very time of the last write-off isn't
+  flagged.
 - A level's price never changes, and no level may cost less than the one below. Higher levels can be
   added, up to 64. A new percentage applies to all that has been built.
 - Records that are the same in every field, and from the same factory, are one record. Times are

@@ -106,6 +106,7 @@ Each contradiction has a `kind`, and the records that are its `evidence`:
 | `passed_without_programming` | A chip passed a test, but no log says that it was programmed |
 | `passed_before_programming` | A chip passed a test more than 24 hours before its first programming. The evidence is its earliest pass, and then that programming |
 | `programmed_too_often` | A chip has more than 10 programmings, whatever their levels, serial numbers and factories. The evidence is the first and the eleventh |
+| `fitted_after_write_off` | A chip's `fate` is `written_off`, and a replacement that fits it, in any unit, is dated later than all of its write-offs. The evidence is the last write-off, and then the first such replacement. The credit stays, since only a pass shows that the chip works |
 
 The logs can't tell rework from new units that are all logged under one chip and serial number. So up to
 10 such units cost one license, and go unnoticed.

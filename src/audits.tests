@@ -80,7 +80,7 @@ test "filtered pages list each history that's wanted once, however little work e
     var wanted = ListPage {
       limit: 1 + rng.below(3),
       state: [StateFilter.open, :settled, :all][rng.below(3)],
-      kind: Kind.all.get(rng.below(12)),
+      kind: Kind.all.get(rng.below(2 * Kind.all.size)),
       factory: ["east", "west", "north"].get(rng.below(6)),
     }
 

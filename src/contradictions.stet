@@ -243,7 +243,8 @@ pub fn in_chip(chip: Str, history: History) -> List<Contradiction> {
     found.push(Contradiction { kind: :chip_with_two_serials, evidence: [first, other] })
   }
 
-  if failures.fate(chip, history) is :revived(write_off, pass) {
+  fate = failures.fate(chip, history)
+  if fate is :revived(write_off, pass) {
     found.push(Contradiction { kind: :passed_after_write_off, evidence: [write_off, pass] })
   }
 
@@ -263,6 +264,14 @@ pub fn in_chip(chip: Str, history: History) -> List<Contradiction> {
 
   if programmings.get(max_programmings) is some(extra) {
     found.push(Contradiction { kind: :programmed_too_often, evidence: [programmings[0], extra] })
+  }
+
+  // Only a pass shows that the chip works, so this takes no credit away.
+  if fate is :written_off
+      and write_offs.last() is some(last)
+      and own.first_where(it => it.chip == chip and it.event is :replaced(_) and it.at > last.at)
+        is some(fitting) {
+    found.push(Contradiction { kind: :fitted_after_write_off, evidence: [last, fitting] })
   }
 
   found

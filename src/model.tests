@@ -483,7 +483,15 @@ test "a unit that gets one fresh chip after another is honest, however its scans
   }
 }
 
-test "scanning a replacement again before the next changes no flag, chip, status or count" {
+// The flagged histories, but for the chips whose only contradiction is that they were fitted again.
+fn flags_but_for_refitting(ledger: Ledger) -> List<(Text, Text, Text)> {
+  ledger.flags.all().keys().filter(((agreement, subject, id)) => {
+    subject == "unit"
+      or ledger.current_version(agreement, :chip, id).kinds != [:fitted_after_write_off]
+  })
+}
+
+test "scanning a replacement again before the next changes no chip, status, count or other flag" {
   var rng = random.new(7)
   for _ in 0..2_000 {
     log = if rng.below(2) == 0 { draw_honest_life(edit rng) } else { draw_busy_bench(edit rng) }
@@ -493,7 +501,8 @@ test "scanning a replacement again before the next changes no flag, chip, status
     once = upload_somehow([acme], edit rng)
     repeat = logged_anywhere(Record { ..repair, at }, edit rng)
     twice = upload_somehow([Customer { ..acme, log: log + [repeat] }], edit rng)
-    expect twice.flags.all().keys() == once.flags.all().keys()
+    expect flags_but_for_refitting(twice) == flags_but_for_refitting(once)
+    expect_flags(twice, "acme", Set.of(log + [repeat]).keys())
     for factory in factories {
       expect twice.account("acme", factory).counts == once.account("acme", factory).counts
     }
@@ -506,6 +515,7 @@ test "scanning a replacement again before the next changes no flag, chip, status
 }
 
 // This asks neither the model nor the rule. Any chip may be dead, and any may come back at once.
+// One that's flagged only for coming back is held to the same count.
 test "a unit with a programmed chip and no contradiction is exactly one new unit" {
   var rng = random.new(8), honest_units = 0
   for _ in 0..3_000 {
@@ -527,7 +537,7 @@ test "a unit with a programmed chip and no contradiction is exactly one new unit
     }
 
     ledger = upload_somehow([Customer { agreement: "acme", prices: sample_prices, log }], edit rng)
-    if alive.is_empty() or ledger.flags.size() > 0 { continue }
+    if alive.is_empty() or not flags_but_for_refitting(ledger).is_empty() { continue }
     counts = ledger.account("acme", "east").counts.plus(ledger.account("acme", "west").counts)
     expect (counts.new_units, counts.replacement_chips) == (1, alive.size - 1)
     honest_units += 1
