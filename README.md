@@ -24,9 +24,10 @@ All records are also held in memory. A million units with two records each took 
 to start. With the longest identifiers a record takes about 550 bytes, so one factory's quota can take
 5.5 GB. All customers share that memory, so lower the quota to suit the machine.
 
-Data from the last release before rulings opens as it is, with every contradiction open. The first start
-on older data works out its counts and flags again, and takes two or three times as long. Nobody's points
-change. An earlier release may not start on the data once this one has used it, so take a backup first.
+The first start on an earlier release's data works out its counts and flags again, and takes two or three
+times as long. Nobody's points change. A settled history that gains a kind of contradiction is open again,
+and the others keep their versions and stay settled. An earlier release may not start on the data once this
+one has used it, so take a backup first.
 
 ## An example
 

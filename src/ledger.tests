@@ -47,6 +47,19 @@ pub fn forge_old_data(edit ledger: Ledger, agreement: Str, is_wrong: Bool) {
   }
 }
 
+// The kinds of contradiction that the edition 1 would have found, of these.
+pub fn known_to_edition_1(kinds: [Kind]) -> List<Kind> {
+  kinds.filter(kind => kind is not :programmed_too_often | :fitted_after_write_off)
+}
+
+// Leaves the agreement with just the flags that the edition 1 would have set.
+pub fn forge_edition_1(edit ledger: Ledger, agreement: Str) {
+  for ((_, _, id), subject) in ledger.flags.all().under(agreement).to_list() {
+    kinds = known_to_edition_1(ledger.current_version(agreement, subject, id).kinds)
+    ledger.set_flag(agreement, subject, id, not kinds.is_empty())
+  }
+}
+
 pub fn forge_revision(edit ledger: Ledger, agreement: Str) {
   ledger.revise((agreement, "unit", "S"))
 }

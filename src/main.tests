@@ -437,7 +437,7 @@ test "the same logs in the opposite order give the same replies, even after a cr
 
 fn main_after_old_release() -> u8 {
   if Env.get("OLD_DATA") is some(kind) and kind != "none" {
-    store_old_data(kind == "wrong") catch e { panic("the old data wasn't stored: {e}") }
+    store_old_data(kind) catch e { panic("the old data wasn't stored: {e}") }
   }
 
   main()
@@ -447,8 +447,8 @@ pub fn with_upgradable_server(scene: fn()) {
   scenarios.run(main_after_old_release, settings: ["VENDOR_TOKEN={vendor_token}"], scene)
 }
 
-// `kind` is "wrong" or "right" to start on an earlier release's data, or "none" for a plain
-// restart.
+// `kind` is "wrong" or "right" to start on the first releases' data, "edition-1" for that of the
+// ones that followed, or "none" for a plain restart.
 pub fn restart_on_old_data(kind: Str) {
   kill()
   start(["OLD_DATA={kind}"])

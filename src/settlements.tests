@@ -1,4 +1,5 @@
 import random
+import ./ledger { forge_edition_1, known_to_edition_1 }
 import ./model { Facts, facts_of }
 import ./samples { logged, sample_prices }
 
@@ -68,4 +69,42 @@ test "a correction opens a settled history only if it finds other contradictions
   ledger.settle(("acme", "chip", "A"), if is_same { version } else { earlier })
   _ = ledger.judge_again("acme", :chip, "", 100)
   expect ledger.state_of(("acme", "chip", "A")) == if is_same { :settled } else { :open }
+}
+
+test "of the edition 1's settled histories, just those that gain a kind open, at a new version" {
+  var rng = random.new(2), opened = 0, kept = 0
+  for _ in 0..1_000 {
+    log = Set.of(model.draw_rework(edit rng) + List.filled_by(6, _ => model.draw_record(edit rng)))
+      .keys()
+    var ledger = Ledger(), tokens = Map<Text, Text>()
+    _ = ledger.add("acme", sample_prices, log)
+    forge_edition_1(edit ledger, "acme")
+    for (key, subject) in ledger.flags.all().to_list() {
+      kinds = known_to_edition_1(model.kinds_of(subject, key.2, log))
+      version = ledger.version("acme", subject, key.2, kinds)
+      tokens[key.2] = version.token()
+      ledger.settle(key, version)
+    }
+
+    for subject in [Subject.chip, :unit] {
+      expect ledger.judge_again("acme", subject, "", 1_000) is none
+    }
+
+    for (subject, id) in model.histories() {
+      kinds = model.kinds_of(subject, id, log)
+      state = ledger.state_of(("acme", subject.name, id))
+      is_same = tokens.get(id) == ledger.current_version("acme", subject, id).token()
+      if kinds.is_empty() {
+        expect state is none
+      } else if kinds == known_to_edition_1(kinds) {
+        expect state == :settled and is_same
+        kept += 1
+      } else {
+        expect state == :open and not is_same
+        if tokens.has(id) { opened += 1 }
+      }
+    }
+  }
+
+  expect opened > 100 and kept > 100
 }

@@ -55,7 +55,7 @@ pub fn State.terms(self, agreement: Str) -> Terms { error.found(@agreements.get(
 pub const database = saved_state.Database<State>.new()
 
 // Add 1 to this when a release changes what's flagged, or which chips are replacements.
-const current_edition = 1
+const current_edition = 2
 
 // This keeps each correction small enough to be saved as one change.
 const records_per_correction = 10_000

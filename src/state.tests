@@ -2,7 +2,9 @@
 // would notice if a rule were weakened or removed. Each names the rule that refuses its edit, so
 // that another can't stand in for it.
 import ./counts { Counts }
-import ./ledger { forge_account, forge_flag, forge_old_data, forge_record, forge_recount }
+import ./ledger {
+  forge_account, forge_edition_1, forge_flag, forge_old_data, forge_record, forge_recount,
+}
 import ./ledger {
   HistoryKey, RecordKey, Version, forge_aside, forge_revision, forge_share, forge_spare,
 }
@@ -176,16 +178,22 @@ test "a correction can't count one agreement's chips at another's prices" {
 }
 
 // Makes the stored data look like an earlier release's, while no server is running.
-pub fn store_old_data(is_wrong: Bool) {
+pub fn store_old_data(kind: Str) {
+  edition = if kind == "edition-1" { 1 } else { 0 }
   with saved_state.Store = database.open() {
     for agreement in database.state().agreements.all().keys() {
       database.change(rules.no_caller(), (state, _) => {
-        forge_old_data(edit state.ledger, agreement, is_wrong)
+        if edition == 1 {
+          forge_edition_1(edit state.ledger, agreement)
+        } else {
+          forge_old_data(edit state.ledger, agreement, is_wrong: kind == "wrong")
+        }
+
         state.mark_correction(agreement)
       })
     }
 
-    database.change(rules.no_caller(), (state, _) => state.edition = 0)
+    database.change(rules.no_caller(), (state, _) => state.edition = edition)
     database.close()
   }
 }

@@ -344,3 +344,26 @@ test "a chip that's fitted and taken out at one instant isn't shown" {
     acme.expect_no_contradictions()
   })
 }
+
+// Only a ruling can store a settlement, so settlements.tests has those that were of fewer kinds.
+test "data from before two kinds were known opens with them flagged, and the same points" {
+  with_upgradable_server(() => {
+    (first, second) = (fresh("first"), fresh("second"))
+    first.log(put_back())
+    second.log(ten_programmings() + [under("T", programmed("09:10", "A"))])
+    second.log([programmed("09:00", "C"), programmed("09:10", "D")].map(it => under("U", it)))
+    unit = second.named("serial", "U")
+    expect second.rule(second.auditor, "settle", [unit]).status() == 201
+
+    for kind in ["edition-1", "none"] {
+      restart_on_old_data(kind)
+      expect first.found() == ["A fitted_after_write_off 10:00 11:00"]
+      first.expect_counts("east", one_failed_unit)
+      expect second.found()
+        == ["A chip_with_two_serials 09:00 09:10", "A programmed_too_often 09:00 09:10"]
+      expect second.found("state=settled") == ["U serial_on_two_chips 09:00 09:10"]
+      expect second.named("serial", "U") == unit
+      second.expect_counts("east", Counts { new_units: 3, reprogrammings: 10, charged_points: 30 })
+    }
+  })
+}
