@@ -191,6 +191,35 @@ test "a factory is shown only the evidence that it logged, and an auditor all of
   })
 }
 
+test "another factory's scrap and pass of a chip don't take a factory's own from its evidence" {
+  with_server(() => {
+    (acme, west_is_first) = (fresh(), each(false, true))
+    if not west_is_first { acme.log(scrapped_and_passed("A")) }
+    wests = [at("09:30", "A", "scrapped"), passed("12:00", "A")]
+    expect acme.upload(acme.west, wests).status() == 200
+    if west_is_first { acme.log(scrapped_and_passed("A")) }
+
+    expect_only_a(acme.lost(acme.east), 10, ["scrapped A 02:00", "test_passed A 03:00"])
+    for reader in [acme.auditor, the_vendor()] {
+      expect_only_a(acme.lost(reader), 10, ["scrapped A 01:30", "test_passed A 04:00"])
+    }
+  })
+}
+
+test "a factory is shown its own pass of a scrapped unit, though another's came sooner" {
+  with_server(() => {
+    (acme, pass) = (fresh(), passed("11:00", "B"))
+    acme.log(scrapped_and_passed("A")[..2])
+    acme.log([programmed("10:30", "B"), pass])
+    expect acme.upload(acme.west, [passed("10:45", "Z")]).status() == 200
+    expect_only_a(acme.lost(acme.east), 10, ["scrapped A 02:00", "test_passed B 03:00"])
+    expect_only_a(acme.lost(acme.auditor), 10, ["scrapped A 02:00", "test_passed Z 02:45"])
+
+    expect acme.rule(the_vendor(), "set_aside", [of_factory("east", pass)]).status() == 201
+    expect_only_a(acme.lost(acme.east), 10, ["scrapped A 02:00"])
+  })
+}
+
 test "each factory that paid for a chip has its own part listed, as late logs move it" {
   with_server(() => {
     acme = fresh()
