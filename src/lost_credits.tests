@@ -8,6 +8,7 @@ import ./main { Parties, of_factory, the_vendor, with_server }
 import ./model
 import ./samples { logged, sample_prices }
 import ./stories { at, passed, programmed, replaced }
+import ./contradictions
 
 with scenarios
 
@@ -286,6 +287,37 @@ test "whatever is uploaded, set aside or restored, the pages list the model's lo
 
   // A page doesn't go on looking once it has done its work.
   expect empty_pages > 100 and full_pages > 100
+}
+
+// What the chip's own history gives an auditor as the evidence that it's revived, if it is.
+pub fn revival_in(log: [Record], chip: Str) -> List<Record>? {
+  var ledger = Ledger()
+  _ = ledger.add("acme", sample_prices, log)
+  found = contradictions.in_chip(chip, ledger.chip_history("acme", chip))
+  found.first_where(it => it.kind is :passed_after_write_off)?.evidence
+}
+
+test "if a factory's own records revive a chip, it gets the evidence that they would give alone" {
+  var rng = random.new(3), shown_own = 0, shown_part = 0
+  for _ in 0..2_000 {
+    log = List.filled_by(rng.below(40), _ => model.draw_record(edit rng))
+    aside = log.filter(_ => rng.below(6) == 0)
+    rest = log.filter(record => not aside.has(record))
+    var ledger = Ledger()
+    _ = ledger.add("acme", sample_prices, log)
+    ledger.set_aside("acme", sample_prices, aside, 1)
+    for factory in model.factories {
+      for lost in pages_of(ledger, factory, 50, 1_000)[0].chips {
+        whole = revival_in(rest, lost.chip) else panic("the chip isn't revived")
+        part = whole.filter(record => record.factory == factory)
+        alone = revival_in(rest.filter(record => record.factory == factory), lost.chip)
+        expect lost.evidence == (alone else part).map(record => record_view(record))
+        if alone is none { shown_part += 1 } else if alone != part { shown_own += 1 }
+      }
+    }
+  }
+
+  expect shown_own > 100 and shown_part > 100
 }
 
 fn lost_credit(chip: Str, factory: Str) -> List<Record> {

@@ -1,11 +1,14 @@
 // Compares what the real server tells factories and auditors with the model in model.tests, as logs
 // arrive, rulings are made, terms change, the power fails and the server starts on an earlier
 // release's data.
-import json
+import format
+import json { Json }
 import random
 import server/scenarios { TestClient, power_loss, start }
+import ./audits { RecordView, record_view }
 import ./history { Record }
 import ./ledger { Subject }
+import ./lost_credits { revival_in }
 import ./main {
   Parties, agree, of_factory, restart_on_old_data, the_vendor, with_upgradable_server,
 }
@@ -195,17 +198,26 @@ fn Customer.listed_contradictions(self, query: Str) -> List<Text> {
   listed
 }
 
-// The evidence is what the chip's history has. A factory gets just what it logged of that.
+data Shown is Json { record: format.Flat<RecordView> }
+
+// The evidence is what the chip's history has. A factory gets just what it logged of that, unless
+// its own records would revive the chip alone.
 fn Customer.expected_lost_credits(self, factory: Str, is_auditor: Bool) -> Text {
   entries = model.expected_lost_credits(factory, @counted(), @prices).map(((chip, points)) => {
     history = json.parse(@parties.audit("chips/{chip}").body)
     contradictions = history.at("contradictions").items()
     revival = contradictions.first_where(it => it.at("kind").text() == "passed_after_write_off")
       else panic("the chip isn't revived")
-    evidence = revival.at("evidence")
+    var evidence = revival.at("evidence")
       .items()
       .filter(record => is_auditor or record.at("factory").text() == factory)
       .map(record => "{record.json()}")
+    own = @counted().filter(record => record.factory == factory)
+    if not is_auditor and revival_in(own, chip) is some(alone) {
+      evidence =
+        alone.map(record => json.encode(Shown { record: format.Flat(record_view(record)) }))
+    }
+
     entry = json.object().put("chip", chip).put("points", points)
     entry.raw("evidence", "[{evidence.join(",")}]").finish()
   })
