@@ -1,10 +1,7 @@
 # Notes
 
 ## Open questions
-- May a factory see another factory's record, if that's the evidence for one of its lost credits? The
-  ticket asks for the write-off and the pass, but either may be a competitor's, with its name, station,
-  time, serial number and chip. Rule 7 outranks that, so such a record is left out for the factory, and its
-  manager has to ask an auditor for it. To show it, the owner would have to change rule 7.
+None.
 
 ## Rules that must always hold
 Where these speak of what was logged, they mean the records that aren't set aside.
@@ -18,9 +15,9 @@ Where these speak of what was logged, they mean the records that aren't set asid
 5. A factory is never told that it may build more than its allowance covers.
 6. A serial number on two chips is shown to the auditor, unless a chip replacement explains it. Once
    it's settled, it's shown among the settled ones.
-7. A factory logs only in its own name and sees only its own counts. Nobody but the vendor sees
-   another customer's data, or changes the terms. No upload, ruling or correction changes another
-   agreement's counts, flags or settlements.
+7. A factory logs only in its own name, sees only its own counts, and never sees another's record. Nobody
+   but the vendor sees another customer's data, or changes the terms. No upload, ruling or correction
+   changes another agreement's counts, flags or settlements.
 8. Starting the server never changes what anyone is charged or credited.
 9. A unit that has a programmed chip, and no contradiction on it or its chips, is exactly one new unit.
 10. Counts and contradictions are always those of a fresh upload of just the records that aren't set
@@ -36,6 +33,8 @@ Where these speak of what was logged, they mean the records that aren't set asid
 16. A chip that has more than 10 programmings is shown to the auditor.
 17. A chip that's credited as a failure is shown to the auditor, if it was fitted to a unit later than it
     was last written off.
+18. If a factory's own records show why it lost a credit, other factories' logs don't change that chip's
+    evidence for it.
 
 ## Other rules
 - A replacement chip uses a license, and the chip that came out counts as a failure.
@@ -58,9 +57,7 @@ Where these speak of what was logged, they mean the records that aren't set asid
   any chip. A replaced chip's credit is lost only if that chip passes, even if it has been put back.
 - A lost scrap credit comes back only if the vendor sets aside every pass that disproves the scrap, or
   every scrap that's disproved. Scrapping the unit again doesn't bring it back.
-- A lost credit's `evidence` is that of the chip's `passed_after_write_off`. A factory's key gets only
-  those of the two that it logged itself, so it may get one or none, and no other record takes their place.
-  The chip and its `points` are listed all the same. Auditors and the vendor get both records.
+- A lost credit is listed with its `points` even if the factory may see none of its `evidence`.
 - A factory that only reprogrammed a revived chip, for no points, has lost no credit for it.
 - The pages of a factory's lost credits, and their `next`, never show another factory's chips or how many
   there are. An empty page's `next` can name one of its own chips that has some other contradiction.

@@ -21,8 +21,8 @@ to, and `DATA` (data) is the folder for its data. `MAX_FACTORY_RECORDS` (10,000,
 records a factory may store. It speaks plain HTTP, so put it behind a proxy that has TLS.
 
 All records are also held in memory. A million units with two records each took 500 MB, and 8 seconds
-to start. With the longest identifiers a record takes about 550 bytes, so one factory's quota can take
-5.5 GB. All customers share that memory, so lower the quota to suit the machine.
+to start. With the longest identifiers a record takes about 660 bytes, so one factory's quota can take
+6.6 GB. All customers share that memory, so lower the quota to suit the machine.
 
 The first start on an earlier release's data works out its counts and flags again, and takes two or three
 times as long. Nobody's points change. A settled history that gains a kind of contradiction is open again,
@@ -135,8 +135,10 @@ its history is settled. It follows late logs and rulings at once.
 | `points` | What the factory is charged for the chip, whatever the agreed percentage |
 | `evidence` | The scrap or replacement, and then the pass that disproved it, as in the chip's `passed_after_write_off` |
 
-A factory isn't shown a record that another factory logged, so its `evidence` may have one record or none.
-An auditor who reads the same list gets both.
+A factory is never shown a record that another factory logged. If its own records are enough to revive the
+chip, its `evidence` is what it would be if no other factory had logged anything, which may not be what
+auditors see. Otherwise it gets just those of the two that it logged. **If you see fewer than two records, ask
+an auditor,** who gets both from the same list.
 
 A page takes longer if the agreement has very many flagged chips. With a million, it took up to 0.6 seconds.
 

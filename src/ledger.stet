@@ -26,6 +26,8 @@ pub data RecordIndexes {
   scrapped_serial: store.Index<(Text, Text)>,
   // By serial number and time. The factory and the station break ties, or else arrival would.
   pass: store.Index<(Text, Text, Moment, Text, Text)>,
+  // The same order for one factory's passes, so finding one never means walking past others'.
+  own_pass: store.Index<(Text, Text, Text, Moment, Text)>,
 }
 
 pub RecordIndexes is store.Indexes<RecordKey, Record> {
@@ -35,7 +37,10 @@ pub RecordIndexes is store.Indexes<RecordKey, Record> {
     match record.event {
       :replaced(chip) => @removed_chip.add((agreement, chip))
       :scrapped => @scrapped_serial.add((agreement, record.serial))
-      :passed => @pass.add((agreement, record.serial, record.at, record.factory, record.station))
+      :passed => {
+        @pass.add((agreement, record.serial, record.at, record.factory, record.station))
+        @own_pass.add((agreement, record.serial, record.factory, record.at, record.station))
+      }
       :programmed(_) | :failed => {}
     }
   }
@@ -156,6 +161,30 @@ fn Ledger.next_pass(self, agreement: Str, scrap: Record) -> Record? {
 
   passes = @records.all_by(it => it.pass).under((agreement, scrap.serial))
   passes.from((agreement, scrap.serial, scrap.at)).limit(1).values().first()
+}
+
+// What `chip_history` would be if no other factory had logged anything.
+pub fn Ledger.own_chip_history(self, agreement: Str, chip: Str, factory: Str) -> History {
+  claim every record in result.records { record.factory == factory and @holds(agreement, record) }
+
+  removals = @records.all_with_key(it => it.removed_chip, (agreement, chip)).values()
+  own = (@records_of_chip(agreement, chip) + removals).filter(record => record.factory == factory)
+  var passes_with_other_chips = Set<Record>()
+  for scrap in own.filter(record => record.event is :scrapped) {
+    if @next_own_pass(agreement, scrap) is some(pass) and pass.chip != chip {
+      passes_with_other_chips.add(pass)
+    }
+  }
+
+  History.of(own + passes_with_other_chips.keys())
+}
+
+// The unit's next pass, of those that the scrap's own factory logged.
+fn Ledger.next_own_pass(self, agreement: Str, scrap: Record) -> Record? {
+  claim if result is some(pass) { pass.factory == scrap.factory and @holds(agreement, pass) }
+
+  passes = @records.all_by(it => it.own_pass).under((agreement, scrap.serial, scrap.factory))
+  passes.from((agreement, scrap.serial, scrap.factory, scrap.at)).limit(1).values().first()
 }
 
 // Returns the chips that were scrapped in a unit which one of these records shows to pass.

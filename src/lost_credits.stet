@@ -57,9 +57,16 @@ fn Listing.next_flagged(self, ledger: Ledger, from: Str) -> store.Page<(Text, In
   })
 }
 
-// Returns none unless the chip is revived.
+// Returns none unless the chip is revived. A factory's own records come first, so that another's
+// logs can't take their place.
 fn Listing.evidence_for(self, ledger: Ledger, chip: Str) -> List<RecordView>? {
   claim if result is some(evidence) { is_revived(ledger, @agreement, chip) and @may_show(evidence) }
+
+  if not @shows_others
+      and failures.fate(chip, ledger.own_chip_history(@agreement, chip, @factory))
+        is :revived(write_off, pass) {
+    return [record_view(write_off), record_view(pass)]
+  }
 
   :revived(write_off, pass) =
     failures.fate(chip, ledger.chip_history(@agreement, chip)) else return none
