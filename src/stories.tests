@@ -367,3 +367,23 @@ test "data from before two kinds were known opens with them flagged, and the sam
     }
   })
 }
+
+test "the list isn't filtered by a factory that the agreement doesn't have" {
+  with_server(() => {
+    (acme, other) = (fresh(), fresh("other"))
+    expect the_vendor().put("{other.path}/factories/north", `{"allowance":1000}`).status() == 201
+    acme.log([programmed("09:00", "A"), programmed("09:10", "B")])
+    for name in ["east", ""] {
+      expect acme.found("factory={name}") == ["S serial_on_two_chips 09:00 09:10"]
+    }
+
+    expect acme.audit("contradictions?factory=west").body == `{"histories":[]}`
+    for name in ["East", "eats", "north"] {
+      expect acme.audit("contradictions?factory={name}").status() == 404
+    }
+
+    for name in ["east", "", "west", "East", "eats", "north"] {
+      expect acme.east.get("{acme.path}/contradictions?factory={name}").status() == 403
+    }
+  })
+}
