@@ -199,6 +199,46 @@ test "a factory or a key needs something to belong to" {
   })
 }
 
+// A factory's name, often with a slip or two.
+fn draw_name(edit rng: random.Rng) -> Text {
+  var name: Text = ["east", "west", "north"][rng.below(3)]
+  for _ in 0..rng.below(3) {
+    name = match rng.below(4) {
+      0 => name.upper_ascii()
+      1 => name.first_bytes(3)
+      2 => name + [" ", "-", "é", ",west"][rng.below(4)]
+      else => name.repeat(20)
+    }
+  }
+
+  name
+}
+
+test "each read that names a factory is answered just when the agreement has that factory" {
+  with_server(() => {
+    var acme = agree("acme"), other = agree("other"), rng = random.new(1)
+    expect the_vendor().put("{other.path}/factories/north", `{"allowance":1}`).status() == 201
+    list = "{acme.path}/contradictions"
+    for name in List.filled_by(100, _ => draw_name(edit rng)) + ["e".repeat(10_000)] {
+      spelled = name.percent_encode()
+      (report, filtered) = ("{acme.path}/factories/{spelled}", "{list}?factory={spelled}")
+      for reader in [acme.auditor, the_vendor()] {
+        for path in [report, "{report}/lost-credits", filtered, "{filtered}&state=settled"] {
+          reply = reader.get(path)
+          expect reply.status() == if name is "east" | "west" { 200 } else { 404 }
+          if reply.status() == 404 { expect reply.body == reader.get(report).body }
+        }
+      }
+
+      // Those who may not read the list can't tell which names are in use.
+      for outsider in [acme.east, other.auditor, anonymous()] {
+        (reply, usual) = (outsider.get(filtered), outsider.get(list))
+        expect reply.status() == usual.status() and reply.body == usual.body
+      }
+    }
+  })
+}
+
 test "an upload is counted once, however its chips and times are spelled" {
   with_server(() => {
     acme = agree("acme")
