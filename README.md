@@ -169,7 +169,8 @@ Settling changes no count. Every history has a `version`. One with contradiction
 version opens it.
 
 The list of contradictions takes `?state=settled` or `?state=all`, `?kind=`, and `?factory=`, which keeps
-the histories where that factory has a record that isn't set aside. They combine.
+the histories where that factory has a record that isn't set aside. They combine. A name that isn't one of
+the agreement's factories gets 404, and an empty one filters nothing.
 
 ## What's proved, and what's tested
 

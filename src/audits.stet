@@ -314,6 +314,7 @@ fn list_contradictions(
   database.read(request, state => {
     access.permit_audit(state, caller, agreement)
     state.require_agreement(agreement)
+    if wanted.factory is some(factory) { state.require_factory(agreement, factory) }
     contradiction_page(state, agreement, wanted, records_per_page)
   })
 }

@@ -1,7 +1,6 @@
 // The route that shows a factory which of its chips have lost their credit.
 //
 // Nothing is stored for it. A revived chip is always flagged, so the list is found among the flags.
-import error
 import json { Json }
 import server/http { Request, SignedIn }
 import server/store
@@ -136,7 +135,7 @@ fn lost_credits_reply(
   }
 
   access.permit_factory_view(state, caller, agreement, factory)
-  if not state.factories.has((agreement, factory)) { fail error.not_found() }
+  state.require_factory(agreement, factory)
   listing = Listing { agreement, factory, shows_others: access.may_audit(state, caller, agreement) }
   listing.page(state.ledger, wanted, records_per_page)
 }

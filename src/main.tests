@@ -219,7 +219,7 @@ test "each read that names a factory is answered just when the agreement has tha
     var acme = agree("acme"), other = agree("other"), rng = random.new(1)
     expect the_vendor().put("{other.path}/factories/north", `{"allowance":1}`).status() == 201
     list = "{acme.path}/contradictions"
-    for name in List.filled_by(100, _ => draw_name(edit rng)) + ["e".repeat(10_000)] {
+    for name in List.filled_by(100, _ => draw_name(edit rng)) + ["e".repeat(4_000)] {
       spelled = name.percent_encode()
       (report, filtered) = ("{acme.path}/factories/{spelled}", "{list}?factory={spelled}")
       for reader in [acme.auditor, the_vendor()] {
@@ -236,6 +236,11 @@ test "each read that names a factory is answered just when the agreement has tha
         expect reply.status() == usual.status() and reply.body == usual.body
       }
     }
+
+    // This is too long for a path, and for a key of the store, but not for a query.
+    longest = "e".repeat(10_000)
+    expect acme.audit("factories/{longest}").status() == 414
+    expect acme.audit("contradictions?factory={longest}").status() == 404
   })
 }
 

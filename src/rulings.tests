@@ -388,7 +388,7 @@ test "the list is filtered by kind and by factory" {
     expect acme.listed("kind=serial_on_two_chips") == ["T"]
     expect acme.listed("factory=west&kind=serial_on_two_chips").is_empty()
     expect acme.listed("factory=east&limit=1") == ["A", "T"]
-    expect acme.listed("factory=north").is_empty()
+    expect acme.audit("contradictions?factory=north").status() == 404
     for query in ["kind=wrong", "state=wrong"] {
       expect acme.audit("contradictions?{query}").status() == 400
     }

@@ -49,6 +49,10 @@ pub fn State.require_agreement(self, agreement: Str) {
   if not @agreements.has(agreement) { fail error.not_found() }
 }
 
+pub fn State.require_factory(self, agreement: Str, factory: Str) {
+  if not @factories.has((agreement, factory)) { fail error.not_found() }
+}
+
 // Fails with 404 if there's no such agreement.
 pub fn State.terms(self, agreement: Str) -> Terms { error.found(@agreements.get(agreement)) }
 

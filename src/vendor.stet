@@ -81,9 +81,7 @@ fn add_key(vendor: Staff<Text>, request: Request, agreement: Str, holder: Holder
   hash = codec.hex(token.hash)
   response = database.write(request, vendor, (state, tx) => {
     state.require_agreement(agreement)
-    if holder is :factory(factory) and not state.factories.has((agreement, factory)) {
-      fail error.not_found()
-    }
+    if holder is :factory(factory) { state.require_factory(agreement, factory) }
 
     id = tx.new_id()
     state.keys.insert(id, AccessKey { agreement, holder, hash })

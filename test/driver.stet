@@ -153,12 +153,13 @@ pub fn expect_counts(vendor: web.Client, expected: Counts) {
   if counts != expected { panic("the counts are {counts}, and not {expected}") }
 }
 
-// Sets up the agreement acme, and returns clients for the vendor and its one factory.
+// Sets up the agreement acme, and returns clients for the vendor and east. West logs nothing.
 pub fn agree() -> (web.Client, web.Client) {
   url = settings.url("URL") else panic("URL isn't set")
   vendor = web.Client { site: web.site(url), auth: web.bearer_from_secret(copy vendor_token, url) }
   put(vendor, "/agreements/acme", `{"prices":[10],"failure_credit_percent":2}`)
   put(vendor, "/agreements/acme/factories/east", `{"allowance":1000000}`)
+  put(vendor, "/agreements/acme/factories/west", `{"allowance":0}`)
   issued = vendor.post_json<Issued>("/agreements/acme/factories/east/keys", json.object().finish())
   factory = web.Client { site: web.site(url), auth: web.bearer_from_secret(copy issued.token, url) }
   (vendor, factory)
