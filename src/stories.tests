@@ -1,7 +1,7 @@
 // The lives of single units, as stations log them, and what the real server then says of each.
 import json
 import time
-import server/scenarios
+import server/scenarios { kill, start }
 import ./counts { Counts }
 import ./main { Parties, agree, restart_on_old_data, with_server, with_upgradable_server }
 import ./main { of_factory, the_vendor }
@@ -385,5 +385,34 @@ test "the list isn't filtered by a factory that the agreement doesn't have" {
     for name in ["east", "", "west", "East", "eats", "north"] {
       expect acme.east.get("{acme.path}/contradictions?factory={name}").status() == 403
     }
+  })
+}
+
+fn Parties.set_prices(self, prices: Str) -> Int {
+  the_vendor().put(@path, "\{\"prices\":{prices},\"failure_credit_percent\":100}").status()
+}
+
+fn Parties.may_build(self) -> List<Int> {
+  report = json.parse(@east.get("{@path}/factories/east").body)
+  report.at("may_build").items().map(room => room.at("units").int())
+}
+
+test "prices can be replaced until the first record is stored, even if it's then set aside" {
+  with_server(() => {
+    (acme, other) = (fresh("acme", "[100,15000]"), fresh("acme-two"))
+    other.log([programmed("09:00", "A")])
+    acme.log([])
+    expect acme.upload(acme.east, [at("09:00", "A", "programmed", `,"level":3`)]).status() == 400
+    expect acme.set_prices("[100,150]") == 200 and acme.may_build() == [10, 6]
+    expect acme.set_prices("[50]") == 200 and acme.may_build() == [20]
+
+    failure = at("09:00", "A", "test_failed")
+    acme.log([failure])
+    expect acme.set_prices("[60]") == 409
+    expect acme.rule(the_vendor(), "set_aside", [of_factory("east", failure)]).status() == 201
+    kill()
+    start([])
+    expect acme.set_prices("[60]") == 409 and acme.may_build() == [20]
+    expect acme.set_prices("[50,70]") == 200 and acme.may_build() == [20, 14]
   })
 }
