@@ -574,6 +574,22 @@ test "uploads at the same time charge a chip once" {
   })
 }
 
+test "a first upload that races with new prices is charged at the ones that stand" {
+  with_server(() => {
+    (acme, level) = (agree("acme"), each(1, 2))
+    (repriced, uploaded) = simulate(
+      only: [],
+      () => tasks.all(
+        () => the_vendor().put(acme.path, `{"prices":[7],"failure_credit_percent":10}`),
+        () => acme.upload(acme.east, [programmed(1, "S", "A", level)]),
+      ),
+    )
+    price = acme.report("east").int_at("may_build.0.price")
+    expect (level, repriced.status(), uploaded.status(), price, acme.charged("east"))
+      is (1, 200, 200, 7, 7) | (2, 200, 400, 7, 0) | (1, 409, 200, 10, 10) | (2, 409, 200, 10, 15)
+  })
+}
+
 test "whatever fails, an upload is kept whole if it was acknowledged, and can be sent again" {
   with_server(() => {
     acme = agree("acme")

@@ -140,6 +140,20 @@ fn Customer.change_terms(edit self, edit rng: random.Rng) {
   expect the_vendor().put(@parties.path, terms).status() == 200
 }
 
+// Any list will do until there's a record. From then on, it has to begin with the agreed prices.
+fn Customer.replace_prices(edit self, edit rng: random.Rng) {
+  (prices, levels) = (model.draw_prices(edit rng), 1 + rng.below(3))
+  reply = the_vendor().put(@parties.path, terms_json(prices[..levels], @percent_hundredths))
+  if not @log.is_empty() and (levels < @levels or prices[..@levels] != @prices[..@levels]) {
+    expect reply.status() == 409
+    return
+  }
+
+  expect reply.status() == 200
+  @prices = prices
+  @levels = levels
+}
+
 // It's small, so that factories often run out.
 fn Customer.change_allowance(edit self, edit rng: random.Rng) {
   index = rng.below(2)
@@ -259,7 +273,7 @@ test "whatever happens between uploads, factories and auditors are told what the
     var customers = [new_customer("acme", edit rng), new_customer("acme-two", edit rng)]
     for _ in 0..36 {
       edit customer = customers[rng.below(2)]
-      match rng.below(14) {
+      match rng.below(16) {
         0 => customer.change_terms(edit rng)
         1 => customer.change_allowance(edit rng)
         2 => {
@@ -269,6 +283,7 @@ test "whatever happens between uploads, factories and auditors are told what the
         3 => restart_on_old_data(if rng.below(3) == 0 { "right" } else { "wrong" })
         4 | 5 => customer.rule_on_records(edit rng)
         6 | 7 | 8 => customer.settle_or_reopen(edit rng)
+        9 | 10 => customer.replace_prices(edit rng)
         else => customer.upload(edit rng)
       }
 

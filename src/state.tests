@@ -85,11 +85,32 @@ test "only the vendor changes terms, allowances and keys" {
   expect broken_rule(caller, state => state.keys.remove("west")) == rule
 }
 
+const price_rule: Str = "A level's price can't change, though higher levels can be added."
+
 test "a level keeps its price, even if its agreement is removed" {
-  rule = "A level's price can't change, though higher levels can be added."
-  expect broken_rule("vendor", state => state.agreements.remove("acme")) == rule
+  expect broken_rule("vendor", state => state.agreements.remove("acme")) == price_rule
   cheaper = Terms { ..agreed, prices: [9, 15, 25] }
-  expect broken_rule("vendor", state => state.agreements.put("acme", cheaper)) == rule
+  expect broken_rule("vendor", state => state.agreements.put("acme", cheaper)) == price_rule
+}
+
+// The other agreement's name begins with that of the one which has the record.
+test "prices are fixed just when their agreement has a record, even one that's set aside" {
+  var before = each(usual_state(), state_with_aside())
+  before.agreements.put("acme-two", agreed)
+  agreement = each("acme", "acme-two")
+  terms = Terms { ..agreed, prices: each([9, 15, 25], [10, 15], [11]) }
+  rule: Text? = if agreement == "acme" { price_rule } else { none }
+  expect rule_that_stops("vendor", before, state => state.agreements.put(agreement, terms)) == rule
+}
+
+test "a price can't change along with the first record, and no agreement is removed" {
+  broken = rule_that_stops("vendor", state_with([]), state => {
+    if each(true, false) { return state.agreements.remove("acme") }
+    state.agreements.put("acme", Terms { ..agreed, prices: [9] })
+    add_record(edit state, "acme", 1)
+  })
+
+  expect broken == price_rule
 }
 
 test "nobody changes another agreement's counts or flags" {
