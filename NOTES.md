@@ -35,6 +35,7 @@ Where these speak of what was logged, they mean the records that aren't set asid
     was last written off.
 18. If a factory's own records show why it lost a credit, other factories' logs don't change that chip's
     evidence for it.
+19. Once an agreement has a record, even one that's set aside, a level's price never changes.
 
 ## Other rules
 - A replacement chip uses a license, and the chip that came out counts as a failure.
@@ -93,8 +94,9 @@ Where these speak of what was logged, they mean the records that aren't set asid
 - Where records have the same time, the history's order decides which is the evidence for
   `programmed_too_often` or `fitted_after_write_off`. A fitting at the very time of the last write-off isn't
   flagged.
-- A level's price never changes, and no level may cost less than the one below. Higher levels can be
-  added, up to 64. A new percentage applies to all that has been built.
+- No level may cost less than the one below. Higher levels can always be added, up to 64. A new
+  percentage applies to all that has been built.
+- An upload that's empty or refused stores no record, so it doesn't fix the prices.
 - Records that are the same in every field, and from the same factory, are one record. Times are
   compared to the microsecond, in any time zone.
 - Chip identifiers and serial numbers are up to 64 ASCII characters with no spaces, and must have a

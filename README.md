@@ -8,7 +8,9 @@ and auditors can settle the contradictions that they have looked into. A factory
 chips have lost their credit.
 
 Licenses are priced in points, with a price for each feature level. A chip costs the price of the
-highest level that it has ever been programmed to. NOTES.md has the finer rules.
+highest level that it has ever been programmed to. Until an agreement has stored its first record, the vendor
+may replace its prices with any valid list. From then on levels can only be added, and any other change to
+the prices gets 409. NOTES.md has the finer rules.
 
 ## Running it
 
@@ -251,8 +253,8 @@ The first of these rests on a check, whenever a record is stored, that it overwr
 rests on a check that a chip's points go to the right factory's total. The proofs about stored data take the
 store's word for how its tables work.
 
-**Only checked on every change,** which isn't saved otherwise: a level keeps its price, and only the
-vendor changes terms, allowances and keys. A test breaks each of these rules and those above, to see
+**Only checked on every change,** which isn't saved otherwise: a level keeps its price once its agreement
+has a record, and only the vendor changes terms, allowances and keys. A test breaks each of these rules and those above, to see
 that it's refused.
 
 **Only tested:**

@@ -93,6 +93,11 @@ pub fn Ledger.account(self, agreement: Str, factory: Str) -> Account {
   @accounts.get((agreement, factory)) else Account {}
 }
 
+// Those that are set aside count too, since they may be restored.
+pub fn Ledger.has_records(self, agreement: Str) -> Bool {
+  @records.count_under(agreement) > 0 or @asides.count_under(agreement) > 0
+}
+
 pub spec fn Ledger.holds(self, agreement: Str, record: Record) -> Bool {
   any key: RecordKey { key.0 == agreement and @records.row(key) == record }
 }

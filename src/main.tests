@@ -112,9 +112,9 @@ test "only the vendor makes an agreement, and it survives a crash" {
   })
 }
 
-test "levels can be added and the percentage changed, but a level keeps its price" {
+test "levels can be added and the percentage changed, but a record fixes the prices" {
   with_server(() => {
-    expect the_vendor().put("/agreements/acme", usual_terms).status() == 201
+    agree("acme").log([entry(1, "S", "A", "test_failed")])
     for (terms, status) in [
       (`{"prices":[10,16,25],"failure_credit_percent":10}`, 409),
       (`{"prices":[10,15],"failure_credit_percent":10}`, 409),
@@ -585,8 +585,16 @@ test "a first upload that races with new prices is charged at the ones that stan
       ),
     )
     price = acme.report("east").int_at("may_build.0.price")
-    expect (level, repriced.status(), uploaded.status(), price, acme.charged("east"))
-      is (1, 200, 200, 7, 7) | (2, 200, 400, 7, 0) | (1, 409, 200, 10, 10) | (2, 409, 200, 10, 15)
+    expect (level, repriced.status(), uploaded.status(), price, acme.charged("east")) is (
+      1,
+      200,
+      200,
+      7,
+      7,
+    )
+      | (2, 200, 400, 7, 0)
+      | (1, 409, 200, 10, 10)
+      | (2, 409, 200, 10, 15)
   })
 }
 

@@ -138,13 +138,13 @@ pub State is saved_state.Stored {
     // This isn't proved, since a `Staff` route would also admit a higher role, if there were one.
     tx.guard_rule("only the vendor changes terms, allowances and keys", only_vendor)
 
-    prices_are_kept = agreements.all_changes(before.agreements, (_, old_terms, new_terms) => {
+    prices_are_kept = agreements.all_changes(before.agreements, (name, old_terms, new_terms) => {
       earlier = old_terms else return true
-      new_terms is some(later) and later.keeps_prices_of(earlier)
+      new_terms is some(later) and (later.keeps_prices_of(earlier) or not ledger.has_records(name))
     })
 
     tx.guard_rule(
-      "a level keeps its price",
+      "a level keeps its price once its agreement has a record",
       prices_are_kept,
       message: "A level's price can't change, though higher levels can be added.",
     )

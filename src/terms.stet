@@ -17,7 +17,7 @@ pub type Percent = Hundredths where 0 <= it <= 100
 
 pub data Terms is Json { prices: Prices, failure_credit_percent: Percent }
 
-// A level keeps its price for good, since chips have been charged at it. Levels may be added.
+// Once chips may have been charged at a level's price, it's kept for good. Levels may be added.
 pub fn Terms.keeps_prices_of(self, earlier: Terms) -> Bool {
   @prices.size >= earlier.prices.size and @prices[..earlier.prices.size] == earlier.prices
 }

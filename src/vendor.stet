@@ -27,7 +27,7 @@ fn list_agreements(_: Staff<Text>, request: Request) -> AgreementList {
   database.read(request, state => AgreementList { agreements: state.agreements.all().keys() })
 }
 
-// `State.rules` refuses a change to a level's price.
+// `State.rules` refuses a change to a level's price, once the agreement has a record.
 fn put_agreement(vendor: Staff<Text>, request: Request, agreement: Name, terms: Terms) -> Response {
   database.write(request, vendor, (state, _) => {
     status: u16 = if state.agreements.has(agreement) { 200 } else { 201 }
