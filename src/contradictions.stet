@@ -161,6 +161,15 @@ fn two_chips(one: Record, other: Record) -> Contradiction {
   Contradiction { kind: :serial_on_two_chips, evidence: History.of([one, other]).records }
 }
 
+spec fn is_late_fitting(last: Record, fitting: Record, chip: Str, records: [Record]) -> Bool {
+  writes_off(last, chip)
+    and fits(fitting, chip)
+    and fitting.at > last.at
+    and every record in records {
+      if writes_off(record, chip) { record.at <= last.at }
+    }
+}
+
 // Whether these two of the records show that the chip has this kind of contradiction. A pass with
 // no programming needs only one record, which is then both.
 spec fn shows(kind: Kind, one: Record, other: Record, chip: Str, records: [Record]) -> Bool {
@@ -185,15 +194,21 @@ spec fn shows(kind: Kind, one: Record, other: Record, chip: Str, records: [Recor
       programmings = records.filter(record => programs(record, chip))
       programmings.first() == one and programmings.get(10) == other
     }
-    :fitted_after_write_off => writes_off(one, chip)
-      and fits(other, chip)
-      and other.at > one.at
+    :fitted_after_write_off => is_late_fitting(one, other, chip, records)
       and every write_off in records {
-        if writes_off(write_off, chip) {
-          write_off.at <= one.at and every pass in records { not disproves(pass, write_off, chip) }
+        every pass in records {
+          not (writes_off(write_off, chip) and disproves(pass, write_off, chip))
         }
       }
   }
+}
+
+spec fn is_shown(found: Contradiction, chip: Str, records: [Record]) -> Bool {
+  found.evidence.first() is some(one)
+    and found.evidence.last() is some(other)
+    and records.has(one)
+    and records.has(other)
+    and shows(found.kind, one, other, chip, records)
 }
 
 spec fn is_listed_if_shown(
@@ -223,17 +238,23 @@ pub fn in_chip(chip: Str, history: History) -> List<Contradiction> {
     history.records.count(record => programs(record, chip)) <= 10
   }
 
-  // None is made up. Each has records of the history as its evidence, and they show it.
-  claim every found in result {
-    found.evidence.first() is some(one)
-      and found.evidence.last() is some(other)
-      and history.records.has(one)
-      and history.records.has(other)
-      and shows(found.kind, one, other, chip, history.records)
+  // A chip that was ever written off goes unnoticed only if each fitting of it is written off too.
+  claim if result.is_empty() and any record in history.records { writes_off(record, chip) } {
+    every fitting in history.records {
+      if fits(fitting, chip) {
+        any write_off in history.records {
+          writes_off(write_off, chip) and write_off.at >= fitting.at
+        }
+      }
+    }
   }
 
+  // None is made up. Each has records of the history as its evidence, and they show it.
+  claim every found in result { is_shown(found, chip, history.records) }
+
   own = history.records.filter(record => record.names_chip(chip))
-  programmings = own.filter(record => record.chip == chip and record.event is :programmed(_))
+  programmings =
+    history.records.filter(record => record.chip == chip and record.event is :programmed(_))
   var found = List<Contradiction>()
 
   // Reprogramming is free, so one identifier on many units would be a way to build them for
@@ -258,6 +279,11 @@ pub fn in_chip(chip: Str, history: History) -> List<Contradiction> {
     found.push(Contradiction { kind: :passed_without_programming, evidence: [pass] })
   }
 
+  // These steps keep the search from having to try every combination of kinds.
+  prove is_listed_if_shown(:programmed_after_write_off, chip, history.records, found)
+  prove is_listed_if_shown(:passed_without_programming, chip, history.records, found)
+  prove every one in found { is_shown(one, chip, history.records) }
+
   if early_pass(chip, history) is some((pass, first)) {
     found.push(Contradiction { kind: :passed_before_programming, evidence: [pass, first] })
   }
@@ -267,10 +293,7 @@ pub fn in_chip(chip: Str, history: History) -> List<Contradiction> {
   }
 
   // Only a pass shows that the chip works, so this takes no credit away.
-  if fate is :written_off
-      and write_offs.last() is some(last)
-      and own.first_where(it => it.chip == chip and it.event is :replaced(_) and it.at > last.at)
-        is some(fitting) {
+  if fate is :written_off and late_fitting(chip, history, write_offs) is some((last, fitting)) {
     found.push(Contradiction { kind: :fitted_after_write_off, evidence: [last, fitting] })
   }
 
@@ -280,6 +303,28 @@ pub fn in_chip(chip: Str, history: History) -> List<Contradiction> {
 // The logs can't tell rework from new units that are all logged as one chip and serial number, so
 // the auditor is told of any more than this.
 const max_programmings = 10
+
+// Returns the chip's last write-off, and the first replacement that fitted it later than that.
+fn late_fitting(chip: Str, history: History, write_offs: [Record]) -> (Record, Record)? {
+  proved require write_offs == failures.write_offs(chip, history)
+  claim if result is some((last, fitting)) {
+    history.records.has(last)
+      and history.records.has(fitting)
+      and is_late_fitting(last, fitting, chip, history.records)
+  }
+
+  claim if result is none {
+    every one in history.records {
+      every other in history.records { not is_late_fitting(one, other, chip, history.records) }
+    }
+  }
+
+  last = try write_offs.last()
+  fitting = try history.records.first_where(
+    it => it.chip == chip and it.event is :replaced(_) and it.at > last.at
+  )
+  (last, fitting)
+}
 
 // How far a tester's clock may be behind a programmer's before the auditor is told.
 const max_clock_error = 24h

@@ -173,15 +173,21 @@ pub fn Ledger.own_chip_history(self, agreement: Str, chip: Str, factory: Str) ->
   claim every record in result.records { record.factory == factory and @holds(agreement, record) }
 
   removals = @records.all_with_key(it => it.removed_chip, (agreement, chip)).values()
+  prove every record in removals { @holds(agreement, record) }
   own = (@records_of_chip(agreement, chip) + removals).filter(record => record.factory == factory)
-  var passes_with_other_chips = Set<Record>()
+  prove every record in own { record.factory == factory and @holds(agreement, record) }
+  var passes_with_other_chips = List<Record>()
   for scrap in own.filter(record => record.event is :scrapped) {
+    invariant every pass in passes_with_other_chips {
+      pass.factory == factory and @holds(agreement, pass)
+    }
+
     if @next_own_pass(agreement, scrap) is some(pass) and pass.chip != chip {
-      passes_with_other_chips.add(pass)
+      passes_with_other_chips.push(pass)
     }
   }
 
-  History.of(own + passes_with_other_chips.keys())
+  History.of(own + Set.of(passes_with_other_chips).keys())
 }
 
 // The unit's next pass, of those that the scrap's own factory logged.
