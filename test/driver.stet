@@ -29,7 +29,8 @@ pub data Life is Json { history_size: Int, version: Text }
 pub data Contradiction { kind: Text }
 pub data Unit is Json { chip: Text, contradictions: List<Contradiction> }
 pub data Lives is Json { histories: List<Life>, next: Text? }
-data LostCredit { chip: Text }
+data Evidence { factory: Text }
+data LostCredit { chip: Text, evidence: List<Evidence> }
 data LostCredits is Json { chips: List<LostCredit>, next: Text? }
 
 // Starts the server, and waits until it says that it's ready.
@@ -118,14 +119,24 @@ pub fn count_listed(vendor: web.Client, state: Str, factory: Str = "") -> Int {
   }
 }
 
+pub fn expect_kinds(vendor: web.Client, chip: Str, expected: [Str]) {
+  found = vendor.get_json<Unit>("/agreements/acme/chips/{longest(chip)}").contradictions
+  kinds = found.map(it => it.kind).join(" ")
+  if kinds != expected.join(" ") { panic("{chip} has the contradictions {kinds}") }
+}
+
 // The largest pages of the factory's lost credits have to list the chips C0, C1 and so on, in
-// order.
+// order, each with two of its own records.
 pub fn expect_lost_credits(factory: web.Client, count: Size) {
   var listed = List<Text>(), from = ""
   loop {
     page = factory.get_json<LostCredits>(
       "/agreements/acme/factories/east/lost-credits?limit=200&from={from}"
     )
+    if page.chips.any(lost => lost.evidence.count(it => it.factory == "east") != 2) {
+      panic("some evidence is missing")
+    }
+
     listed.extend(page.chips.map(lost => lost.chip))
     from = page.next else break
   }
@@ -153,14 +164,22 @@ pub fn expect_counts(vendor: web.Client, expected: Counts) {
   if counts != expected { panic("the counts are {counts}, and not {expected}") }
 }
 
-// Sets up the agreement acme, and returns clients for the vendor and east. West logs nothing.
+// Sets up the agreement acme, and returns clients for the vendor and the factory east.
 pub fn agree() -> (web.Client, web.Client) {
-  url = settings.url("URL") else panic("URL isn't set")
-  vendor = web.Client { site: web.site(url), auth: web.bearer_from_secret(copy vendor_token, url) }
+  vendor = client_with(vendor_token)
   put(vendor, "/agreements/acme", `{"prices":[10],"failure_credit_percent":2}`)
   put(vendor, "/agreements/acme/factories/east", `{"allowance":1000000}`)
   put(vendor, "/agreements/acme/factories/west", `{"allowance":0}`)
-  issued = vendor.post_json<Issued>("/agreements/acme/factories/east/keys", json.object().finish())
-  factory = web.Client { site: web.site(url), auth: web.bearer_from_secret(copy issued.token, url) }
-  (vendor, factory)
+  (vendor, client_for(vendor, "east"))
+}
+
+pub fn client_for(vendor: web.Client, factory: Str) -> web.Client {
+  issued =
+    vendor.post_json<Issued>("/agreements/acme/factories/{factory}/keys", json.object().finish())
+  client_with(issued.token)
+}
+
+fn client_with(take token: Text) -> web.Client {
+  url = settings.url("URL") else panic("URL isn't set")
+  web.Client { site: web.site(url), auth: web.bearer_from_secret(token, url) }
 }

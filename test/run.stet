@@ -1,9 +1,9 @@
 // Runs the built server on the largest upload and ruling and the longest histories that it allows,
 // and kills it. It's started in an empty folder.
 import exec
-import ./driver { Counts, Life, Lives, Unit, entry, expect_counts, expect_refusal, upload }
+import ./driver { Counts, Entry, Life, Lives, Unit, entry, expect_counts, expect_refusal, upload }
 import ./driver { count_listed, expect_lost_credits, largest_ruling, rule_on_records, settle_chips }
-import ./driver { largest_upload, longest, longest_history, replacement, start }
+import ./driver { expect_kinds, largest_upload, longest, longest_history, replacement, start }
 
 fn main() {
   var server = start()
@@ -19,6 +19,8 @@ fn main() {
     reprogrammings: longest_history - 1,
     failed_chips: 0,
   })
+
+  expect_kinds(vendor, "-STUCK", ["chip_with_two_serials", "programmed_too_often"])
 
   // The most rows that one record can change: a pass that disproves all of a serial number's
   // scraps.
@@ -78,6 +80,21 @@ fn main() {
   expect_counts(vendor, Counts { ..with_failures, new_units: built + spares, failed_chips: 0 })
   upload(factory, [entry(0, "programmed", "FORK", "FIRST")])
   expect_counts(vendor, Counts { ..with_failures, new_units: built + 1, failed_chips: 1 })
+
+  // The longest history of two chips that keep taking each other's place.
+  swaps = List.filled_by(longest_history, i => Entry {
+    ..entry(i, "chip_replaced", "SWAPS", "X{i % 2}"),
+    old_chip: longest("X{1 - i % 2}"),
+  })
+
+  upload(factory, swaps)
+  expect_kinds(vendor, "X0", [])
+  expect_kinds(vendor, "X1", ["fitted_after_write_off"])
+
+  // The most passes that another factory can put between east's scraps and its own pass.
+  west = driver.client_for(vendor, "west")
+  upload(west, List.filled_by(longest_history, i => entry(1, "test_passed", "SHARED", "W{i}")))
+  expect_lost_credits(factory, scrapped)
 
   if exec.stop(server, :term, 10s) is not :exited(0) { panic("the server didn't stop cleanly") }
 }
