@@ -22,9 +22,10 @@ the prices gets 409. NOTES.md has the finer rules.
 to, and `DATA` (data) is the folder for its data. `MAX_FACTORY_RECORDS` (10,000,000) is how many
 records a factory may store. It speaks plain HTTP, so put it behind a proxy that has TLS.
 
-All records are also held in memory. A million units with two records each took 500 MB, and 8 seconds
-to start. With the longest identifiers a record takes about 660 bytes, so one factory's quota can take
-6.6 GB. All customers share that memory, so lower the quota to suit the machine.
+All records are also held in memory. A million units, each with a programming, a pass and identifiers of 24
+characters, took 430 MB, and 6 seconds to start. With the longest identifiers such a record takes about 660
+bytes, so one factory's quota can take 6.6 GB. All customers share that memory, so lower the quota to suit
+the machine.
 
 The first start on an earlier release's data works out its counts and flags again, and takes two or three
 times as long. Nobody's points change. A settled history that gains a kind of contradiction is open again,
@@ -135,7 +136,7 @@ its history is settled. It follows late logs and rulings at once.
 |-|-|
 | `chip` | The identifier |
 | `points` | What the factory is charged for the chip, whatever the agreed percentage |
-| `evidence` | The scrap or replacement, and then the pass that disproved it, as in the chip's `passed_after_write_off` |
+| `evidence` | The scrap or replacement, and then the pass that disproved it, as in the chip's `passed_after_write_off`. A factory's may differ, as below |
 
 A factory is never shown a record that another factory logged. If its own records are enough to revive the
 chip, its `evidence` is what it would be if no other factory had logged anything, which may not be what
@@ -196,8 +197,11 @@ what's stored, so they all share that gap. A flag marks a history that has a con
   before the first scan, and whose new one only from then on.
 - Of the chips that were programmed for a unit, at least one isn't taken for a replacement, and if the
   unit isn't flagged, exactly one. Carrying that into `new_units` and a history's `work` is only tested.
-- Each of the other five kinds of contradiction is reported just when a chip's records have it, with
-  records that show it.
+- Each of the other seven kinds of contradiction is reported just when a chip's records have it, with
+  records that show it. For `programmed_too_often` those are the first programming and the eleventh. For
+  `fitted_after_write_off`, that it's the first late fitting, and how ties go, are only tested.
+- A chip with no contradiction has at most 10 programmings. If it was ever written off, each replacement that
+  fitted it has a write-off at that time or later.
 
 **Proved** of finding those records, among the ones that aren't set aside: a unit gets all of its agreement's
 records of that serial number, and no others. A chip gets every record that was filed under it or took it
@@ -254,8 +258,8 @@ rests on a check that a chip's points go to the right factory's total. The proof
 store's word for how its tables work.
 
 **Only checked on every change,** which isn't saved otherwise: a level keeps its price once its agreement
-has a record, and only the vendor changes terms, allowances and keys. A test breaks each of these rules and those above, to see
-that it's refused.
+has a record, and only the vendor changes terms, allowances and keys. A test breaks each of these rules and
+those above, to see that it's refused.
 
 **Only tested:**
 - That a record that's sent again is ignored, and the stored counts and flags are kept up to date as
@@ -271,11 +275,14 @@ that it's refused.
   numbers of open and settled histories are compared with the model too.
 - That the lost credits have every chip that they should, once and in order, against the same model, through
   random uploads and rulings, restarts and old data, and however the pages are cut. That a factory's pages
-  are the same whatever another factory has done with other chips and units.
+  are the same whatever another factory has done with other chips and units. That if its own records revive a
+  chip, its evidence is what they would give alone, against a ledger that has only those.
 - The counts of new units, replacements, reprogrammings and upgrades, against the same model, and that a
   unit is counted as one new unit however often its chips are swapped, and whichever were dead.
 - That an earlier release's data opens with the counts and flags of a fresh upload. The tests forge that
-  data, with every flag and spare wrong.
+  data, with every flag and spare wrong, or with flags and settlements that lack the two newest kinds.
+- That any valid prices are taken until an agreement's first record, and that reports follow them, against the
+  model. That each read which names a factory gets 404 unless the agreement has it, with drawn names.
 - That an upload is within the quotas just when that factory's own log is, that each chip and serial
   number that's accepted can be looked up, and that pages list each contradiction once and limit
   their work.

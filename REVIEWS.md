@@ -1,5 +1,8 @@
 # Reviews
 
+Gaps 3, 12, 13 and 14 have since been dealt with, as README.md describes. For gap 1, the owner has decided that
+a factory never sees another's record. The others stand.
+
 ## 2027-01-07, after the list of lost credits
 
 **No bug was found.** All of this was tried on the built server:
