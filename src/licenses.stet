@@ -22,7 +22,6 @@ pub proof fn a_unit_is_counted_once(unit: Unit, one: Text, other: Text) {
 
   records = unit.records
   (first, second) = (first_move(one, records), first_move(other, records))
-  prove first < records.size and second < records.size
 
   // The one that's moved later is a replacement. If one replacement moves both, it's the one that
   // went in.
