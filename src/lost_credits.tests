@@ -4,22 +4,13 @@ import json
 import random
 import server/scenarios { Reply, TestClient, anonymous, kill, start }
 import ./history { Event, Record }
-import ./main { Parties, of_factory, the_vendor, with_server }
+import ./harness { Parties, fresh, of_factory, the_vendor, with_server }
 import ./model
 import ./samples { logged, sample_prices }
 import ./stories { at, passed, programmed, replaced }
 import ./contradictions
 
 with scenarios
-
-fn fresh(name: Str = "acme") -> Parties {
-  parties = stories.fresh(name)
-  for path in ["east", "west"].map(factory => "{parties.path}/factories/{factory}") {
-    expect the_vendor().put(path, `{"allowance":100}`).status() == 200
-  }
-
-  parties
-}
 
 fn under(serial: Str, entry: Str) -> Text { entry.replace(`"S"`, json.quote(serial)) }
 

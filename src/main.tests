@@ -1,103 +1,14 @@
-// These tests run the real server on a simulated network, disk and clock.
+// Tests of the whole server: who may send each request, what it refuses, and what survives a crash.
 import json
 import random
 import tasks
 import server/access_test { Customer }
 import server/request_search
 import server/scenarios { Reply, TestClient, anonymous, as_user, kill, start }
-import ./counts { Counts }
-import ./state { store_old_data }
+import ./harness { Parties, agree, entry, of_factory, programmed, replaced, restart_on_old_data }
+import ./harness { the_vendor, usual_terms, with_server, with_upgradable_server }
 
 with scenarios
-
-pub const vendor_token: Str = "the-token-of-the-vendor"
-
-pub fn with_server(scene: fn()) {
-  scenarios.run(main, settings: ["VENDOR_TOKEN={vendor_token}"], scene)
-}
-
-pub fn the_vendor() -> TestClient {
-  as_user("vendor").with_header("authorization", "Bearer {vendor_token}")
-}
-
-const usual_terms: Str = `{"prices":[10,15,25],"failure_credit_percent":10}`
-
-// The people of one agreement, which has two factories with 1,000 points each.
-pub data Parties { path: Text, east: TestClient, west: TestClient, auditor: TestClient }
-
-pub fn agree(name: Str, terms: Str = usual_terms) -> Parties {
-  path = "/agreements/{name}"
-  expect the_vendor().put(path, terms).status() == 201
-  for factory in ["east", "west"] {
-    expect the_vendor().put("{path}/factories/{factory}", `{"allowance":1000}`).status() == 201
-  }
-
-  Parties {
-    path,
-    east: with_new_key("{name}-east", "{path}/factories/east/keys"),
-    west: with_new_key("{name}-west", "{path}/factories/west/keys"),
-    auditor: with_new_key("{name}-auditor", "{path}/auditor-keys"),
-  }
-}
-
-fn with_new_key(name: Str, keys_path: Str) -> TestClient {
-  as_user(name).with_login(the_vendor().post(keys_path, ""))
-}
-
-// A record from the day before a scene starts. `more` has any further fields.
-pub fn entry(minute: Int, serial: Str, chip: Str, event: Str, more: Str = "") -> Text {
-  at = "2027-02-28T08:{minute.zero_pad(2)}:00Z"
-  "\{\"at\":\"{at}\",\"station\":\"one\",\"serial\":\"{serial}\",\"chip\":\"{chip}\",\"event\":\"{event}\"{more}}"
-}
-
-pub fn programmed(minute: Int, serial: Str, chip: Str, level: Int) -> Text {
-  entry(minute, serial, chip, "programmed", ",\"level\":{level}")
-}
-
-pub fn replaced(minute: Int, serial: Str, old_chip: Str, new_chip: Str) -> Text {
-  entry(minute, serial, new_chip, "chip_replaced", ",\"old_chip\":\"{old_chip}\"")
-}
-
-pub fn Parties.upload(self, client: TestClient, entries: [Text]) -> Reply {
-  client.post("{@path}/logs", "\{\"records\":[{entries.join(",")}]}")
-}
-
-// An entry of a log, as a ruling names it.
-pub fn of_factory(factory: Str, entry: Str) -> Text { "\{\"factory\":\"{factory}\",{entry[1..]}" }
-
-pub fn Parties.rule(
-  self,
-  client: TestClient,
-  action: Str,
-  things: [Text],
-  reason: Str = "checked",
-) -> Reply {
-  body = json.object().put("action", action).put("reason", reason)
-  list = if action is "settle" | "reopen" { "histories" } else { "records" }
-  client.post("{@path}/rulings", body.raw(list, "[{things.join(",")}]").finish())
-}
-
-// A history at its current version, as a ruling names it. `field` is "serial" or "chip".
-pub fn Parties.named(self, field: Str, id: Str) -> Text {
-  history = @audit(if field == "serial" { "units/{id}" } else { "chips/{id}" })
-  json.object().put(field, id).put("version", history.text_at("version")).finish()
-}
-
-fn Parties.report(self, factory: Str) -> Reply { @auditor.get("{@path}/factories/{factory}") }
-
-pub fn Parties.log(self, entries: [Text]) { expect @upload(@east, entries).status() == 200 }
-
-pub fn Parties.audit(self, page: Str) -> Reply { @auditor.get("{@path}/{page}") }
-
-pub fn Parties.expect_counts(self, factory: Str, expected: Counts) {
-  report = @audit("factories/{factory}")
-  expect report.json_at("counts") == json.encode(expected)
-  expect report.int_at("credited_points") == expected.failed_points
-}
-
-pub fn Parties.expect_no_contradictions(self) {
-  expect @audit("contradictions").int_at("histories.size") == 0
-}
 
 test "only the vendor makes an agreement, and it survives a crash" {
   with_server(() => {
@@ -478,25 +389,6 @@ test "the same logs in the opposite order give the same replies, even after a cr
         == the_vendor().get("{backward.path}{page}").body
     }
   })
-}
-
-fn main_after_old_release() -> u8 {
-  if Env.get("OLD_DATA") is some(kind) and kind != "none" {
-    store_old_data(kind) catch e { panic("the old data wasn't stored: {e}") }
-  }
-
-  main()
-}
-
-pub fn with_upgradable_server(scene: fn()) {
-  scenarios.run(main_after_old_release, settings: ["VENDOR_TOKEN={vendor_token}"], scene)
-}
-
-// `kind` is "wrong" or "right" to start on the first releases' data, "edition-1" for that of the
-// ones that followed, or "none" for a plain restart.
-pub fn restart_on_old_data(kind: Str) {
-  kill()
-  start(["OLD_DATA={kind}"])
 }
 
 test "counts that an earlier release stored are corrected at the start" {

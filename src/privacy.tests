@@ -3,8 +3,11 @@
 // answered or refused.
 import server/scenarios { Reply }
 import server/two_worlds
-import ./main { of_factory }
-import ./main { Parties, agree, entry, programmed, replaced, the_vendor, vendor_token, with_server }
+import ./harness { of_factory }
+import ./main
+import ./harness {
+  Parties, agree, entry, programmed, replaced, the_vendor, vendor_token, with_server,
+}
 
 with scenarios
 

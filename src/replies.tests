@@ -9,7 +9,7 @@ import ./audits { RecordView, record_view }
 import ./history { Record }
 import ./ledger { Subject }
 import ./lost_credits { revival_in }
-import ./main {
+import ./harness {
   Parties, agree, of_factory, restart_on_old_data, the_vendor, with_upgradable_server,
 }
 import ./model { Facts, factories, level_of }

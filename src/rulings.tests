@@ -3,20 +3,10 @@ import json
 import tasks
 import server/scenarios { Reply, TestClient, kill, start }
 import ./counts { Counts }
-import ./main { Parties, of_factory, the_vendor, with_server }
+import ./harness { Parties, fresh, of_factory, the_vendor, with_server }
 import ./stories { at, passed, programmed, replaced }
 
 with scenarios
-
-fn fresh(name: Str = "acme") -> Parties {
-  parties = stories.fresh(name)
-  for (factory, allowance) in [("east", 100), ("west", 10)] {
-    body = json.object().put("allowance", allowance).finish()
-    expect the_vendor().put("{parties.path}/factories/{factory}", body).status() == 200
-  }
-
-  parties
-}
 
 fn under(serial: Str, entry: Str) -> Text { entry.replace(`"S"`, json.quote(serial)) }
 
@@ -89,6 +79,7 @@ test "a wrongly scanned label is set aside, stays so, and can be restored" {
 test "setting a programming aside moves its charge, even beyond an allowance" {
   with_server(() => {
     acme = fresh()
+    expect the_vendor().put("{acme.path}/factories/west", `{"allowance":10}`).status() == 200
     (first, upgrade) = (programmed("09:00", "A"), at("10:00", "A", "programmed", `,"level":2`))
     acme.log([first])
     expect acme.upload(acme.west, [upgrade]).status() == 200

@@ -3,18 +3,14 @@ import json
 import time
 import server/scenarios { kill, start }
 import ./counts { Counts }
-import ./main { Parties, agree, restart_on_old_data, with_server, with_upgradable_server }
-import ./main { of_factory, the_vendor }
+import ./harness { Parties, fresh, restart_on_old_data, with_server, with_upgradable_server }
+import ./harness { of_factory, the_vendor }
 
 with scenarios
 
-pub fn fresh(name: Str = "acme", prices: Str = "[10,15]") -> Parties {
-  agree(name, "\{\"prices\":{prices},\"failure_credit_percent\":100}")
-}
-
 // `time` is a time of day on 2026-12-01 in Shenzhen, such as "09:00".
 pub fn at(time: Str, chip: Str, event: Str, more: Str = "") -> Text {
-  main.entry(0, "S", chip, event, more)
+  harness.entry(0, "S", chip, event, more)
     .replace("2027-02-28T08:00:00Z", "2026-12-01T{time}:00+08:00")
 }
 
