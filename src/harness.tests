@@ -2,6 +2,7 @@
 import json
 import server/scenarios { Reply, TestClient, as_user, kill, start }
 import ./counts { Counts }
+import ./entries { Entry }
 import ./main
 import ./state { store_old_data }
 
@@ -44,26 +45,9 @@ fn with_new_key(name: Str, keys_path: Str) -> TestClient {
   as_user(name).with_login(the_vendor().post(keys_path, ""))
 }
 
-// A record from the day before a scene starts. `more` has any further fields.
-pub fn entry(minute: Int, serial: Str, chip: Str, event: Str, more: Str = "") -> Text {
-  at = "2027-02-28T08:{minute.zero_pad(2)}:00Z"
-  "\{\"at\":\"{at}\",\"station\":\"one\",\"serial\":\"{serial}\",\"chip\":\"{chip}\",\"event\":\"{event}\"{more}}"
+pub fn Parties.upload(self, client: TestClient, entries: [Entry]) -> Reply {
+  client.post("{@path}/logs", "\{\"records\":{json.encode(entries)}}")
 }
-
-pub fn programmed(minute: Int, serial: Str, chip: Str, level: Int) -> Text {
-  entry(minute, serial, chip, "programmed", ",\"level\":{level}")
-}
-
-pub fn replaced(minute: Int, serial: Str, old_chip: Str, new_chip: Str) -> Text {
-  entry(minute, serial, new_chip, "chip_replaced", ",\"old_chip\":\"{old_chip}\"")
-}
-
-pub fn Parties.upload(self, client: TestClient, entries: [Text]) -> Reply {
-  client.post("{@path}/logs", "\{\"records\":[{entries.join(",")}]}")
-}
-
-// An entry of a log, as a ruling names it.
-pub fn of_factory(factory: Str, entry: Str) -> Text { "\{\"factory\":\"{factory}\",{entry[1..]}" }
 
 pub fn Parties.rule(
   self,
@@ -85,7 +69,7 @@ pub fn Parties.named(self, field: Str, id: Str) -> Text {
 
 pub fn Parties.report(self, factory: Str) -> Reply { @auditor.get("{@path}/factories/{factory}") }
 
-pub fn Parties.log(self, entries: [Text]) { expect @upload(@east, entries).status() == 200 }
+pub fn Parties.log(self, entries: [Entry]) { expect @upload(@east, entries).status() == 200 }
 
 pub fn Parties.audit(self, page: Str) -> Reply { @auditor.get("{@path}/{page}") }
 

@@ -4,18 +4,16 @@ import json
 import random
 import server/scenarios { Reply, TestClient, anonymous, kill, start }
 import ./history { Event, Record }
-import ./harness { Parties, fresh, of_factory, the_vendor, with_server }
+import ./entries { Entry, of_factory, passed, programmed, replaced, scrapped }
+import ./harness { Parties, fresh, the_vendor, with_server }
 import ./model
 import ./samples { logged, sample_prices }
-import ./stories { at, passed, programmed, replaced }
 import ./contradictions
 
 with scenarios
 
-fn under(serial: Str, entry: Str) -> Text { entry.replace(`"S"`, json.quote(serial)) }
-
-fn scrapped_and_passed(chip: Str) -> List<Text> {
-  [programmed("09:00", chip), at("10:00", chip, "scrapped"), passed("11:00", chip)]
+fn scrapped_and_passed(chip: Str) -> List<Entry> {
+  [programmed("09:00", chip), scrapped("10:00", chip), passed("11:00", chip)]
 }
 
 fn Parties.lost(self, client: TestClient, factory: Str = "east", query: Str = "") -> Reply {
@@ -64,11 +62,11 @@ test "a scrapped chip is listed once it passes, even after a repeat or a restart
 test "a replaced chip is listed once it passes in another unit, with all that it cost" {
   with_server(() => {
     acme = fresh()
-    acme.log([programmed("09:00", "A"), at("09:30", "A", "programmed", `,"level":2`)])
+    acme.log([programmed("09:00", "A"), programmed("09:30", "A", level: 2)])
     acme.log([replaced("10:00", "A", "B"), programmed("10:05", "B"), passed("10:10", "B")])
     acme.expect_none_lost()
 
-    acme.log([under("T", passed("11:00", "A"))])
+    acme.log([passed("11:00", "A").under("T")])
     expect_only_a(acme.lost(acme.east), 15, ["chip_replaced B 02:00", "test_passed A 03:00"])
   })
 }
@@ -90,9 +88,9 @@ test "a scrapped chip is listed once its unit passes with another, whatever the 
 test "a chip that cost nothing isn't listed, and nor is one with another contradiction" {
   with_server(() => {
     acme = fresh()
-    acme.log(scrapped_and_passed("P")[1..].map(entry => under("U", entry)))
-    reworked = [programmed("09:00", "Q"), at("10:00", "Q", "scrapped"), programmed("10:30", "Q")]
-    acme.log(reworked.map(entry => under("V", entry)))
+    acme.log(scrapped_and_passed("P")[1..].map(entry => entry.under("U")))
+    reworked = [programmed("09:00", "Q"), scrapped("10:00", "Q"), programmed("10:30", "Q")]
+    acme.log(reworked.map(entry => entry.under("V")))
     for chip in ["P", "Q"] { expect acme.audit("chips/{chip}").text_at("state") == "open" }
     acme.expect_none_lost()
   })
@@ -124,7 +122,7 @@ test "lost credits come in pages, in the order of their chips" {
   with_server(() => {
     acme = fresh()
     for chip in ["C", "A", "B"] {
-      acme.log(scrapped_and_passed(chip).map(entry => under("S{chip}", entry)))
+      acme.log(scrapped_and_passed(chip).map(entry => entry.under("S{chip}")))
     }
 
     first = acme.lost(acme.east, query: "?limit=2")
@@ -170,7 +168,7 @@ test "a factory is shown only the evidence that it logged, and an auditor all of
     var own = List<Str>()
     acme.log([programmed("09:00", "A")])
     for (is_own, entry, shown) in [
-      (east_scraps, at("10:00", "A", "scrapped"), both[0]),
+      (east_scraps, scrapped("10:00", "A"), both[0]),
       (east_tests, passed("11:00", "B"), both[1]),
     ] {
       expect acme.upload(if is_own { acme.east } else { acme.west }, [entry]).status() == 200
@@ -187,7 +185,7 @@ test "another factory's scrap and pass of a chip don't take a factory's own from
   with_server(() => {
     (acme, west_is_first) = (fresh(), each(false, true))
     if not west_is_first { acme.log(scrapped_and_passed("A")) }
-    wests = [at("09:30", "A", "scrapped"), passed("12:00", "A")]
+    wests = [scrapped("09:30", "A"), passed("12:00", "A")]
     expect acme.upload(acme.west, wests).status() == 200
     if west_is_first { acme.log(scrapped_and_passed("A")) }
 
@@ -219,7 +217,7 @@ test "each factory that paid for a chip has its own part listed, as late logs mo
     expect acme.upload(acme.west, [programmed("09:10", "A")]).status() == 200
     expect acme.lost(acme.west, "west").body == `{"chips":[]}`
 
-    expect acme.upload(acme.west, [at("09:30", "A", "programmed", `,"level":2`)]).status() == 200
+    expect acme.upload(acme.west, [programmed("09:30", "A", level: 2)]).status() == 200
     expect_only_a(acme.lost(acme.west, "west"), 5, [])
     expect acme.lost(acme.east).int_at("chips.0.points") == 10
 

@@ -1,12 +1,12 @@
 // Tests of the whole server: who may send each request, what it refuses, and what survives a crash.
-import json
 import random
 import tasks
 import server/access_test { Customer }
 import server/request_search
 import server/scenarios { Reply, TestClient, anonymous, as_user, kill, start }
-import ./harness { Parties, agree, entry, of_factory, programmed, replaced, restart_on_old_data }
-import ./harness { the_vendor, usual_terms, with_server, with_upgradable_server }
+import ./entries { Entry, entry, failed, of_factory, passed, programmed, replaced, scrapped }
+import ./harness { Parties, agree, restart_on_old_data, the_vendor, usual_terms, with_server }
+import ./harness { with_upgradable_server }
 
 with scenarios
 
@@ -25,7 +25,7 @@ test "only the vendor makes an agreement, and it survives a crash" {
 
 test "levels can be added and the percentage changed, but a record fixes the prices" {
   with_server(() => {
-    agree("acme").log([entry(1, "S", "A", "test_failed")])
+    agree("acme").log([failed("09:01", "A")])
     for (terms, status) in [
       (`{"prices":[10,16,25],"failure_credit_percent":10}`, 409),
       (`{"prices":[10,15],"failure_credit_percent":10}`, 409),
@@ -93,7 +93,7 @@ test "an upload that races with its key's revocation is either counted or gets 4
       only: [],
       () => tasks.all(
         () => the_vendor().delete("{acme.path}/keys/{issued.text_at("id")}"),
-        () => acme.upload(station, [programmed(1, "S", "A", 1)]),
+        () => acme.upload(station, [programmed("09:01", "A")]),
       ),
     )
     expect revoked.status() == 204
@@ -158,11 +158,11 @@ test "each read that names a factory is answered just when the agreement has tha
 test "an upload is counted once, however its chips and times are spelled" {
   with_server(() => {
     acme = agree("acme")
-    log = [programmed(1, "S1", "AB01", 1), entry(2, "S1", "AB01", "test_passed")]
+    log = [programmed("09:01", "AB01").under("S1"), passed("09:02", "AB01").under("S1")]
     expect acme.upload(acme.east, log).body == `{"added":2,"repeated":0}`
 
-    respelled = programmed(1, "s1", "ab01", 1).replace("08:01:00Z", "16:01:00+08:00")
-    again = acme.upload(acme.east, [respelled, programmed(3, "S1", "ab01", 2)])
+    respelled = Entry { ..log[0], at: "2026-12-01T01:01:00Z", serial: "s1", chip: "ab01" }
+    again = acme.upload(acme.east, [respelled, programmed("09:03", "ab01", level: 2).under("S1")])
     expect again.body == `{"added":1,"repeated":1}`
 
     report = acme.report("east")
@@ -175,25 +175,25 @@ test "one bad record is named, and nothing of its upload is kept" {
   with_server(() => {
     acme = agree("acme")
     for (bad, field) in [
-      (programmed(1, "S", "A", 4), "level"),
-      (programmed(1, "S", "A", 0), "level"),
-      (entry(1, "S", "A", "programmed"), "level"),
-      (entry(1, "S", "A", "scrapped", `,"level":1`), "level"),
-      (entry(1, "S", "A", "scrapped", `,"old_chip":"B"`), "old_chip"),
-      (entry(1, "S", "A", "chip_replaced"), "old_chip"),
-      (replaced(1, "S", "a", "A"), "old_chip"),
-      (entry(1, "S", "A", "shipped"), "event"),
-      (entry(1, "", "A", "scrapped"), "serial"),
-      (entry(1, "S", "A ", "scrapped"), "chip"),
-      (entry(1, "./S", "A", "scrapped"), "serial"),  // No address could ask for its history.
-      (entry(11, "S", "A", "scrapped").replace("02-28T08", "03-01T09"), "at"),
+      (programmed("09:01", "A", level: 4), "level"),
+      (programmed("09:01", "A", level: 0), "level"),
+      (entry("09:01", "A", "programmed"), "level"),
+      (Entry { ..scrapped("09:01", "A"), level: 1 }, "level"),
+      (Entry { ..scrapped("09:01", "A"), old_chip: "B" }, "old_chip"),
+      (entry("09:01", "A", "chip_replaced"), "old_chip"),
+      (replaced("09:01", "a", "A"), "old_chip"),
+      (entry("09:01", "A", "shipped"), "event"),
+      (scrapped("09:01", "A").under(""), "serial"),
+      (scrapped("09:01", "A "), "chip"),
+      (scrapped("09:01", "A").under("./S"), "serial"),  // No address could ask for its history.
+      (Entry { ..scrapped("09:01", "A"), at: "2027-03-01T09:11:00Z" }, "at"),
     ] {
-      reply = acme.upload(acme.east, [programmed(0, "T", "C", 1), bad])
+      reply = acme.upload(acme.east, [programmed("09:00", "C").under("T"), bad])
       expect reply.status() == 400 and reply.text_at("field") == "records[1].{field}"
     }
 
     expect acme.report("east").int_at("records") == 0
-    slightly_fast = entry(9, "S", "A", "scrapped").replace("02-28T08", "03-01T09")
+    slightly_fast = Entry { ..scrapped("09:01", "A"), at: "2027-03-01T09:09:00Z" }
     expect acme.upload(acme.east, [slightly_fast]).status() == 200
   })
 }
@@ -201,7 +201,7 @@ test "one bad record is named, and nothing of its upload is kept" {
 test "only a factory of the agreement may upload" {
   with_server(() => {
     (acme, other) = (agree("acme"), agree("other"))
-    log = [programmed(1, "S", "A", 1)]
+    log = [programmed("09:01", "A")]
     expect acme.upload(anonymous(), log).status() == 401
     expect acme.upload(acme.auditor, log).status() == 403
     expect acme.upload(the_vendor(), log).status() == 403
@@ -212,16 +212,16 @@ test "only a factory of the agreement may upload" {
 test "a factory learns how many more it may build, as units fail and come back" {
   with_server(() => {
     acme = agree("acme")
-    _ = acme.upload(acme.east, List.filled_by(30, i => programmed(1, "S{i}", "C{i}", 1)))
+    _ = acme.upload(acme.east, List.filled_by(30, i => programmed("09:01", "C{i}").under("S{i}")))
     expect acme.report("east").json_at("may_build")
       == `[{"level":1,"price":10,"units":70},{"level":2,"price":15,"units":46},{"level":3,"price":25,"units":28}]`
 
     // Four are scrapped, but 10% covers only three.
-    _ = acme.upload(acme.east, List.filled_by(4, i => entry(2, "S{i}", "C{i}", "scrapped")))
+    _ = acme.upload(acme.east, List.filled_by(4, i => scrapped("09:02", "C{i}").under("S{i}")))
     expect acme.report("east").int_at("credited_points") == 30
     expect acme.report("east").int_at("may_build.0.units") == 73
 
-    _ = acme.upload(acme.west, List.filled_by(2, i => entry(3, "S{i}", "C{i}", "test_passed")))
+    _ = acme.upload(acme.west, List.filled_by(2, i => passed("09:03", "C{i}").under("S{i}")))
     expect acme.report("east").int_at("credited_points") == 20
     expect acme.report("east").int_at("may_build.0.units") == 72
     expect acme.report("west").int_at("may_build.0.units") == 100
@@ -232,22 +232,18 @@ test "times are kept to the microsecond, through a restart and before 1970" {
   with_server(() => {
     acme = agree("acme")
     second = each("2027-02-28T08:05:00", "1969-12-31T23:59:59")
-    [earlier_pass, scrap, later_pass] = [
-      ("test_passed", 1),
-      ("scrapped", 2),
-      ("test_passed", 3),
-    ].map(((event, micros)) => {
-      entry(5, "S", "A", event).replace("2027-02-28T08:05:00", "{second}.00000{micros}")
-    }) else panic("there are three")
+    earlier_pass = Entry { at: "{second}.000001Z", chip: "B", event: "test_passed" }
+    scrap = Entry { at: "{second}.000002Z", chip: "A", event: "scrapped" }
+    later_pass = Entry { ..earlier_pass, at: "{second}.000003Z" }
 
-    log = [programmed(1, "S", "A", 1), earlier_pass.replace(`"A"`, `"B"`), scrap]
+    log = [programmed("09:01", "A"), earlier_pass, scrap]
     expect acme.upload(acme.east, log).int_at("added") == 3
 
     kill()
     start([])
     expect acme.upload(acme.east, log).int_at("added") == 0
     expect acme.report("east").int_at("counts.failed_chips") == 1
-    expect acme.upload(acme.east, [later_pass.replace(`"A"`, `"B"`)]).int_at("added") == 1
+    expect acme.upload(acme.east, [later_pass]).int_at("added") == 1
     expect acme.report("east").int_at("counts.failed_chips") == 0
   })
 }
@@ -255,8 +251,11 @@ test "times are kept to the microsecond, through a restart and before 1970" {
 test "units beyond the allowance are still counted, and the auditor sees every factory" {
   with_server(() => {
     acme = agree("acme")
-    _ = acme.upload(acme.east, List.filled_by(41, i => programmed(1, "S{i}", "C{i}", 3)))
-    _ = acme.upload(acme.west, [programmed(1, "T", "D", 1)])
+    _ = acme.upload(
+      acme.east,
+      List.filled_by(41, i => programmed("09:01", "C{i}", level: 3).under("S{i}")),
+    )
+    _ = acme.upload(acme.west, [programmed("09:01", "D").under("T")])
     report = acme.auditor.get(acme.path)
     expect report.int_at("counts.new_units") == 42
     expect report.int_at("factories.0.remaining_points") == -25
@@ -270,21 +269,21 @@ test "an auditor sees a unit's life, with what each step cost" {
   with_server(() => {
     acme = agree("acme")
     _ = acme.upload(acme.west, [
-      replaced(3, "27/S", "A", "B"),
-      programmed(4, "27/S", "B", 1),
-      programmed(5, "27/S", "B", 2),
-      entry(6, "27/S", "B", "test_passed"),
+      replaced("09:03", "A", "B").under("27/S"),
+      programmed("09:04", "B").under("27/S"),
+      programmed("09:05", "B", level: 2).under("27/S"),
+      passed("09:06", "B").under("27/S"),
     ])
     _ = acme.upload(acme.east, [
-      programmed(1, "27/S", "A", 1),
-      entry(2, "27/S", "A", "test_failed"),
+      programmed("09:01", "A").under("27/S"),
+      failed("09:02", "A").under("27/S"),
     ])
 
     unit = acme.auditor.get("{acme.path}/units/27%2Fs")
     expect unit.text_at("chip") == "B" and unit.text_at("status") == "passed"
     expect unit.int_at("contradictions.size") == 0 and unit.int_at("history.size") == 6
     expect unit.json_at("history.0")
-      == `{"at":"2027-02-28T08:01:00.000Z","event":"programmed","factory":"east","station":"one","serial":"27/S","chip":"A","level":1,"work":"new_unit","points":10}`
+      == `{"at":"2026-12-01T01:01:00.000Z","event":"programmed","factory":"east","station":"one","serial":"27/S","chip":"A","level":1,"work":"new_unit","points":10}`
     expect unit.text_at("history.2.old_chip") == "A"
     expect unit.text_at("history.3.work") == "replacement_chip"
     expect unit.text_at("history.4.work") == "upgrade" and unit.int_at("history.4.points") == 5
@@ -319,7 +318,7 @@ test "a chip or a serial number is accepted just when an auditor can then look i
     var acme = agree("acme"), rng = random.new(1)
     for _ in 0..400 {
       marking = draw_marking(edit rng)
-      record = programmed(1, "?", "?", 1).replace(`"?"`, json.quote(marking))
+      record = programmed("09:01", marking).under(marking)
       uploaded = acme.upload(acme.east, [record]).status()
       for (route, field) in [("units", "serial"), ("chips", "chip")] {
         found = acme.auditor.get("{acme.path}/{route}/{marking.percent_encode()}")
@@ -333,9 +332,12 @@ test "a chip or a serial number is accepted just when an auditor can then look i
 test "an auditor gets the contradictory histories, a page at a time" {
   with_server(() => {
     acme = agree("acme")
-    _ = acme.upload(acme.east, [programmed(1, "S", "A", 1), entry(2, "S", "A", "scrapped")])
-    _ = acme.upload(acme.west, [programmed(3, "S", "B", 1), entry(4, "S", "B", "test_passed")])
-    _ = acme.upload(acme.west, [programmed(3, "T", "C", 1), entry(4, "T", "C", "test_passed")])
+    _ = acme.upload(acme.east, [programmed("09:01", "A"), scrapped("09:02", "A")])
+    _ = acme.upload(acme.west, [programmed("09:03", "B"), passed("09:04", "B")])
+    _ = acme.upload(acme.west, [
+      programmed("09:03", "C").under("T"),
+      passed("09:04", "C").under("T"),
+    ])
 
     first = acme.auditor.get("{acme.path}/contradictions?limit=1")
     expect first.text_at("histories.0.type") == "chip"
@@ -353,7 +355,10 @@ test "an auditor gets the contradictory histories, a page at a time" {
 test "a long history comes in pages" {
   with_server(() => {
     acme = agree("acme")
-    _ = acme.upload(acme.east, List.filled_by(201, i => programmed(1, "S{i.zero_pad(3)}", "A", 1)))
+    _ = acme.upload(
+      acme.east,
+      List.filled_by(201, i => programmed("09:01", "A").under("S{i.zero_pad(3)}")),
+    )
     path = "{acme.path}/chips/A"
     expect acme.auditor.get(path).int_at("history_size") == 201
     expect acme.auditor.get(path).int_at("history.size") == 200
@@ -365,12 +370,12 @@ test "a long history comes in pages" {
 test "the same logs in the opposite order give the same replies, even after a crash" {
   with_server(() => {
     log = [
-      programmed(1, "S", "A", 1),
-      programmed(2, "S", "A", 3),
-      entry(3, "S", "A", "scrapped"),
-      replaced(4, "S", "A", "B"),
-      programmed(4, "T", "B", 2),
-      entry(5, "S", "B", "test_passed"),
+      programmed("09:01", "A"),
+      programmed("09:02", "A", level: 3),
+      scrapped("09:03", "A"),
+      replaced("09:04", "A", "B"),
+      programmed("09:04", "B", level: 2).under("T"),
+      passed("09:05", "B"),
     ]
     (forward, backward) = (agree("forward"), agree("backward"))
     for i in 0..log.size {
@@ -394,7 +399,7 @@ test "the same logs in the opposite order give the same replies, even after a cr
 test "counts that an earlier release stored are corrected at the start" {
   with_upgradable_server(() => {
     acme = agree("acme")
-    log = [programmed(1, "S", "A", 1), replaced(2, "S", "A", "B"), replaced(3, "S", "B", "A")]
+    log = [programmed("09:01", "A"), replaced("09:02", "A", "B"), replaced("09:03", "B", "A")]
     _ = acme.upload(acme.east, log)
     right = acme.report("east").json_at("counts")
     for kind in ["wrong", "none"] {
@@ -408,8 +413,8 @@ test "old data that takes several changes is all corrected" {
   set_time_limit(120s)
   with_upgradable_server(() => {
     (acme, units) = (agree("acme"), 5_500)
-    log = List.filled_by(units, i => replaced(1, "S{i}", "A{i}", "B{i}"))
-      + List.filled_by(units, i => programmed(2, "S{i}", "B{i}", 1))
+    log = List.filled_by(units, i => replaced("09:01", "A{i}", "B{i}").under("S{i}"))
+      + List.filled_by(units, i => programmed("09:02", "B{i}").under("S{i}"))
     for batch in log.chunks(2_000) { expect acme.upload(acme.east, batch).status() == 200 }
 
     restart_on_old_data("wrong")
@@ -421,7 +426,7 @@ test "old data that takes several changes is all corrected" {
 test "a factory that has stored its quota can add no more, and others still can" {
   with_server(() => {
     acme = agree("acme")
-    log = List.filled_by(3, i => programmed(1, "S{i}", "C{i}", 1))
+    log = List.filled_by(3, i => programmed("09:01", "C{i}").under("S{i}"))
     kill()
     start(["MAX_FACTORY_RECORDS=2"])
     expect acme.upload(acme.east, log).text_at("error") == "too_many_records"
@@ -434,15 +439,13 @@ test "a factory that has stored its quota can add no more, and others still can"
 test "a factory that fills a scrapped unit's history can't keep another's pass out" {
   with_server(() => {
     acme = agree("acme")
-    var log: List<Text> = [programmed(1, "S", "A", 1), entry(2, "S", "A", "scrapped")]
-    for i in 0..9_998 {
-      log.push(entry(3, "S", "A", "test_failed").replace("one", "{i}"))
-    }
+    var log: List<Entry> = [programmed("09:01", "A"), scrapped("09:02", "A")]
+    for i in 0..9_998 { log.push(Entry { ..failed("09:03", "A"), station: "{i}" }) }
 
     for batch in log.chunks(2_000) { expect acme.upload(acme.east, batch).status() == 200 }
-    expect acme.upload(acme.east, [entry(4, "S", "A", "test_failed")]).status() == 409
+    expect acme.upload(acme.east, [failed("09:04", "A")]).status() == 409
 
-    expect acme.upload(acme.west, [entry(5, "S", "A", "test_passed")]).status() == 200
+    expect acme.upload(acme.west, [passed("09:05", "A")]).status() == 200
     expect acme.report("east").int_at("counts.failed_chips") == 0
   })
 }
@@ -450,8 +453,8 @@ test "a factory that fills a scrapped unit's history can't keep another's pass o
 // Both factories upload at once, and east sends its log twice.
 fn Parties.upload_together(self) -> List<Reply> {
   tasks.map_index(3, i => match i {
-    0 => @upload(@west, [programmed(2, "S", "A", 3)])
-    else => @upload(@east, [programmed(1, "S", "A", 1), programmed(1, "T", "B", 1)])
+    0 => @upload(@west, [programmed("09:02", "A", level: 3)])
+    else => @upload(@east, [programmed("09:01", "A"), programmed("09:01", "B").under("T")])
   })
 }
 
@@ -473,7 +476,7 @@ test "a first upload that races with new prices is charged at the ones that stan
       only: [],
       () => tasks.all(
         () => the_vendor().put(acme.path, `{"prices":[7],"failure_credit_percent":10}`),
-        () => acme.upload(acme.east, [programmed(1, "S", "A", level)]),
+        () => acme.upload(acme.east, [programmed("09:01", "A", level)]),
       ),
     )
     price = acme.report("east").int_at("may_build.0.price")
@@ -508,21 +511,25 @@ test "whatever fails, an upload is kept whole if it was acknowledged, and can be
 fn set_up_customer(name: Str) -> Customer {
   parties = agree(name)
   lost = [
-    programmed(1, "{name}-2", "{name}-e", 1),
-    entry(2, "{name}-2", "{name}-e", "scrapped"),
-    entry(3, "{name}-2", "{name}-e", "test_passed"),
+    programmed("09:01", "{name}-e").under("{name}-2"),
+    scrapped("09:02", "{name}-e").under("{name}-2"),
+    passed("09:03", "{name}-e").under("{name}-2"),
   ]
   expect parties.upload(parties.east, lost).status() == 200
 
   serial = "{name}-1"
-  log = [programmed(1, serial, "{name}-a", 1), replaced(2, serial, "{name}-a", "{name}-b")]
+  log = [
+    programmed("09:01", "{name}-a").under(serial),
+    replaced("09:02", "{name}-a", "{name}-b").under(serial),
+  ]
   expect parties.upload(parties.east, log).status() == 200
-  expect parties.upload(parties.west, [programmed(3, serial, "{name}-c", 1)]).status() == 200
+  expect parties.upload(parties.west, [programmed("09:03", "{name}-c").under(serial)]).status()
+    == 200
   records = log.map(record => of_factory("east", record))
   expect parties.rule(the_vendor(), "set_aside", records).status() == 201
   expect parties.rule(the_vendor(), "restore", records[1..]).status() == 201
 
-  expect parties.upload(parties.west, [entry(4, serial, "{name}-d", "test_passed")]).status() == 200
+  expect parties.upload(parties.west, [passed("09:04", "{name}-d").under(serial)]).status() == 200
   histories = [parties.named("serial", serial), parties.named("chip", "{name}-d")]
   for action in ["settle", "reopen"] {
     expect parties.rule(parties.auditor, action, histories).status() == 201

@@ -3,36 +3,40 @@
 // answered or refused.
 import server/scenarios { Reply }
 import server/two_worlds
-import ./harness { of_factory }
+import ./entries { Entry, of_factory, passed, programmed, replaced, scrapped }
+import ./harness { Parties, agree, the_vendor, vendor_token, with_server }
 import ./main
-import ./harness {
-  Parties, agree, entry, programmed, replaced, the_vendor, vendor_token, with_server,
-}
 
 with scenarios
 
 // It has charges, a credit that's kept, one that's lost, and flags on a chip and a unit.
-fn eventful_log() -> List<Text> {
+fn eventful_log() -> List<Entry> {
   [
-    programmed(1, "S", "A", 3),
-    replaced(2, "S", "A", "B"),
-    entry(3, "S", "B", "scrapped"),
-    entry(4, "S", "C", "test_passed"),
+    programmed("09:01", "A", level: 3),
+    replaced("09:02", "A", "B"),
+    scrapped("09:03", "B"),
+    passed("09:04", "C"),
   ]
 }
 
 // A station may well number its idempotency keys as another customer's does.
-fn upload_first_log(parties: Parties, log: [Text]) -> Reply {
+fn upload_first_log(parties: Parties, log: [Entry]) -> Reply {
   parties.upload(parties.east.with_header("idempotency-key", "log-1"), log)
 }
 
 // East has the same name, chips and serial number as in `eventful_log`. It sends records that would
 // be repeats, rework or contradictions there, and then some that are refused.
 fn work_as_usual(own: Parties) {
-  _ = upload_first_log(own, [programmed(1, "S", "A", 3), entry(2, "S", "A", "scrapped")])
-  _ = own.upload(own.east, [programmed(5, "T", "B", 1), programmed(5, "T", "C", 2)])
-  _ = own.upload(own.east, [programmed(6, "U", "D", 4)])
-  _ = own.upload(own.east, [programmed(6, "U", "D", 1), programmed(6, "V", "E", 1)])
+  _ = upload_first_log(own, [programmed("09:01", "A", level: 3), scrapped("09:02", "A")])
+  _ = own.upload(own.east, [
+    programmed("09:05", "B").under("T"),
+    programmed("09:05", "C", level: 2).under("T"),
+  ])
+  _ = own.upload(own.east, [programmed("09:06", "D", level: 4).under("U")])
+  _ = own.upload(own.east, [
+    programmed("09:06", "D").under("U"),
+    programmed("09:06", "E").under("V"),
+  ])
 }
 
 // `work_as_usual` fills east's quota, so a record that was counted from elsewhere would show.
@@ -82,7 +86,7 @@ test "a customer can't tell what has been ruled for another" {
   set_time_limit(10m)
   two_worlds.run(with_server, worlds => {
     (acme, other) = (agree("acme"), agree("acme-two"))
-    log = [entry(1, "S", "A", "test_passed"), entry(1, "S", "B", "test_passed")]
+    log = [passed("09:01", "A"), passed("09:01", "B")]
     for parties in [acme, other] { expect parties.upload(parties.east, log).status() == 200 }
     chip = acme.named("chip", "A")
     _ = worlds.secretly(owner: other.auditor, outsiders: [acme.auditor], () => {
@@ -110,18 +114,21 @@ test "a factory can't tell another's allowance, or what it has done with other c
       acme.rule(the_vendor(), "set_aside", [of_factory("east", eventful_log()[3])])
     })
 
-    _ = acme.upload(acme.west, [programmed(1, "T", "D", 1), entry(2, "T", "D", "scrapped")])
+    _ = acme.upload(acme.west, [
+      programmed("09:01", "D").under("T"),
+      scrapped("09:02", "D").under("T"),
+    ])
     worlds.also_get(["east", "north", "west"].map(name => "{acme.path}/factories/{name}"))
   })
 }
 
 // West's pages of lost credits, once east's log has taken away those for A, B and C.
-fn lost_to(log: [Text]) -> List<Text> {
+fn lost_to(log: [Entry]) -> List<Text> {
   var pages = List<Text>()
   with_server(() => {
     acme = agree("acme")
     for chip in ["A", "B", "C"] {
-      scrap = [programmed(1, "S", chip, 1), entry(2, "S", chip, "scrapped")]
+      scrap = [programmed("09:01", chip), scrapped("09:02", chip)]
       expect acme.upload(acme.west, scrap).status() == 200
     }
 
@@ -140,11 +147,11 @@ fn lost_to(log: [Text]) -> List<Text> {
 test "a factory's lost credits don't show another's records or chips" {
   own_losses = ["B2", "D"].flat_map(chip => {
     [
-      programmed(1, "T", chip, 1),
-      entry(2, "T", chip, "scrapped"),
-      entry(4, "S", chip, "test_passed"),
+      programmed("09:01", chip).under("T"),
+      scrapped("09:02", chip).under("T"),
+      passed("09:04", chip),
     ]
   })
 
-  expect lost_to(own_losses) == lost_to([entry(3, "S", "X", "test_passed")])
+  expect lost_to(own_losses) == lost_to([passed("09:03", "X")])
 }

@@ -6,12 +6,11 @@ import json { Json }
 import random
 import server/scenarios { TestClient, power_loss, start }
 import ./audits { RecordView, record_view }
+import ./entries { Entry, of_factory }
+import ./harness { Parties, agree, restart_on_old_data, the_vendor, with_upgradable_server }
 import ./history { Record }
 import ./ledger { Subject }
 import ./lost_credits { revival_in }
-import ./harness {
-  Parties, agree, of_factory, restart_on_old_data, the_vendor, with_upgradable_server,
-}
 import ./model { Facts, factories, level_of }
 import ./terms { Prices }
 
@@ -55,19 +54,21 @@ fn new_customer(name: Str, edit rng: random.Rng) -> Customer {
 }
 
 // Some stations write their identifiers in lower case.
-fn entry_json(record: Record, is_lower: Bool) -> Text {
-  entry = json.object()
-    .put("at", record.at)
-    .put("station", record.station)
-    .put("serial", spelled(record.serial, is_lower))
-    .put("chip", spelled(record.chip, is_lower))
-  match record.event {
-    :programmed(level) => entry.put("event", "programmed").put("level", Int(level)).finish()
-    :replaced(old_chip) =>
-      entry.put("event", "chip_replaced").put("old_chip", spelled(old_chip, is_lower)).finish()
-    :failed => entry.put("event", "test_failed").finish()
-    :passed => entry.put("event", "test_passed").finish()
-    :scrapped => entry.put("event", "scrapped").finish()
+fn entry_for(record: Record, is_lower: Bool) -> Entry {
+  Entry {
+    at: "{record.at}",
+    station: record.station,
+    serial: spelled(record.serial, is_lower),
+    chip: spelled(record.chip, is_lower),
+    event: match record.event {
+      :programmed(_) => "programmed"
+      :replaced(_) => "chip_replaced"
+      :failed => "test_failed"
+      :passed => "test_passed"
+      :scrapped => "scrapped"
+    },
+    level: if record.event is :programmed(level) { Int(level) } else { none },
+    old_chip: if record.event is :replaced(chip) { spelled(chip, is_lower) } else { none },
   }
 }
 
@@ -88,7 +89,7 @@ fn Customer.upload(edit self, edit rng: random.Rng) {
   }
 
   is_lower = rng.below(2) == 0
-  reply = @parties.upload(@client(factory), batch.map(record => entry_json(record, is_lower)))
+  reply = @parties.upload(@client(factory), batch.map(record => entry_for(record, is_lower)))
   if batch.any(record => level_of(record) > @levels) {
     expect reply.status() == 400
     return
@@ -105,7 +106,7 @@ fn Customer.rule_on_records(edit self, edit rng: random.Rng) {
   if @log.is_empty() { return }
   records = List.filled_by(1 + rng.below(2), _ => @log[rng.below(@log.size)])
   is_restore = @aside.has(records[0])
-  entries = records.map(it => of_factory(it.factory, entry_json(it, rng.below(2) == 0)))
+  entries = records.map(it => of_factory(it.factory, entry_for(it, rng.below(2) == 0)))
   reply = @parties.rule(the_vendor(), if is_restore { "restore" } else { "set_aside" }, entries)
   if records.any(record => @aside.has(record) != is_restore) {
     expect reply.text_at("error") == "nothing_to_do"

@@ -3,24 +3,22 @@ import json
 import tasks
 import server/scenarios { Reply, TestClient, kill, start }
 import ./counts { Counts }
-import ./harness { Parties, fresh, of_factory, the_vendor, with_server }
-import ./stories { at, passed, programmed, replaced }
+import ./entries { Entry, of_factory, passed, programmed, replaced, scrapped }
+import ./harness { Parties, fresh, the_vendor, with_server }
 
 with scenarios
 
-fn under(serial: Str, entry: Str) -> Text { entry.replace(`"S"`, json.quote(serial)) }
-
 // A's first pass was scanned with the label of B's unit.
-fn wrong_label() -> List<Text> {
+fn wrong_label() -> List<Entry> {
   [
     programmed("09:00", "A"),
-    under("T", programmed("09:01", "B")),
-    under("T", passed("09:10", "A")),
+    programmed("09:01", "B").under("T"),
+    passed("09:10", "A").under("T"),
     passed("09:11", "A"),
   ]
 }
 
-fn Parties.act_on(self, action: Str, factory: Str, entry: Str) -> Int {
+fn Parties.act_on(self, action: Str, factory: Str, entry: Entry) -> Int {
   reply = @rule(the_vendor(), action, [of_factory(factory, entry)])
   expect reply.status() == 201
   reply.int_at("id")
@@ -80,7 +78,7 @@ test "setting a programming aside moves its charge, even beyond an allowance" {
   with_server(() => {
     acme = fresh()
     expect the_vendor().put("{acme.path}/factories/west", `{"allowance":10}`).status() == 200
-    (first, upgrade) = (programmed("09:00", "A"), at("10:00", "A", "programmed", `,"level":2`))
+    (first, upgrade) = (programmed("09:00", "A"), programmed("10:00", "A", level: 2))
     acme.log([first])
     expect acme.upload(acme.west, [upgrade]).status() == 200
     acme.expect_counts("east", Counts { new_units: 1, charged_points: 10 })
@@ -103,7 +101,7 @@ test "setting a programming aside moves its charge, even beyond an allowance" {
 test "a scrap credit comes back once every later pass is set aside, until another arrives" {
   with_server(() => {
     (acme, passes) = (fresh(), [passed("11:00", "B"), passed("12:00", "B")])
-    acme.log([programmed("09:00", "A"), at("10:00", "A", "scrapped")])
+    acme.log([programmed("09:00", "A"), scrapped("10:00", "A")])
     expect acme.upload(acme.west, passes).status() == 200
     for pass in passes {
       expect acme.audit("factories/east").int_at("credited_points") == 0
@@ -149,7 +147,7 @@ test "only the vendor sets records aside, all or none, and in one agreement" {
     expect_refusal(both, "not_stored", "records[1]")
     expect acme.audit("factories/east").int_at("records_set_aside") == 0
 
-    respelled = log[2].replace(`"A"`, `"a"`).replace("09:10:00+08:00", "01:10:00Z")
+    respelled = Entry { ..log[2], chip: "a", at: "2026-12-01T01:10:00Z" }
     expect acme.act_on("set_aside", "east", respelled) == 1
     expect acme.listed().is_empty() and other.listed() == ["A", "T"]
     expect other.act_on("set_aside", "east", log[2]) == 1
@@ -164,7 +162,7 @@ test "a ruling has each record once, and reads back as it was made" {
   with_server(() => {
     (acme, repair) = (fresh(), replaced("10:00", "A", "B"))
     acme.log([repair])
-    twice = [of_factory("east", repair), of_factory("east", repair.replace(`"A"`, `"a"`))]
+    twice = [of_factory("east", repair), of_factory("east", replaced("10:00", "a", "B"))]
     made = acme.rule(the_vendor(), "set_aside", twice, reason: "x".repeat(1_000))
     expect made.status() == 201 and made.text_at("by") == "vendor"
     expect made.text_at("at").starts_with("2027-03-01T09:") and made.text_at("reason").size == 1_000
@@ -206,7 +204,7 @@ test "a refusal names the first record at fault" {
     )
     expect acme.rule(the_vendor(), "set_aside", []).status() == 400
     for malformed in [
-      log[0],
+      json.encode(log[0]),
       counted.replace(`,"level":1`, ""),
       counted.replace(`"level"`, `"x":1,"level"`),
     ] {
@@ -292,7 +290,7 @@ fn Parties.kinds(self, page: Str) -> List<Text> {
 test "another chip's pass opens a settled chip, which stays open when that's set aside" {
   with_server(() => {
     (acme, pass) = (fresh(), passed("11:00", "B"))
-    acme.log([programmed("09:00", "A"), at("10:00", "A", "scrapped"), programmed("10:30", "A")])
+    acme.log([programmed("09:00", "A"), scrapped("10:00", "A"), programmed("10:30", "A")])
     chip = acme.named("chip", "A")
     expect acme.rule(acme.auditor, "settle", [chip]).status() == 201
     acme.expect_state("chips/A", "settled", 1)
@@ -374,7 +372,7 @@ test "the list is filtered by kind and by factory" {
   with_server(() => {
     acme = fresh()
     acme.log(wrong_label())
-    expect acme.upload(acme.west, [under("U", passed("09:20", "P"))]).status() == 200
+    expect acme.upload(acme.west, [passed("09:20", "P").under("U")]).status() == 200
     expect acme.listed("factory=west") == ["P"]
     expect acme.listed("kind=serial_on_two_chips") == ["T"]
     expect acme.listed("factory=west&kind=serial_on_two_chips").is_empty()
@@ -404,7 +402,7 @@ test "a settlement that races with a new record never hides it" {
 }
 
 // The vendor sends one ruling twice, while a station sends its log again.
-fn Parties.set_aside_together(self, log: [Text]) -> List<Reply> {
+fn Parties.set_aside_together(self, log: [Entry]) -> List<Reply> {
   mistakes = log[1..3].map(entry => of_factory("east", entry))
   tasks.map_index(3, i => match i {
     0 => @upload(@east, log)

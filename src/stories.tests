@@ -3,29 +3,16 @@ import json
 import time
 import server/scenarios { kill, start }
 import ./counts { Counts }
-import ./harness { Parties, fresh, restart_on_old_data, with_server, with_upgradable_server }
-import ./harness { of_factory, the_vendor }
+import ./entries { Entry, failed, of_factory, passed, programmed, replaced, scrapped }
+import ./harness { Parties, fresh, restart_on_old_data, the_vendor, with_server }
+import ./harness { with_upgradable_server }
 
 with scenarios
 
-// `time` is a time of day on 2026-12-01 in Shenzhen, such as "09:00".
-pub fn at(time: Str, chip: Str, event: Str, more: Str = "") -> Text {
-  harness.entry(0, "S", chip, event, more)
-    .replace("2027-02-28T08:00:00Z", "2026-12-01T{time}:00+08:00")
-}
-
-pub fn programmed(time: Str, chip: Str) -> Text { at(time, chip, "programmed", `,"level":1`) }
-
-pub fn replaced(time: Str, old_chip: Str, new_chip: Str) -> Text {
-  at(time, new_chip, "chip_replaced", ",\"old_chip\":\"{old_chip}\"")
-}
-
-pub fn passed(time: Str, chip: Str) -> Text { at(time, chip, "test_passed") }
-
 // `date` is what the tester's clock said.
-fn scrap_and_pass(date: Str) -> List<Text> {
-  pass = passed("00:00", "A").replace("2026-12-01T00:00:00", date).replace("one", "two")
-  [programmed("09:00", "A"), at("10:00", "A", "scrapped"), pass]
+fn scrap_and_pass(date: Str) -> List<Entry> {
+  pass = Entry { at: "{date}+08:00", station: "two", chip: "A", event: "test_passed" }
+  [programmed("09:00", "A"), scrapped("10:00", "A"), pass]
 }
 
 const one_failed_unit = Counts {
@@ -73,7 +60,7 @@ fn Parties.expect_one_repair(self, chip: Str) {
   @expect_counts("east", Counts { ..one_failed_unit, replacement_chips: 1, charged_points: 20 })
 }
 
-fn two_repairs_at_once() -> List<Text> {
+fn two_repairs_at_once() -> List<Entry> {
   [
     programmed("09:00", "C3"),
     replaced("10:00", "C3", "C2"),
@@ -92,7 +79,7 @@ test "two replacements with the same time are read in the order that links them"
 }
 
 // The last record says that this chip replaced the unit's first.
-fn repair_and_another_scan(chip: Str) -> List<Text> {
+fn repair_and_another_scan(chip: Str) -> List<Entry> {
   [
     programmed("09:00", "D1"),
     replaced("10:00", "D1", "D2"),
@@ -121,7 +108,7 @@ test "a second replacement of the same chip by another is still flagged" {
   })
 }
 
-fn dead_first_chip() -> List<Text> {
+fn dead_first_chip() -> List<Entry> {
   [replaced("10:00", "A", "B"), programmed("10:05", "B"), passed("10:10", "B")]
 }
 
@@ -248,7 +235,7 @@ fn Parties.found(self, query: Str = "") -> List<Text> {
   lines
 }
 
-fn ten_programmings() -> List<Text> { List.filled_by(10, i => programmed("09:0{i}", "A")) }
+fn ten_programmings() -> List<Entry> { List.filled_by(10, i => programmed("09:0{i}", "A")) }
 
 test "a chip's eleventh programming is shown, whoever logs it, and costs nothing" {
   with_server(() => {
@@ -284,7 +271,7 @@ test "a hundred units that are logged as one chip and serial number are shown" {
   })
 }
 
-fn put_back() -> List<Text> {
+fn put_back() -> List<Entry> {
   [
     programmed("09:00", "A"),
     passed("09:10", "A"),
@@ -314,19 +301,17 @@ test "a chip that's put back is shown and stays credited, until it passes or is 
     expect acme.found() == ["A fitted_after_write_off 10:00 11:00"]
     expect not [first, second].has(acme.named("chip", "A"))
 
-    acme.log([at("13:00", "A", "scrapped")])
+    acme.log([scrapped("13:00", "A")])
     acme.expect_no_contradictions()
     acme.expect_counts("east", one_failed_unit)
   })
 }
 
-fn under(serial: Str, entry: Str) -> Text { entry.replace(`"S"`, json.quote(serial)) }
-
 test "a scrapped chip that's fitted to another unit is shown, and stays credited" {
   with_server(() => {
     acme = fresh()
-    acme.log([programmed("09:00", "A"), at("10:00", "A", "scrapped")])
-    expect acme.upload(acme.west, [under("T", replaced("11:00", "D", "A"))]).status() == 200
+    acme.log([programmed("09:00", "A"), scrapped("10:00", "A")])
+    expect acme.upload(acme.west, [replaced("11:00", "D", "A").under("T")]).status() == 200
     expect acme.found()
       == ["A chip_with_two_serials 09:00 11:00", "A fitted_after_write_off 10:00 11:00"]
     acme.expect_counts("east", one_failed_unit)
@@ -346,8 +331,8 @@ test "data from before two kinds were known opens with them flagged, and the sam
   with_upgradable_server(() => {
     (first, second) = (fresh("first"), fresh("second"))
     first.log(put_back())
-    second.log(ten_programmings() + [under("T", programmed("09:10", "A"))])
-    second.log([programmed("09:00", "C"), programmed("09:10", "D")].map(it => under("U", it)))
+    second.log(ten_programmings() + [programmed("09:10", "A").under("T")])
+    second.log([programmed("09:00", "C"), programmed("09:10", "D")].map(it => it.under("U")))
     unit = second.named("serial", "U")
     expect second.rule(second.auditor, "settle", [unit]).status() == 201
 
@@ -398,11 +383,11 @@ test "prices can be replaced until the first record is stored, even if it's then
     (acme, other) = (fresh("acme", "[100,15000]"), fresh("acme-two"))
     other.log([programmed("09:00", "A")])
     acme.log([])
-    expect acme.upload(acme.east, [at("09:00", "A", "programmed", `,"level":3`)]).status() == 400
+    expect acme.upload(acme.east, [programmed("09:00", "A", level: 3)]).status() == 400
     expect acme.set_prices("[100,150]") == 200 and acme.may_build() == [10, 6]
     expect acme.set_prices("[50]") == 200 and acme.may_build() == [20]
 
-    failure = at("09:00", "A", "test_failed")
+    failure = failed("09:00", "A")
     acme.log([failure])
     expect acme.set_prices("[60]") == 409
     expect acme.rule(the_vendor(), "set_aside", [of_factory("east", failure)]).status() == 201
