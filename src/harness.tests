@@ -1,5 +1,6 @@
 // Runs the real server on a simulated network, disk and clock, and calls it as its users would.
 import json
+import time
 import server/scenarios { Reply, TestClient, as_user, kill, start }
 import ./counts { Counts }
 import ./entries { Entry }
@@ -81,6 +82,49 @@ pub fn Parties.expect_counts(self, factory: Str, expected: Counts) {
 
 pub fn Parties.expect_no_contradictions(self) {
   expect @audit("contradictions").int_at("histories.size") == 0
+}
+
+// `times` are those of the evidence, as a station in Shenzhen would give them.
+pub data ListedKind { kind: Text, times: List<Text> }
+
+// `id` is the chip or the serial number.
+pub data Listed { id: Text, contradictions: List<ListedKind> }
+
+// One page of the list of contradictions, and its `next`.
+pub fn Parties.list_page(self, query: Str) -> (List<Listed>, Text?) {
+  page = json.parse(@audit("contradictions?{query}").body)
+  histories = page.at("histories").items().map(history => Listed {
+    id: history.at(if history.at("type").text() == "unit" { "serial" } else { "chip" }).text(),
+    contradictions: history.at("contradictions").items().map(found => ListedKind {
+      kind: found.at("kind").text(),
+      times: found.at("evidence").items().map(record => time_of_day(record.at("at").text())),
+    }),
+  })
+
+  expect histories.all(history => not history.contradictions.is_empty())
+  (histories, page.at("next").opt_text())
+}
+
+fn time_of_day(at: Str) -> Text {
+  local = "{(time.parse(at) else panic("that's no time")) + 8h}"
+  copy local[11..16]
+}
+
+// The chips and serial numbers on all of the list's pages.
+pub fn Parties.listed(self, query: Str = "") -> List<Text> {
+  var ids = List<Text>(), from = ""
+  loop {
+    (histories, next) = @list_page("{query}&from={from}")
+    ids.extend(histories.map(history => history.id))
+    from = next else return ids
+  }
+}
+
+// A line for each contradiction on the first page, such as "A passed_after_write_off 10:00 11:00".
+pub fn Parties.found(self, query: Str = "") -> List<Text> {
+  @list_page(query).0.flat_map(history => {
+    history.contradictions.map(found => "{history.id} {found.kind} {found.times.join(" ")}")
+  })
 }
 
 fn main_after_old_release() -> u8 {

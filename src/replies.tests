@@ -201,16 +201,8 @@ fn Customer.expected_contradictions(self, is_settled: Bool) -> List<Text> {
 }
 
 fn Customer.listed_contradictions(self, query: Str) -> List<Text> {
-  reply = @parties.auditor.get("{@parties.path}/contradictions{query}")
-  var listed = List<Text>()
-  for life in json.parse(reply.body).at("histories").items() {
-    id = life.at(if life.at("type").text() == "unit" { "serial" } else { "chip" }).text()
-    kinds = life.at("contradictions").items().map(found => "{id} {found.at("kind").text()}")
-    expect not kinds.is_empty()
-    listed.extend(kinds)
-  }
-
-  listed
+  (histories, _) = @parties.list_page(query)
+  histories.flat_map(history => history.contradictions.map(found => "{history.id} {found.kind}"))
 }
 
 data Shown is Json { record: format.Flat<RecordView> }
@@ -259,7 +251,7 @@ fn Customer.expect_replies(self) {
   }
 
   expect @listed_contradictions("") == @expected_contradictions(is_settled: false)
-  expect @listed_contradictions("?state=settled") == @expected_contradictions(is_settled: true)
+  expect @listed_contradictions("state=settled") == @expected_contradictions(is_settled: true)
   flagged = model.histories().count(((subject, id)) => not @facts(subject, id).kinds.is_empty())
   expect overview.int_at("open_contradictions") == flagged - @settled.size
   expect overview.int_at("settled_contradictions") == @settled.size

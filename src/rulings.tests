@@ -24,19 +24,6 @@ fn Parties.act_on(self, action: Str, factory: Str, entry: Entry) -> Int {
   reply.int_at("id")
 }
 
-// The chips and serial numbers on all of the list's pages.
-fn Parties.listed(self, query: Str = "") -> List<Text> {
-  var ids = List<Text>(), from = ""
-  loop {
-    page = json.parse(@audit("contradictions?{query}&from={from}").body)
-    for life in page.at("histories").items() {
-      ids.push(life.at(if life.at("type").text() == "unit" { "serial" } else { "chip" }).text())
-    }
-
-    from = page.at("next").opt_text() else return ids
-  }
-}
-
 fn has_field(reply: Reply, name: Str) -> Bool {
   json.parse(reply.body).root().entries().any(entry => entry.name == name)
 }

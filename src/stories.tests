@@ -1,6 +1,5 @@
 // The lives of single units, as stations log them, and what the real server then says of each.
 import json
-import time
 import server/scenarios { kill, start }
 import ./counts { Counts }
 import ./entries { Entry, failed, of_factory, passed, programmed, replaced, scrapped }
@@ -214,25 +213,6 @@ test "a restart leaves each agreement's points at its own prices" {
       bolt.expect_counts("east", counts)
     }
   })
-}
-
-// A line for each contradiction on the list: its chip or serial number, its kind, and the times of
-// its evidence in Shenzhen.
-fn Parties.found(self, query: Str = "") -> List<Text> {
-  var lines = List<Text>()
-  for life in json.parse(@audit("contradictions?{query}").body).at("histories").items() {
-    id = life.at(if life.at("type").text() == "unit" { "serial" } else { "chip" }).text()
-    for found in life.at("contradictions").items() {
-      times = found.at("evidence").items().map(record => {
-        local = "{(time.parse(record.at("at").text()) else panic("that's no time")) + 8h}"
-        copy local[11..16]
-      })
-
-      lines.push("{id} {found.at("kind").text()} {times.join(" ")}")
-    }
-  }
-
-  lines
 }
 
 fn ten_programmings() -> List<Entry> { List.filled_by(10, i => programmed("09:0{i}", "A")) }
