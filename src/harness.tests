@@ -5,7 +5,7 @@ import server/scenarios { Reply, TestClient, as_user, kill, start }
 import ./counts { Counts }
 import ./entries { Entry }
 import ./main
-import ./state { store_old_data }
+import ./state { OldData, store_old_data }
 
 pub const vendor_token: Str = "the-token-of-the-vendor"
 
@@ -128,20 +128,35 @@ pub fn Parties.found(self, query: Str = "") -> List<Text> {
 }
 
 fn main_after_old_release() -> u8 {
-  if Env.get("OLD_DATA") is some(kind) and kind != "none" {
-    store_old_data(kind) catch e { panic("the old data wasn't stored: {e}") }
+  if OldData.from_name(Env.get("OLD_DATA") else "") is some(old_data) {
+    store_old_data(old_data) catch e { panic("the old data wasn't stored: {e}") }
   }
 
   main.main()
 }
 
+// Like `with_server`, for a scene that calls `restart_on_old_data`.
 pub fn with_upgradable_server(scene: fn()) {
   scenarios.run(main_after_old_release, settings: ["VENDOR_TOKEN={vendor_token}"], scene)
 }
 
-// `kind` is "wrong" or "right" to start on the first releases' data, "edition-1" for that of the
-// ones that followed, or "none" for a plain restart.
-pub fn restart_on_old_data(kind: Str) {
+pub fn restart_on_old_data(old_data: OldData) {
   kill()
-  start(["OLD_DATA={kind}"])
+  start(["OLD_DATA={old_data.name}"])
+}
+
+// A start keeps the settings of the one before, so a plain `start([])` could forge old data again.
+pub fn start_on_own_data() { start(["OLD_DATA="]) }
+
+pub fn restart() {
+  kill()
+  start_on_own_data()
+}
+
+// Runs the checks after the first start on old data, and again after the next start.
+pub fn expect_after_upgrade(old_data: OldData, checks: fn()) {
+  restart_on_old_data(old_data)
+  checks()
+  restart()
+  checks()
 }

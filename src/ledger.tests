@@ -27,9 +27,9 @@ pub fn forge_spare(edit ledger: Ledger, key: (Text, Text), serial: Text?) {
   if serial is some(unit) { ledger.spares.put(key, unit) } else { ledger.spares.remove(key) }
 }
 
-// Leaves the agreement as an earlier release might have, with no table of spares. If `is_wrong`,
+// Leaves the agreement as the edition 0 might have, with no table of spares. If `is_wrong`,
 // each flag is the opposite of what it should be, and so is whether each spare is a replacement.
-pub fn forge_old_data(edit ledger: Ledger, agreement: Str, is_wrong: Bool) {
+pub fn forge_edition_0(edit ledger: Ledger, agreement: Str, is_wrong: Bool) {
   for key in ledger.spares.all().under(agreement).keys() {
     if is_wrong {
       ledger.reclassify(agreement, key.1, not ledger.is_replacement(agreement, key.1))

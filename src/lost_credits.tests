@@ -2,10 +2,10 @@
 // The last tests compare its pages with the model.
 import json
 import random
-import server/scenarios { Reply, TestClient, anonymous, kill, start }
+import server/scenarios { Reply, TestClient, anonymous }
 import ./history { Event, Record }
 import ./entries { Entry, of_factory, passed, programmed, replaced, scrapped }
-import ./harness { Parties, fresh, the_vendor, with_server }
+import ./harness { Parties, fresh, restart, the_vendor, with_server }
 import ./model
 import ./samples { logged, sample_prices }
 import ./contradictions
@@ -53,8 +53,7 @@ test "a scrapped chip is listed once it passes, even after a repeat or a restart
 
     acme.log(log)
     expect acme.lost(acme.east).body == list.body
-    kill()
-    start([])
+    restart()
     expect acme.lost(acme.east).body == list.body
   })
 }

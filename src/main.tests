@@ -6,7 +6,7 @@ import server/request_search
 import server/scenarios { Reply, TestClient, anonymous, as_user, kill, start }
 import ./entries { Entry, entry, failed, of_factory, passed, programmed, replaced, scrapped }
 import ./harness { Parties, agree, restart_on_old_data, the_vendor, usual_terms, with_server }
-import ./harness { with_upgradable_server }
+import ./harness { expect_after_upgrade, restart, with_upgradable_server }
 
 with scenarios
 
@@ -16,8 +16,7 @@ test "only the vendor makes an agreement, and it survives a crash" {
     expect stranger.put("/agreements/acme", usual_terms).status() == 401
     expect the_vendor().put("/agreements/acme", usual_terms).status() == 201
 
-    kill()
-    start([])
+    restart()
     expect the_vendor().put("/agreements/acme", usual_terms).status() == 200
     expect the_vendor().get("/agreements").body == `{"agreements":["acme"]}`
   })
@@ -239,8 +238,7 @@ test "times are kept to the microsecond, through a restart and before 1970" {
     log = [programmed("09:01", "A"), earlier_pass, scrap]
     expect acme.upload(acme.east, log).int_at("added") == 3
 
-    kill()
-    start([])
+    restart()
     expect acme.upload(acme.east, log).int_at("added") == 0
     expect acme.report("east").int_at("counts.failed_chips") == 1
     expect acme.upload(acme.east, [later_pass]).int_at("added") == 1
@@ -384,8 +382,7 @@ test "the same logs in the opposite order give the same replies, even after a cr
 
     for i in reverse 0..log.size {
       _ = backward.upload([backward.east, backward.west][i % 2], [log[i]])
-      kill()
-      start([])
+      restart()
     }
 
     expect the_vendor().get(forward.path).int_at("counts.charged_points") == 40
@@ -402,10 +399,9 @@ test "counts that an earlier release stored are corrected at the start" {
     log = [programmed("09:01", "A"), replaced("09:02", "A", "B"), replaced("09:03", "B", "A")]
     _ = acme.upload(acme.east, log)
     right = acme.report("east").json_at("counts")
-    for kind in ["wrong", "none"] {
-      restart_on_old_data(kind)
+    expect_after_upgrade(:edition_0_all_wrong, () => {
       expect acme.report("east").json_at("counts") == right
-    }
+    })
   })
 }
 
@@ -417,7 +413,7 @@ test "old data that takes several changes is all corrected" {
       + List.filled_by(units, i => programmed("09:02", "B{i}").under("S{i}"))
     for batch in log.chunks(2_000) { expect acme.upload(acme.east, batch).status() == 200 }
 
-    restart_on_old_data("wrong")
+    restart_on_old_data(:edition_0_all_wrong)
     expect acme.report("east").int_at("counts.new_units") == units
     expect acme.auditor.get("{acme.path}/contradictions").int_at("histories.size") == 0
   })

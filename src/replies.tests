@@ -4,10 +4,11 @@
 import format
 import json { Json }
 import random
-import server/scenarios { TestClient, power_loss, start }
+import server/scenarios { TestClient, power_loss }
 import ./audits { RecordView, record_view }
 import ./entries { Entry, of_factory }
-import ./harness { Parties, agree, restart_on_old_data, the_vendor, with_upgradable_server }
+import ./harness { Parties, agree, restart_on_old_data, start_on_own_data, the_vendor }
+import ./harness { with_upgradable_server }
 import ./history { Record }
 import ./ledger { Subject }
 import ./lost_credits { revival_in }
@@ -271,9 +272,11 @@ test "whatever happens between uploads, factories and auditors are told what the
         1 => customer.change_allowance(edit rng)
         2 => {
           power_loss()
-          start(["OLD_DATA=none"])
+          start_on_own_data()
         }
-        3 => restart_on_old_data(if rng.below(3) == 0 { "right" } else { "wrong" })
+        3 => restart_on_old_data(
+          if rng.below(3) == 0 { :edition_0_all_right } else { :edition_0_all_wrong }
+        )
         4 | 5 => customer.rule_on_records(edit rng)
         6 | 7 | 8 => customer.settle_or_reopen(edit rng)
         9 | 10 => customer.replace_prices(edit rng)

@@ -1,10 +1,10 @@
 // Rulings, as the real server takes them, with the replies that the owner expects.
 import json
 import tasks
-import server/scenarios { Reply, TestClient, kill, start }
+import server/scenarios { Reply, TestClient }
 import ./counts { Counts }
 import ./entries { Entry, of_factory, passed, programmed, replaced, scrapped }
-import ./harness { Parties, fresh, the_vendor, with_server }
+import ./harness { Parties, fresh, restart, the_vendor, with_server }
 
 with scenarios
 
@@ -47,8 +47,7 @@ test "a wrongly scanned label is set aside, stays so, and can be restored" {
     expect east.int_at("counts.charged_points") == 20
 
     expect acme.upload(acme.east, log).body == `{"added":0,"repeated":4}`
-    kill()
-    start([])
+    restart()
     expect acme.audit("units/T").body == unit.body and acme.listed().is_empty()
     expect acme.audit("factories/east").body == east.body
 
@@ -253,8 +252,7 @@ test "a settlement lasts until the history changes, and can't be of an old versi
     }
 
     acme.log([programmed("09:00", "A")])
-    kill()
-    start([])
+    restart()
     acme.expect_state("units/S", "settled", 1)
     expect acme.named("serial", "S") == first
 

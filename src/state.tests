@@ -3,7 +3,7 @@
 // that another can't stand in for it.
 import ./counts { Counts }
 import ./ledger {
-  forge_account, forge_edition_1, forge_flag, forge_old_data, forge_record, forge_recount,
+  forge_account, forge_edition_0, forge_edition_1, forge_flag, forge_record, forge_recount,
 }
 import ./ledger {
   HistoryKey, RecordKey, Version, forge_aside, forge_revision, forge_share, forge_spare,
@@ -198,22 +198,26 @@ test "a correction can't count one agreement's chips at another's prices" {
   expect broken == "a correction changes nobody's points"
 }
 
+// What an earlier release may have left. The edition 0 had other rules, so any of its flags and
+// spares may be right or wrong.
+pub type OldData = edition_0_all_right | edition_0_all_wrong | edition_1
+
 // Makes the stored data look like an earlier release's, while no server is running.
-pub fn store_old_data(kind: Str) {
-  edition = if kind == "edition-1" { 1 } else { 0 }
+pub fn store_old_data(old_data: OldData) {
   with saved_state.Store = database.open() {
     for agreement in database.state().agreements.all().keys() {
       database.change(rules.no_caller(), (state, _) => {
-        if edition == 1 {
-          forge_edition_1(edit state.ledger, agreement)
-        } else {
-          forge_old_data(edit state.ledger, agreement, is_wrong: kind == "wrong")
+        match old_data {
+          :edition_0_all_right => forge_edition_0(edit state.ledger, agreement, is_wrong: false)
+          :edition_0_all_wrong => forge_edition_0(edit state.ledger, agreement, is_wrong: true)
+          :edition_1 => forge_edition_1(edit state.ledger, agreement)
         }
 
         state.mark_correction(agreement)
       })
     }
 
+    edition = if old_data is :edition_1 { 1 } else { 0 }
     database.change(rules.no_caller(), (state, _) => state.edition = edition)
     database.close()
   }

@@ -1,10 +1,11 @@
 // The lives of single units, as stations log them, and what the real server then says of each.
 import json
-import server/scenarios { kill, start }
+import server/scenarios
 import ./counts { Counts }
 import ./entries { Entry, failed, of_factory, passed, programmed, replaced, scrapped }
 import ./harness { Parties, fresh, restart_on_old_data, the_vendor, with_server }
-import ./harness { with_upgradable_server }
+import ./harness { expect_after_upgrade, restart, with_upgradable_server }
+import ./state { OldData }
 
 with scenarios
 
@@ -179,13 +180,12 @@ test "an earlier release's data opens with the answers of a fresh upload, and th
     tied.log(two_repairs_at_once())
     early.log(scrap_and_pass("2000-01-01T00:07:00"))
     twice.log(repair_and_another_scan("D2"))
-    for kind in ["wrong", "none"] {
-      restart_on_old_data(kind)
+    expect_after_upgrade(:edition_0_all_wrong, () => {
       dead.expect_new_unit()
       tied.expect_one_repair("C1")
       early.expect_early_pass()
       twice.expect_one_repair("D2")
-    }
+    })
   })
 }
 
@@ -208,8 +208,10 @@ test "a restart leaves each agreement's points at its own prices" {
     }
 
     bolt.expect_counts("east", counts)
-    for kind in ["none", "right", "wrong"] {
-      restart_on_old_data(kind)
+    restart()
+    bolt.expect_counts("east", counts)
+    for old_data in [OldData.edition_0_all_right, :edition_0_all_wrong] {
+      restart_on_old_data(old_data)
       bolt.expect_counts("east", counts)
     }
   })
@@ -316,8 +318,7 @@ test "data from before two kinds were known opens with them flagged, and the sam
     unit = second.named("serial", "U")
     expect second.rule(second.auditor, "settle", [unit]).status() == 201
 
-    for kind in ["edition-1", "none"] {
-      restart_on_old_data(kind)
+    expect_after_upgrade(:edition_1, () => {
       expect first.found() == ["A fitted_after_write_off 10:00 11:00"]
       first.expect_counts("east", one_failed_unit)
       expect second.found()
@@ -325,7 +326,7 @@ test "data from before two kinds were known opens with them flagged, and the sam
       expect second.found("state=settled") == ["U serial_on_two_chips 09:00 09:10"]
       expect second.named("serial", "U") == unit
       second.expect_counts("east", Counts { new_units: 3, reprogrammings: 10, charged_points: 30 })
-    }
+    })
   })
 }
 
@@ -371,8 +372,7 @@ test "prices can be replaced until the first record is stored, even if it's then
     acme.log([failure])
     expect acme.set_prices("[60]") == 409
     expect acme.rule(the_vendor(), "set_aside", [of_factory("east", failure)]).status() == 201
-    kill()
-    start([])
+    restart()
     expect acme.set_prices("[60]") == 409 and acme.may_build() == [20]
     expect acme.set_prices("[50,70]") == 200 and acme.may_build() == [20, 14]
   })
