@@ -1,4 +1,5 @@
 import random
+import ./draws { draw_log }
 import ./model
 import ./samples { sample_prices }
 import ./state { state_with }
@@ -23,8 +24,7 @@ fn Life.records_needed(self, log: [Record]) -> Int {
 test "pages list each contradiction once, and each has as many as its limits allow" {
   var rng = random.new(1)
   for _ in 0..500 {
-    var log = List<Record>()
-    for _ in 0..rng.below(14) { log.push_unique(model.draw_record(edit rng)) }
+    log = draw_log(edit rng)
     state = state_with(log)
     (limit, max_records) = (1 + rng.below(5), rng.below(40))
 
@@ -43,7 +43,7 @@ test "pages list each contradiction once, and each has as many as its limits all
   }
 }
 
-// The histories that the ticket's filters keep, in the list's order.
+// The histories that the query's state, kind and factory keep, in the list's order.
 fn expected_names(wanted: ListPage, state: State, rest: [Record], settled: [Text]) -> List<Text> {
   kept = model.histories().filter(((subject, id)) => {
     kinds = model.kinds_of(subject, id, rest)
@@ -66,8 +66,8 @@ fn expected_names(wanted: ListPage, state: State, rest: [Record], settled: [Text
 test "filtered pages list each history that's wanted once, however little work each may do" {
   var rng = random.new(4), empty_pages = 0
   for _ in 0..2_000 {
-    var log = List<Record>(), settled = List<Text>()
-    for _ in 0..rng.below(14) { log.push_unique(model.draw_record(edit rng)) }
+    log = draw_log(edit rng)
+    var settled = List<Text>()
     aside = log.filter(_ => rng.below(4) == 0)
     var state = state_with(log)
     state.ledger.set_aside("acme", sample_prices, aside, 1)
@@ -103,8 +103,7 @@ test "filtered pages list each history that's wanted once, however little work e
 test "the work in the histories of chips, and in those of units, adds up to the counts" {
   var rng = random.new(2)
   for _ in 0..1_000 {
-    var log = List<Record>()
-    for _ in 0..rng.below(14) { log.push_unique(model.draw_record(edit rng)) }
+    log = draw_log(edit rng)
     state = state_with(log)
     of_chips = chips_in(log)
       .flat_map(chip => chip_view(state, "acme", chip, 0).history.filter(it => it.chip == chip))
@@ -138,8 +137,7 @@ fn expect_history(shown: [RecordView], fresh: [RecordView], aside: [Record]) {
 test "a history is that of a fresh upload, and also shows its records that are set aside" {
   var rng = random.new(3)
   for _ in 0..1_000 {
-    var log = List<Record>()
-    for _ in 0..rng.below(14) { log.push_unique(model.draw_record(edit rng)) }
+    log = draw_log(edit rng)
     aside = log.filter(_ => rng.below(2) == 0)
     rest = log.filter(record => not aside.has(record))
     var state = state_with(log), fresh = state_with(rest)

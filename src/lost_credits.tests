@@ -3,6 +3,7 @@
 import json
 import random
 import server/scenarios { Reply, TestClient, anonymous }
+import ./draws { draw_prices, draw_record }
 import ./history { Event, Record }
 import ./entries { Entry, of_factory, passed, programmed, replaced, scrapped }
 import ./harness { Parties, fresh, restart, the_vendor, with_server }
@@ -241,8 +242,8 @@ test "whatever is uploaded, set aside or restored, the pages list the model's lo
   set_time_limit(120s)
   var rng = random.new(1), empty_pages = 0, full_pages = 0
   for _ in 0..1_000 {
-    log = List.filled_by(rng.below(24), _ => model.draw_record(edit rng))
-    prices = model.draw_prices(edit rng)
+    log = List.filled_by(rng.below(24), _ => draw_record(edit rng))
+    prices = draw_prices(edit rng)
     var ledger = Ledger(), stored = Set<Record>(), aside = Set<Record>()
     for ruling in 1..=8 {
       records = log.filter(_ => rng.below(3) == 0)
@@ -288,7 +289,7 @@ pub fn revival_in(log: [Record], chip: Str) -> List<Record>? {
 test "if a factory's own records revive a chip, it gets the evidence that they would give alone" {
   var rng = random.new(3), shown_own = 0, shown_part = 0
   for _ in 0..2_000 {
-    log = List.filled_by(rng.below(40), _ => model.draw_record(edit rng))
+    log = List.filled_by(rng.below(40), _ => draw_record(edit rng))
     aside = log.filter(_ => rng.below(6) == 0)
     rest = log.filter(record => not aside.has(record))
     var ledger = Ledger()
@@ -318,7 +319,7 @@ test "however little work a page may do, it doesn't show that another factory ha
   var rng = random.new(2)
   for _ in 0..1_000 {
     var ledger = Ledger()
-    log = List.filled_by(rng.below(24), _ => model.draw_record(edit rng))
+    log = List.filled_by(rng.below(24), _ => draw_record(edit rng))
     _ = ledger.add("acme", sample_prices, log)
     (limit, max_records) = (1 + rng.below(3), rng.below(30))
     alone = pages_of(ledger, "east", limit, max_records)

@@ -1,4 +1,5 @@
 import random
+import ./draws { draw_record }
 import ./model
 import ./samples { logged, sample_prices }
 
@@ -50,9 +51,7 @@ test "an upload is accepted just when the factory's own log fits, whatever other
       ledger.set_aside("acme", sample_prices, accepted.filter(_ => rng.below(4) == 0), 1)
       factory = model.factories[rng.below(2)]
       var upload = List<Record>(), log = copy accepted, after = copy ledger
-      for _ in 0..=rng.below(3) {
-        upload.push(Record { ..model.draw_record(edit rng), factory })
-      }
+      for _ in 0..=rng.below(3) { upload.push(Record { ..draw_record(edit rng), factory }) }
 
       for record in upload { log.push_unique(record) }
       _ = after.add("acme", sample_prices, upload)

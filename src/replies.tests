@@ -6,6 +6,7 @@ import json { Json }
 import random
 import server/scenarios { TestClient, power_loss }
 import ./audits { RecordView, record_view }
+import ./draws { draw_prices, draw_record }
 import ./entries { Entry, of_factory }
 import ./harness { Parties, agree, restart_on_old_data, start_on_own_data, the_vendor }
 import ./harness { with_upgradable_server }
@@ -50,7 +51,7 @@ fn terms_json(prices: [Int], hundredths: Int) -> Text {
 }
 
 fn new_customer(name: Str, edit rng: random.Rng) -> Customer {
-  prices = model.draw_prices(edit rng)
+  prices = draw_prices(edit rng)
   Customer { parties: agree(name, terms_json(prices[..2], 5_000)), prices }
 }
 
@@ -85,9 +86,7 @@ fn Customer.client(self, factory: Str) -> TestClient {
 fn Customer.upload(edit self, edit rng: random.Rng) {
   factory = factories[rng.below(2)]
   var batch = @log.filter(record => record.factory == factory and rng.below(4) == 0)
-  for _ in 0..=rng.below(2) {
-    batch.push(Record { ..model.draw_record(edit rng), factory })
-  }
+  for _ in 0..=rng.below(2) { batch.push(Record { ..draw_record(edit rng), factory }) }
 
   is_lower = rng.below(2) == 0
   reply = @parties.upload(@client(factory), batch.map(record => entry_for(record, is_lower)))
@@ -144,7 +143,7 @@ fn Customer.change_terms(edit self, edit rng: random.Rng) {
 
 // Any list will do until there's a record. From then on, it has to begin with the agreed prices.
 fn Customer.replace_prices(edit self, edit rng: random.Rng) {
-  (prices, levels) = (model.draw_prices(edit rng), 1 + rng.below(3))
+  (prices, levels) = (draw_prices(edit rng), 1 + rng.below(3))
   reply = the_vendor().put(@parties.path, terms_json(prices[..levels], @percent_hundredths))
   if not @log.is_empty() and (levels < @levels or prices[..@levels] != @prices[..@levels]) {
     expect reply.status() == 409

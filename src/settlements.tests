@@ -1,4 +1,5 @@
 import random
+import ./draws { draw_record, draw_rework }
 import ./ledger { forge_edition_1, known_to_edition_1 }
 import ./model { Facts, facts_of }
 import ./samples { logged, sample_prices }
@@ -8,7 +9,7 @@ test "a history gets a new version, and opens, just when its records or kinds ch
   set_time_limit(120s)
   var rng = random.new(1)
   for _ in 0..1_000 {
-    log = List.filled_by(2 + rng.below(8), _ => model.draw_record(edit rng))
+    log = List.filled_by(2 + rng.below(8), _ => draw_record(edit rng))
     var ledger = Ledger(), stored = List<Record>(), aside = List<Record>()
     var seen = Map<Text, List<(Facts, Text)>>(), settled = Set<Text>()
     for ruling in 1..=20 {
@@ -74,8 +75,7 @@ test "a correction opens a settled history only if it finds other contradictions
 test "of the edition 1's settled histories, just those that gain a kind open, at a new version" {
   var rng = random.new(2), opened = 0, kept = 0
   for _ in 0..1_000 {
-    log = Set.of(model.draw_rework(edit rng) + List.filled_by(6, _ => model.draw_record(edit rng)))
-      .keys()
+    log = Set.of(draw_rework(edit rng) + List.filled_by(6, _ => draw_record(edit rng))).keys()
     var ledger = Ledger(), tokens = Map<Text, Text>()
     _ = ledger.add("acme", sample_prices, log)
     forge_edition_1(edit ledger, "acme")
