@@ -10,6 +10,7 @@ import ./model { expected_kinds, factories, is_on_two_chips, level_of, repairs_o
 import ./samples { logged, sample_prices }
 import ./terms { Prices }
 import ./units { Status, Unit }
+import ./walks { Step, Walk }
 
 // All that one agreement's factories have logged, with no record twice.
 data Customer { agreement: Text, prices: Prices, log: List<Record> }
@@ -269,35 +270,21 @@ test "whatever is set aside or restored, the counts and flags are the model's fo
   for _ in 0..1_000 {
     var customers = draw_customers(edit rng), ledger = Ledger()
     customers[0].log.extend(draw_busy_bench(edit rng))
-    var stored = List.filled(2, Set<Record>()), aside = List.filled(2, Set<Record>())
-    for ruling in 1..=16 {
+    var walks = customers.map(it => Walk { agreement: it.agreement, prices: it.prices })
+    for turn in 1..=16 {
       at = rng.below(2)
-      Customer { agreement, prices, log } = customers[at]
-      some_records = log.filter(_ => rng.below(if ruling <= 4 { 2 } else { 5 }) == 0)
-      match if ruling <= 4 { 0 } else { rng.below(4) } {
-        0 => {
-          known = stored[at].size
-          stored[at].extend(some_records)
-          expect ledger.add(agreement, prices, some_records) == stored[at].size - known
-        }
-        1 => {
-          ledger.restore(agreement, prices, some_records)
-          aside[at].retain(record => not some_records.has(record))
-        }
-        else => {
-          ledger.set_aside(agreement, prices, some_records, ruling)
-          aside[at].extend(some_records.filter(record => stored[at].has(record)))
-        }
-      }
+      records = customers[at].log.filter(_ => rng.below(if turn <= 4 { 2 } else { 5 }) == 0)
+      steps = [Step.upload, :restore, :set_aside, :set_aside]
+      walks[at].step(edit ledger, if turn <= 4 { :upload } else { steps[rng.below(4)] }, records)
 
-      for index, customer in customers {
-        rest = stored[index].difference(aside[index]).keys()
-        expect_flags(ledger, customer.agreement, rest)
+      for walk in walks {
+        rest = walk.counted()
+        expect_flags(ledger, walk.agreement, rest)
         for factory in factories {
-          expect ledger.account(customer.agreement, factory) == Account {
-            counts: expected_counts(factory, rest, customer.prices),
-            records: stored[index].count(record => record.factory == factory),
-            records_set_aside: aside[index].count(record => record.factory == factory),
+          expect ledger.account(walk.agreement, factory) == Account {
+            counts: expected_counts(factory, rest, walk.prices),
+            records: walk.stored.count(record => record.factory == factory),
+            records_set_aside: walk.aside.count(record => record.factory == factory),
           }
         }
       }

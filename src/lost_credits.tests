@@ -3,13 +3,14 @@
 import json
 import random
 import server/scenarios { Reply, TestClient, anonymous }
+import ./contradictions
 import ./draws { draw_prices, draw_record }
 import ./history { Event, Record }
 import ./entries { Entry, of_factory, passed, programmed, replaced, scrapped }
 import ./harness { Parties, fresh, restart, the_vendor, with_server }
 import ./model
 import ./samples { logged, sample_prices }
-import ./contradictions
+import ./walks { Step, Walk }
 
 with scenarios
 
@@ -244,29 +245,16 @@ test "whatever is uploaded, set aside or restored, the pages list the model's lo
   for _ in 0..1_000 {
     log = List.filled_by(rng.below(24), _ => draw_record(edit rng))
     prices = draw_prices(edit rng)
-    var ledger = Ledger(), stored = Set<Record>(), aside = Set<Record>()
-    for ruling in 1..=8 {
+    var ledger = Ledger(), walk = Walk { agreement: "acme", prices }
+    for _ in 0..8 {
       records = log.filter(_ => rng.below(3) == 0)
-      match rng.below(4) {
-        0 => {
-          ledger.set_aside("acme", prices, records, ruling)
-          aside.extend(records.filter(record => stored.has(record)))
-        }
-        1 => {
-          ledger.restore("acme", prices, records)
-          aside.retain(record => not records.has(record))
-        }
-        else => {
-          _ = ledger.add("acme", prices, records)
-          stored.extend(records)
-        }
-      }
+      walk.step(edit ledger, [Step.set_aside, :restore, :upload, :upload][rng.below(4)], records)
 
       for factory in model.factories {
         limit = 1 + rng.below(3)
         pages = pages_of(ledger, factory, limit, rng.below(30))
         expect pages.flat_map(page => page.chips.map(lost => (copy lost.chip, lost.points)))
-          == model.expected_lost_credits(factory, stored.difference(aside).keys(), prices)
+          == model.expected_lost_credits(factory, walk.counted(), prices)
         expect pages.all(page => page.chips.size <= limit)
         empty_pages += pages.count(page => page.chips.is_empty() and page.next is not none)
         full_pages += pages.count(page => page.chips.size == limit and page.next is not none)

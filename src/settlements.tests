@@ -3,6 +3,7 @@ import ./draws { draw_record, draw_rework }
 import ./ledger { forge_edition_1, known_to_edition_1 }
 import ./model { Facts, facts_of }
 import ./samples { logged, sample_prices }
+import ./walks { Step, Walk }
 
 // There are few records, so that the same ones keep going out and coming back.
 test "a history gets a new version, and opens, just when its records or kinds change" {
@@ -10,27 +11,14 @@ test "a history gets a new version, and opens, just when its records or kinds ch
   var rng = random.new(1)
   for _ in 0..1_000 {
     log = List.filled_by(2 + rng.below(8), _ => draw_record(edit rng))
-    var ledger = Ledger(), stored = List<Record>(), aside = List<Record>()
+    var ledger = Ledger(), walk = Walk { agreement: "acme", prices: sample_prices }
     var seen = Map<Text, List<(Facts, Text)>>(), settled = Set<Text>()
-    for ruling in 1..=20 {
+    for _ in 0..20 {
       chosen = List.filled_by(1 + rng.below(2), _ => log[rng.below(log.size)])
-      match rng.below(3) {
-        0 => {
-          _ = ledger.add("acme", sample_prices, chosen)
-          for record in chosen { stored.push_unique(record) }
-        }
-        1 => {
-          ledger.set_aside("acme", sample_prices, chosen, ruling)
-          for record in chosen.filter(it => stored.has(it)) { aside.push_unique(record) }
-        }
-        else => {
-          ledger.restore("acme", sample_prices, chosen)
-          aside.retain(record => not chosen.has(record))
-        }
-      }
+      walk.step(edit ledger, Step.all[rng.below(3)], chosen)
 
       for (subject, id) in model.histories() {
-        facts = facts_of(subject, id, stored, aside)
+        facts = facts_of(subject, id, walk.stored, walk.aside)
         version = ledger.current_version("acme", subject, id)
         token = version.token()
         edit earlier = seen.get_or_insert(id, [])
