@@ -70,6 +70,11 @@ pub fn Parties.named(self, field: Str, id: Str) -> Text {
 
 pub fn Parties.report(self, factory: Str) -> Reply { @auditor.get("{@path}/factories/{factory}") }
 
+// What east is told that it's credited.
+pub fn Parties.credited(self) -> Int {
+  @east.get("{@path}/factories/east").int_at("credited_points")
+}
+
 pub fn Parties.log(self, entries: [Entry]) { expect @upload(@east, entries).status() == 200 }
 
 pub fn Parties.audit(self, page: Str) -> Reply { @auditor.get("{@path}/{page}") }

@@ -22,10 +22,6 @@ fn Parties.lost(self, client: TestClient, factory: Str = "east", query: Str = ""
   client.get("{@path}/factories/{factory}/lost-credits{query}")
 }
 
-fn Parties.credited(self) -> Int {
-  @east.get("{@path}/factories/east").int_at("credited_points")
-}
-
 fn Parties.expect_none_lost(self) { expect @lost(@east).body == `{"chips":[]}` }
 
 // The list has only the chip A. Each record of the evidence is its event, chip and time in UTC.
@@ -194,6 +190,19 @@ test "another factory's scrap and pass of a chip don't take a factory's own from
     for reader in [acme.auditor, the_vendor()] {
       expect_only_a(acme.lost(reader), 10, ["scrapped A 01:30", "test_passed A 04:00"])
     }
+  })
+}
+
+test "another factory's replacement and pass don't take a factory's own from its evidence" {
+  with_server(() => {
+    acme = fresh()
+    acme.log([programmed("09:00", "A"), replaced("10:00", "A", "B")])
+    acme.log([passed("11:00", "A").under("T")])
+    wests = [replaced("09:30", "A", "C"), passed("12:00", "A").under("T")]
+    expect acme.upload(acme.west, wests).status() == 200
+
+    expect_only_a(acme.lost(acme.east), 10, ["chip_replaced B 02:00", "test_passed A 03:00"])
+    expect_only_a(acme.lost(acme.auditor), 10, ["chip_replaced C 01:30", "test_passed A 04:00"])
   })
 }
 

@@ -3,7 +3,7 @@ import json
 import tasks
 import server/scenarios { Reply, TestClient }
 import ./counts { Counts }
-import ./entries { Entry, of_factory, passed, programmed, replaced, scrapped }
+import ./entries { Entry, failed, of_factory, passed, programmed, replaced, scrapped }
 import ./harness { Parties, fresh, restart, the_vendor, with_server }
 
 with scenarios
@@ -408,5 +408,76 @@ test "whatever fails, a ruling is kept whole if it was acknowledged, and is made
     again = acme.set_aside_together(wrong_label())
     expect again.count(reply => reply.status() == 201) == 1 - made
     acme.expect_counts("east", Counts { new_units: 1, charged_points: 10 })
+  })
+}
+
+test "a scrap that's set aside stays so if it's sent again, but counts from another station" {
+  with_server(() => {
+    (acme, scrap) = (fresh(), scrapped("10:00", "A"))
+    acme.log([programmed("09:00", "A"), scrap])
+    _ = acme.act_on("set_aside", "east", scrap)
+    expect acme.upload(acme.east, [scrap]).body == `{"added":0,"repeated":1}`
+    expect acme.credited() == 0
+
+    expect acme.upload(acme.east, [Entry { ..scrap, station: "One" }]).int_at("added") == 1
+    east = acme.report("east")
+    expect east.int_at("records") == 3 and east.int_at("records_set_aside") == 1
+    expect acme.credited() == 10
+    acme.expect_no_contradictions()
+  })
+}
+
+test "a late replacement clears a settled unit, which is open once that's set aside" {
+  with_server(() => {
+    (acme, repair) = (fresh(), replaced("10:00", "A", "B"))
+    acme.log([programmed("09:00", "A"), programmed("11:00", "B")])
+    expect acme.rule(acme.auditor, "settle", [acme.named("serial", "S")]).int_at("id") == 1
+
+    acme.log([repair])
+    expect acme.open_and_settled() == (0, 0) and acme.listed("state=all").is_empty()
+    expect acme.credited() == 10
+
+    _ = acme.act_on("set_aside", "east", repair)
+    acme.expect_state("units/S", "open", 1)
+    expect acme.credited() == 0
+  })
+}
+
+test "a chip and a unit with the same name are listed, settled and opened apart" {
+  with_server(() => {
+    acme = fresh()
+    (chip, unit) = ("X chip_with_two_serials 09:00 09:20", "X serial_on_two_chips 09:00 09:10")
+    acme.log([programmed("09:00", "X").under("X"), programmed("09:10", "Y").under("X")])
+    acme.log([programmed("09:20", "X").under("T")])
+    next = acme.audit("contradictions?limit=1").text_at("next")
+    expect acme.found("limit=1") == [chip] and acme.found("limit=1&from={next}") == [unit]
+
+    expect acme.rule(acme.auditor, "settle", [acme.named("chip", "X")]).status() == 201
+    acme.log([failed("10:00", "Y").under("X")])
+    expect acme.found() == [unit] and acme.found("state=settled") == [chip]
+
+    pages = ["", "/chips/X", "/units/X", "/contradictions?state=all", "/rulings"]
+    before = pages.map(page => copy acme.auditor.get("{acme.path}{page}").body)
+    restart()
+    expect pages.map(page => copy acme.auditor.get("{acme.path}{page}").body) == before
+    acme.expect_state("chips/X", "settled", 1)
+    acme.expect_state("units/X", "open", none)
+    expect acme.audit("chips/X").text_at("version") == "2-0-2"
+    expect acme.audit("units/X").text_at("version") == "3-0-1"
+  })
+}
+
+test "another factory's pass is in a scrapped chip's history, until it's set aside" {
+  with_server(() => {
+    (acme, pass) = (fresh(), passed("11:00", "Z"))
+    acme.log([programmed("09:00", "A"), scrapped("10:00", "A")])
+    expect acme.upload(acme.west, [pass]).status() == 200
+    expect acme.listed("factory=west") == ["A", "Z", "S"]
+    expect acme.listed("factory=east") == ["A", "S"]
+    expect acme.audit("chips/A").int_at("history_size") == 3
+
+    _ = acme.act_on("set_aside", "west", pass)
+    expect acme.listed("state=all").is_empty()
+    expect acme.audit("chips/A").int_at("history_size") == 2 and acme.credited() == 10
   })
 }

@@ -3,7 +3,7 @@ import json
 import server/scenarios
 import ./counts { Counts }
 import ./entries { Entry, failed, of_factory, passed, programmed, replaced, scrapped }
-import ./harness { Parties, fresh, restart_on_old_data, the_vendor, with_server }
+import ./harness { Parties, agree, fresh, restart_on_old_data, the_vendor, with_server }
 import ./harness { expect_after_upgrade, restart, with_upgradable_server }
 import ./state { OldData }
 
@@ -375,5 +375,38 @@ test "prices can be replaced until the first record is stored, even if it's then
     restart()
     expect acme.set_prices("[60]") == 409 and acme.may_build() == [20]
     expect acme.set_prices("[50,70]") == 200 and acme.may_build() == [20, 14]
+  })
+}
+
+test "a scrap that names a repaired unit's old chip earns nothing for the fitted one" {
+  with_server(() => {
+    acme = fresh()
+    acme.log([programmed("09:00", "A"), replaced("10:00", "A", "B"), programmed("10:05", "B")])
+    acme.log([scrapped("11:00", "A")])
+    (unit, east) = (acme.audit("units/S"), acme.report("east"))
+    expect unit.text_at("status") == "scrapped" and unit.text_at("chip") == "B"
+    expect acme.audit("chips/B").text_at("fate") == "in_use"
+    expect east.int_at("counts.charged_points") == 20 and east.int_at("credited_points") == 10
+    acme.expect_no_contradictions()
+  })
+}
+
+fn Parties.credited_and_remaining(self) -> (Int, Int) {
+  east = @report("east")
+  (east.int_at("credited_points"), east.int_at("remaining_points"))
+}
+
+test "a failure's credit follows the percentage, as more is built and the terms change" {
+  with_server(() => {
+    acme = agree("acme", `{"prices":[10,15],"failure_credit_percent":25}`)
+    acme.log([programmed("09:00", "A"), scrapped("10:00", "A")])
+    expect acme.credited_and_remaining() == (2, 992)
+
+    acme.log(["B", "C", "D"].map(chip => programmed("11:00", chip).under("S{chip}")))
+    expect acme.credited_and_remaining() == (10, 970)
+
+    lower = `{"prices":[10,15],"failure_credit_percent":10}`
+    expect the_vendor().put(acme.path, lower).status() == 200
+    expect acme.credited_and_remaining() == (4, 964)
   })
 }

@@ -1,5 +1,4 @@
-// Takes a ledger through uploads and rulings, and keeps a plain account of what it should then
-// have.
+// Takes a ledger through uploads and rulings, and keeps a plain account of what it should have.
 import ./history { Record }
 import ./ledger { Ledger }
 import ./terms { Prices }
