@@ -134,68 +134,55 @@ pub fn Ledger.unit_history(self, agreement: Str, serial: Str) -> History {
 
 // Has every record that names the chip, and the next pass of each unit that was scrapped with it.
 // So a pass bears on chips that it doesn't name, and `chips_revived_by` has to match this.
-pub fn Ledger.chip_history(self, agreement: Str, chip: Str) -> History {
-  claim every record in result.records { @holds(agreement, record) }
+//
+// Given `only_factory`, it's what the history would be if no other factory had logged anything.
+pub fn Ledger.chip_history(self, agreement: Str, chip: Str, only_factory: Str? = none) -> History {
+  claim every record in result.records { @holds(agreement, record) and is_by(record, only_factory) }
   claim every key: RecordKey {
     if key.0 == agreement
         and @records.row(key) is some(record)
-        and (key.1 == chip or record.event == :replaced(chip)) {
+        and (key.1 == chip or record.event == :replaced(chip))
+        and is_by(record, only_factory) {
       result.records.has(record)
     }
   }
 
   own = @records_of_chip(agreement, chip)
   removals = @records.all_with_key(it => it.removed_chip, (agreement, chip)).values()
-  var passes_with_other_chips = List<Record>()
-  prove every record in own { @holds(agreement, record) }
   prove every record in removals { @holds(agreement, record) }
-  for scrap in own.filter(record => record.event is :scrapped) {
-    invariant every pass in passes_with_other_chips { @holds(agreement, pass) }
+  var named = own + removals
+  if only_factory is some(factory) { named.retain(record => record.factory == factory) }
+  prove every record in named { @holds(agreement, record) and is_by(record, only_factory) }
 
-    if @next_pass(agreement, scrap) is some(pass) and pass.chip != chip {
+  var passes_with_other_chips = List<Record>()
+  for scrap in named.filter(record => record.event is :scrapped) {
+    invariant every pass in passes_with_other_chips {
+      @holds(agreement, pass) and is_by(pass, only_factory)
+    }
+
+    if @next_pass(agreement, scrap, only_factory) is some(pass) and pass.chip != chip {
       passes_with_other_chips.push(pass)
     }
   }
 
-  History.of(own + removals + Set.of(passes_with_other_chips).keys())
+  History.of(named + Set.of(passes_with_other_chips).keys())
 }
 
-// That it finds the right pass is only tested.
-fn Ledger.next_pass(self, agreement: Str, scrap: Record) -> Record? {
-  claim if result is some(pass) { @holds(agreement, pass) }
+spec fn is_by(record: Record, only_factory: Str?) -> Bool {
+  only_factory is none or only_factory == record.factory
+}
+
+// The scrapped unit's first pass from then on. That it finds the right one is only tested.
+fn Ledger.next_pass(self, agreement: Str, scrap: Record, only_factory: Str? = none) -> Record? {
+  claim if result is some(pass) { @holds(agreement, pass) and is_by(pass, only_factory) }
+
+  if only_factory is some(factory) {
+    own = @records.all_by(it => it.own_pass).under((agreement, scrap.serial, factory))
+    return own.from((agreement, scrap.serial, factory, scrap.at)).limit(1).values().first()
+  }
 
   passes = @records.all_by(it => it.pass).under((agreement, scrap.serial))
   passes.from((agreement, scrap.serial, scrap.at)).limit(1).values().first()
-}
-
-// What `chip_history` would be if no other factory had logged anything.
-pub fn Ledger.own_chip_history(self, agreement: Str, chip: Str, factory: Str) -> History {
-  claim every record in result.records { record.factory == factory and @holds(agreement, record) }
-
-  removals = @records.all_with_key(it => it.removed_chip, (agreement, chip)).values()
-  prove every record in removals { @holds(agreement, record) }
-  own = (@records_of_chip(agreement, chip) + removals).filter(record => record.factory == factory)
-  prove every record in own { record.factory == factory and @holds(agreement, record) }
-  var passes_with_other_chips = List<Record>()
-  for scrap in own.filter(record => record.event is :scrapped) {
-    invariant every pass in passes_with_other_chips {
-      pass.factory == factory and @holds(agreement, pass)
-    }
-
-    if @next_own_pass(agreement, scrap) is some(pass) and pass.chip != chip {
-      passes_with_other_chips.push(pass)
-    }
-  }
-
-  History.of(own + Set.of(passes_with_other_chips).keys())
-}
-
-// The unit's next pass, of those that the scrap's own factory logged.
-fn Ledger.next_own_pass(self, agreement: Str, scrap: Record) -> Record? {
-  claim if result is some(pass) { pass.factory == scrap.factory and @holds(agreement, pass) }
-
-  passes = @records.all_by(it => it.own_pass).under((agreement, scrap.serial, scrap.factory))
-  passes.from((agreement, scrap.serial, scrap.factory, scrap.at)).limit(1).values().first()
 }
 
 // Returns the chips that were scrapped in a unit which one of these records shows to pass.

@@ -62,7 +62,7 @@ fn Listing.evidence_for(self, ledger: Ledger, chip: Str) -> List<RecordView>? {
   claim if result is some(evidence) { is_revived(ledger, @agreement, chip) and @may_show(evidence) }
 
   if not @shows_others
-      and failures.fate(chip, ledger.own_chip_history(@agreement, chip, @factory))
+      and failures.fate(chip, ledger.chip_history(@agreement, chip, only_factory: @factory))
         is :revived(write_off, pass) {
     return [record_view(write_off), record_view(pass)]
   }
