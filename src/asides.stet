@@ -12,13 +12,13 @@ pub data AsideIndexes { history: store.Index<HistoryKey> }
 
 pub AsideIndexes is store.Indexes<RecordKey, Aside> {
   fn add_keys(edit self, key: RecordKey, aside: Aside) {
-    for_histories_naming(key.0, aside.record, named => @history.add(named))
+    for_histories_naming(key.0, aside.record, id => @history.add(id.key()))
   }
 }
 
 // The records that name this chip or serial number, and are set aside.
-pub fn Ledger.asides_of(self, agreement: Str, subject: Subject, id: Str) -> List<Aside> {
-  @asides.all_with_key(it => it.history, (agreement, subject.name, id)).values()
+pub fn Ledger.asides_of(self, id: HistoryId) -> List<Aside> {
+  @asides.all_with_key(it => it.history, id.key()).values()
 }
 
 // Where each of these records is stored, in either table. It leaves out those that aren't stored.
@@ -72,7 +72,7 @@ fn Ledger.move_aside(edit self, agreement: Str, records: [Record], ruling: Int) 
     invariant @hides_nothing(old self)
 
     record = @records.get(key) else continue
-    for_histories_naming(agreement, record, named => @revise(named))
+    for_histories_naming(agreement, record, id => @revise(id))
     @records.remove(key)
     @asides.insert(key, Aside { record, ruling })
     moved.push(record)
@@ -92,7 +92,7 @@ fn Ledger.move_back(edit self, agreement: Str, records: [Record]) -> List<Record
     invariant @hides_nothing(old self)
 
     record = @asides.get(key)?.record else continue
-    for_histories_naming(agreement, record, named => @revise(named))
+    for_histories_naming(agreement, record, id => @revise(id))
     @asides.remove(key)
     @records.insert(key, record)
     moved.push(record)
@@ -116,7 +116,7 @@ fn Ledger.count_out(edit self, agreement: Str, prices: Prices, gone: [Record]) {
       // Without its first programming, it may be a spare for a unit that no record here names.
       if @spares.get((agreement, chip)) is some(serial) { serials.add(serial) }
     } else if failures.fate(chip, history) is not :revived(_, _) {
-      @revise((agreement, Subject.chip.name, chip))
+      @revise(HistoryId.of_chip(agreement, chip))
     }
   }
 

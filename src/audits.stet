@@ -10,7 +10,8 @@ import ./charges { Charge, Work }
 import ./contradictions { Contradiction, Kind }
 import ./failures
 import ./history { History, Record }
-import ./ledger { Aside, HistoryKey, HistoryState, Ledger, Subject }
+import ./history_ids { HistoryId, HistoryKey, Subject }
+import ./ledger { Aside, HistoryState, Ledger }
 import ./names { usual_spelling }
 import ./rulings
 import ./state { database, State }
@@ -93,18 +94,11 @@ fn contradiction_view(found: Contradiction) -> ContradictionView {
   }
 }
 
-fn review_of(
-  state: State,
-  agreement: Str,
-  subject: Subject,
-  id: Str,
-  found: [Contradiction],
-) -> Review {
-  key: HistoryKey = (agreement, subject.name, id)
+fn review_of(state: State, id: HistoryId, found: [Contradiction]) -> Review {
   Review {
-    version: state.ledger.version(agreement, subject, id, found.map(it => it.kind)).token(),
-    state: state.ledger.state_of(key),
-    ruling: if found.is_empty() { none } else { rulings.last_naming(state, key) },
+    version: state.ledger.version(id, found.map(it => it.kind)).token(),
+    state: state.ledger.state_of(id),
+    ruling: if found.is_empty() { none } else { rulings.last_naming(state, id) },
   }
 }
 
@@ -132,9 +126,10 @@ fn bill_for(state: State, agreement: Str, chip: Str, history: History) -> List<C
 }
 
 fn unit_view(state: State, agreement: Str, serial: Str, skip: Size) -> UnitView {
-  history = state.ledger.unit_history(agreement, serial)
+  id = HistoryId.of_unit(agreement, serial)
+  history = state.ledger.history(id)
   unit = Unit.of(history)
-  asides = state.ledger.asides_of(agreement, :unit, serial)
+  asides = state.ledger.asides_of(id)
   shown = with_asides(history, asides)
   if shown.records.is_empty() { fail error.not_found() }
   page = page_of(shown, skip)
@@ -150,7 +145,7 @@ fn unit_view(state: State, agreement: Str, serial: Str, skip: Size) -> UnitView 
     serial,
     chip: units.current_chip(unit),
     status: if unit.records.is_empty() { none } else { units.status(unit) },
-    review: format.Flat(review_of(state, agreement, :unit, serial, found)),
+    review: format.Flat(review_of(state, id, found)),
     contradictions: found.map(contradiction_view),
     history_size: shown.records.size,
     history: history_view(page, bill, asides),
@@ -158,7 +153,8 @@ fn unit_view(state: State, agreement: Str, serial: Str, skip: Size) -> UnitView 
 }
 
 fn chip_view(state: State, agreement: Str, chip: Str, skip: Size) -> ChipView {
-  history = state.ledger.chip_history(agreement, chip)
+  id = HistoryId.of_chip(agreement, chip)
+  history = state.ledger.history(id)
   bill = bill_for(state, agreement, chip, history)
   found = contradictions.in_chip(chip, history)
   fate: FateName? = match failures.fate(chip, history) {
@@ -168,14 +164,14 @@ fn chip_view(state: State, agreement: Str, chip: Str, skip: Size) -> ChipView {
     :revived(_, _) => :revived
   }
 
-  asides = state.ledger.asides_of(agreement, :chip, chip)
+  asides = state.ledger.asides_of(id)
   shown = with_asides(history, asides)
   if shown.records.is_empty() { fail error.not_found() }
   ChipView {
     chip,
     fate,
     charged_points: bill.sum(charge => charge.points),
-    review: format.Flat(review_of(state, agreement, :chip, chip, found)),
+    review: format.Flat(review_of(state, id, found)),
     contradictions: found.map(contradiction_view),
     history_size: shown.records.size,
     history: history_view(page_of(shown, skip), bill, asides),
@@ -222,20 +218,12 @@ data ListPage is http.Query {
 }
 
 // Whether a history that's flagged passes the filters.
-fn ListPage.keeps(self, ledger: Ledger, agreement: Str, subject: Subject, id: Str) -> Bool {
-  is_settled = ledger.settlements.has((agreement, subject.name, id))
+fn ListPage.keeps(self, ledger: Ledger, id: HistoryId) -> Bool {
+  is_settled = ledger.settlements.has(id.key())
   if @state == (if is_settled { :open } else { :settled }) { return false }
-  if @kind is some(kind) and not ledger.current_version(agreement, subject, id).kinds.has(kind) {
-    return false
-  }
-
+  if @kind is some(kind) and not ledger.current_version(id).kinds.has(kind) { return false }
   factory = @factory else return true
-  history = match subject {
-    :chip => ledger.chip_history(agreement, id)
-    :unit => ledger.unit_history(agreement, id)
-  }
-
-  history.records.any(record => record.factory == factory)
+  ledger.history(id).records.any(record => record.factory == factory)
 }
 
 type Life = unit(UnitView) | chip(ChipView)
@@ -248,13 +236,14 @@ Lives is Json
 pub const records_per_page = 200_000
 
 // About how many records `chip_view` or `unit_view` reads for a history's first page.
-fn records_needed(ledger: Ledger, agreement: Str, subject: Subject, id: Str) -> Int {
-  match subject {
-    :chip => ledger.count_naming(agreement, :chip, id)
+fn records_needed(ledger: Ledger, id: HistoryId) -> Int {
+  match id.subject {
+    :chip => ledger.count_naming(id)
     :unit => {
-      unit = with_asides(ledger.unit_history(agreement, id), ledger.asides_of(agreement, :unit, id))
+      unit = with_asides(ledger.history(id), ledger.asides_of(id))
+      chips = chips_in(page_of(unit, 0))
       unit.records.size
-        + chips_in(page_of(unit, 0)).sum(chip => ledger.count_naming(agreement, :chip, chip))
+        + chips.sum(chip => ledger.count_naming(HistoryId.of_chip(id.agreement, chip)))
     }
   }
 }
@@ -271,19 +260,15 @@ fn choose_histories(
   var chosen = List<HistoryKey>(), from = wanted.from, needed = 0
   loop {
     step = ledger.flags.all()
-      .under(agreement).page<(Subject, Text)>(from, 1, ((_, _, id), subject) => (subject, id))
-    (subject, id) = step.items.first() else break
+      .under(agreement).page<(HistoryKey, Subject)>(from, 1, (key, subject) => (key, subject))
+    (key, subject) = step.items.first() else break
+    id = HistoryId.of_flag(key, subject)
     is_first = needed == 0
-    is_kept = wanted.keeps(ledger, agreement, subject, id)
-    needed += if is_kept {
-      records_needed(ledger, agreement, subject, id)
-    } else {
-      ledger.count_naming(agreement, subject, id)
-    }
-
+    is_kept = wanted.keeps(ledger, id)
+    needed += if is_kept { records_needed(ledger, id) } else { ledger.count_naming(id) }
     is_full = needed > max_records or (is_kept and chosen.size == wanted.limit)
     if is_full and not is_first { return store.Page { items: chosen, next: from } }
-    if is_kept { chosen.push((agreement, subject.name, id)) }
+    if is_kept { chosen.push(key) }
     from = step.next else break
   }
 
@@ -296,10 +281,13 @@ fn contradiction_page(state: State, agreement: Str, wanted: ListPage, max_record
 
   // The store ends the page sooner if its histories take too much memory.
   (flags, keys) = (state.ledger.flags.all().under(agreement).through(last), Set.of(chosen.items))
-  page = flags.page<Life>(wanted.from, wanted.limit, (key, subject) => match subject {
-    _ if not keys.has(key) => none
-    :unit => :unit(unit_view(state, agreement, key.2, 0))
-    :chip => :chip(chip_view(state, agreement, key.2, 0))
+  page = flags.page<Life>(wanted.from, wanted.limit, (key, subject) => {
+    if not keys.has(key) { return none }
+    marking = HistoryId.of_flag(key, subject).marking
+    match subject {
+      :unit => :unit(unit_view(state, agreement, marking, 0))
+      :chip => :chip(chip_view(state, agreement, marking, 0))
+    }
   })
 
   Lives { histories: page.items, next: page.next else chosen.next }

@@ -72,8 +72,9 @@ test "filtered pages list each history that's wanted once, however little work e
     var state = state_with(log)
     state.ledger.set_aside("acme", sample_prices, aside, 1)
     for (key, subject) in state.ledger.flags.all().to_list().filter(_ => rng.below(2) == 0) {
-      state.ledger.settle(key, state.ledger.current_version("acme", subject, key.2))
-      settled.push(key.2)
+      id = HistoryId.of_flag(key, subject)
+      state.ledger.settle(id, state.ledger.current_version(id))
+      settled.push(id.marking)
     }
 
     var listed = List<Text>()

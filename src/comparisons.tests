@@ -4,6 +4,7 @@ import ./contradictions
 import ./draws { draw_busy_bench, draw_honest_life, draw_log, draw_prices, draw_record }
 import ./draws { draw_rework, logged_anywhere }
 import ./history { Event, History, Record }
+import ./history_ids { HistoryId, HistoryKey, Subject }
 import ./ledger { Account, Ledger }
 import ./model { chips, evidence_of_overuse, evidence_of_refitting, expected_counts }
 import ./model { expected_kinds, factories, is_on_two_chips, level_of, repairs_of, serials }
@@ -201,10 +202,9 @@ test "a unit that gets one fresh chip after another is honest, however its scans
 }
 
 // The flagged histories, but for the chips whose only contradiction is that they were fitted again.
-fn flags_but_for_refitting(ledger: Ledger) -> List<(Text, Text, Text)> {
-  ledger.flags.all().keys().filter(((agreement, subject, id)) => {
-    subject == "unit"
-      or ledger.current_version(agreement, :chip, id).kinds != [:fitted_after_write_off]
+fn flags_but_for_refitting(ledger: Ledger) -> List<(HistoryKey, Subject)> {
+  ledger.flags.all().to_list().filter(((key, subject)) => {
+    ledger.current_version(HistoryId.of_flag(key, subject)).kinds != [:fitted_after_write_off]
   })
 }
 

@@ -30,10 +30,10 @@ spec fn Ledger.hides_nothing(self, before: Ledger) -> Bool {
   every key: RecordKey {
     if @records.row(key) != before.records.row(key)
         and (@records.row(key) else before.records.row(key)) is some(record) {
-      @settlements.row((key.0, Subject.unit.name, record.serial)) is none
-        and @settlements.row((key.0, Subject.chip.name, record.chip)) is none
+      @settlements.row(HistoryId.of_unit(key.0, record.serial).key()) is none
+        and @settlements.row(HistoryId.of_chip(key.0, record.chip).key()) is none
         and if record.event is :replaced(removed) {
-          @settlements.row((key.0, Subject.chip.name, removed)) is none
+          @settlements.row(HistoryId.of_chip(key.0, removed).key()) is none
         }
     }
   }

@@ -13,6 +13,7 @@ import ./contradictions { Kind }
 import ./counts { Counts }
 import ./failures
 import ./history { History, Record, chips_named_in }
+import ./history_ids { HistoryId, HistoryKey, Subject, for_histories_naming }
 import ./terms { Prices }
 import ./units { Unit }
 
@@ -51,18 +52,6 @@ pub data Share { account: (Text, Text), counts: Counts }
 
 // `records` includes those that are set aside.
 pub data Account { counts: Counts = Counts {}, records: Size = 0, records_set_aside: Size = 0 }
-
-// What has a contradictory history. A unit is known by its serial number.
-pub type Subject = chip | unit
-
-// An agreement, a subject's name, and the chip or the serial number.
-pub type HistoryKey = (Text, Text, Text)
-
-fn for_histories_naming(agreement: Str, record: Record, visit: fn(HistoryKey)) {
-  visit((agreement, Subject.unit.name, record.serial))
-  visit((agreement, Subject.chip.name, record.chip))
-  if record.event is :replaced(removed) { visit((agreement, Subject.chip.name, removed)) }
-}
 
 pub type Ledger {
   // Each record is in one of these two tables. Only those in the first are counted or flagged.
@@ -109,14 +98,22 @@ fn Ledger.records_of_chip(self, agreement: Str, chip: Str) -> List<Record> {
 }
 
 // How many records name this chip or serial number, including those that are set aside.
-pub fn Ledger.count_naming(self, agreement: Str, subject: Subject, id: Str) -> Int {
+pub fn Ledger.count_naming(self, id: HistoryId) -> Int {
+  HistoryId { agreement, subject, marking } = id
   counted = match subject {
-    :chip => @records.count_under((agreement, id))
-      + @records.count_by(it => it.removed_chip, (agreement, id))
-    :unit => @records.count_by(it => it.serial, (agreement, id))
+    :chip => @records.count_under((agreement, marking))
+      + @records.count_by(it => it.removed_chip, (agreement, marking))
+    :unit => @records.count_by(it => it.serial, (agreement, marking))
   }
 
-  counted + @asides.count_by(it => it.history, (agreement, subject.name, id))
+  counted + @asides.count_by(it => it.history, id.key())
+}
+
+pub fn Ledger.history(self, id: HistoryId) -> History {
+  match id.subject {
+    :chip => @chip_history(id.agreement, id.marking)
+    :unit => @unit_history(id.agreement, id.marking)
+  }
 }
 
 pub fn Ledger.unit_history(self, agreement: Str, serial: Str) -> History {
@@ -281,7 +278,7 @@ fn Ledger.keep_new(edit self, agreement: Str, records: [Record]) -> List<Record>
       if known.has(record) { continue }
       @records.insert((agreement, chip, known.size), record)
       @edit_account(agreement, record.factory, account => account.records += 1)
-      for_histories_naming(agreement, record, named => @reopen(named))
+      for_histories_naming(agreement, record, id => @reopen(id))
       known.add(record)
       added.push(record)
     }
@@ -299,23 +296,24 @@ pub fn Ledger.judge_again(
   after: Str,
   max_records: Int,
 ) -> Text? {
-  var id: Text = after, records_read = 0
+  var marking: Text = after, records_read = 0
   while records_read < max_records {
-    id = try @next_id(agreement, subject, id)
+    marking = try @next_marking(agreement, subject, marking)
     match subject {
-      :chip => @judge_chip(agreement, id, @chip_history(agreement, id))
-      :unit => @judge_unit(agreement, id)
+      :chip => @judge_chip(agreement, marking, @chip_history(agreement, marking))
+      :unit => @judge_unit(agreement, marking)
     }
 
-    @reopen_if_changed(agreement, subject, id)
-    records_read += @count_naming(agreement, subject, id)
+    id = HistoryId { agreement, subject, marking }
+    @reopen_if_changed(id)
+    records_read += @count_naming(id)
   }
 
-  id
+  marking
 }
 
 // Skips a chip that has only ever been logged as coming out, which has no pass and no programming.
-fn Ledger.next_id(self, agreement: Str, subject: Subject, after: Str) -> Text? {
+fn Ledger.next_marking(self, agreement: Str, subject: Subject, after: Str) -> Text? {
   match subject {
     :chip =>
       @records.all().under(agreement).after((agreement, after)).limit(1).values().first()?.chip
@@ -327,7 +325,8 @@ fn Ledger.next_id(self, agreement: Str, subject: Subject, after: Str) -> Text? {
 }
 
 fn Ledger.judge_chip(edit self, agreement: Str, chip: Str, history: History) {
-  @set_flag(agreement, :chip, chip, not contradictions.in_chip(chip, history).is_empty())
+  is_flagged = not contradictions.in_chip(chip, history).is_empty()
+  @set_flag(HistoryId.of_chip(agreement, chip), is_flagged)
   serial = charges.spare_for(chip, history)
   if @spares.get((agreement, chip)) == serial { return }
   if serial is some(unit) {
@@ -341,7 +340,7 @@ fn Ledger.judge_chip(edit self, agreement: Str, chip: Str, history: History) {
 // `judge_chip` for those chips.
 fn Ledger.judge_unit(edit self, agreement: Str, serial: Str) {
   unit = Unit.of(@unit_history(agreement, serial))
-  @set_flag(agreement, :unit, serial, contradictions.in_unit(unit) is not none)
+  @set_flag(HistoryId.of_unit(agreement, serial), contradictions.in_unit(unit) is not none)
 
   replacements = units.replacement_chips(unit)
   for record in unit.records {
@@ -378,8 +377,9 @@ fn Ledger.recount(edit self, agreement: Str, chip: Str, history: History, prices
 
 // Whatever else its history has, a revived chip is flagged, costs what it did, and isn't a failure.
 fn Ledger.revive(edit self, agreement: Str, chip: Str) {
-  @set_flag(agreement, :chip, chip, true)
-  @reopen_for(agreement, chip, :passed_after_write_off)
+  id = HistoryId.of_chip(agreement, chip)
+  @set_flag(id, true)
+  @reopen_for(id, :passed_after_write_off)
   for ((_, _, factory), share) in @shares.all().under((agreement, chip)).to_list() {
     @set_share(agreement, chip, factory, Counts {
       ..share.counts,
@@ -399,10 +399,10 @@ fn Ledger.set_share(edit self, agreement: Str, chip: Str, factory: Str, now: Cou
   @edit_account(agreement, factory, account => account.counts = account.counts.minus(was).plus(now))
 }
 
-fn Ledger.set_flag(edit self, agreement: Str, subject: Subject, id: Str, is_flagged: Bool) {
-  key: (Text, Text, Text) = (agreement, subject.name, id)
+fn Ledger.set_flag(edit self, id: HistoryId, is_flagged: Bool) {
+  key = id.key()
   if is_flagged == @flags.has(key) { return }
-  if is_flagged { @flags.insert(key, subject) } else { @flags.remove(key) }
+  if is_flagged { @flags.insert(key, id.subject) } else { @flags.remove(key) }
 }
 
 fn Ledger.edit_account(edit self, agreement: Str, factory: Str, change: fn(edit Account)) {

@@ -41,8 +41,9 @@ pub fn forge_edition_0(edit ledger: Ledger, agreement: Str, is_wrong: Bool) {
   if not is_wrong { return }
   records = ledger.records.all().under(agreement).values()
   for subject in Subject.all {
-    for id in Set.of(records.map(it => if subject is :chip { it.chip } else { it.serial })) {
-      ledger.set_flag(agreement, subject, id, not ledger.flags.has((agreement, subject.name, id)))
+    for marking in Set.of(records.map(it => if subject is :chip { it.chip } else { it.serial })) {
+      id = HistoryId { agreement, subject, marking }
+      ledger.set_flag(id, not ledger.flags.has(id.key()))
     }
   }
 }
@@ -54,18 +55,18 @@ pub fn known_to_edition_1(kinds: [Kind]) -> List<Kind> {
 
 // Leaves the agreement with just the flags that the edition 1 would have set.
 pub fn forge_edition_1(edit ledger: Ledger, agreement: Str) {
-  for ((_, _, id), subject) in ledger.flags.all().under(agreement).to_list() {
-    kinds = known_to_edition_1(ledger.current_version(agreement, subject, id).kinds)
-    ledger.set_flag(agreement, subject, id, not kinds.is_empty())
+  for (key, subject) in ledger.flags.all().under(agreement).to_list() {
+    id = HistoryId.of_flag(key, subject)
+    ledger.set_flag(id, not known_to_edition_1(ledger.current_version(id).kinds).is_empty())
   }
 }
 
 pub fn forge_revision(edit ledger: Ledger, agreement: Str) {
-  ledger.revise((agreement, "unit", "S"))
+  ledger.revise(HistoryId.of_unit(agreement, "S"))
 }
 
 pub fn forge_flag(edit ledger: Ledger, agreement: Str) {
-  ledger.set_flag(agreement, :unit, "S", true)
+  ledger.set_flag(HistoryId.of_unit(agreement, "S"), true)
 }
 
 test "a record that's sent again is counted once" {

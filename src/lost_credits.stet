@@ -9,7 +9,8 @@ import ./access
 import ./audits { PageSize, RecordView, record_view, records_per_page }
 import ./failures
 import ./history { Record }
-import ./ledger { Ledger, Subject }
+import ./history_ids { HistoryId, chip_key_prefix }
+import ./ledger { Ledger }
 import ./state { database, State, vendor_role }
 
 pub fn add_routes(edit router: http.Router<Text>) {
@@ -49,8 +50,9 @@ spec fn is_revived(ledger: Ledger, agreement: Str, chip: Str) -> Bool {
 fn Listing.next_flagged(self, ledger: Ledger, from: Str) -> store.Page<(Text, Int)> {
   claim every item in result.items { is_charged(ledger, @agreement, @factory, item.0, item.1) }
 
-  flags = ledger.flags.all().under((@agreement, Subject.chip.name))
-  flags.page<(Text, Int)>(from, 1, ((_, _, chip), _) => {
+  flags = ledger.flags.all().under(chip_key_prefix(@agreement))
+  flags.page<(Text, Int)>(from, 1, (key, subject) => {
+    chip = HistoryId.of_flag(key, subject).marking
     share = try ledger.shares.get((@agreement, chip, @factory))
     if share.counts.charged_points > 0 { (chip, share.counts.charged_points) } else { none }
   })
@@ -91,7 +93,7 @@ fn Listing.page(self, ledger: Ledger, wanted: ListPage, max_records: Int) -> Los
     step = @next_flagged(ledger, from)
     (chip, points) = step.items.first() else break
     is_first = needed == 0
-    needed += ledger.count_naming(@agreement, :chip, chip)
+    needed += ledger.count_naming(HistoryId.of_chip(@agreement, chip))
     if needed > max_records and not is_first {
       return LostCredits { chips, next: after_last_listed else from }
     }

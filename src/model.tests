@@ -3,7 +3,7 @@
 import ./contradictions { Kind }
 import ./counts { Counts }
 import ./history { Record }
-import ./ledger { Subject }
+import ./history_ids { Subject }
 import ./terms { Prices }
 
 // The model knows only these. There are so few that drawn records keep meeting.

@@ -2,7 +2,8 @@
 import error
 import settings
 import ./history { Record }
-import ./ledger { Ledger, Subject }
+import ./history_ids { HistoryId }
+import ./ledger { Ledger }
 
 // A history is always read whole. Without this limit, a factory could make one too large for any
 // request's memory, and so keep the auditor from listing contradictions. It also limits how many
@@ -28,10 +29,10 @@ pub fn Quotas.enforce(self, ledger: Ledger, agreement: Str, factory: Str, upload
     )
   }
 
-  serials = Set.of(upload.map(record => record.serial)).keys()
-  chips = history.chips_named_in(upload).keys()
-  long_serials = Set.of(serials.filter(it => @overuses(ledger, agreement, factory, :unit, it)))
-  long_chips = Set.of(chips.filter(it => @overuses(ledger, agreement, factory, :chip, it)))
+  var long_serials = Set.of(upload.map(record => record.serial))
+  var long_chips = history.chips_named_in(upload)
+  long_serials.retain(serial => @overuses(ledger, factory, HistoryId.of_unit(agreement, serial)))
+  long_chips.retain(chip => @overuses(ledger, factory, HistoryId.of_chip(agreement, chip)))
   for index, record in upload {
     field = field_among(record, long_serials, long_chips) else continue
     refusal = error.conflict("is in too many records", code: "history_too_long")
@@ -40,22 +41,10 @@ pub fn Quotas.enforce(self, ledger: Ledger, agreement: Str, factory: Str, upload
 }
 
 // Records that are set aside count too. The first test only saves reading a history that's short.
-fn Quotas.overuses(
-  self,
-  ledger: Ledger,
-  agreement: Str,
-  factory: Str,
-  subject: Subject,
-  id: Str,
-) -> Bool {
-  if ledger.count_naming(agreement, subject, id) <= @history_records { return false }
-  counted = match subject {
-    :unit => ledger.unit_history(agreement, id).records.count(it => it.factory == factory)
-    :chip => ledger.chip_history(agreement, id).records
-      .count(it => it.factory == factory and it.names_chip(id))
-  }
-
-  set_aside = ledger.asides_of(agreement, subject, id).count(it => it.record.factory == factory)
+fn Quotas.overuses(self, ledger: Ledger, factory: Str, id: HistoryId) -> Bool {
+  if ledger.count_naming(id) <= @history_records { return false }
+  counted = ledger.history(id).records.count(it => it.factory == factory and id.is_named_by(it))
+  set_aside = ledger.asides_of(id).count(it => it.record.factory == factory)
   counted + set_aside > @history_records
 }
 

@@ -11,7 +11,7 @@ import ./entries { Entry, of_factory }
 import ./harness { Parties, agree, restart_on_old_data, start_on_own_data, the_vendor }
 import ./harness { with_upgradable_server }
 import ./history { Record }
-import ./ledger { Subject }
+import ./history_ids { Subject }
 import ./lost_credits { revival_in }
 import ./model { Facts, factories, level_of }
 import ./terms { Prices }

@@ -9,7 +9,8 @@ import server/verbs { Verbs }
 import ./access
 import ./audits { RecordView }
 import ./history { Record }
-import ./ledger { HistoryKey, Ledger, Subject, Version }
+import ./history_ids { HistoryId, HistoryKey, Subject }
+import ./ledger { Ledger, Version }
 import ./names { Marking, usual_spelling }
 import ./state { database, State }
 import ./uploads { LogEntry }
@@ -42,15 +43,17 @@ pub data RulingIndexes { history: store.Index<HistoryKey> }
 
 pub RulingIndexes is store.Indexes<(Text, Int), Ruling> {
   fn add_keys(edit self, key: (Text, Int), ruling: Ruling) {
-    for named in ruling.histories { @history.add(named.key(key.0)) }
+    for named in ruling.histories { @history.add(named.id_in(key.0).key()) }
   }
 }
 
-fn NamedHistory.key(self, agreement: Str) -> HistoryKey { (agreement, @subject.name, @id) }
+fn NamedHistory.id_in(self, agreement: Str) -> HistoryId {
+  HistoryId { agreement, subject: @subject, marking: @id }
+}
 
 // The id of the last `settle` or `reopen` that named the history.
-pub fn last_naming(state: State, key: HistoryKey) -> Int? {
-  state.rulings.all_with_key(it => it.history, key).reversed().limit(1).keys().first()?.1
+pub fn last_naming(state: State, id: HistoryId) -> Int? {
+  state.rulings.all_with_key(it => it.history, id.key()).reversed().limit(1).keys().first()?.1
 }
 
 const max_named = 200
@@ -89,12 +92,12 @@ fn make_ruling(
     })
     :settle => database.write(request, caller, (state, tx) => {
       Accepted { id, ruling, versions } = accept(edit state, tx, agreement, sent)
-      for named, version in versions { state.ledger.settle(named.key(agreement), version) }
+      for named, version in versions { state.ledger.settle(named.id_in(agreement), version) }
       http.json_of(201, ruling_view(id, ruling))
     })
     :reopen => database.write(request, caller, (state, tx) => {
       Accepted { id, ruling, .. } = accept(edit state, tx, agreement, sent)
-      for named in ruling.histories { state.ledger.reopen(named.key(agreement)) }
+      for named in ruling.histories { state.ledger.reopen(named.id_in(agreement)) }
       http.json_of(201, ruling_view(id, ruling))
     })
   }
@@ -211,10 +214,10 @@ fn checked_histories(
   for index, named in histories {
     if versions.has(named) { continue }
     field = "histories[{index}]"
-    version = ledger.current_version(agreement, named.subject, named.id)
+    version = ledger.current_version(named.id_in(agreement))
     if version.records == 0 { fail Refusal.not_stored.at(field) }
     if version.token() != named.version { fail Refusal.history_changed.at(field) }
-    now = ledger.state_of(named.key(agreement))
+    now = ledger.state_of(named.id_in(agreement))
     if now is none or (now == :settled) == (action is :settle) {
       fail Refusal.nothing_to_do.at(field)
     }

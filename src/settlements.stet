@@ -14,52 +14,52 @@ pub fn Version.token(self) -> Text {
 }
 
 // `kinds` are those of the contradictions that the history has now.
-pub fn Ledger.version(self, agreement: Str, subject: Subject, id: Str, kinds: [Kind]) -> Version {
-  revision = @revisions.get((agreement, subject.name, id)) else 0
-  Version { records: @count_naming(agreement, subject, id), revision, kinds }
+pub fn Ledger.version(self, id: HistoryId, kinds: [Kind]) -> Version {
+  Version { records: @count_naming(id), revision: @revisions.get(id.key()) else 0, kinds }
 }
 
 // For a chip, this reads the whole history. A unit can have only one kind, so its flag tells.
-pub fn Ledger.current_version(self, agreement: Str, subject: Subject, id: Str) -> Version {
-  kinds: List<Kind> = match subject {
-    :chip => contradictions.in_chip(id, @chip_history(agreement, id)).map(found => found.kind)
-    :unit => if @flags.has((agreement, subject.name, id)) { [:serial_on_two_chips] } else { [] }
+pub fn Ledger.current_version(self, id: HistoryId) -> Version {
+  kinds: List<Kind> = match id.subject {
+    :chip => contradictions.in_chip(id.marking, @history(id)).map(found => found.kind)
+    :unit => if @flags.has(id.key()) { [:serial_on_two_chips] } else { [] }
   }
 
-  @version(agreement, subject, id, kinds)
+  @version(id, kinds)
 }
 
-fn Ledger.revise(edit self, key: HistoryKey) {
+fn Ledger.revise(edit self, id: HistoryId) {
+  key = id.key()
   @revisions.put(key, (@revisions.get(key) else 0) + 1)
-  @reopen(key)
+  @reopen(id)
 }
 
 pub type HistoryState = open | settled
 
 // A history with no contradiction has no state.
-pub fn Ledger.state_of(self, key: HistoryKey) -> HistoryState? {
+pub fn Ledger.state_of(self, id: HistoryId) -> HistoryState? {
+  key = id.key()
   if not @flags.has(key) { return none }
   if @settlements.has(key) { :settled } else { :open }
 }
 
 // `version` has to be the history's current one, and to have a contradiction.
-pub fn Ledger.settle(edit self, key: HistoryKey, take version: Version) {
-  @settlements.put(key, version)
+pub fn Ledger.settle(edit self, id: HistoryId, take version: Version) {
+  @settlements.put(id.key(), version)
 }
 
-pub fn Ledger.reopen(edit self, key: HistoryKey) {
+pub fn Ledger.reopen(edit self, id: HistoryId) {
+  key = id.key()
   if @settlements.has(key) { @settlements.remove(key) }
 }
 
-// Opens the chip's history, unless it was settled with this kind of contradiction.
-fn Ledger.reopen_for(edit self, agreement: Str, chip: Str, kind: Kind) {
-  key: HistoryKey = (agreement, Subject.chip.name, chip)
-  if @settlements.get(key) is some(settled) and not settled.kinds.has(kind) { @reopen(key) }
+// Opens the history, unless it was settled with this kind of contradiction.
+fn Ledger.reopen_for(edit self, id: HistoryId, kind: Kind) {
+  if @settlements.get(id.key()) is some(settled) and not settled.kinds.has(kind) { @reopen(id) }
 }
 
 // A new release may find other contradictions in the same records.
-fn Ledger.reopen_if_changed(edit self, agreement: Str, subject: Subject, id: Str) {
-  key: HistoryKey = (agreement, subject.name, id)
-  settled = @settlements.get(key) else return
-  if settled != @current_version(agreement, subject, id) { @reopen(key) }
+fn Ledger.reopen_if_changed(edit self, id: HistoryId) {
+  settled = @settlements.get(id.key()) else return
+  if settled != @current_version(id) { @reopen(id) }
 }

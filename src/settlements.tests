@@ -17,27 +17,27 @@ test "a history gets a new version, and opens, just when its records or kinds ch
       chosen = List.filled_by(1 + rng.below(2), _ => log[rng.below(log.size)])
       walk.step(edit ledger, Step.all[rng.below(3)], chosen)
 
-      for (subject, id) in model.histories() {
-        facts = facts_of(subject, id, walk.stored, walk.aside)
-        version = ledger.current_version("acme", subject, id)
+      for (subject, marking) in model.histories() {
+        id = HistoryId { agreement: "acme", subject, marking }
+        facts = facts_of(subject, marking, walk.stored, walk.aside)
+        version = ledger.current_version(id)
         token = version.token()
-        edit earlier = seen.get_or_insert(id, [])
+        edit earlier = seen.get_or_insert(marking, [])
         if earlier.last() is some((last_facts, last_token)) and last_facts == facts {
           expect token == last_token
         } else {
           expect earlier.all(it => it.1 != token)
           earlier.push((facts, token))
-          _ = settled.swap_remove(id)
+          _ = settled.swap_remove(marking)
         }
 
-        key: HistoryKey = ("acme", subject.name, id)
         if facts.kinds.is_empty() {
-          expect ledger.state_of(key) is none
+          expect ledger.state_of(id) is none
         } else {
-          expect ledger.state_of(key) == if settled.has(id) { :settled } else { :open }
+          expect ledger.state_of(id) == if settled.has(marking) { :settled } else { :open }
           if rng.below(2) == 0 {
-            ledger.settle(key, version)
-            settled.add(id)
+            ledger.settle(id, version)
+            settled.add(marking)
           }
         }
       }
@@ -53,11 +53,12 @@ test "a correction opens a settled history only if it finds other contradictions
     logged(1, "S", "A", :passed),
     logged(1, "T", "A", :passed),
   ])
-  (version, is_same) = (ledger.current_version("acme", :chip, "A"), each(true, false))
+  id = HistoryId.of_chip("acme", "A")
+  (version, is_same) = (ledger.current_version(id), each(true, false))
   earlier = Version { ..version, kinds: [:chip_with_two_serials] }
-  ledger.settle(("acme", "chip", "A"), if is_same { version } else { earlier })
+  ledger.settle(id, if is_same { version } else { earlier })
   _ = ledger.judge_again("acme", :chip, "", 100)
-  expect ledger.state_of(("acme", "chip", "A")) == if is_same { :settled } else { :open }
+  expect ledger.state_of(id) == if is_same { :settled } else { :open }
 }
 
 test "of the edition 1's settled histories, just those that gain a kind open, at a new version" {
@@ -68,20 +69,20 @@ test "of the edition 1's settled histories, just those that gain a kind open, at
     _ = ledger.add("acme", sample_prices, log)
     forge_edition_1(edit ledger, "acme")
     for (key, subject) in ledger.flags.all().to_list() {
-      kinds = known_to_edition_1(model.kinds_of(subject, key.2, log))
-      version = ledger.version("acme", subject, key.2, kinds)
-      tokens[key.2] = version.token()
-      ledger.settle(key, version)
+      id = HistoryId.of_flag(key, subject)
+      version = ledger.version(id, known_to_edition_1(model.kinds_of(subject, id.marking, log)))
+      tokens[id.marking] = version.token()
+      ledger.settle(id, version)
     }
 
     for subject in [Subject.chip, :unit] {
       expect ledger.judge_again("acme", subject, "", 1_000) is none
     }
 
-    for (subject, id) in model.histories() {
-      kinds = model.kinds_of(subject, id, log)
-      state = ledger.state_of(("acme", subject.name, id))
-      is_same = tokens.get(id) == ledger.current_version("acme", subject, id).token()
+    for (subject, marking) in model.histories() {
+      id = HistoryId { agreement: "acme", subject, marking }
+      (kinds, state) = (model.kinds_of(subject, marking, log), ledger.state_of(id))
+      is_same = tokens.get(marking) == ledger.current_version(id).token()
       if kinds.is_empty() {
         expect state is none
       } else if kinds == known_to_edition_1(kinds) {
@@ -89,7 +90,7 @@ test "of the edition 1's settled histories, just those that gain a kind open, at
         kept += 1
       } else {
         expect state == :open and not is_same
-        if tokens.has(id) { opened += 1 }
+        if tokens.has(marking) { opened += 1 }
       }
     }
   }

@@ -5,7 +5,8 @@ import server/saved_state { Tx }
 import server/store
 import ./counts { Counts }
 import ./history { Record }
-import ./ledger { Ledger, Subject }
+import ./history_ids { HistoryId, Subject }
+import ./ledger { Ledger }
 import ./rulings { Ruling, RulingIndexes }
 import ./terms { Allowance, Terms }
 
@@ -102,10 +103,10 @@ fn points_in(counts: Counts?) -> (Size, Size) {
 }
 
 fn is_in_settled_history(ledger: Ledger, agreement: Str, record: Record) -> Bool {
-  ledger.settlements.has((agreement, Subject.unit.name, record.serial))
-    or ledger.settlements.has((agreement, Subject.chip.name, record.chip))
+  ledger.settlements.has(HistoryId.of_unit(agreement, record.serial).key())
+    or ledger.settlements.has(HistoryId.of_chip(agreement, record.chip).key())
     or (record.event is :replaced(removed)
-      and ledger.settlements.has((agreement, Subject.chip.name, removed)))
+      and ledger.settlements.has(HistoryId.of_chip(agreement, removed).key()))
 }
 
 pub State is saved_state.Stored {

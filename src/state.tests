@@ -5,9 +5,7 @@ import ./counts { Counts }
 import ./ledger {
   forge_account, forge_edition_0, forge_edition_1, forge_flag, forge_record, forge_recount,
 }
-import ./ledger {
-  HistoryKey, RecordKey, Version, forge_aside, forge_revision, forge_share, forge_spare,
-}
+import ./ledger { RecordKey, Version, forge_aside, forge_revision, forge_share, forge_spare }
 import ./samples { logged, sample_prices }
 
 const agreed = Terms { prices: sample_prices, failure_credit_percent: 10 }
@@ -382,8 +380,8 @@ test "an auditor changes no count or flag" {
   }) == "an auditor changes no count or flag"
 }
 
-fn settle(edit state: State, key: HistoryKey) {
-  state.ledger.settle(key, Version { records: 1, revision: 0, kinds: [] })
+fn settle(edit state: State, id: HistoryId) {
+  state.ledger.settle(id, Version { records: 1, revision: 0, kinds: [] })
 }
 
 test "only a ruling settles a history, and only in its own agreement" {
@@ -396,29 +394,33 @@ test "only a ruling settles a history, and only in its own agreement" {
 
   expect broken_rule(caller, state => {
     if ruled != "" { add_ruling(edit state, ruled) }
-    settle(edit state, ("acme", "unit", "S"))
+    settle(edit state, HistoryId.of_unit("acme", "S"))
   }) == rule
 }
 
 test "nobody opens another agreement's history, or changes its version" {
   var before = usual_state()
-  settle(edit before, ("other", "unit", "S"))
+  settle(edit before, HistoryId.of_unit("other", "S"))
   broken = rule_that_stops("vendor", before, state => {
     add_ruling(edit state, "acme")
     if each(true, false) { return forge_revision(edit state.ledger, "another") }
-    state.ledger.reopen(("other", "unit", "S"))
+    state.ledger.reopen(HistoryId.of_unit("other", "S"))
   })
 
   expect broken == "nobody changes another agreement's histories"
 }
 
 test "a record that comes or goes opens its histories" {
-  key: HistoryKey = each(("acme", "unit", "S"), ("acme", "chip", "A"), ("acme", "chip", "B"))
+  id = each(
+    HistoryId.of_unit("acme", "S"),
+    HistoryId.of_chip("acme", "A"),
+    HistoryId.of_chip("acme", "B"),
+  )
   (repair, step) = (logged(2, "S", "B", :replaced("A")), each(0..3))
   var before = usual_state()
   if step > 0 { _ = before.ledger.add("acme", sample_prices, [repair]) }
   if step > 1 { before.ledger.set_aside("acme", sample_prices, [repair], 1) }
-  settle(edit before, key)
+  settle(edit before, id)
   broken = rule_that_stops(if step == 0 { "east" } else { "vendor" }, before, state => {
     match step {
       0 => _ = state.ledger.add("acme", sample_prices, [repair])
@@ -427,7 +429,7 @@ test "a record that comes or goes opens its histories" {
     }
 
     if step > 0 { add_ruling(edit state, "acme") }
-    settle(edit state, key)
+    settle(edit state, id)
   })
 
   expect broken == "a record that comes or goes opens its histories"
