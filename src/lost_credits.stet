@@ -6,11 +6,12 @@ import server/http { Request, SignedIn }
 import server/store
 import server/verbs { Verbs }
 import ./access
-import ./audits { PageSize, RecordView, record_view, records_per_page }
 import ./failures
 import ./history { Record }
 import ./history_ids { HistoryId, chip_key_prefix }
 import ./ledger { Ledger }
+import ./paging { PageSize, max_records_read }
+import ./record_views { RecordView, record_view }
 import ./state { database, State, vendor_role }
 
 pub fn add_routes(edit router: http.Router<Text>) {
@@ -19,7 +20,7 @@ pub fn add_routes(edit router: http.Router<Text>) {
 
 data LostCredit { chip: Text, points: Int, evidence: List<RecordView> }
 data LostCredits is Json { chips: List<LostCredit>, next: Text? }
-data ListPage is http.Query { from: Text = "", limit: PageSize = 50 }
+data ListQuery is http.Query { from: Text = "", limit: PageSize = 50 }
 
 // Whose list it is, and whether its reader may see what other factories have logged.
 data Listing { agreement: Text, factory: Text, shows_others: Bool }
@@ -78,7 +79,7 @@ fn Listing.evidence_for(self, ledger: Ledger, chip: Str) -> List<RecordView>? {
 
 // Chips that are flagged for something else count toward `max_records` too, so the page may be
 // short or empty. It always gets through one chip, however long that history is.
-fn Listing.page(self, ledger: Ledger, wanted: ListPage, max_records: Int) -> LostCredits {
+fn Listing.page(self, ledger: Ledger, wanted: ListQuery, max_records: Int) -> LostCredits {
   claim every lost in result.chips {
     is_revived(ledger, @agreement, lost.chip)
       and is_charged(ledger, @agreement, @factory, lost.chip, lost.points)
@@ -115,7 +116,7 @@ fn lost_credits_reply(
   caller: SignedIn<Text>,
   agreement: Str,
   factory: Str,
-  wanted: ListPage,
+  wanted: ListQuery,
 ) -> LostCredits {
   // It has only revived chips that the factory is charged for, each with just those points.
   claim if succeeds {
@@ -139,7 +140,7 @@ fn lost_credits_reply(
   access.permit_factory_view(state, caller, agreement, factory)
   state.require_factory(agreement, factory)
   listing = Listing { agreement, factory, shows_others: access.may_audit(state, caller, agreement) }
-  listing.page(state.ledger, wanted, records_per_page)
+  listing.page(state.ledger, wanted, max_records_read)
 }
 
 fn list_lost_credits(
@@ -147,7 +148,7 @@ fn list_lost_credits(
   request: Request,
   agreement: Str,
   factory: Str,
-  wanted: ListPage,
+  wanted: ListQuery,
 ) -> LostCredits {
   database.read(request, state => lost_credits_reply(state, caller, agreement, factory, wanted))
 }

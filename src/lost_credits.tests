@@ -242,7 +242,7 @@ fn pages_of(ledger: Ledger, factory: Str, limit: PageSize, max_records: Int) -> 
   listing = Listing { agreement: "acme", factory, shows_others: false }
   var pages = List<LostCredits>(), from = ""
   loop {
-    page = listing.page(ledger, ListPage { from, limit }, max_records)
+    page = listing.page(ledger, ListQuery { from, limit }, max_records)
     pages.push(page)
     from = page.next else return pages
   }

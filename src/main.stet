@@ -9,7 +9,8 @@ import server/config
 import server/http
 import server/saved_state
 import ./access
-import ./audits
+import ./contradiction_list
+import ./history_views
 import ./lost_credits
 import ./privacy
 import ./quotas
@@ -24,7 +25,8 @@ fn add_routes(edit router: http.Router<Text>) {
   uploads.add_routes(edit router)
   reports.add_routes(edit router)
   lost_credits.add_routes(edit router)
-  audits.add_routes(edit router)
+  history_views.add_routes(edit router)
+  contradiction_list.add_routes(edit router)
   rulings.add_routes(edit router)
   router.health("/healthz", () => true)
 }

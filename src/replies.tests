@@ -5,7 +5,6 @@ import format
 import json { Json }
 import random
 import server/scenarios { TestClient, power_loss }
-import ./audits { RecordView, record_view }
 import ./draws { draw_prices, draw_record }
 import ./entries { Entry, of_factory }
 import ./harness { Parties, agree, restart_on_old_data, start_on_own_data, the_vendor }
@@ -14,6 +13,7 @@ import ./history { Record }
 import ./history_ids { Subject }
 import ./lost_credits { revival_in }
 import ./model { Facts, factories, level_of }
+import ./record_views { RecordView, record_view }
 import ./terms { Prices }
 
 with scenarios

@@ -7,11 +7,11 @@ import server/saved_state { Tx }
 import server/store
 import server/verbs { Verbs }
 import ./access
-import ./audits { RecordView }
 import ./history { Record }
 import ./history_ids { HistoryId, HistoryKey, Subject }
 import ./ledger { Ledger, Version }
 import ./names { Marking, usual_spelling }
+import ./record_views { RecordView, record_view }
 import ./state { database, State }
 import ./uploads { LogEntry }
 
@@ -228,7 +228,7 @@ fn checked_histories(
   versions
 }
 
-data HistoryView { serial: Text? = none, chip: Text? = none, version: Text }
+data NamedHistoryView { serial: Text? = none, chip: Text? = none, version: Text }
 
 data RulingView is Json {
   id: Int,
@@ -237,7 +237,7 @@ data RulingView is Json {
   action: Action,
   reason: Text,
   records: List<RecordView>? = none,
-  histories: List<HistoryView>? = none,
+  histories: List<NamedHistoryView>? = none,
 }
 
 fn ruling_view(id: Int, ruling: Ruling) -> RulingView {
@@ -250,17 +250,17 @@ fn ruling_view(id: Int, ruling: Ruling) -> RulingView {
   }
 
   match ruling.action {
-    :set_aside | :restore => view.records = ruling.records.map(it => audits.record_view(it))
-    :settle | :reopen => view.histories = ruling.histories.map(history_view)
+    :set_aside | :restore => view.records = ruling.records.map(it => record_view(it))
+    :settle | :reopen => view.histories = ruling.histories.map(named_history_view)
   }
 
   view
 }
 
-fn history_view(named: NamedHistory) -> HistoryView {
+fn named_history_view(named: NamedHistory) -> NamedHistoryView {
   match named.subject {
-    :unit => HistoryView { serial: named.id, version: named.version }
-    :chip => HistoryView { chip: named.id, version: named.version }
+    :unit => NamedHistoryView { serial: named.id, version: named.version }
+    :chip => NamedHistoryView { chip: named.id, version: named.version }
   }
 }
 
@@ -271,23 +271,24 @@ fn show_ruling(caller: SignedIn<Text>, request: Request, agreement: Str, id: Int
   })
 }
 
-const page_size = 50
+const rulings_per_page = 50
 
-data RulingsPage is http.Query { skip: Size = 0 }
+data RulingsQuery is http.Query { skip: Size = 0 }
 data RulingList is Json { rulings: List<RulingView> }
 
 fn list_rulings(
   caller: SignedIn<Text>,
   request: Request,
   agreement: Str,
-  page: RulingsPage,
+  query: RulingsQuery,
 ) -> RulingList {
   database.read(request, state => {
     access.permit_audit(state, caller, agreement)
     state.require_agreement(agreement)
 
     // Ids count from 1, with no gaps.
-    rows = state.rulings.all().under(agreement).after((agreement, page.skip)).limit(page_size)
+    rows =
+      state.rulings.all().under(agreement).after((agreement, query.skip)).limit(rulings_per_page)
     RulingList { rulings: rows.map(row => ruling_view(row.key().1, row.value())) }
   })
 }

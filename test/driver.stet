@@ -25,10 +25,10 @@ data Receipt is Json { added: Int }
 data Issued is Json { token: Text }
 pub data Counts { new_units: Int, reprogrammings: Int, failed_chips: Int }
 data Report is Json { counts: Counts }
-pub data Life is Json { history_size: Int, version: Text }
+pub data History is Json { history_size: Int, version: Text }
 pub data Contradiction { kind: Text }
 pub data Unit is Json { chip: Text, contradictions: List<Contradiction> }
-pub data Lives is Json { histories: List<Life>, next: Text? }
+pub data HistoryList is Json { histories: List<History>, next: Text? }
 data Evidence { factory: Text }
 data LostCredit { chip: Text, evidence: List<Evidence> }
 data LostCredits is Json { chips: List<LostCredit>, next: Text? }
@@ -100,7 +100,7 @@ pub fn rule_on_records(vendor: web.Client, action: Str, log: [Entry]) {
 pub fn settle_chips(vendor: web.Client, chips: [Text]) {
   var histories = List<NamedChip>()
   for chip in chips.map(it => longest(it)) {
-    version = vendor.get_json<Life>("/agreements/acme/chips/{chip}").version
+    version = vendor.get_json<History>("/agreements/acme/chips/{chip}").version
     histories.push(NamedChip { chip, version })
   }
 
@@ -111,7 +111,7 @@ pub fn settle_chips(vendor: web.Client, chips: [Text]) {
 pub fn count_listed(vendor: web.Client, state: Str, factory: Str = "") -> Int {
   var listed = 0, from = ""
   loop {
-    page = vendor.get_json<Lives>(
+    page = vendor.get_json<HistoryList>(
       "/agreements/acme/contradictions?state={state}&factory={factory}&from={from}"
     )
     listed += page.histories.size

@@ -1,7 +1,9 @@
 // Runs the built server on the largest upload and ruling and the longest histories that it allows,
 // and kills it. It's started in an empty folder.
 import exec
-import ./driver { Counts, Entry, Life, Lives, Unit, entry, expect_counts, expect_refusal, upload }
+import ./driver {
+  Counts, Entry, History, HistoryList, Unit, entry, expect_counts, expect_refusal, upload,
+}
 import ./driver { count_listed, expect_lost_credits, largest_ruling, rule_on_records, settle_chips }
 import ./driver { expect_kinds, largest_upload, longest, longest_history, replacement, start }
 
@@ -40,8 +42,8 @@ fn main() {
   server = start()
   expect_counts(vendor, Counts { ..with_failures, failed_chips: 0 })
   expect_lost_credits(factory, scrapped)
-  unit = vendor.get_json<Life>("/agreements/acme/units/{longest("SHARED")}")
-  listed = vendor.get_json<Lives>("/agreements/acme/contradictions?limit=200").histories
+  unit = vendor.get_json<History>("/agreements/acme/units/{longest("SHARED")}")
+  listed = vendor.get_json<HistoryList>("/agreements/acme/contradictions?limit=200").histories
   if unit.history_size != longest_history
       or listed.size != 200
       or listed[0].history_size != longest_history {
