@@ -287,40 +287,12 @@ fn Ledger.keep_new(edit self, agreement: Str, records: [Record]) -> List<Record>
   added
 }
 
-// Judges the agreement's chips or units again, in order, starting after this one, until it has read
-// `max_records`. Returns the last that it did, or none if there are no more. No points change.
-pub fn Ledger.judge_again(
-  edit self,
-  agreement: Str,
-  subject: Subject,
-  after: Str,
-  max_records: Int,
-) -> Text? {
-  var marking: Text = after, records_read = 0
-  while records_read < max_records {
-    marking = try @next_marking(agreement, subject, marking)
-    match subject {
-      :chip => @judge_chip(agreement, marking, @chip_history(agreement, marking))
-      :unit => @judge_unit(agreement, marking)
-    }
-
-    id = HistoryId { agreement, subject, marking }
-    @reopen_if_changed(id)
-    records_read += @count_naming(id)
-  }
-
-  marking
-}
-
-// Skips a chip that has only ever been logged as coming out, which has no pass and no programming.
-fn Ledger.next_marking(self, agreement: Str, subject: Subject, after: Str) -> Text? {
-  match subject {
-    :chip =>
-      @records.all().under(agreement).after((agreement, after)).limit(1).values().first()?.chip
-    :unit => {
-      later = @records.all_by(it => it.serial).under(agreement).after((agreement, after))
-      later.limit(1).values().first()?.serial
-    }
+// Works out the history's flag again, and which chips are replacements. No points change. A unit's
+// chips have to be judged before it is.
+pub fn Ledger.judge(edit self, id: HistoryId) {
+  match id.subject {
+    :chip => @judge_chip(id.agreement, id.marking, @history(id))
+    :unit => @judge_unit(id.agreement, id.marking)
   }
 }
 

@@ -57,9 +57,3 @@ pub fn Ledger.reopen(edit self, id: HistoryId) {
 fn Ledger.reopen_for(edit self, id: HistoryId, kind: Kind) {
   if @settlements.get(id.key()) is some(settled) and not settled.kinds.has(kind) { @reopen(id) }
 }
-
-// A new release may find other contradictions in the same records.
-fn Ledger.reopen_if_changed(edit self, id: HistoryId) {
-  settled = @settlements.get(id.key()) else return
-  if settled != @current_version(id) { @reopen(id) }
-}

@@ -1,4 +1,6 @@
 // The stored data, and the rules that every change to it has to pass.
+part corrections
+
 import error
 import server/rules
 import server/saved_state { Tx }
@@ -58,44 +60,6 @@ pub fn State.require_factory(self, agreement: Str, factory: Str) {
 pub fn State.terms(self, agreement: Str) -> Terms { error.found(@agreements.get(agreement)) }
 
 pub const database = saved_state.Database<State>.new()
-
-// Add 1 to this when a release changes what's flagged, or which chips are replacements.
-const current_edition = 2
-
-// This keeps each correction small enough to be saved as one change.
-const records_per_correction = 10_000
-
-// Brings an earlier release's counts and flags up to date. If it's interrupted, the next start does
-// it all again.
-pub fn correct_old_counts() {
-  if database.state().edition == current_edition { return }
-  agreements = database.state().agreements.all().keys()
-  for agreement in agreements {
-    // Chips come first, since a unit has to know its spares.
-    for subject in [Subject.chip, :unit] {
-      var done = ""
-      loop { done = correct_next(agreement, subject, done) else break }
-    }
-  }
-
-  database.change(rules.no_caller(), (state, tx) => {
-    tx.allow_when_full()
-    state.edition = current_edition
-  })
-}
-
-fn correct_next(agreement: Str, subject: Subject, after: Str) -> Text? {
-  database.change(rules.no_caller(), (state, tx) => {
-    tx.allow_when_full()
-    state.mark_correction(agreement)
-    state.ledger.judge_again(agreement, subject, after, records_per_correction)
-  })
-}
-
-fn State.mark_correction(edit self, agreement: Str) {
-  @corrections += 1
-  @corrected_agreement = agreement
-}
 
 // What a share or an account is charged, and how much of that failed. One with no row has none.
 fn points_in(counts: Counts?) -> (Size, Size) {

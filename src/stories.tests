@@ -308,7 +308,7 @@ test "a chip that's fitted and taken out at one instant isn't shown" {
   })
 }
 
-// Only a ruling can store a settlement, so settlements.tests has those that were of fewer kinds.
+// Only a ruling can store a settlement, so corrections.tests has those that were of fewer kinds.
 test "data from before two kinds were known opens with them flagged, and the same points" {
   with_upgradable_server(() => {
     (first, second) = (fresh("first"), fresh("second"))
