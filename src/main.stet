@@ -12,6 +12,7 @@ import ./access
 import ./contradiction_list
 import ./history_views
 import ./lost_credits
+import ./new_units
 import ./privacy
 import ./quotas
 import ./reports

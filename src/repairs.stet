@@ -110,7 +110,7 @@ spec fn place_of(scan: Record, records: [Record]) -> Int {
   range_list(0, records.size).first_where(at => stands_for(records, at, scan)) else 0
 }
 
-proof fn stays_fitted(records: [Record], first: Int, second: Int) {
+pub proof fn stays_fitted(records: [Record], first: Int, second: Int) {
   require is_explained(records) and 0 <= first < second < records.size
   require records[first].event is :replaced(_) and records[second].event is :replaced(_)
   claim any i in first + 1..second + 1 { records[i].event == :replaced(records[first].chip) }
@@ -122,7 +122,7 @@ proof fn stays_fitted(records: [Record], first: Int, second: Int) {
   }
 }
 
-proof fn stays_out(records: [Record], chip: Text, first: Int, second: Int) {
+pub proof fn stays_out(records: [Record], chip: Text, first: Int, second: Int) {
   require is_explained(records) and 0 <= first < second < records.size
   require records[first].event is :replaced(_)
   require (records[second].event is :replaced(removed) and removed == chip)

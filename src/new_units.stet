@@ -1,6 +1,8 @@
 // Proves that an honest unit is exactly one new unit, however many of its chips were dead, and
 // whichever came back. Nothing calls this code.
-part of contradictions
+import ./contradictions { in_unit, is_explained, stays_fitted, stays_out }
+import ./history { Record }
+import ./units { Unit, is_replacement_at, loses_license, moves, was_programmed }
 
 // Of the chips that were programmed for a unit, one isn't a replacement.
 pub proof fn a_unit_is_counted(unit: Unit, chip: Text) {
