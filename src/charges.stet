@@ -66,9 +66,7 @@ pub fn for_chip(chip: Str, history: History, prices: Prices, is_replacement: Boo
 // Returns the serial number that the chip was first programmed for, if a replacement fitted it to
 // that unit. A chip may be programmed before it's fitted or after, so that time doesn't matter.
 pub fn spare_for(chip: Str, history: History) -> Text? {
-  first = try history.records.first_where(it => it.chip == chip and it.event is :programmed(_))
-  was_fitted = history.records.any(
-    it => it.chip == chip and it.serial == first.serial and it.event is :replaced(_)
-  )
+  first = try history.records.first_where(it => it.is_programming_of(chip))
+  was_fitted = history.records.any(it => it.is_fitting_of(chip) and it.serial == first.serial)
   if was_fitted { first.serial } else { none }
 }

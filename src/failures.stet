@@ -20,12 +20,6 @@ pub spec fn disproves(pass: Record, write_off: Record, chip: Str) -> Bool {
     and (pass.chip == chip or (write_off.event is :scrapped and pass.serial == write_off.serial))
 }
 
-pub fn write_offs(chip: Str, history: History) -> List<Record> {
-  history.records.filter(record => {
-    (record.event is :scrapped and record.chip == chip) or record.removed_chip() == chip
-  })
-}
-
 pub fn fate(chip: Str, history: History) -> Fate {
   claim (result is :in_use) == every record in history.records { not writes_off(record, chip) }
   claim if result is :written_off {
@@ -43,7 +37,7 @@ pub fn fate(chip: Str, history: History) -> Fate {
       and disproves(pass, write_off, chip)
   }
 
-  losses = write_offs(chip, history)
+  losses = history.records.filter(record => record.is_write_off_of(chip))
   if losses.is_empty() { return :in_use }
 
   passes = history.records.filter(record => record.event is :passed)

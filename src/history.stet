@@ -15,6 +15,18 @@ pub fn Record.removed_chip(self) -> Text? {
 
 pub fn Record.names_chip(self, chip: Str) -> Bool { @chip == chip or @removed_chip() == chip }
 
+pub fn Record.is_programming_of(self, chip: Str) -> Bool {
+  @event is :programmed(_) and @chip == chip
+}
+
+pub fn Record.is_pass_by(self, chip: Str) -> Bool { @event is :passed and @chip == chip }
+
+pub fn Record.is_fitting_of(self, chip: Str) -> Bool { @event is :replaced(_) and @chip == chip }
+
+pub fn Record.is_write_off_of(self, chip: Str) -> Bool {
+  (@event is :scrapped and @chip == chip) or @removed_chip() == chip
+}
+
 pub fn chips_named_in(records: [Record]) -> Set<Text> {
   claim every chip: Text {
     result.has(chip) == any record in records { record.names_chip(chip) }
