@@ -42,3 +42,9 @@ pub fn chip_key_prefix(agreement: Str) -> (Text, Text) { (agreement, Subject.chi
 pub fn HistoryId.of_flag(key: HistoryKey, subject: Subject) -> HistoryId {
   HistoryId { agreement: key.0, subject, marking: key.2 }
 }
+
+// The store's rules make their keys as the ledger does, so only this would show them a slip.
+pub proof fn keys_are_as_stored(agreement: Text, marking: Text) {
+  claim HistoryId.of_chip(agreement, marking).key() == (agreement, "chip", marking)
+  claim HistoryId.of_unit(agreement, marking).key() == (agreement, "unit", marking)
+}
