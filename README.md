@@ -1,22 +1,75 @@
 # Factory Firmware Allowance
 
-An HTTP service that counts licensed sensor modules across contract factories. Programming stations
-upload their logs, in any order and however late. The service tells rework from new production,
-credits failures up to an agreed percentage, tells each factory how many more units it may build,
-and shows auditors the histories that contradict themselves. The vendor can set mistaken records aside,
-and auditors can settle the contradictions that they have looked into. A factory can see which of its
-chips have lost their credit.
+A vendor licenses its sensor firmware by the unit, and its customers have the modules built in outside
+factories. This HTTP service counts those units. Programming stations upload their logs, in any order and
+however late. The service tells rework from new production, credits failures up to an agreed percentage,
+and tells each factory how many more units it may build and which of its chips have lost their credit.
+
+Each customer has an agreement, with its own factories and auditors. Auditors are shown the histories of
+chips and units that contradict themselves, and can settle those that they have looked into. The vendor can
+set mistaken records aside.
 
 Licenses are priced in points, with a price for each feature level. A chip costs the price of the
 highest level that it has ever been programmed to. Until an agreement has stored its first record, the vendor
 may replace its prices with any valid list. From then on levels can only be added, and any other change to
 the prices gets 409. NOTES.md has the finer rules.
 
-## Running it
+## An example
+
+Paste this into a shell in the project's folder. It builds the server and starts it on empty data. The
+vendor then sets up an agreement and a factory, and gives the factory a key. A station logs that chip A1 was
+programmed and upgraded, and that B2 then got the same serial number. B2's label turns out to have been
+scanned wrongly, so the vendor sets that record aside. The last line stops the server.
 
     stet build
     export VENDOR_TOKEN=$(head -c 24 /dev/urandom | base64)
-    tmp/main &
+    DATA=$(mktemp -d) tmp/main > tmp/example.log 2>&1 &
+    curl -s --retry 10 --retry-connrefused 127.0.0.1:8080/healthz > /dev/null
+
+    ACME=127.0.0.1:8080/agreements/acme
+    vendor() { curl -s -w '\n' -H "Authorization: Bearer $VENDOR_TOKEN" "$@"; }
+    factory() { curl -s -w '\n' -H "Authorization: Bearer $KEY" "$@"; }
+    vendor -X PUT $ACME --json '{"prices": [10, 15], "failure_credit_percent": 2.5}' > /dev/null
+    vendor -X PUT $ACME/factories/dongguan --json '{"allowance": 1000}' > /dev/null
+    KEY=$(vendor -X POST $ACME/factories/dongguan/keys | sed 's/.*"token":"\([^"]*\)".*/\1/')
+
+    factory $ACME/logs --json '{"records": [
+      {"at": "2026-12-01T09:00:00+08:00", "station": "line-1", "serial": "SN1", "chip": "A1", "event": "programmed", "level": 1},
+      {"at": "2026-12-01T09:05:00+08:00", "station": "line-1", "serial": "SN1", "chip": "A1", "event": "programmed", "level": 2},
+      {"at": "2026-12-01T09:09:00+08:00", "station": "line-2", "serial": "SN1", "chip": "B2", "event": "programmed", "level": 1}
+    ]}'
+    factory $ACME/factories/dongguan
+    vendor $ACME/contradictions
+
+    vendor $ACME/rulings --json '{"action": "set_aside", "reason": "Wrong label", "records": [
+      {"factory": "dongguan", "at": "2026-12-01T09:09:00+08:00", "station": "line-2", "serial": "SN1", "chip": "B2", "event": "programmed", "level": 1}
+    ]}' > /dev/null
+    factory $ACME/factories/dongguan
+    vendor $ACME/contradictions
+    kill $!
+
+After the build's own lines, it prints five replies. They're wrapped here, and `…` stands for what's left
+out. The upload is taken, and the factory is charged 25 points, so it may build 97 more units at level 1, or
+65 at level 2. SN1 is among the contradictions:
+
+    {"added":3,"repeated":0}
+    {"factory":"dongguan","allowance":1000,"records":3,"records_set_aside":0,
+      "counts":{"new_units":2,…,"upgrades":1,"charged_points":25,…},"credited_points":0,"remaining_points":975,
+      "may_build":[{"level":1,"price":10,"units":97},{"level":2,"price":15,"units":65}]}
+    {"histories":[{"type":"unit","serial":"SN1","chip":"B2","status":"untested","version":"3-0-1","state":"open",
+      "contradictions":[{"kind":"serial_on_two_chips","evidence":[…]}],"history_size":3,"history":[…]}]}
+
+Once B2's record is set aside, the factory has its 10 points back, and no contradiction is left:
+
+    {"factory":"dongguan","allowance":1000,"records":3,"records_set_aside":1,
+      "counts":{"new_units":1,…,"upgrades":1,"charged_points":15,…},"credited_points":0,"remaining_points":985,
+      "may_build":[{"level":1,"price":10,"units":98},{"level":2,"price":15,"units":65}]}
+    {"histories":[]}
+
+## Running it
+
+`stet build` writes the server to tmp/main. It needs `VENDOR_TOKEN`, which is the vendor's secret, of at least
+16 bytes.
 
 `HOST` (127.0.0.1) and `PORT` (8080) say where it listens, `HOSTS` lists the names that it answers
 to, and `DATA` (data) is the folder for its data. `MAX_FACTORY_RECORDS` (10,000,000) is how many
@@ -31,36 +84,6 @@ The first start on an earlier release's data works out its counts and flags agai
 times as long. Nobody's points change. A settled history that gains a kind of contradiction is open again,
 and the others keep their versions and stay settled. An earlier release may not start on the data once this
 one has used it, so take a backup first.
-
-## An example
-
-The vendor sets up an agreement and a factory, and gives the factory a key:
-
-    ACME=127.0.0.1:8080/agreements/acme
-    VENDOR="Authorization: Bearer $VENDOR_TOKEN"
-    curl -X PUT $ACME -H "$VENDOR" --json '{"prices": [10, 15], "failure_credit_percent": 2.5}'
-    curl -X PUT $ACME/factories/dongguan -H "$VENDOR" --json '{"allowance": 1000}'
-    KEY=$(curl -s -X POST $ACME/factories/dongguan/keys -H "$VENDOR" | sed 's/.*"token":"\([^"]*\)".*/\1/')
-
-A station uploads its log. Chip A1 is programmed and upgraded, and then B2 gets the same serial number:
-
-    curl $ACME/logs -H "Authorization: Bearer $KEY" --json '{"records": [
-      {"at": "2026-12-01T09:00:00+08:00", "station": "line-1", "serial": "SN1", "chip": "A1", "event": "programmed", "level": 1},
-      {"at": "2026-12-01T09:05:00+08:00", "station": "line-1", "serial": "SN1", "chip": "A1", "event": "programmed", "level": 2},
-      {"at": "2026-12-01T09:09:00+08:00", "station": "line-2", "serial": "SN1", "chip": "B2", "event": "programmed", "level": 1}
-    ]}'
-
-The factory has been charged 25 points, so it may build 97 more at level 1, or 65 at level 2. The
-vendor or an auditor finds SN1 among the contradictions:
-
-    curl $ACME/factories/dongguan -H "Authorization: Bearer $KEY"
-    curl $ACME/contradictions -H "$VENDOR"
-
-B2's label turns out to have been scanned wrongly, so the vendor sets that record aside:
-
-    curl $ACME/rulings -H "$VENDOR" --json '{"action": "set_aside", "reason": "Wrong label", "records": [
-      {"factory": "dongguan", "at": "2026-12-01T09:09:00+08:00", "station": "line-2", "serial": "SN1", "chip": "B2", "event": "programmed", "level": 1}
-    ]}'
 
 ## Routes
 
@@ -111,13 +134,6 @@ Each contradiction has a `kind`, and the records that are its `evidence`:
 | `passed_before_programming` | A chip passed a test more than 24 hours before its first programming. The evidence is its earliest pass, and then that programming |
 | `programmed_too_often` | A chip has more than 10 programmings, whatever their levels, serial numbers and factories. The evidence is the first and the eleventh |
 | `fitted_after_write_off` | A chip's `fate` is `written_off`, and a replacement that fits it, in any unit, is dated later than all of its write-offs. The evidence is the last write-off, and then the first such replacement. The credit stays, since only a pass shows that the chip works |
-
-The logs can't tell rework from new units that are all logged under one chip and serial number. So up to
-10 such units cost one license, and go unnoticed.
-
-A pass that's dated so early changes no count, since nobody knows when the test really ran. Smaller
-clock errors go unnoticed, so a pass that's wrongly dated a little before its unit's scrap leaves the
-credit in place, with no flag.
 
 A chip or a serial number may be in at most 10,000 of each factory's records. An upload that would pass
 that gets 409 with the code `history_too_long`, and none of it is kept. Its `field` names a record at
@@ -174,6 +190,17 @@ version opens it.
 The list of contradictions takes `?state=settled` or `?state=all`, `?kind=`, and `?factory=`, which keeps
 the histories where that factory has a record that isn't set aside. They combine. A name that isn't one of
 the agreement's factories gets 404, and an empty one filters nothing.
+
+## What the logs can't show
+
+- The service takes a factory's word for a scrap or a replacement, and credits it up to the percentage.
+  That's so even where the record clears a flag, or differs only by its station from one that was set aside.
+- The logs can't tell rework from new units that are all logged under one chip and serial number. So up to
+  10 such units cost one license, and go unnoticed.
+- A pass that's wrongly dated before its unit's scrap leaves the credit in place. It's flagged only if it's
+  dated over 24 hours before the chip's first programming, and even then it changes no count, since nobody
+  knows when the test really ran. So a station whose clock was reset can hide a pass, unflagged, if it also
+  programmed the chip.
 
 ## What's proved, and what's tested
 
