@@ -197,128 +197,53 @@ the agreement's factories gets 404, and an empty one filters nothing.
   That's so even where the record clears a flag, or differs only by its station from one that was set aside.
 - The logs can't tell rework from new units that are all logged under one chip and serial number. So up to
   10 such units cost one license, and go unnoticed.
-- A pass that's wrongly dated before its unit's scrap leaves the credit in place. It's flagged only if it's
-  dated over 24 hours before the chip's first programming, and even then it changes no count, since nobody
+- A pass that's wrongly dated before its unit's scrap leaves the credit in place. Its date is flagged only
+  if it's over 24 hours before the chip's first programming, and even that changes no count, since nobody
   knows when the test really ran. So a station whose clock was reset can hide a pass, unflagged, if it also
   programmed the chip.
 
 ## What's proved, and what's tested
 
-The rules for charging, crediting and flagging one chip or unit are proved. That the stored counts and
-flags keep up with those rules, as logs and rulings arrive, is only tested. Reports and lists are made from
-what's stored, so they all share that gap. A flag marks a history that has a contradiction.
+`stet prove --thorough` checks the proofs, and `stet test --thorough --scripts` runs the tests.
 
-**Proved,** given the records of one chip or unit that aren't set aside:
-- Only a chip's first programming takes a license. Each later one costs what its level's price
-  exceeds all that was paid before, if anything, and is charged to the factory that logged it.
-- A chip is a failure just when it was scrapped or replaced, and neither it nor the scrapped unit
-  passed a test then or later. A factory's failed points for it are what it paid for it, or else none.
-- The same records in any order make the same history, from which counts and flags are worked out.
-- Reading a unit's history adds no record, and leaves no repeated replacement in. It leaves a record out
-  only if it keeps the same replacement from then or earlier, with no other dated between them. The
-  order of one instant's replacements is only tested.
-- As it's read, a unit is flagged just when it has had several chips and one of them is in no
-  replacement, or its passes and replacements disagree about which chip was fitted. So replacements that
-  merge or fork are flagged, and so is a pass by a chip that was taken out and not put back. A unit with
-  one chip isn't, and nor is a single repair, however often it was scanned, whose old chip passed only
-  before the first scan, and whose new one only from then on.
-- Of the chips that were programmed for a unit, at least one isn't taken for a replacement, and if the
-  unit isn't flagged, exactly one. Carrying that into `new_units` and a history's `work` is only tested.
-- Each of the other seven kinds of contradiction is reported just when a chip's records have it, with
-  records that show it. For `programmed_too_often` those are the first programming and the eleventh. For
-  `fitted_after_write_off`, that it's the first late fitting, and how ties go, are only tested.
-- A chip with no contradiction has at most 10 programmings. If it was ever written off, each replacement that
-  fitted it has a write-off at that time or later.
+The rules for charging, crediting and flagging one chip or unit are proved, given its records that aren't
+set aside. **That the stored counts and flags keep up with those rules, as logs and rulings arrive, is only
+tested.** Reports and lists are made from what's stored, so every row below shares that gap. Those tests
+compare the ledger and the server's replies with a separate model, through random uploads, rulings, changes
+of terms and restarts. A flag marks a history that has a contradiction.
 
-**Proved** of finding those records, among the ones that aren't set aside: a unit gets all of its agreement's
-records of that serial number, and no others. A chip gets every record that was filed under it or took it
-out, and none of another agreement's. That an upload files each record under the right chip is only tested.
-So is finding a scrapped unit's later pass with a different chip.
+The rows are the rules that must always hold, as NOTES.md numbers them. What has a † is proved of every route
+and of the corrections at the first start, and is also checked on every change. Proofs about stored data take
+the store's word for how its tables work.
 
-**Proved** of an upload: adding its records reads only the histories of the chips and units that they
-name. When a new record shows a unit passing, every chip that had been scrapped in that unit by then is
-found, and no chip is found wrongly. Taking those chips' credit away is only tested.
+| Rule | Proved | Only tested, or checked as the server runs |
+|-|-|-|
+| 1. Rework takes no second license | Only a chip's first programming takes a license. Each later one costs what its level's price exceeds all that was paid before, if anything, and is charged to the factory that logged it. A factory's totals change by just as much as its points for single chips do.† | The counts of reprogrammings and upgrades. That a chip's points go to the right factory's total is checked as they're stored |
+| 2. A pass takes a scrap credit away | A chip is a failure just when it was scrapped or replaced, and neither it nor the scrapped unit passed then or later. For a new pass, every chip that had been scrapped in that unit by then is found, and none wrongly | Taking those chips' credit away. Finding a scrapped unit's later pass with a different chip |
+| 3. Credit has two limits | A factory's failed points for a chip are what it paid for it, or else none. Its report shows its stored counts, and as credit all that its failures cost or all that the percentage allows, whichever is less | That the stored counts are right |
+| 4. `may_build` fits the allowance | It's as many units as the remaining points cover. A factory that builds no more new units than that, at one level, stays within its allowance, unless other logs or a ruling add to its charges or take its credit away, or the vendor lowers the allowance or the percentage | That the stored counts are right |
+| 5. Order doesn't matter | The same records in any order make the same history. A unit's history has all of its agreement's records of that serial number, and no others. A chip's has every record that was filed under it or took it out, and none of another agreement's | The rule as a whole. That a record is filed under the right chip, that a repeat is ignored, and that a ruling acts on just what it names. That old data opens with the right counts, on data that the tests forge |
+| 6. An honest unit is one new unit | Of the chips that were programmed for a unit, at least one isn't taken for a replacement, and if the unit isn't flagged, exactly one | Carrying that into `new_units` and a history's `work` |
+| 7. Auditors see a serial number on two chips | A unit is flagged just when it has had several chips and one is in no replacement, or its passes and replacements disagree about which was fitted. Reading a unit adds no record, and leaves out only repeated replacements | The order of one instant's replacements. That the list has each history once, with its filters and totals |
+| 7. Auditors see a chip's contradictions | Each of the other seven kinds is reported just when the chip's records have it, with records that show it. A chip with none has at most 10 programmings, and if it was ever written off, each fitting of it has a write-off then or later | For `fitted_after_write_off`, that the evidence is the first late fitting, and how ties go. The list, as above |
+| 8. A settlement hides nothing new | A history is settled only along with a ruling, and is no longer settled once a record that names it is added, set aside or restored.† | That a new kind of contradiction opens it, that versions change just when they should and never come back, and that settling an old one is refused |
+| 9. Records and rulings are kept | Neither is ever changed or removed, even as a record is set aside or restored.† | That they survive a crash. That a new record overwrites no other is checked as it's stored |
+| 10. Prices are fixed by the first record | Nothing | It's checked on every change. That any valid prices are taken until then is tested |
+| 11. A start changes no points | A correction never changes anyone's charged or failed points.† | Nothing |
+| 12. Lost credits are listed | A chip is listed only if it was scrapped or replaced and a pass disproves that. Its `points` are the factory's stored charge for it, and are more than 0. The compiler checks that no `GET` route saves anything | That no chip is missed or repeated, and what `next` shows |
+| 13. A factory's own evidence stands | Only that it gets no other factory's record as evidence | Which records are the evidence |
+| 14. A factory has only its own data | It logs only in its own name, and a ruling is in the name of whoever made it, who is the vendor or the agreement's auditor.† Its key gets only its own lost credits. Any report that it asks for, or the refusal, depends on nothing stored but its own key, terms, allowance and counts. The check on auditors' routes always refuses it | That its lost credits, and the reply to its upload, don't depend on what another factory did with other chips and units |
+| 15. Only the vendor moves points | Records are set aside or restored only along with the vendor's ruling, and an auditor changes no count or flag.† | That only the vendor changes terms, allowances and keys is checked on every change |
+| 16. Customers are kept apart | No key changes another agreement's counts, flags or settlements, and a ruling or a correction changes only those of its one agreement.† The checks for reading and ruling admit just the callers that this page gives for them, and the one for uploading only the agreement's factories | Sign-in, and that each route makes its check. That a customer's replies don't depend on what others have stored |
 
-**Proved,** given a factory's stored counts:
-- Its report shows those counts. The credit in it is all that its failures cost or all that the
-  percentage allows, whichever is less, and `may_build` is as many units as its remaining points cover.
-- If it picks one level, and builds no more new units than it's told it may at that level, it stays within
-  its allowance. That holds unless other logs or a ruling add to its charges or take its credit away, or the
-  vendor lowers the allowance or the percentage.
+A change that fails one of those checks isn't saved, and a test breaks each rule on the stored data to see
+that it's refused. The tests of what one caller can learn of another each play a single scene, with the secret
+and without it. They don't cover how long a reply takes, or a server that's out of memory or disk.
 
-**Proved** of the lost credits:
-- A chip is listed only if it was scrapped or replaced and a pass disproves that, by records that aren't
-  set aside. Its `points` are the factory's stored charge for that chip, and are more than 0.
-- A factory's key gets only that factory's list, and as evidence only records that it logged.
-- Reading the list saves nothing, as the compiler checks of every `GET` route.
-
-That no chip is missed or repeated, which records are the evidence, and what `next` shows are only tested.
-
-**Proved** of access:
-- The checks for reading admit just the vendor, the agreement's auditors and, for its own report and lost
-  credits, the factory. The one for uploading admits only the agreement's factories. The one for rulings
-  admits just the vendor and, to settle or reopen, the agreement's auditors.
-- When a factory asks for any factory's report, the answer or refusal depends on nothing stored but its own
-  key, terms, allowance and counts. The check on auditors' routes always refuses it, and gives away no more.
-- Its list of lost credits has no such proof. Another factory's records of the same chip or serial number can
-  change that list, as they can its counts. That the other's remaining records can't is only tested.
-- Those proofs don't cover sign-in, or that each route makes its check. Nor do they cover the reply to
-  an upload, or what auditors are sent. All of those are only tested.
-
-**Proved of every route,** and of the corrections that the first start makes to older data. These are also
-checked on every change:
-- A record is never changed or removed, even as it's set aside or restored, and a factory logs only in its
-  own name. That records survive a crash is only tested.
-- A ruling is never changed or removed, and its `by` is whoever made it, who is the vendor or one of
-  the agreement's auditors.
-- Records are set aside or restored only along with a ruling by the vendor. An auditor changes no count
-  or flag.
-- A history is settled only along with a ruling, and is no longer settled once a record that names it is
-  added, set aside or restored.
-- No key changes another agreement's counts, flags or settlements, and a ruling or a correction changes
-  only those of the one agreement that it's for.
-- A correction never changes anyone's charged or failed points.
-- A factory's totals of charged and failed points change by just as much as its points for single chips do.
-
-The first of these rests on a check, whenever a record is stored, that it overwrites no other. The last
-rests on a check that a chip's points go to the right factory's total. The proofs about stored data take the
-store's word for how its tables work.
-
-**Only checked on every change,** which isn't saved otherwise: a level keeps its price once its agreement
-has a record, and only the vendor changes terms, allowances and keys. A test breaks each of these rules and
-those above, to see that it's refused.
-
-**Only tested:**
-- That a record that's sent again is ignored, and the stored counts and flags are kept up to date as
-  logs arrive. So it's tested, and not proved, that uploads in any order give identical counts. The
-  ledger is compared with a model that has its own rules for counts and flags, in random orders and
-  batches, with several agreements, stations and prices. The server's reports and lists of
-  contradictions are compared with it too, through restarts and changes of terms and allowances.
-- That a ruling acts on just what it names, and that counts, flags and histories are then those of a fresh
-  upload of the rest. Random uploads and rulings are compared with the model, in the ledger and through
-  the server.
-- That a version changes just when it should and never comes back, that a settlement of an old version is
-  refused, and that a new kind of contradiction opens a settled history. The list's filters and the
-  numbers of open and settled histories are compared with the model too.
-- That the lost credits have every chip that they should, once and in order, against the same model, through
-  random uploads and rulings, restarts and old data, and however the pages are cut. That a factory's pages
-  are the same whatever another factory has done with other chips and units. That if its own records revive a
-  chip, its evidence is what they would give alone, against a ledger that has only those.
-- The counts of new units, replacements, reprogrammings and upgrades, against the same model, and that a
-  unit is counted as one new unit however often its chips are swapped, and whichever were dead.
-- That an earlier release's data opens with the counts and flags of a fresh upload. The tests forge that
-  data, with every flag and spare wrong, or with flags and settlements that lack the two newest kinds.
-- That any valid prices are taken until an agreement's first record, and that reports follow them, against the
-  model. That each read which names a factory gets 404 unless the agreement has it, with drawn names.
-- That an upload is within the quotas just when that factory's own log is, that each chip and serial
-  number that's accepted can be looked up, and that pages list each contradiction once and limit
-  their work.
-- That a customer gets the same replies and refusals whatever other customers have stored, and a
-  factory whatever another has done with other chips and units. Each is one scene, played with the
-  secret and without it. Neither covers how long a reply takes, or a server that's out of memory or
-  disk, which all customers share.
-- Sign-in, a unit's status and the JSON, by examples. Simulations test crashes, full disks
-  and uploads and rulings at the same time, and a script runs the built server on its largest inputs.
+It's also proved that adding an upload's records reads only the histories that they name. The rest is only
+tested, including the quotas, the limits on a page's work, a unit's status and the JSON. Simulations try
+crashes, full disks and callers who act at the same time, and a script runs the built server on its largest
+inputs.
 
 A second script stores two million records in the longest histories allowed. It takes over five
 minutes, so the gate doesn't run it:
