@@ -245,8 +245,8 @@ tested, including the quotas, the limits on a page's work, a unit's status and t
 crashes, full disks and callers who act at the same time, and a script runs the built server on its largest
 inputs.
 
-A second script stores two million records in the longest histories allowed. It takes over five
-minutes, so the gate doesn't run it:
+A second script stores two million records in the longest histories allowed. It takes minutes,
+so the gate doesn't run it:
 
     stet build
     PROGRAM=$PWD/tmp/main DATA=$(mktemp -d) PORT=8099 URL=http://127.0.0.1:8099 stet run slow/crowded.stet
